@@ -1,0 +1,113 @@
+// Gathers weekly sales by warehouse and current product code. Weeks with nothing on the shelf are
+// dropped here, so nothing that's worked out later can take them for weeks without demand.
+import time
+import ./successors { Code, Successors }
+
+// Weeks run from Monday to Sunday, and are numbered from the one that holds 1970-01-01.
+pub type Week = i32
+
+pub fn week_of(date: time.Date) -> Week { Week((date.day_number() + 3).floor_div(7)) }
+
+pub type Days = Int where 0 <= it <= 7, "must be from 0 to 7"
+
+// One row of the planners' weekly sales. `week` is any day of that week.
+pub data Sales { warehouse: Code, product: Code, week: time.Date, units: u32, days_in_stock: Days }
+
+// A product in one warehouse, by its current code.
+pub data Item { warehouse: Code, product: Code }
+
+pub data Shelf { units: Size, days: Days } where days >= 1
+
+pub type Record {
+  pub readonly shelves: Map<Week, Shelf> = Map(),
+  // The weeks that have been reported under each of the product's codes, even the empty ones.
+  pub readonly reported: Map<Code, Set<Week>> = Map(),
+}
+
+pub data RepeatedWeek { sales: Sales }
+
+pub RepeatedWeek is Shown {
+  fn text(self) -> Text {
+    "{@sales.product} in {@sales.warehouse} already has a row for the week of {@sales.week}"
+  }
+}
+
+pub type History {
+  pub readonly successors: Successors,
+  pub readonly last_week: Week,
+  pub readonly records: Map<Item, Record>,
+}
+
+// Starts a history that ends with the week that holds `through`.
+pub fn History.new(through: time.Date, take successors: Successors) -> History {
+  claim result.records.is_empty()
+
+  History { successors, last_week: week_of(through), records: Map() }
+}
+
+pub fn History.item(self, warehouse: Code, code: Code) -> Item {
+  Item { warehouse, product: @successors.current(code) }
+}
+
+// Adds a row, in any order. A row from after the history's last week is left out.
+pub fn History.add(edit self, sales: Sales) fails RepeatedWeek {
+  spec successor = (old @successors).current(sales.product)
+  spec target = Item { warehouse: sales.warehouse, product: successor }
+  spec sales_week = week_of(sales.week)
+  spec is_in_time = sales_week <= old @last_week
+  spec is_counted = succeeds and is_in_time
+
+  claim identical(self, History { ..old self, records: @records })
+
+  // A row is refused exactly when its code already has one for that week.
+  claim fails == (is_in_time and (old self).has_row(target, sales.product, sales_week))
+  claim every item: Item, code: Code, week: Week {
+    @has_row(item, code, week)
+      == ((old self).has_row(item, code, week)
+        or (is_counted and item == target and code == sales.product and week == sales_week))
+  }
+
+  // Its product is now stocked, and its units go to that product's week and nowhere else.
+  claim every item: Item {
+    @records.has(item) == ((old @records).has(item) or (is_counted and item == target))
+  }
+
+  claim every item: Item, week: Week {
+    @units(item, week)
+      == (old self).units(item, week)
+        + if is_counted and item == target and week == sales_week { sales.units } else { 0 }
+  }
+
+  // An empty week leaves no trace on any shelf.
+  claim if sales.units == 0 and sales.days_in_stock == 0 {
+    every item: Item, week: Week { @shelf(item, week) == (old self).shelf(item, week) }
+  }
+
+  week = week_of(sales.week)
+  if week > @last_week { return }
+
+  item = @item(sales.warehouse, sales.product)
+  edit record = @records.get_or_insert(item, Record {})
+  edit weeks = record.reported.get_or_insert(sales.product, Set())
+  if weeks.has(week) { fail RepeatedWeek { sales } }
+  weeks.add(week)
+
+  if sales.units == 0 and sales.days_in_stock == 0 { return }
+
+  // A sale shows that there was stock for a day at least. When an old and a new code were both in
+  // stock, their days may overlap, so only the larger number is sure to have had no empty day.
+  edit shelf = record.shelves.get_or_insert(week, Shelf { units: 0, days: 1 })
+  shelf = Shelf { units: shelf.units + sales.units, days: max(shelf.days, sales.days_in_stock) }
+}
+
+spec fn History.has_row(self, item: Item, code: Code, week: Week) -> Bool {
+  @records.get(item) is some(record)
+    and record.reported.get(code) is some(weeks)
+    and weeks.has(week)
+}
+
+spec fn History.shelf(self, item: Item, week: Week) -> Shelf? {
+  if @records.get(item) is some(record) { record.shelves.get(week) } else { none }
+}
+
+spec fn History.units(self, item: Item, week: Week) -> Int { @shelf(item, week)?.units else 0 }
