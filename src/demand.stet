@@ -1,0 +1,100 @@
+// Measures one product's demand in one warehouse, from the weeks when it was on the shelf.
+import ./classes { Percent }
+import ./history { Shelf, Week }
+
+pub const weeks_in_year = 52
+
+// Fewer ordinary weeks than this say too little about how steady demand is.
+pub const min_variation_weeks = 4
+
+// Sales and days on the shelf, over some weeks.
+pub data Total { units: Size = 0, days: Size = 0 }
+
+pub data Demand {
+  year: Total,          // over the last 52 weeks, promotions included
+  age_days: Size,       // since the start of its first week on the shelf
+  absent_weeks: Size,   // since its last week on the shelf
+  quiet_days: Size,     // on the shelf since the week of its last sale
+  has_sold: Bool,       // at any time in the history
+  variation: Percent?,  // none if there's too little to go on
+}
+
+// `shelves` has no week after `last_week`.
+pub fn measure(shelves: Map<Week, Shelf>, promoted: Set<Week>, last_week: Week) -> Demand {
+  // A recent sale keeps the quiet time short.
+  claim every week, shelf in shelves {
+    if shelf.units > 0 and week <= last_week {
+      result.has_sold and result.quiet_days <= 7 * (last_week - week)
+    }
+  }
+
+  weeks = shelves.keys()
+  year_start = last_week + 1 - weeks_in_year
+  Demand {
+    year: total(shelves_between(shelves, year_start, last_week, Set())),
+    age_days: if weeks.min() is some(first) { 7 * (last_week + 1 - first) } else { 0 },
+    absent_weeks: if weeks.max() is some(latest) { last_week - latest } else { 0 },
+    quiet_days: quiet_days(shelves, weeks.min() else last_week, last_week),
+    has_sold: shelves.any((_, shelf) => shelf.units > 0),
+    variation: variation(shelves_between(shelves, year_start, last_week, promoted)),
+  }
+}
+
+// Lists the weeks on the shelf from `first` to `last`, in order, apart from those in `left_out`.
+fn shelves_between(
+  shelves: Map<Week, Shelf>,
+  first: Week,
+  last: Week,
+  left_out: Set<Week>,
+) -> List<Shelf> {
+  var found = List<Shelf>()
+  for week in first..=last {
+    if shelves.get(week) is some(shelf) and not left_out.has(week) { found.push(shelf) }
+  }
+
+  found
+}
+
+fn total(shelves: [Shelf]) -> Total {
+  Total { units: shelves.sum(shelf => shelf.units), days: shelves.sum(shelf => shelf.days) }
+}
+
+// Counts back from `last_week` to a sale, or else to `first_week`. A promotion's sale counts too.
+fn quiet_days(shelves: Map<Week, Shelf>, first_week: Week, last_week: Week) -> Size {
+  claim every week, shelf in shelves {
+    if shelf.units > 0 and first_week <= week <= last_week { result <= 7 * (last_week - week) }
+  }
+
+  var days = 0
+  for week in reverse first_week..last_week + 1 {
+    invariant days <= 7 * (last_week + 1 - week)
+    invariant every later, shelf in shelves {
+      if week <= later <= last_week { shelf.units == 0 }
+    }
+
+    shelf = shelves.get(week) else continue
+    if shelf.units > 0 { break }
+    days += shelf.days
+  }
+
+  days
+}
+
+// The coefficient of variation of the weeks' sales per day in stock. Each week weighs as much as
+// its days, so running out on a Wednesday doesn't look like a drop in demand.
+fn variation(shelves: [Shelf]) -> Percent? {
+  whole = total(shelves)
+  if shelves.size < min_variation_weeks or whole.units == 0 { return none }
+
+  mean = F64(whole.units) / F64(whole.days)
+  var squares = 0.0
+  for shelf in shelves {
+    squares += F64(shelf.days) * (F64(shelf.units) / F64(shelf.days) - mean).powi(2)
+  }
+
+  percent((squares / F64(whole.days)).sqrt() / mean)
+}
+
+fn percent(ratio: F64) -> Percent {
+  Percent.from_float(100.0 * ratio, :half_up) else panic("the ratios here are small and finite")
+}
