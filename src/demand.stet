@@ -5,18 +5,28 @@ import ./history { Shelf, Week }
 pub const weeks_in_year = 52
 
 // Fewer ordinary weeks than this say too little about how steady demand is.
-pub const min_variation_weeks = 4
+const min_variation_weeks = 4
+
+// The season test compares four-week periods, since holidays such as Easter move between weeks.
+const period_weeks = 4
+
+// It needs over half of the year's 13 periods to have had a week's stock in both years.
+const min_periods = 7
+
+// Swings of this size, as a part of the mean, are too small to call a season.
+const mild_swing = 0.2
 
 // Sales and days on the shelf, over some weeks.
 pub data Total { units: Size = 0, days: Size = 0 }
 
 pub data Demand {
-  year: Total,          // over the last 52 weeks, promotions included
-  age_days: Size,       // since the start of its first week on the shelf
-  absent_weeks: Size,   // since its last week on the shelf
-  quiet_days: Size,     // on the shelf since the week of its last sale
-  has_sold: Bool,       // at any time in the history
-  variation: Percent?,  // none if there's too little to go on
+  year: Total,             // over the last 52 weeks, promotions included
+  age_days: Size,          // since the start of its first week on the shelf
+  absent_weeks: Size,      // since its last week on the shelf
+  quiet_days: Size,        // on the shelf since the week of its last sale
+  has_sold: Bool,          // at any time in the history
+  variation: Percent?,     // none if there's too little to go on
+  season_score: Percent?,  // likewise
 }
 
 // `shelves` has no week after `last_week`.
@@ -37,6 +47,7 @@ pub fn measure(shelves: Map<Week, Shelf>, promoted: Set<Week>, last_week: Week) 
     quiet_days: quiet_days(shelves, weeks.min() else last_week, last_week),
     has_sold: shelves.any((_, shelf) => shelf.units > 0),
     variation: variation(shelves_between(shelves, year_start, last_week, promoted)),
+    season_score: season_score(matching_periods(shelves, promoted, last_week)),
   }
 }
 
@@ -93,6 +104,60 @@ fn variation(shelves: [Shelf]) -> Percent? {
   }
 
   percent((squares / F64(whole.days)).sqrt() / mean)
+}
+
+// Pairs each period of the last year with the same period of the year before.
+fn matching_periods(
+  shelves: Map<Week, Shelf>,
+  promoted: Set<Week>,
+  last_week: Week,
+) -> List<(Total, Total)> {
+  // Promotions are left out, so that a yearly one doesn't pass for a season. But a product that's
+  // promoted all through its season would then have none, and could look dead between seasons.
+  start = last_week + 1 - 2 * weeks_in_year
+  all_units = total(shelves_between(shelves, start, last_week, Set())).units
+  ordinary_units = total(shelves_between(shelves, start, last_week, promoted)).units
+  left_out = if 10 * ordinary_units <= all_units { Set<Week>() } else { promoted }
+
+  var pairs = List<(Total, Total)>()
+  for first in start..start + weeks_in_year by period_weeks {
+    before = period(shelves, first, left_out)
+    after = period(shelves, first + weeks_in_year, left_out)
+    if before.days >= 7 and after.days >= 7 { pairs.push((before, after)) }
+  }
+
+  pairs
+}
+
+fn period(shelves: Map<Week, Shelf>, first: Week, left_out: Set<Week>) -> Total {
+  total(shelves_between(shelves, first, first + period_weeks - 1, left_out))
+}
+
+// Says how much of the rise and fall in sales came at the same time in both years, from 0 to 100.
+// Both years are measured from one mean, so steady growth or decline scores nothing.
+fn season_score(pairs: [(Total, Total)]) -> Percent? {
+  if pairs.size < min_periods { return none }
+
+  var rates = 0.0
+  for (before, after) in pairs { rates += before.per_day() + after.per_day() }
+  if rates == 0.0 { return 0 }
+
+  mean = rates / F64(2 * pairs.size)
+  var repeated = 0.0, spread = 0.0
+  for (before, after) in pairs {
+    repeated += 2.0 * (before.per_day() - mean) * (after.per_day() - mean)
+    spread += before.spread_from(mean) + after.spread_from(mean)
+  }
+
+  if repeated <= 0.0 { 0 } else { percent(repeated / spread) }
+}
+
+fn Total.per_day(self) -> F64 { F64(@units) / F64(@days) }
+
+// The squared distance from the mean, with two allowances that keep a score low: one for a mild
+// swing, and one for the variance that chance alone gives to a count of sales.
+fn Total.spread_from(self, mean: F64) -> F64 {
+  (@per_day() - mean).powi(2) + (mild_swing * mean).powi(2) + mean / F64(@days)
 }
 
 fn percent(ratio: F64) -> Percent {

@@ -58,3 +58,53 @@ test "quiet days are days on the shelf since the last sale, even a promotion's" 
 }
 
 expect measured([(0, 0)]).year == Total {}
+
+// A year of full weeks that sells `peak` a week in its last eight, and `usual` in the others.
+fn year_with_peak(usual: Int, peak: Int) -> List<(Int, Int)> {
+  full_weeks(List.filled(44, usual) + List.filled(8, peak))
+}
+
+fn score(weeks: [(Int, Int)], promoted: [Week] = []) -> Percent {
+  measured(weeks, promoted).season_score else panic("there's enough history")
+}
+
+const peak_weeks: List<Week> = [44, 45, 46, 47, 48, 49, 50, 51, 96, 97, 98, 99, 100, 101, 102, 103]
+
+test "a peak that comes back scores high, even if it grows" {
+  // Per day, the mean is 4 and the variance is 22, so this is 22 / (22 + 0.8 * 0.8 + 4 / 28).
+  expect score(year_with_peak(14, 105) + year_with_peak(14, 105)) == 96.56
+  expect score(year_with_peak(10, 100) + year_with_peak(15, 150)) > 80
+}
+
+test "a peak that moves or doesn't come back scores nothing" {
+  expect score(year_with_peak(10, 100) + year_with_peak(10, 100).reversed()) == 0
+  expect score(year_with_peak(0, 100) + year_with_peak(0, 0)) == 0
+  expect score(year_with_peak(0, 0) + year_with_peak(0, 0)) == 0
+}
+
+test "a trend is no season" {
+  growth = full_weeks(List.filled_by(104, week => 10 * week))
+  expect score(growth) == 0 and score(growth.reversed()) == 0
+}
+
+test "a mild swing and a stray sale are no season" {
+  expect score(year_with_peak(1000, 1300) + year_with_peak(1000, 1300)) < 30
+
+  one_sale = full_weeks(List.filled(51, 0) + [1])
+  expect score(one_sale + one_sale) < 50
+}
+
+test "shelves that are empty at the same time each year are no season" {
+  year = List.filled(40, (70, 7)) + List.filled(12, (0, 0))
+  expect score(year + year) == 0
+}
+
+test "a yearly promotion is no season, unless it has nine tenths of the sales" {
+  expect score(year_with_peak(10, 494) + year_with_peak(10, 494), peak_weeks) == 0
+  expect score(year_with_peak(10, 495) + year_with_peak(10, 495), peak_weeks) > 90
+}
+
+test "the season test needs seven periods with a week's stock in both years" {
+  expect measured(full_weeks(List.filled(76, 5))).season_score is none
+  expect measured(full_weeks(List.filled(77, 5))).season_score == 0.00
+}
