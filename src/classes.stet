@@ -7,12 +7,24 @@ pub table Importance | letter: Str | band: Band {
   c                  | "C"         | :high
 }
 
+pub table Importance.of_band(band: Band) -> Importance {
+  :low    => :a
+  :middle => :b
+  :high   => :c
+}
+
 // Seasonal demand is told by its own test, so it has no band of variation.
 pub table Pattern | letter: Str | band: Band? {
   steady          | "X"         | :low
   variable        | "Y"         | :middle
   erratic         | "Z"         | :high
   seasonal        | "S"         | none
+}
+
+pub table Pattern.of_band(band: Band) -> Pattern {
+  :low    => :steady
+  :middle => :variable
+  :high   => :erratic
 }
 
 pub type Class =

@@ -1,0 +1,80 @@
+// Decides a product's class from its measures and the class that it had before. A product with no
+// earlier class is passed as :unrated.
+import ./boundaries { Boundary, Side }
+import ./classes { Class, Importance, Pattern, Percent, Policy, Share }
+import ./demand { Demand, weeks_in_year }
+
+// Only the active products are ranked.
+pub type Status = absent | new | dead | active
+
+pub fn status(demand: Demand, previous: Class, policy: Policy) -> Status {
+  if demand.year.days == 0 { return :absent }
+  if is_new(demand, previous, policy) { return :new }
+  if is_dead(demand, previous, policy) { :dead } else { :active }
+}
+
+pub fn decide(demand: Demand, share_ahead: Share, previous: Class, policy: Policy) -> Class {
+  match status(demand, previous, policy) {
+    :absent => previous
+    :new => :new
+    :dead => :dead
+    :active => :rated(importance(share_ahead, previous, policy), pattern(demand, previous, policy))
+  }
+}
+
+pub fn age_boundary(policy: Policy) -> Boundary {
+  Boundary { at: 7 * Int(policy.new_weeks), margin: 7 * Int(policy.margin_weeks) }
+}
+
+// A product that has been rated or dead is never new again, even if its early weeks are missing.
+fn is_new(demand: Demand, previous: Class, policy: Policy) -> Bool {
+  match previous {
+    :unrated => age_boundary(policy).side(demand.age_days, none) == :below
+    :new => age_boundary(policy).side(demand.age_days, :below) == :below
+    :rated(_, _) | :dead => false
+  }
+}
+
+// A seasonal product is expected to be quiet for most of a year.
+pub fn quiet_boundary(is_seasonal: Bool, policy: Policy) -> Boundary {
+  weeks = if is_seasonal { max(policy.dead_weeks, weeks_in_year) } else { policy.dead_weeks }
+  Boundary { at: 7 * Int(weeks), margin: 7 * Int(policy.margin_weeks) }
+}
+
+fn is_dead(demand: Demand, previous: Class, policy: Policy) -> Bool {
+  // A short history has few quiet days, but that's no sign of life.
+  if previous == :dead and not demand.has_sold { return true }
+
+  was: Side? = match previous {
+    :unrated => none
+    :rated(_, _) | :new => :below
+    :dead => :above
+  }
+
+  quiet_boundary(is_seasonal(demand, previous, policy), policy).side(demand.quiet_days, was)
+    == :above
+}
+
+fn is_seasonal(demand: Demand, previous: Class, policy: Policy) -> Bool {
+  was: Side? = match previous {
+    :unrated | :new => none
+    :rated(_, :seasonal) => :above
+    :rated(_, _) | :dead => :below
+  }
+
+  score = demand.season_score else return was == :above
+  policy.season_boundary().side(score.units, was) == :above
+}
+
+fn importance(share_ahead: Share, previous: Class, policy: Policy) -> Importance {
+  Importance.of_band(policy.importance_scale().band(share_ahead.units, previous.importance()?.band))
+}
+
+fn pattern(demand: Demand, previous: Class, policy: Policy) -> Pattern {
+  if is_seasonal(demand, previous, policy) { return :seasonal }
+
+  // With nothing to go on, a product keeps its band, or else is treated as hard to predict.
+  was = previous.pattern()?.band
+  variation = demand.variation else return Pattern.of_band(was else :high)
+  Pattern.of_band(policy.variation_scale().band(variation.units, was))
+}
