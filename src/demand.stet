@@ -47,7 +47,7 @@ pub fn measure(shelves: Map<Week, Shelf>, promoted: Set<Week>, last_week: Week) 
     quiet_days: quiet_days(shelves, weeks.min() else last_week, last_week),
     has_sold: shelves.any((_, shelf) => shelf.units > 0),
     variation: variation(shelves_between(shelves, year_start, last_week, promoted)),
-    season_score: season_score(matching_periods(shelves, promoted, last_week)),
+    season_score: season_score(paired_periods(shelves, promoted, last_week)),
   }
 }
 
@@ -107,7 +107,7 @@ fn variation(shelves: [Shelf]) -> Percent? {
 }
 
 // Pairs each period of the last year with the same period of the year before.
-fn matching_periods(
+fn paired_periods(
   shelves: Map<Week, Shelf>,
   promoted: Set<Week>,
   last_week: Week,
@@ -121,9 +121,7 @@ fn matching_periods(
 
   var pairs = List<(Total, Total)>()
   for first in start..start + weeks_in_year by period_weeks {
-    before = period(shelves, first, left_out)
-    after = period(shelves, first + weeks_in_year, left_out)
-    if before.days >= 7 and after.days >= 7 { pairs.push((before, after)) }
+    pairs.push((period(shelves, first, left_out), period(shelves, first + weeks_in_year, left_out)))
   }
 
   pairs
@@ -135,8 +133,12 @@ fn period(shelves: Map<Week, Shelf>, first: Week, left_out: Set<Week>) -> Total 
 
 // Says how much of the rise and fall in sales came at the same time in both years, from 0 to 100.
 // Both years are measured from one mean, so steady growth or decline scores nothing.
-fn season_score(pairs: [(Total, Total)]) -> Percent? {
+fn season_score(all_pairs: [(Total, Total)]) -> Percent? {
+  pairs = all_pairs.filter(((before, after)) => before.days >= 7 and after.days >= 7)
   if pairs.size < min_periods { return none }
+
+  // If the shelf was empty at one year's peak, what's left can't show that there's no season.
+  if peak_units(pairs) != peak_units(all_pairs) { return none }
 
   var rates = 0.0
   for (before, after) in pairs { rates += before.per_day() + after.per_day() }
@@ -150,6 +152,10 @@ fn season_score(pairs: [(Total, Total)]) -> Percent? {
   }
 
   if repeated <= 0.0 { 0 } else { percent(repeated / spread) }
+}
+
+fn peak_units(pairs: [(Total, Total)]) -> Int? {
+  pairs.map(((before, after)) => max(before.units, after.units)).max()
 }
 
 fn Total.per_day(self) -> F64 { F64(@units) / F64(@days) }

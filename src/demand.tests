@@ -108,3 +108,8 @@ test "the season test needs seven periods with a week's stock in both years" {
   expect measured(full_weeks(List.filled(76, 5))).season_score is none
   expect measured(full_weeks(List.filled(77, 5))).season_score == 0.00
 }
+
+test "a peak that was missed for lack of stock leaves the season untested" {
+  missed = full_weeks(List.filled(44, 0)) + List.filled(8, (0, 0))
+  expect measured(year_with_peak(0, 100) + missed).season_score is none
+}
