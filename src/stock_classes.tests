@@ -1,0 +1,108 @@
+import time
+import ./facts { EarlierClass, Margin, Promotion }
+import ./history { Days, Sales }
+import ./successors { Replacement, Successors }
+
+// Weeks are numbered from 0, and every history here ends with week 103.
+fn day(week: Int) -> time.Date { time.Date.from_day_number(20_000 + 7 * week) }
+
+// The same sales in each week from `first` to `last`.
+fn run(
+  product: Code,
+  first: Int,
+  last: Int,
+  units: u32,
+  days: Days = 7,
+  warehouse: Code = "GDL",
+) -> List<Sales> {
+  List.filled_by(last + 1 - first, at => Sales {
+    warehouse,
+    product,
+    week: day(first + at),
+    units,
+    days_in_stock: days,
+  })
+}
+
+// Every product earns a peso a unit.
+const one_peso = Facts { margins: ["a", "b", "c"].map(product => Margin { product, margin: 1 }) }
+
+// "old" is replaced by "a".
+fn classified(
+  rows: [Sales],
+  given: Facts = one_peso,
+  policy: Policy = Policy {},
+) -> Map<Item, Assessment> {
+  var history = History(day(103), Successors([Replacement { old_code: "old", new_code: "a" }]))
+  for sales in rows { history.add(sales) }
+  classify(history, given, policy)
+}
+
+fn classes(rows: [Sales], given: Facts = one_peso) -> Text {
+  classified(rows, given).map((item, assessment) => "{item.product}={assessment.class}").join(" ")
+}
+
+test "each warehouse ranks its own products" {
+  north = run("a", 0, 103, 80) + run("b", 0, 103, 15) + run("c", 0, 103, 5)
+  south = run("a", 0, 103, 1, warehouse: "MID") + run("c", 0, 103, 9, warehouse: "MID")
+  expect classes(north + south) == "a=AX b=BX c=CX a=BX c=AX"
+}
+
+test "contribution goes by margin, and not by units" {
+  margins = [Margin { product: "a", margin: 0.10 }, Margin { product: "b", margin: 45 }]
+  expect classes(run("a", 0, 103, 100) + run("b", 0, 103, 2), Facts { margins }) == "a=BX b=AX"
+}
+
+test "a good seller keeps its class through 40 weeks of empty shelves" {
+  rows = run("a", 0, 63, 90) + run("b", 0, 103, 10)
+  expect classes(rows + run("a", 64, 103, 0, days: 0)) == "a=AX b=BX"
+  expect classes(rows) == "a=AX b=BX"
+
+  // The same weeks with stock on the shelf are weeks without demand.
+  expect classes(rows + run("a", 64, 103, 0)) == "a=DEAD b=AX"
+}
+
+test "a successor is neither new nor dead, and its old code has no class" {
+  rows = run("old", 0, 100, 90) + run("a", 101, 103, 90) + run("b", 0, 103, 10)
+  expect classes(rows) == "a=AX b=BX"
+
+  evidence = classified(rows)[Item { warehouse: "GDL", product: "a" }].evidence
+  expect evidence.contribution == 90 and evidence.replaced_codes == ["old"]
+}
+
+test "a successor keeps its old code's class inside the margin" {
+  rows = run("old", 0, 103, 19) + run("b", 0, 103, 81)
+  previous = [EarlierClass { warehouse: "GDL", product: "old", class: :rated(:a, :steady) }]
+  expect classes(rows) == "a=BX b=AX"
+  expect classes(rows, Facts { ..one_peso, previous }) == "a=AX b=AX"
+}
+
+test "a launch doesn't push others down" {
+  expect classes(run("a", 100, 103, 9000) + run("b", 0, 103, 10)) == "a=NEW b=AX"
+}
+
+test "a promotion doesn't make a steady product erratic" {
+  rows = run("a", 0, 102, 10) + run("a", 103, 103, 500)
+  promotions = [Promotion { product: "a", week: day(103) }]
+  expect classes(rows) == "a=AZ" and classes(rows, Facts { ..one_peso, promotions }) == "a=AX"
+}
+
+test "a seasonal product isn't dead between its seasons" {
+  rows = run("a", 0, 7, 50) + run("a", 8, 51, 0) + run("a", 52, 59, 60) + run("a", 60, 103, 0)
+  expect classes(rows) == "a=AS"
+}
+
+test "a product that's never on the shelf still has a class" {
+  expect classes(run("x", 90, 103, 0, days: 0)) == "x=UNRATED"
+  expect classes([]) == ""
+}
+
+test "every product that has sales but no margin is named" {
+  rows = run("y", 0, 103, 1) + run("x", 0, 103, 1) + run("unsold", 0, 103, 0)
+  expect classes(rows) fails MarginError.missing(["x", "y"])
+}
+
+test "a contribution that doesn't fit is refused" {
+  margins = [Margin { product: "a", margin: 90_000_000_000_000_000 }]
+  expect classes(run("a", 0, 103, 2), Facts { margins }) fails MarginError.too_large("a")
+}
