@@ -49,3 +49,30 @@ pub fn Scale.band(self, value: Int, was: Band?) -> Band {
   if @upper_boundary().side(value, was?.upper_side) == :above { return :high }
   if @lower_boundary().side(value, was?.lower_side) == :above { :middle } else { :low }
 }
+
+// The way to a line: `target` is the nearest value on its other side. Going down, that's one step
+// further than `distance`, since a value that's exactly on a line is above it.
+pub data Crossing { target: Int, distance: Int }
+
+// Returns none if no value from 0 to `most` is on the other side.
+pub fn Boundary.crossing(self, value: Int, side: Side, most: Int) -> Crossing? {
+  line = @line(side)
+  match side {
+    :below => if line <= most { Crossing { target: line, distance: line - value } } else { none }
+    :above => if line > 0 { Crossing { target: line - 1, distance: value - line } } else { none }
+  }
+}
+
+// Returns the shortest way out of a band.
+pub fn Scale.crossing(self, value: Int, band: Band, most: Int) -> Crossing? {
+  lower = @lower_boundary().crossing(value, band.lower_side, most)
+  upper = @upper_boundary().crossing(value, band.upper_side, most)
+  match band {
+    :low => lower
+    :high => upper
+    :middle => {
+      down = lower else return upper
+      if upper is some(up) and up.distance <= down.distance { up } else { down }
+    }
+  }
+}

@@ -1,6 +1,7 @@
 // What's proved about the choice of a class, in terms of the policy's own numbers.
-import ./classes { Class, Policy, Share }
+import ./classes { Class, Percent, Policy, Share }
 import ./demand { Demand }
+import ./distances { Gap, distances_of }
 import ./decision { decide }
 
 pub proof fn importance_changes_only_past_the_margin(
@@ -91,4 +92,112 @@ pub proof fn a_class_settles_at_once(
   spec class = decide(demand, share, previous, policy)
 
   claim decide(demand, share, class, policy) == class
+}
+
+// A move that's shorter than the gap keeps the class, and so does any move if there's no gap.
+spec fn is_within(gap: Gap?, from: Percent, to: Percent) -> Bool {
+  if gap is some(found) { from - found.points < to < from + found.points } else { true }
+}
+
+// The gap's far side is no more than a hundredth of a point further away.
+spec fn is_just_across(gap: Gap, from: Percent, to: Percent) -> Bool {
+  to == from + gap.points or to == from - gap.points - 0.01
+}
+
+pub proof fn the_share_distance_is_exact(
+  demand: Demand,
+  share: Share,
+  previous: Class,
+  policy: Policy,
+) {
+  spec class = decide(demand, share, previous, policy)
+  spec gap = distances_of(demand, share, class, policy).share
+
+  claim every moved: Share {
+    if is_within(gap, share, moved) { decide(demand, moved, class, policy) == class }
+  }
+
+  claim if gap is some(found) {
+    found.next != class and any moved: Share {
+      is_just_across(found, share, moved) and decide(demand, moved, class, policy) == found.next
+    }
+  }
+}
+
+pub proof fn the_variation_distance_is_exact(
+  demand: Demand,
+  share: Share,
+  previous: Class,
+  policy: Policy,
+  variation: Percent,
+) {
+  require demand.variation == variation
+
+  spec class = decide(demand, share, previous, policy)
+  spec gap = distances_of(demand, share, class, policy).variation
+
+  claim every moved: Percent {
+    if moved >= 0 and is_within(gap, variation, moved) {
+      decide(Demand { ..demand, variation: moved }, share, class, policy) == class
+    }
+  }
+
+  claim if gap is some(found) {
+    found.next != class and any moved: Percent {
+      is_just_across(found, variation, moved)
+        and decide(Demand { ..demand, variation: moved }, share, class, policy) == found.next
+    }
+  }
+}
+
+// A dead product is given no distances, though a season as well as a sale could revive it.
+pub proof fn the_season_distance_is_exact(
+  demand: Demand,
+  share: Share,
+  previous: Class,
+  policy: Policy,
+  score: Percent,
+) {
+  require demand.season_score == score
+
+  spec class = decide(demand, share, previous, policy)
+  spec gap = distances_of(demand, share, class, policy).season
+
+  claim every moved: Share {
+    if class != :dead and is_within(gap, score, moved) {
+      decide(Demand { ..demand, season_score: moved }, share, class, policy) == class
+    }
+  }
+
+  claim if gap is some(found) {
+    found.next != class and any moved: Percent {
+      is_just_across(found, score, moved)
+        and decide(Demand { ..demand, season_score: moved }, share, class, policy) == found.next
+    }
+  }
+}
+
+pub proof fn the_distances_in_days_are_exact(
+  demand: Demand,
+  share: Share,
+  previous: Class,
+  policy: Policy,
+  later: Size,
+) {
+  require demand.year.days > 0
+
+  spec class = decide(demand, share, previous, policy)
+  spec found = distances_of(demand, share, class, policy)
+
+  claim if class == :new {
+    found.days_until_rated is some(days)
+      and (decide(Demand { ..demand, age_days: later }, share, class, policy) != :new)
+        == (later >= demand.age_days + days)
+  }
+
+  claim if class is :rated(_, _) {
+    found.days_until_dead is some(days)
+      and (decide(Demand { ..demand, quiet_days: later }, share, class, policy) == :dead)
+        == (later >= demand.quiet_days + days)
+  }
 }

@@ -2,6 +2,7 @@
 import ./classes { Class, Policy, Share }
 import ./decision { decide, status }
 import ./demand { Demand, measure }
+import ./distances { Distances, distances_of }
 import ./facts { FactIndex, Facts }
 import ./history { History, Item, Record, Week }
 import ./ranking { Pesos, Place, Ranking }
@@ -18,6 +19,7 @@ pub data Evidence {
 pub data Assessment {
   class: Class,
   place: Place?,  // none for a product that's new, dead or off the shelf all year
+  distances: Distances,
   evidence: Evidence,
 }
 
@@ -58,11 +60,13 @@ pub fn classify(
   assessments
 }
 
-// The class is the one that `decide` gives for the measures that are reported with it.
+// The class and the distances come from the measures that are reported with them. The share makes
+// no difference to a product that isn't ranked.
 spec fn follows_the_rules(assessment: Assessment, policy: Policy) -> Bool {
   evidence = assessment.evidence
   share = assessment.place?.share_ahead else 100
   assessment.class == decide(evidence.demand, share, evidence.previous else :unrated, policy)
+    and assessment.distances == distances_of(evidence.demand, share, assessment.class, policy)
 }
 
 fn gather(history: History, index: FactIndex) -> Map<Item, Evidence> fails MarginError {
@@ -115,8 +119,10 @@ fn assess(evidence: Evidence, ranking: Ranking, policy: Policy) -> Assessment {
   claim follows_the_rules(result, policy)
 
   place = ranking.place(evidence.contribution)
+  class = decide(evidence.demand, place.share_ahead, evidence.previous else :unrated, policy)
   Assessment {
-    class: decide(evidence.demand, place.share_ahead, evidence.previous else :unrated, policy),
+    class,
+    distances: distances_of(evidence.demand, place.share_ahead, class, policy),
     place: if evidence.is_ranked(policy) { place } else { none },
     evidence,
   }
