@@ -5,6 +5,7 @@ const seller = Demand {
   age_days: 728,
   absent_weeks: 0,
   quiet_days: 0,
+  promoted_weeks: 0,
   has_sold: true,
   variation: 10.00,
   season_score: 0.00,

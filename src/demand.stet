@@ -24,6 +24,7 @@ pub data Demand {
   age_days: Size,          // since the start of its first week on the shelf
   absent_weeks: Size,      // since its last week on the shelf
   quiet_days: Size,        // on the shelf since the week of its last sale
+  promoted_weeks: Size,    // on the shelf in the last 52 weeks
   has_sold: Bool,          // at any time in the history
   variation: Percent?,     // none if there's too little to go on
   season_score: Percent?,  // likewise
@@ -40,13 +41,16 @@ pub fn measure(shelves: Map<Week, Shelf>, promoted: Set<Week>, last_week: Week) 
 
   weeks = shelves.keys()
   year_start = last_week + 1 - weeks_in_year
+  year = shelves_between(shelves, year_start, last_week, Set())
+  ordinary = shelves_between(shelves, year_start, last_week, promoted)
   Demand {
-    year: total(shelves_between(shelves, year_start, last_week, Set())),
+    year: total(year),
     age_days: if weeks.min() is some(first) { 7 * (last_week + 1 - first) } else { 0 },
     absent_weeks: if weeks.max() is some(latest) { last_week - latest } else { 0 },
     quiet_days: quiet_days(shelves, weeks.min() else last_week, last_week),
+    promoted_weeks: year.size - ordinary.size,
     has_sold: shelves.any((_, shelf) => shelf.units > 0),
-    variation: variation(shelves_between(shelves, year_start, last_week, promoted)),
+    variation: variation(ordinary),
     season_score: season_score(paired_periods(shelves, promoted, last_week)),
   }
 }

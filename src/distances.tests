@@ -5,6 +5,7 @@ const seller = Demand {
   age_days: 35,
   absent_weeks: 0,
   quiet_days: 14,
+  promoted_weeks: 0,
   has_sold: true,
   variation: 90.00,
   season_score: 20.00,

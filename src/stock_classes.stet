@@ -6,6 +6,7 @@ import ./distances { Distances, distances_of }
 import ./facts { FactIndex, Facts }
 import ./history { History, Item, Record, Week }
 import ./ranking { Pesos, Place, Ranking }
+import ./reasons { Reason, reasons_for }
 import ./successors { Code }
 
 // What's known of a product before it's compared with the others.
@@ -19,6 +20,7 @@ pub data Evidence {
 pub data Assessment {
   class: Class,
   place: Place?,  // none for a product that's new, dead or off the shelf all year
+  reasons: List<Reason>,
   distances: Distances,
   evidence: Evidence,
 }
@@ -122,8 +124,9 @@ fn assess(evidence: Evidence, ranking: Ranking, policy: Policy) -> Assessment {
   class = decide(evidence.demand, place.share_ahead, evidence.previous else :unrated, policy)
   Assessment {
     class,
-    distances: distances_of(evidence.demand, place.share_ahead, class, policy),
     place: if evidence.is_ranked(policy) { place } else { none },
+    reasons: reasons_for(class, place, evidence, policy),
+    distances: distances_of(evidence.demand, place.share_ahead, class, policy),
     evidence,
   }
 }

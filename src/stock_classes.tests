@@ -106,3 +106,37 @@ test "a contribution that doesn't fit is refused" {
   margins = [Margin { product: "a", margin: 90_000_000_000_000_000 }]
   expect classes(run("a", 0, 103, 2), Facts { margins }) fails MarginError.too_large("a")
 }
+
+fn reasons_of_a(rows: [Sales], given: Facts = one_peso) -> Text {
+  assessment = classified(rows, given)[Item { warehouse: "GDL", product: "a" }]
+  assessment.reasons.map(reason => "{reason}").join("; ")
+}
+
+fn a_was(class: Class) -> Facts {
+  Facts { ..one_peso, previous: [EarlierClass { warehouse: "GDL", product: "a", class }] }
+}
+
+test "the reasons say what was measured, set aside and added" {
+  promotions = [Promotion { product: "old", week: day(60) }]
+  expect reasons_of_a(run("old", 0, 100, 10), Facts { ..one_peso, promotions })
+    == "ranks 1, behind 0.00% of contribution; weekly demand varies by 0.00%; "
+      + "1 promotion week left out of variation; judged on 343 days in stock; "
+      + "off the shelf for the last 3 weeks; includes the history of old"
+}
+
+test "the reasons say when the margin holds a class" {
+  expect reasons_of_a(run("a", 0, 103, 19) + run("b", 0, 103, 81), a_was(:rated(:a, :steady)))
+    == "ranks 2, behind 81.00% of contribution; weekly demand varies by 0.00%; held by the margin"
+  expect reasons_of_a(run("a", 91, 103, 5), a_was(:new))
+    == "first on the shelf 13 weeks ago; held by the margin"
+}
+
+test "the reasons say what couldn't be tested" {
+  expect reasons_of_a(run("a", 60, 60, 5) + run("a", 61, 103, 0))
+    == "no sale in its last 301 days on the shelf; too little history to test for a season"
+  expect reasons_of_a(run("a", 0, 51, 5)) == "not on the shelf in the last 52 weeks"
+  expect reasons_of_a(run("a", 103, 103, 5), a_was(:rated(:a, :steady)))
+    .contains("too few ordinary weeks or sales to measure variation")
+  expect reasons_of_a(run("a", 103, 103, 5), a_was(:rated(:a, :seasonal)))
+    .contains("too little history to test for a season")
+}

@@ -1,0 +1,90 @@
+// Says why a product has its class.
+import ./classes { Class, Percent, Policy }
+import ./decision { decide, status }
+import ./demand { Demand, weeks_in_year }
+import ./ranking { Place }
+import ./stock_classes { Evidence }
+import ./successors { Code }
+
+pub type Reason =
+  | ranked(Place)
+  | varies(Percent)
+  | variation_untested
+  | seasonal(Percent)
+  | season_untested
+  | new(weeks: Int)
+  | dead(quiet_days: Int)
+  | absent_all_year
+  | held_by_margin
+  | part_year(days: Int)
+  | absent_lately(weeks: Int)
+  | promoted(weeks: Int)
+  | includes(List<Code>)
+
+pub Reason is Shown {
+  fn text(self) -> Text {
+    match self {
+      :ranked(place) => "ranks {place.rank}, behind {place.share_ahead}% of contribution"
+      :varies(variation) => "weekly demand varies by {variation}%"
+      :variation_untested => "too few ordinary weeks or sales to measure variation"
+      :seasonal(score) => "its season repeats, with a score of {score}"
+      :season_untested => "too little history to test for a season"
+      :new(weeks) => "first on the shelf {weeks.with_noun("week", "weeks")} ago"
+      :dead(days) => "no sale in its last {days.with_noun("day", "days")} on the shelf"
+      :absent_all_year => "not on the shelf in the last {weeks_in_year} weeks"
+      :held_by_margin => "held by the margin"
+      :part_year(days) => "judged on {days.with_noun("day", "days")} in stock"
+      :absent_lately(weeks) => "off the shelf for the last {weeks.with_noun("week", "weeks")}"
+      :promoted(weeks) =>
+        "{weeks.with_noun("promotion week", "promotion weeks")} left out of variation"
+      :includes(codes) => "includes the history of {codes.join(", ")}"
+    }
+  }
+}
+
+// Lists what decided the class, and then what was set aside or added on the way.
+pub fn reasons_for(class: Class, place: Place, evidence: Evidence, policy: Policy) -> List<Reason> {
+  claim not result.is_empty()
+
+  demand = evidence.demand
+  previous = evidence.previous else :unrated
+  var reasons: List<Reason> = match status(demand, previous, policy) {
+    :absent => [:absent_all_year]
+    :new => [:new(demand.age_days / 7)]
+    :dead => dead_reasons(demand)
+    :active => rated_reasons(class, place, demand)
+  }
+
+  no_margin = Policy { ..policy, margin: 0, margin_weeks: 0 }
+  if decide(demand, place.share_ahead, previous, no_margin) != class {
+    reasons.push(:held_by_margin)
+  }
+
+  if 0 < demand.absent_weeks < weeks_in_year { reasons.push(:absent_lately(demand.absent_weeks)) }
+  if not evidence.replaced_codes.is_empty() { reasons.push(:includes(evidence.replaced_codes)) }
+  reasons
+}
+
+// A product that once sold may only be between seasons, so say if that couldn't be ruled out.
+fn dead_reasons(demand: Demand) -> List<Reason> {
+  var reasons: List<Reason> = [:dead(demand.quiet_days)]
+  if demand.has_sold and demand.season_score is none { reasons.push(:season_untested) }
+  reasons
+}
+
+fn rated_reasons(class: Class, place: Place, demand: Demand) -> List<Reason> {
+  var reasons: List<Reason> = [:ranked(place)]
+  if class.pattern() == :seasonal {
+    reasons.push(
+      if demand.season_score is some(score) { :seasonal(score) } else { :season_untested }
+    )
+  } else {
+    reasons.push(
+      if demand.variation is some(variation) { :varies(variation) } else { :variation_untested }
+    )
+    if demand.promoted_weeks > 0 { reasons.push(:promoted(demand.promoted_weeks)) }
+  }
+
+  if demand.year.days < 7 * weeks_in_year { reasons.push(:part_year(demand.year.days)) }
+  reasons
+}
