@@ -1,4 +1,5 @@
 // What planners supply beside the sales: margins, promotion weeks and earlier classes.
+import csv
 import time
 import ./classes { Class, all_classes }
 import ./history { Item, Week, week_of }
@@ -7,11 +8,14 @@ import ./successors { Code, Successors }
 
 // What one unit earns. With no warehouse, it holds in those that have no margin of their own.
 pub data Margin { product: Code, margin: Pesos, warehouse: Code? = none }
+pub Margin is csv.Csv
 
 // With no warehouse, the promotion ran in all of them.
 pub data Promotion { product: Code, week: time.Date, warehouse: Code? = none }
+pub Promotion is csv.Csv
 
 pub data EarlierClass { warehouse: Code, product: Code, class: Class }
+pub EarlierClass is csv.Csv
 
 pub data Facts {
   margins: List<Margin>,

@@ -1,5 +1,6 @@
 // Gathers weekly sales by warehouse and current product code. Weeks with nothing on the shelf are
 // dropped here, so nothing that's worked out later can take them for weeks without demand.
+import csv
 import time
 import ./successors { Code, Successors }
 
@@ -12,6 +13,7 @@ pub type Days = Int where 0 <= it <= 7, "must be from 0 to 7"
 
 // One row of the planners' weekly sales. `week` is any day of that week.
 pub data Sales { warehouse: Code, product: Code, week: time.Date, units: u32, days_in_stock: Days }
+pub Sales is csv.Csv
 
 // A product in one warehouse, by its current code.
 pub data Item { warehouse: Code, product: Code }

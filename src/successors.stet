@@ -1,8 +1,10 @@
 // Follows links from old product codes to their replacements.
+import csv
 
 pub type Code = Text where not it.is_empty(), "can't be blank"
 
 pub data Replacement { old_code: Code, new_code: Code }
+pub Replacement is csv.Csv
 
 pub type LinkError =
   | circular(Code)
