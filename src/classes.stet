@@ -1,4 +1,5 @@
 // The classes that a product can have, and the policy that sets the boundaries between them.
+import cli
 import ./boundaries { Band, Boundary, Scale }
 
 pub table Importance | letter: Str | band: Band {
@@ -75,20 +76,22 @@ pub type Share = Percent where 0 <= it <= 100, "must be from 0 to 100"
 pub type Variation = Percent where 0 <= it <= 10_000, "must be from 0 to 10000"
 
 pub data Policy {
-  a_share: Share = 80,  // A product is A while those ahead of it earn less than this.
-  b_share: Share = 95,
-  x_variation: Variation = 50,  // A product is X while its sales vary by less than this.
-  y_variation: Variation = 100,
-  season_score: Share = 70,  // A product is S from this score up.
-  new_weeks: u16 = 13,       // A product is new for this long after it reaches the shelf.
-  dead_weeks: u16 = 26,      // A product is dead after this long on the shelf with no sale.
-  margin: Share = 2,         // How far a percentage has to pass a boundary, in points.
-  margin_weeks: u16 = 1,     // The same, for the boundaries that are in weeks.
+  a_share: Share = 80,           // A while those ahead earn less than this % of contribution
+  b_share: Share = 95,           // B while they earn less than this
+  x_variation: Variation = 50,   // X while weekly demand varies by less than this %
+  y_variation: Variation = 100,  // Y while it varies by less than this
+  season_score: Share = 70,      // S from this score up
+  new_weeks: u16 = 13,           // NEW for this long after reaching the shelf
+  dead_weeks: u16 = 26,          // DEAD after this long on the shelf with no sale
+  margin: Share = 2,             // points by which a percentage has to clear a boundary
+  margin_weeks: u16 = 1,         // the same, for the boundaries in weeks
 }
   where a_share <= b_share, "the A share is above the B share",
     x_variation <= y_variation, "the X variation is above the Y variation",
     // Otherwise no sale could ever bring a dead product back.
     margin_weeks < dead_weeks, "the margin in weeks has to be less than the weeks until dead"
+
+pub Policy is cli.Cli
 
 // Percentages are compared in hundredths of a point, just as they're printed.
 pub fn Policy.importance_scale(self) -> Scale {

@@ -1,0 +1,2 @@
+product,week
+PANTALLA-43,2026-11-16

@@ -1,0 +1,2 @@
+old_code,new_code
+CAFE-200G,CAFE-180G
