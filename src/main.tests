@@ -4,7 +4,7 @@ import server/scenarios { CommandResult, run_command, write_file }
 
 const sales = """
   warehouse,product,week,units,days_in_stock
-  MTY,=rice,2026-12-28,19,7
+  MTY,0750100000017,2026-12-28,19,7
   MTY,beans,2026-12-28,81,7
   GDL,salt,2026-12-28,0,0
   GDL,old beans,2026-12-28,6,3
@@ -13,7 +13,7 @@ const sales = """
 fn with_tool(scene: fn()) {
   files: List<(Str, [u8])> = [
     ("sales", sales),
-    ("margins", "product,margin\nbeans,1\n=rice,1\n"),
+    ("margins", "product,margin\nbeans,1\n0750100000017,1\n"),
     ("links", "old_code,new_code\nold beans,beans\n"),
   ]
   scenarios.run(main, autostart: false, files: files, scene)
@@ -31,9 +31,9 @@ test "the report is in order of warehouse and rank" with scenarios {
     result = run_command(command)
     expect result.exit_code == 0 and result.stderr == ""
     expect classes_in(result.stdout)
-      == "GDL,beans,AZ, GDL,salt,UNRATED, MTY,beans,AZ, MTY,'=rice,BZ,"
+      == "GDL,beans,AZ, GDL,salt,UNRATED, MTY,beans,AZ, MTY,0750100000017,BZ,"
     expect csv.rows(result.stdout, ',')[4].join(",")
-      == "MTY,'=rice,BZ,,2,19.00,81.00,AZ,3.00,,,,,,,,189,"
+      == "MTY,0750100000017,BZ,,2,19.00,81.00,AZ,3.00,,,,,,,,189,"
         + "ranks 2, behind 81.00% of contribution | "
         + "too few ordinary weeks or sales to measure variation | judged on 7 days in stock"
   })
@@ -43,8 +43,8 @@ test "one run's report holds the next run's classes until they clear the margin"
   with_tool(() => {
     write_file("last", run_command(command).stdout)
     next = "{command} --previous last --a-share 82"
-    expect classes_in(run_command(next).stdout).ends_with("'=rice,BZ,BZ")
-    expect classes_in(run_command("{next} --margin 0.5").stdout).ends_with("'=rice,AZ,BZ")
+    expect classes_in(run_command(next).stdout).ends_with("0750100000017,BZ,BZ")
+    expect classes_in(run_command("{next} --margin 0.5").stdout).ends_with("0750100000017,AZ,BZ")
   })
 }
 

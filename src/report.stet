@@ -33,7 +33,8 @@ pub fn report(assessments: Map<Item, Assessment>) -> Text {
   var rows = assessments.map((item, assessment) => row_for(item, assessment))
   rows.sort_by(row => (row.warehouse[..], row.rank is none, row.rank else 0, row.product[..]))
 
-  var writer = csv.Writer.for_people(',', line_ending: :lf)
+  // `for_people` would put a ' before each barcode, which would then match nothing in other files.
+  var writer = csv.Writer.for_programs(',', line_ending: :lf)
   writer.write_header<Row>()
   for row in rows {
     writer.write_record(row) catch _ { panic("every field of a Row fits in a cell") }

@@ -34,8 +34,7 @@ fn rows<T: csv.Csv + Owned + Copy>(text: Str, optional: [Str] = []) -> List<T> {
 
 fn for_each_row<T: csv.Csv + Owned>(text: Str, optional: [Str], handle: fn(Int, T) fails TableError)
     fails TableError {
-  // The report marks a code that a spreadsheet would run, and the mark has to come off again.
-  options = csv.RecordOptions { allow_missing: optional, trim_cells: true, unescape_formulas: true }
+  options = csv.RecordOptions { allow_missing: optional, trim_cells: true }
   var reader = csv.named_reader(text, ',') catch e { fail TableError { message: "{e}" } }
   reader.rename_columns(name => name.trim().lower_ascii()) catch e {
     fail TableError { message: "{e}" }
