@@ -32,12 +32,7 @@ pub data Demand {
 
 // `shelves` has no week after `last_week`.
 pub fn measure(shelves: Map<Week, Shelf>, promoted: Set<Week>, last_week: Week) -> Demand {
-  // A recent sale keeps the quiet time short.
-  claim every week, shelf in shelves {
-    if shelf.units > 0 and week <= last_week {
-      result.has_sold and result.quiet_days <= 7 * (last_week - week)
-    }
-  }
+  claim shows_sales(result, shelves, last_week)
 
   weeks = shelves.keys()
   year_start = last_week + 1 - weeks_in_year
@@ -55,6 +50,15 @@ pub fn measure(shelves: Map<Week, Shelf>, promoted: Set<Week>, last_week: Week) 
   }
 }
 
+// A sale in the last year shows in the measures, and keeps the quiet time short.
+pub spec fn shows_sales(demand: Demand, shelves: Map<Week, Shelf>, last_week: Week) -> Bool {
+  every week, shelf in shelves {
+    if shelf.units > 0 and 0 <= last_week - week < 52 {
+      demand.has_sold and demand.year.days > 0 and demand.quiet_days <= 7 * (last_week - week)
+    }
+  }
+}
+
 // Lists the weeks on the shelf from `first` to `last`, in order, apart from those in `left_out`.
 fn shelves_between(
   shelves: Map<Week, Shelf>,
@@ -62,8 +66,11 @@ fn shelves_between(
   last: Week,
   left_out: Set<Week>,
 ) -> List<Shelf> {
+  claim result.is_empty()
+    == every week, _ in shelves { week < first or week > last or left_out.has(week) }
+
   var found = List<Shelf>()
-  for week in first..=last {
+  for week in first..last + 1 {
     if shelves.get(week) is some(shelf) and not left_out.has(week) { found.push(shelf) }
   }
 

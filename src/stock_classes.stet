@@ -1,7 +1,7 @@
 // The library's main call. Add the weekly sales to a History, and pass it to `classify`.
 import ./classes { Class, Policy, Share }
 import ./decision { decide, status }
-import ./demand { Demand, measure }
+import ./demand { Demand, measure, shows_sales }
 import ./distances { Distances, distances_of }
 import ./facts { FactIndex, Facts }
 import ./history { History, Item, Record, Week }
@@ -51,11 +51,27 @@ pub fn classify(
     every _, assessment in result { follows_the_rules(assessment, policy) }
   }
 
+  // No product is dead if the history has a recent sale of it.
+  claim if succeeds {
+    every item, record in history.records {
+      every week, shelf in record.shelves {
+        if shelf.units > 0
+            and 0 <= history.last_week - week < min(52, policy.dead_weeks - policy.margin_weeks) {
+          result[item].class != :dead
+        }
+      }
+    }
+  }
+
   all_evidence = gather(history, FactIndex(facts, history.successors))
   rankings = rank_warehouses(all_evidence, policy)
 
   var assessments = Map<Item, Assessment>()
   for item, evidence in all_evidence {
+    invariant every done, assessment in assessments {
+      all_evidence.get(done) == assessment.evidence
+    }
+
     assessments[item] = assess(evidence, rankings[item.warehouse], policy)
   }
 
@@ -74,6 +90,13 @@ spec fn follows_the_rules(assessment: Assessment, policy: Policy) -> Bool {
 fn gather(history: History, index: FactIndex) -> Map<Item, Evidence> fails MarginError {
   claim if succeeds {
     every item: Item { result.has(item) == history.records.has(item) }
+  }
+
+  claim if succeeds {
+    every item, evidence in result {
+      evidence.previous == index.previous(item)
+        and shows_sales(evidence.demand, history.records[item].shelves, history.last_week)
+    }
   }
 
   var all_evidence = Map<Item, Evidence>(), unpriced = Set<Code>()
@@ -118,7 +141,7 @@ fn rank_warehouses(all_evidence: Map<Item, Evidence>, policy: Policy) -> Map<Cod
 }
 
 fn assess(evidence: Evidence, ranking: Ranking, policy: Policy) -> Assessment {
-  claim follows_the_rules(result, policy)
+  claim follows_the_rules(result, policy) and result.evidence == evidence
 
   place = ranking.place(evidence.contribution)
   class = decide(evidence.demand, place.share_ahead, evidence.previous else :unrated, policy)
