@@ -1,0 +1,40 @@
+#!/bin/sh
+# Runs the built program on 2,000 products in 8 warehouses for 104 weeks. Every product sells 10 a
+# day. Every second one changes its code, and every third is out of stock for 30 weeks.
+set -eu
+
+awk 'BEGIN {
+  split("31 28 31 30 31 30 31 31 30 31 30 31", month_days)
+  year = 2025; month = 1; day = 6
+  print "warehouse,product,week,units,days_in_stock"
+  for (week = 0; week < 104; week++) {
+    for (warehouse = 1; warehouse <= 8; warehouse++) {
+      for (product = 1; product <= 2000; product++) {
+        code = (product % 2 == 0 && week < 70 ? "old" : "") product
+        days = product % 3 == 0 && week >= 74 ? 0 : 1 + (product + week) % 7
+        printf "W%d,%s,%d-%02d-%02d,%d,%d\n", warehouse, code, year, month, day, 10 * days, days
+      }
+    }
+    day += 7
+    if (day > month_days[month]) { day -= month_days[month]; month++ }
+    if (month > 12) { month = 1; year++ }
+  }
+}' > sales.csv
+awk 'BEGIN { print "product,margin"; for (p = 1; p <= 2000; p++) print p "," p }' > margins.csv
+awk 'BEGIN { print "old_code,new_code"; for (p = 2; p <= 2000; p += 2) print "old" p "," p }' > links.csv
+
+"$PROGRAM" sales.csv margins.csv --through 2027-01-03 --replacements links.csv > report.csv
+
+# Product p has a margin of p pesos, so its class, rank and contribution are known.
+awk 'BEGIN {
+  total = 2000 * 2001 / 2
+  for (warehouse = 1; warehouse <= 8; warehouse++) {
+    ahead = 0
+    for (p = 2000; p >= 1; p--) {
+      class = 100 * ahead < 80 * total ? "AX" : 100 * ahead < 95 * total ? "BX" : "CX"
+      printf "W%d,%d,%s,,%d,%d.00\n", warehouse, p, class, 2001 - p, 70 * p
+      ahead += p
+    }
+  }
+}' > expected
+tail -n +2 report.csv | cut -d, -f1-6 | cmp expected -
