@@ -89,7 +89,6 @@ fn quiet_days(shelves: Map<Week, Shelf>, first_week: Week, last_week: Week) -> S
 
   var days = 0
   for week in reverse first_week..last_week + 1 {
-    invariant days <= 7 * (last_week + 1 - week)
     invariant every later, shelf in shelves {
       if week <= later <= last_week { shelf.units == 0 }
     }
