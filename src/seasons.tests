@@ -1,0 +1,99 @@
+// Runs the library week after week on one product, as the planners do, to see that its season
+// holds.
+import time
+import ./classes { Class }
+import ./facts { EarlierClass, Facts, Margin, Promotion }
+import ./history { History, Item, Sales }
+import ./stock_classes { Assessment, classify }
+import ./successors { Successors }
+
+// Weeks are numbered from the one that begins on this Monday.
+const start = time.Date { year: 2023, month: 1, day: 2 }
+
+fn day(week: Int) -> time.Date { time.Date.from_day_number(start.day_number() + 7 * week) }
+
+fn week(date: Str) -> Int {
+  ((time.Date.parse(date) else panic("that's a date")).day_number() - start.day_number()) / 7
+}
+
+// `units` has each week's sales. The shelf is full, apart from the `empty` weeks.
+data Product { units: List<Int>, promoted: List<Int> = [], empty: List<Int> = [] }
+
+fn Product.assessed(self, through: Int, previous: Class = :unrated) -> Assessment {
+  var history = History(day(through), Successors([]))
+  for at, units in @units {
+    is_empty = @empty.has(at)
+    history.add(Sales {
+      warehouse: "GDL",
+      product: "PALMA",
+      week: day(at),
+      units: if is_empty { 0 } else { u32(units) },
+      days_in_stock: if is_empty { 0 } else { 7 },
+    })
+  }
+
+  facts = Facts {
+    margins: [Margin { product: "PALMA", margin: 10 }],
+    promotions: @promoted.map(at => Promotion { product: "PALMA", week: day(at) }),
+    previous: [EarlierClass { warehouse: "GDL", product: "PALMA", class: previous }],
+  }
+
+  classify(history, facts)[Item { warehouse: "GDL", product: "PALMA" }]
+}
+
+fn Product.class(self, through: Int, previous: Class = :unrated) -> Text {
+  "{@assessed(through, previous).class}"
+}
+
+// The class in each week from `first` to `last`, when each run is given the report before it.
+fn Product.weekly_classes(self, first: Int, last: Int) -> List<Text> {
+  var classes = List<Text>(), previous: Class = :unrated
+  for through in first..=last {
+    previous = @assessed(through, previous).class
+    classes.push("{previous}")
+  }
+
+  classes
+}
+
+// The two weeks before each Easter from 2023 to 2026.
+const holy_weeks: List<Int> = ["2023-03-27", "2024-03-18", "2025-04-07", "2026-03-23"].flat_map(
+  date => List.filled_by(2, at => week(date) + at)
+)
+
+const last_run = week("2027-01-03")
+
+fn palma(peak_weeks: [Int] = holy_weeks, usual: Int = 0) -> Product {
+  Product {
+    units: List.filled_by(last_run + 1, at => if peak_weeks.has(at) { 500 } else { usual }),
+  }
+}
+
+test "Holy Week goods are seasonal in each week of December" {
+  through = each("2026-12-06", "2026-12-13", "2026-12-20", "2026-12-27", "2027-01-03")
+  expect palma().class(week(through)) == "AS"
+}
+
+test "Holy Week goods have 55 weeks, and the margin, until they're dead" {
+  found = palma().assessed(last_run)
+  expect found.evidence.contribution == 192.31 and found.evidence.demand.variation == 500.00
+  expect found.distances.days_until_dead == 119
+  expect palma().assessed(week("2025-04-06"), :rated(:a, :seasonal)).distances.days_until_dead == 21
+}
+
+test "Holy Week goods stay seasonal through two years of weekly runs" {
+  classes = palma().weekly_classes(week("2025-01-05"), last_run)
+  expect classes.size == 105 and classes.filter(class => not class.ends_with("S")) == []
+  expect palma(usual: 50).weekly_classes(week("2025-01-05"), last_run) == List.filled(105, "AS")
+}
+
+test "a peak that's ten weeks early, or comes once, or stops, doesn't keep a product alive" {
+  expect palma(holy_weeks[..6] + [week("2026-01-26"), week("2026-02-02")]).class(last_run) == "DEAD"
+  expect palma(holy_weeks[6..]).class(last_run) == "DEAD"
+  expect palma(holy_weeks[..6]).class(last_run, :rated(:a, :seasonal)) == "DEAD"
+}
+
+test "a promotion or an empty shelf at every Easter is no season" {
+  expect Product { ..palma(usual: 50), promoted: holy_weeks }.class(last_run) == "AX"
+  expect Product { ..palma(usual: 50), empty: holy_weeks }.class(last_run) == "AX"
+}
