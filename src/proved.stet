@@ -82,6 +82,24 @@ pub proof fn a_recent_seller_is_not_dead(
   claim decide(demand, share, previous, policy) != :dead
 }
 
+// A season may come three weeks late, so 54 quiet weeks don't show that it has stopped. A product
+// that's already dead has to clear the margin to come back.
+pub proof fn a_seasonal_product_is_not_dead_while_its_season_is_due(
+  demand: Demand,
+  share: Share,
+  previous: Class,
+  policy: Policy,
+) {
+  require demand.year.days > 0, demand.has_sold
+  require demand.quiet_days < 7 * (55 - if previous == :dead { policy.margin_weeks } else { 0 })
+  require match demand.season_score {
+    some(score) => score >= policy.season_score + policy.margin
+    none => previous.pattern() == :seasonal
+  }
+
+  claim decide(demand, share, previous, policy) != :dead
+}
+
 // The same measures never change a class twice.
 pub proof fn a_class_settles_at_once(
   demand: Demand,

@@ -97,3 +97,76 @@ test "a promotion or an empty shelf at every Easter is no season" {
   expect Product { ..palma(usual: 50), promoted: holy_weeks }.class(last_run) == "AX"
   expect Product { ..palma(usual: 50), empty: holy_weeks }.class(last_run) == "AX"
 }
+
+type WeekOfYear = Int where 0 <= it < 52
+type Shift = Int where -3 <= it <= 3
+type Width = Int where 1 <= it <= 13
+type Height = Int where 300 <= it <= 600
+type Usual = Int where 0 <= it <= 30
+
+// Four years of a clear season. Each peak has its own height, and comes up to three weeks earlier
+// or later than the one before.
+data Season {
+  first_start: WeekOfYear,
+  shifts: [Shift; 3],
+  width: Width,
+  heights: [Height; 4],
+  usual: Usual?,  // none if it sells nothing in the other weeks
+}
+
+fn Season.start(self, year: Int) -> Int { @first_start + 52 * year + @shifts[..year].sum() }
+
+// The history goes on for 60 weeks after the last peak.
+fn Season.product(self) -> Product {
+  var units = List<Int>.filled(@start(3) + @width + 60, @usual else 0)
+  for year, height in @heights {
+    for at in @start(year)..@start(year) + @width { units[at] = height }
+  }
+
+  Product { units }
+}
+
+// No earlier report is given, so the margin can't hide a week in which the season is lost.
+test "a clear season is S in every week, until the next peak is overdue" (season: Season) {
+  set_time_limit(120s)
+  product = season.product()
+  for through in max(76, season.start(1) + season.width)..season.start(3) + 55 {
+    expect (through, product.assessed(through).class.pattern()) == (through, :seasonal)
+  }
+}
+
+test "a season that stops is dead after 55 quiet weeks, as its report said" (drawn: Season) {
+  season = Season { ..drawn, usual: none }
+  product = season.product()
+  last_sale = season.start(3) + season.width - 1
+  for quiet_weeks in 45..=55 {
+    found = product.assessed(last_sale + quiet_weeks, :rated(:a, :seasonal))
+    expect (quiet_weeks, found.distances.days_until_dead) == (quiet_weeks, 7 * (56 - quiet_weeks))
+  }
+
+  expect product.class(last_sale + 56, :rated(:a, :seasonal)) == "DEAD"
+  expect product.class(last_sale + 54) == "CS" and product.class(last_sale + 55) == "DEAD"
+}
+
+type OutOfStep = Int where 10 <= it <= 18
+type AnyWidth = Int where 1 <= it <= 30
+
+test "peaks that are ten weeks or more out of step are never S" (
+  first_start: WeekOfYear,
+  by_weeks: OutOfStep,
+  is_late: Bool,
+  width: AnyWidth,
+  usual: Usual?,
+) {
+  set_time_limit(120s)
+  gap = if is_late { 52 + by_weeks } else { 52 - by_weeks }
+  product = Product {
+    units: List.filled_by(200, at => if (at + first_start) % gap < width {
+      500
+    } else {
+      usual else 0
+    }),
+  }
+
+  expect product.weekly_classes(76, 199).filter(class => class.ends_with("S")) == []
+}
