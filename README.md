@@ -26,7 +26,7 @@ Measures cover the 52 weeks that end with `--through`, and only the days with st
 | X, Y, Z | The second letter is the **variation** of weekly demand (standard deviation over mean), without promotion weeks: X under 50%, Y under 100%, and otherwise Z. |
 | S | In place of X, Y or Z, for a **season score** of 70 or more. That says how much of the rise and fall in sales came in the same four-week periods of both years. Trends, mild swings and stray sales score low. |
 | NEW | It has been fewer than 13 weeks since it first reached the shelf. |
-| DEAD | It has had 26 weeks on the shelf with no sale, or 52 if it's seasonal. |
+| DEAD | It has had 26 weeks on the shelf with no sale, or 55 if it's seasonal. |
 | UNRATED | It wasn't on the shelf all year, and has no earlier class to keep. |
 
 In the report, `share_next` is the class beyond the nearest boundary of `share_ahead`, and `share_distance` is how many points away that is, margin included. `variation` and `season_score` have the same pair. `days_until_dead` counts days on the shelf with no sale. A blank means that a measure is unknown or doesn't apply.

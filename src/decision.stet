@@ -2,7 +2,7 @@
 // earlier class is passed as :unrated.
 import ./boundaries { Boundary, Side }
 import ./classes { Class, Importance, Pattern, Percent, Policy, Share }
-import ./demand { Demand, weeks_in_year }
+import ./demand { Demand, longest_year }
 
 // Only the active products are ranked.
 pub type Status = absent | new | dead | active
@@ -35,9 +35,9 @@ fn is_new(demand: Demand, previous: Class, policy: Policy) -> Bool {
   }
 }
 
-// A seasonal product is expected to be quiet for most of a year.
+// A seasonal product is expected to be quiet until its next season, which may be late.
 pub fn quiet_boundary(is_seasonal: Bool, policy: Policy) -> Boundary {
-  weeks = if is_seasonal { max(policy.dead_weeks, weeks_in_year) } else { policy.dead_weeks }
+  weeks = if is_seasonal { max(policy.dead_weeks, longest_year) } else { policy.dead_weeks }
   Boundary { at: 7 * Int(weeks), margin: 7 * Int(policy.margin_weeks) }
 }
 

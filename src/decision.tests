@@ -62,10 +62,12 @@ test "a product is dead after 26 quiet weeks on the shelf" {
   expect class_of(quiet(175), "DEAD") == "DEAD" and class_of(quiet(174), "DEAD") == "AX"
 }
 
-test "a seasonal product has a year" {
-  expect class_of(Demand { ..quiet(363), season_score: 90.00 }, each("UNRATED", "AS")) == "AS"
+test "a seasonal product has 55 weeks" {
+  expect class_of(Demand { ..quiet(384), season_score: 90.00 }, each("UNRATED", "AS")) == "AS"
+  expect class_of(Demand { ..quiet(385), season_score: 90.00 }) == "DEAD"
   expect class_of(Demand { ..quiet(300), season_score: 90.00 }, "DEAD") == "AS"
-  expect class_of(Demand { ..quiet(371), season_score: none }, "AS") == "DEAD"
+  expect class_of(Demand { ..quiet(391), season_score: none }, "AS") == "AS"
+  expect class_of(Demand { ..quiet(392), season_score: none }, "AS") == "DEAD"
 }
 
 test "a short history doesn't revive a dead product" {

@@ -4,6 +4,9 @@ import ./history { Shelf, Week }
 
 pub const weeks_in_year = 52
 
+// A season may come back three weeks late, as Easter does.
+pub const longest_year = weeks_in_year + 3
+
 // Fewer ordinary weeks than this say too little about how steady demand is.
 const min_variation_weeks = 4
 

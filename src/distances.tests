@@ -20,12 +20,12 @@ test "each distance is to the nearer boundary, and includes the margin" {
   }
 }
 
-test "a seasonal product is measured against its season, and against a year" {
+test "a seasonal product is measured against its season, and against 55 weeks" {
   demand = Demand { ..seller, season_score: 75.00 }
   expect distances_of(demand, 81, :rated(:a, :seasonal), Policy {}) == Distances {
     share: Gap { next: :rated(:b, :seasonal), points: 1 },
     season: Gap { next: :rated(:a, :variable), points: 7 },
-    days_until_dead: 357,
+    days_until_dead: 378,
   }
 }
 

@@ -109,7 +109,7 @@ fn unranked_class(weeks: [Row], is_seasonal: Bool) -> Class? {
 
   last_sale = weeks.last_where(row => row.units > 0)?.week else -1
   quiet_days = weeks.filter(row => row.week > last_sale).sum(row => row.days)
-  if quiet_days >= if is_seasonal { 364 } else { 182 } { :dead } else { none }
+  if quiet_days >= if is_seasonal { 385 } else { 182 } { :dead } else { none }
 }
 
 // The season score is taken from the library, and has its own tests.
