@@ -4,17 +4,29 @@ import ./history { Shelf, Week }
 
 pub const weeks_in_year = 52
 
-// A season may come back three weeks late, as Easter does.
+// A season may come back three weeks early or late, as Easter does.
+const shortest_year = weeks_in_year - 3
 pub const longest_year = weeks_in_year + 3
+
+// A peak that's this many weeks early or late is no season.
+const out_of_step = 10
 
 // Fewer ordinary weeks than this say too little about how steady demand is.
 const min_variation_weeks = 4
 
-// The season test compares four-week periods, since holidays such as Easter move between weeks.
+// The season test compares four-week periods. One ends in every week, so that it makes no
+// difference where a peak falls among them.
 const period_weeks = 4
 
-// It needs over half of the year's 13 periods to have had a week's stock in both years.
-const min_periods = 7
+// It takes the periods of four quarters, which are long enough to hold a peak until the next.
+const quarter_weeks = 14
+const tested_weeks = 4 * quarter_weeks
+
+// It needs this many of the last 52 periods to have had a week's stock in both years.
+const min_periods = 25
+
+// A score this high shows a season even if the busiest weeks couldn't be compared.
+const clear_score = 70
 
 // Swings of this size, as a part of the mean, are too small to call a season.
 const mild_swing = 0.2
@@ -49,7 +61,7 @@ pub fn measure(shelves: Map<Week, Shelf>, promoted: Set<Week>, last_week: Week) 
     promoted_weeks: year.size - ordinary.size,
     has_sold: shelves.any((_, shelf) => shelf.units > 0),
     variation: variation(ordinary),
-    season_score: season_score(paired_periods(shelves, promoted, last_week)),
+    season_score: season_score(season_weeks(shelves, promoted, last_week)),
   }
 }
 
@@ -119,56 +131,124 @@ fn variation(shelves: [Shelf]) -> Percent? {
   percent((squares / F64(whole.days)).sqrt() / mean)
 }
 
-// Pairs each period of the last year with the same period of the year before.
-fn paired_periods(
-  shelves: Map<Week, Shelf>,
-  promoted: Set<Week>,
-  last_week: Week,
-) -> List<(Total, Total)> {
+// Lists the weeks that the season test may look at, latest first. One that's left out has no days.
+fn season_weeks(shelves: Map<Week, Shelf>, promoted: Set<Week>, last_week: Week) -> List<Total> {
   // Promotions are left out, so that a yearly one doesn't pass for a season. But a product that's
   // promoted all through its season would then have none, and could look dead between seasons.
   start = last_week + 1 - 2 * weeks_in_year
   all_units = total(shelves_between(shelves, start, last_week, Set())).units
   ordinary_units = total(shelves_between(shelves, start, last_week, promoted)).units
-  left_out = if 10 * ordinary_units <= all_units { Set<Week>() } else { promoted }
+  counts_promotions = 10 * ordinary_units <= all_units
 
-  var pairs = List<(Total, Total)>()
-  for first in start..start + weeks_in_year by period_weeks {
-    pairs.push((period(shelves, first, left_out), period(shelves, first + weeks_in_year, left_out)))
+  List.filled_by(tested_weeks + period_weeks - 1 + weeks_in_year + out_of_step, ago => {
+    week = Week(last_week - ago)
+    shelf = shelves.get(week) else return Total {}
+    if promoted.has(week) and not counts_promotions { return Total {} }
+    Total { units: shelf.units, days: shelf.days }
+  })
+}
+
+// A period and an earlier one, over the weeks that had stock both times.
+data Pair {
+  before: Total = Total {},
+  after: Total = Total {},
+  unpaired_units: Size = 0,  // sold in their other weeks
+}
+
+fn Pair.is_stocked(self) -> Bool { @before.days >= 7 and @after.days >= 7 }
+
+// Pairs each tested period with the one `gap` weeks before it, latest first.
+fn pairs_apart(weeks: [Total], gap: Int) -> List<Pair> {
+  List.filled_by(tested_weeks, latest => {
+    var pair = Pair {}
+    for ago in latest..latest + period_weeks {
+      if weeks[ago].days > 0 and weeks[ago + gap].days > 0 {
+        pair.before.add(weeks[ago + gap])
+        pair.after.add(weeks[ago])
+      } else {
+        pair.unpaired_units += weeks[ago].units + weeks[ago + gap].units
+      }
+    }
+
+    pair
+  })
+}
+
+// Says how much of the rise and fall in sales also came a year before, give or take three weeks,
+// from 0 to 100.
+fn season_score(weeks: [Total]) -> Percent? {
+  year = pairs_apart(weeks, weeks_in_year)[..weeks_in_year]
+  if year.count(pair => pair.is_stocked()) < min_periods { return none }
+
+  sold = Total { units: weeks.sum(week => week.units), days: weeks.sum(week => week.days) }
+  if sold.units == 0 { return 0 }
+
+  by_gap =
+    List.filled_by(longest_year + 1 - shortest_year, at => pairs_apart(weeks, shortest_year + at))
+  pairs = best_by_quarter(by_gap, sold.per_day()).filter(pair => pair.is_stocked())
+
+  // Broad peaks overlap even when they're out of step, but then they fit better at that gap.
+  in_step = correlation(pairs)
+  is_out_of_step = [-out_of_step, out_of_step].any(
+    shift => correlation(pairs_apart(weeks, weeks_in_year + shift)) > in_step
+  )
+  score = if is_out_of_step or in_step <= 0.0 { 0 } else { percent(in_step) }
+
+  // If one year's peak has nothing to be compared with, what's left can't show that there's no
+  // season.
+  busiest = pairs.map(pair => max(pair.before.units, pair.after.units)).max() else 0
+  is_peak_unpaired = by_gap.any(tried => tried.any(pair => pair.unpaired_units > busiest))
+  if is_peak_unpaired and score < clear_score { none } else { score }
+}
+
+// Takes each quarter's pairs from the gap that fits it best. One gap won't do for them all, since
+// the quarters can hold two years' peaks, or both Easter and Christmas.
+fn best_by_quarter(by_gap: [List<Pair>], mean: F64) -> List<Pair> {
+  var pairs = List<Pair>()
+  for first in 0..tested_weeks by quarter_weeks {
+    end = first + quarter_weeks
+    best =
+      by_gap.max_by(tried => swings(tried[first..end], mean).fit()) else panic("there are gaps")
+    pairs.extend(best[first..end])
   }
 
   pairs
 }
 
-fn period(shelves: Map<Week, Shelf>, first: Week, left_out: Set<Week>) -> Total {
-  total(shelves_between(shelves, first, first + period_weeks - 1, left_out))
+// Both years are measured from one mean, so steady growth or decline scores nothing.
+fn correlation(all_pairs: [Pair]) -> F64 {
+  pairs = all_pairs.filter(pair => pair.is_stocked())
+  rates = pairs.sum(pair => pair.before.per_day() + pair.after.per_day())
+  if rates == 0.0 { return 0.0 }
+
+  found = swings(pairs, rates / F64(2 * pairs.size))
+  found.repeated / (found.before * found.after).sqrt()
 }
 
-// Says how much of the rise and fall in sales came at the same time in both years, from 0 to 100.
-// Both years are measured from one mean, so steady growth or decline scores nothing.
-fn season_score(all_pairs: [(Total, Total)]) -> Percent? {
-  pairs = all_pairs.filter(((before, after)) => before.days >= 7 and after.days >= 7)
-  if pairs.size < min_periods { return none }
+// Squared distances from a mean: each year's own, and the part that both years had.
+data Swings { before: F64 = 0.0, after: F64 = 0.0, repeated: F64 = 0.0 }
 
-  // If the shelf was empty at one year's peak, what's left can't show that there's no season.
-  if peak_units(pairs) != peak_units(all_pairs) { return none }
-
-  var rates = 0.0
-  for (before, after) in pairs { rates += before.per_day() + after.per_day() }
-  if rates == 0.0 { return 0 }
-
-  mean = rates / F64(2 * pairs.size)
-  var repeated = 0.0, spread = 0.0
-  for (before, after) in pairs {
-    repeated += 2.0 * (before.per_day() - mean) * (after.per_day() - mean)
-    spread += before.spread_from(mean) + after.spread_from(mean)
+fn swings(pairs: [Pair], mean: F64) -> Swings {
+  var found = Swings {}
+  for pair in pairs {
+    if not pair.is_stocked() { continue }
+    found.before += pair.before.spread_from(mean)
+    found.after += pair.after.spread_from(mean)
+    found.repeated += (pair.before.per_day() - mean) * (pair.after.per_day() - mean)
   }
 
-  if repeated <= 0.0 { 0 } else { percent(repeated / spread) }
+  found
 }
 
-fn peak_units(pairs: [(Total, Total)]) -> Int? {
-  pairs.map(((before, after)) => max(before.units, after.units)).max()
+// Ranks the gaps for a quarter. It leaves out the later year's spread, or a gap would do well by
+// pairing that year's peak with an empty shelf.
+fn Swings.fit(self) -> F64 {
+  if @before == 0.0 { 0.0 } else { @repeated / @before.sqrt() }
+}
+
+fn Total.add(edit self, other: Total) {
+  @units += other.units
+  @days += other.days
 }
 
 fn Total.per_day(self) -> F64 { F64(@units) / F64(@days) }

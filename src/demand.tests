@@ -71,15 +71,23 @@ fn score(weeks: [(Int, Int)], promoted: [Week] = []) -> Percent {
 const peak_weeks: List<Week> = [44, 45, 46, 47, 48, 49, 50, 51, 96, 97, 98, 99, 100, 101, 102, 103]
 
 test "a peak that comes back scores high, even if it grows" {
-  // Per day, the mean is 4 and the variance is 22, so this is 22 / (22 + 0.8 * 0.8 + 4 / 28).
-  expect score(year_with_peak(14, 105) + year_with_peak(14, 105)) == 96.56
+  // Per day, the 52 periods have a mean of 3.625 and a variance of 16.453. The allowances are
+  // 0.725 * 0.725 for a mild swing, and 0.140 for chance.
+  expect score(year_with_peak(14, 105) + year_with_peak(14, 105)) == 96.11
   expect score(year_with_peak(10, 100) + year_with_peak(15, 150)) > 80
+  expect score(year_with_peak(0, 100) + year_with_peak(0, 300)) > 80
+  expect score(year_with_peak(0, 300) + year_with_peak(0, 100)) > 80
 }
 
 test "a peak that moves or doesn't come back scores nothing" {
   expect score(year_with_peak(10, 100) + year_with_peak(10, 100).reversed()) == 0
   expect score(year_with_peak(0, 100) + year_with_peak(0, 0)) == 0
   expect score(year_with_peak(0, 0) + year_with_peak(0, 0)) == 0
+}
+
+test "a broad swell that's ten weeks late scores nothing, though it overlaps the last" {
+  swell = List.filled(31, 500) + List.filled(31, 0)
+  expect score(full_weeks((swell + swell + swell + swell)[..each(124..186)])) == 0
 }
 
 test "a trend is no season" {
@@ -104,7 +112,7 @@ test "a yearly promotion is no season, unless it has nine tenths of the sales" {
   expect score(year_with_peak(10, 495) + year_with_peak(10, 495), peak_weeks) > 90
 }
 
-test "the season test needs seven periods with a week's stock in both years" {
+test "the season test needs 25 periods with a week's stock in both years" {
   expect measured(full_weeks(List.filled(76, 5))).season_score is none
   expect measured(full_weeks(List.filled(77, 5))).season_score == 0.00
 }
@@ -112,4 +120,21 @@ test "the season test needs seven periods with a week's stock in both years" {
 test "a peak that was missed for lack of stock leaves the season untested" {
   missed = full_weeks(List.filled(44, 0)) + List.filled(8, (0, 0))
   expect measured(year_with_peak(0, 100) + missed).season_score is none
+}
+
+test "a short peak that met an empty shelf leaves the season untested, whichever week it is" {
+  // Until week 124, the tested periods still hold the peak before it.
+  var weeks = full_weeks(List.filled(each(125..170), 50))
+  for at in [12, 13, 64, 65] { weeks[at] = (500, 7) }
+  for at in [118, 119] { weeks[at] = (0, 0) }
+  expect measured(weeks).season_score is none
+}
+
+test "what's left of a peak can show a season, if the shelf was empty for the rest" {
+  var weeks = full_weeks(List.filled(104, 0))
+  weeks[12] = (300, 7)
+  weeks[13] = (700, 7)
+  weeks[64] = (300, 7)
+  weeks[65] = (0, 0)
+  expect score(weeks) > 90
 }

@@ -98,6 +98,11 @@ test "a promotion or an empty shelf at every Easter is no season" {
   expect Product { ..palma(usual: 50), empty: holy_weeks }.class(last_run) == "AX"
 }
 
+test "goods for both Easter and Christmas are seasonal, though only one of the peaks moves" {
+  cod = palma(holy_weeks + [50, 51, 102, 103, 154, 155, 206, 207], usual: each(0, 50))
+  expect cod.weekly_classes(week("2025-01-05"), last_run) == List.filled(105, "AS")
+}
+
 type WeekOfYear = Int where 0 <= it < 52
 type Shift = Int where -3 <= it <= 3
 type Width = Int where 1 <= it <= 13
