@@ -61,7 +61,7 @@ pub fn measure(shelves: Map<Week, Shelf>, promoted: Set<Week>, last_week: Week) 
     promoted_weeks: year.size - ordinary.size,
     has_sold: shelves.any((_, shelf) => shelf.units > 0),
     variation: variation(ordinary),
-    season_score: season_score(season_weeks(shelves, promoted, last_week)),
+    season_score: season_score(season_weeks(shelves, promoted, season_end(shelves, last_week))),
   }
 }
 
@@ -129,6 +129,15 @@ fn variation(shelves: [Shelf]) -> Percent? {
   }
 
   percent((squares / F64(whole.days)).sqrt() / mean)
+}
+
+// The season test stops moving on half a year after the last sale, once it has two years to go on.
+// Otherwise a long season would look missed, and its product dead, before its 55 weeks were up.
+fn season_end(shelves: Map<Week, Shelf>, last_week: Week) -> Week {
+  weeks = shelves.keys()
+  first = weeks.min() else return last_week
+  last_sale = weeks.filter(week => shelves[week].units > 0).max() else return last_week
+  min(last_week, max(last_sale + weeks_in_year / 2, first + 2 * weeks_in_year - 1))
 }
 
 // Lists the weeks that the season test may look at, latest first. One that's left out has no days.
