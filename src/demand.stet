@@ -164,8 +164,6 @@ data Pair {
   unpaired_units: Size = 0,  // sold in their other weeks
 }
 
-fn Pair.is_stocked(self) -> Bool { @before.days >= 7 and @after.days >= 7 }
-
 // Pairs each tested period with the one `gap` weeks before it, latest first.
 fn pairs_apart(weeks: [Total], gap: Int) -> List<Pair> {
   List.filled_by(tested_weeks, latest => {
@@ -187,17 +185,22 @@ fn pairs_apart(weeks: [Total], gap: Int) -> List<Pair> {
 // from 0 to 100.
 fn season_score(weeks: [Total]) -> Percent? {
   year = pairs_apart(weeks, weeks_in_year)[..weeks_in_year]
-  if year.count(pair => pair.is_stocked()) < min_periods { return none }
+  if year.count(pair => pair.before.days >= 7 and pair.after.days >= 7) < min_periods {
+    return none
+  }
 
   sold = Total { units: weeks.sum(week => week.units), days: weeks.sum(week => week.days) }
   if sold.units == 0 { return 0 }
 
   by_gap =
     List.filled_by(longest_year + 1 - shortest_year, at => pairs_apart(weeks, shortest_year + at))
-  pairs = best_by_quarter(by_gap, sold.per_day()).filter(pair => pair.is_stocked())
+  pairs = best_by_quarter(by_gap, sold.per_day())
+
+  // The quarters can hold one year's peak at each end, and a year's worth from one end holds one.
+  in_step =
+    max(correlation(pairs.first_items(shortest_year)), correlation(pairs.last_items(shortest_year)))
 
   // Broad peaks overlap even when they're out of step, but then they fit better at that gap.
-  in_step = correlation(pairs)
   is_out_of_step = [-out_of_step, out_of_step].any(
     shift => correlation(pairs_apart(weeks, weeks_in_year + shift)) > in_step
   )
@@ -206,7 +209,9 @@ fn season_score(weeks: [Total]) -> Percent? {
   // If one year's peak has nothing to be compared with, what's left can't show that there's no
   // season.
   busiest = pairs.map(pair => max(pair.before.units, pair.after.units)).max() else 0
-  is_peak_unpaired = by_gap.any(tried => tried.any(pair => pair.unpaired_units > busiest))
+  is_peak_unpaired = by_gap.any(
+    tried => tried.any(pair => F64(pair.unpaired_units) > (1.0 + mild_swing) * F64(busiest))
+  )
   if is_peak_unpaired and score < clear_score { none } else { score }
 }
 
@@ -225,12 +230,15 @@ fn best_by_quarter(by_gap: [List<Pair>], mean: F64) -> List<Pair> {
 }
 
 // Both years are measured from one mean, so steady growth or decline scores nothing.
-fn correlation(all_pairs: [Pair]) -> F64 {
-  pairs = all_pairs.filter(pair => pair.is_stocked())
-  rates = pairs.sum(pair => pair.before.per_day() + pair.after.per_day())
-  if rates == 0.0 { return 0.0 }
+fn correlation(pairs: [Pair]) -> F64 {
+  var sold = Total {}
+  for pair in pairs {
+    sold.add(pair.before)
+    sold.add(pair.after)
+  }
 
-  found = swings(pairs, rates / F64(2 * pairs.size))
+  if sold.units == 0 { return 0.0 }
+  found = swings(pairs, sold.per_day())
   found.repeated / (found.before * found.after).sqrt()
 }
 
@@ -240,10 +248,9 @@ data Swings { before: F64 = 0.0, after: F64 = 0.0, repeated: F64 = 0.0 }
 fn swings(pairs: [Pair], mean: F64) -> Swings {
   var found = Swings {}
   for pair in pairs {
-    if not pair.is_stocked() { continue }
     found.before += pair.before.spread_from(mean)
     found.after += pair.after.spread_from(mean)
-    found.repeated += (pair.before.per_day() - mean) * (pair.after.per_day() - mean)
+    found.repeated += pair.before.excess(mean) * pair.after.excess(mean)
   }
 
   found
@@ -262,10 +269,14 @@ fn Total.add(edit self, other: Total) {
 
 fn Total.per_day(self) -> F64 { F64(@units) / F64(@days) }
 
-// The squared distance from the mean, with two allowances that keep a score low: one for a mild
+// The units sold beyond a daily mean. A rate would give a period with few days too much weight.
+fn Total.excess(self, mean: F64) -> F64 { F64(@units) - mean * F64(@days) }
+
+// The squared excess, with two allowances that keep a score low: one for a mild
 // swing, and one for the variance that chance alone gives to a count of sales.
 fn Total.spread_from(self, mean: F64) -> F64 {
-  (@per_day() - mean).powi(2) + (mild_swing * mean).powi(2) + mean / F64(@days)
+  expected = mean * F64(@days)
+  @excess(mean).powi(2) + (mild_swing * expected).powi(2) + expected
 }
 
 fn percent(ratio: F64) -> Percent {

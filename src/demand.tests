@@ -71,9 +71,9 @@ fn score(weeks: [(Int, Int)], promoted: [Week] = []) -> Percent {
 const peak_weeks: List<Week> = [44, 45, 46, 47, 48, 49, 50, 51, 96, 97, 98, 99, 100, 101, 102, 103]
 
 test "a peak that comes back scores high, even if it grows" {
-  // Per day, the 52 periods have a mean of 3.625 and a variance of 16.453. The allowances are
-  // 0.725 * 0.725 for a mild swing, and 0.140 for chance.
-  expect score(year_with_peak(14, 105) + year_with_peak(14, 105)) == 96.11
+  // The mean is 3.724 a day. The last 49 periods' squared excesses add up to 664,170, and the
+  // allowances to 21,316 for a mild swing and 5,110 for chance.
+  expect score(year_with_peak(14, 105) + year_with_peak(14, 105)) == 96.17
   expect score(year_with_peak(10, 100) + year_with_peak(15, 150)) > 80
   expect score(year_with_peak(0, 100) + year_with_peak(0, 300)) > 80
   expect score(year_with_peak(0, 300) + year_with_peak(0, 100)) > 80
@@ -137,4 +137,16 @@ test "what's left of a peak can show a season, if the shelf was empty for the re
   weeks[64] = (300, 7)
   weeks[65] = (0, 0)
   expect score(weeks) > 90
+}
+
+test "a peak at the very start of the history is found again" {
+  units = List.filled_by(each(77..111), week => if week % 52 is 1 | 2 { 300 } else { 0 })
+  expect score(full_weeks(units)) > 90
+}
+
+test "empty weeks leave the season tested, if the busiest weeks are only a mild swing" {
+  var weeks = full_weeks(List.filled(130, 50))
+  for at in 100..104 { weeks[at] = (0, 0) }
+  for at in 48..52 { weeks[at] = (55, 7) }
+  expect score(weeks) < 10
 }

@@ -98,6 +98,12 @@ test "a promotion or an empty shelf at every Easter is no season" {
   expect Product { ..palma(usual: 50), empty: holy_weeks }.class(last_run) == "AX"
 }
 
+test "a good year between two ordinary ones doesn't lose the season while it's under way" {
+  var product = palma()
+  for at in holy_weeks[2..4] { product.units[at] = 1500 }
+  expect product.weekly_classes(week("2025-01-05"), last_run).all(class => class.ends_with("S"))
+}
+
 test "goods for both Easter and Christmas are seasonal, though only one of the peaks moves" {
   cod = palma(holy_weeks + [50, 51, 102, 103, 154, 155, 206, 207], usual: each(0, 50))
   expect cod.weekly_classes(week("2025-01-05"), last_run) == List.filled(105, "AS")
@@ -135,7 +141,10 @@ fn Season.product(self) -> Product {
 test "a clear season is S in every week, until the next peak is overdue" (season: Season) {
   set_time_limit(120s)
   product = season.product()
-  for through in max(76, season.start(1) + season.width)..season.start(3) + 55 {
+
+  // It takes two peaks and 77 weeks of history, and a little more if the peaks are broad.
+  first = max(season.start(1) + season.width, 72 + max(season.width, 4))
+  for through in first..season.start(3) + 55 {
     expect (through, product.assessed(through).class.pattern()) == (through, :seasonal)
   }
 }
