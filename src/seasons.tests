@@ -104,6 +104,10 @@ test "a good year between two ordinary ones doesn't lose the season while it's u
   expect product.weekly_classes(week("2025-01-05"), last_run).all(class => class.ends_with("S"))
 }
 
+test "Holy Week goods that were promoted in just one year aren't dead" {
+  expect Product { ..palma(), promoted: holy_weeks[6..] }.class(last_run) == "AS"
+}
+
 test "goods for both Easter and Christmas are seasonal, though only one of the peaks moves" {
   cod = palma(holy_weeks + [50, 51, 102, 103, 154, 155, 206, 207], usual: each(0, 50))
   expect cod.weekly_classes(week("2025-01-05"), last_run) == List.filled(105, "AS")
@@ -160,6 +164,24 @@ test "a season that stops is dead after 55 quiet weeks, as its report said" (dra
 
   expect product.class(last_sale + 56, :rated(:a, :seasonal)) == "DEAD"
   expect product.class(last_sale + 54) == "CS" and product.class(last_sale + 55) == "DEAD"
+}
+
+test "a product that sells only in its season isn't dead, whichever years it was promoted in" (
+  drawn: Season,
+  is_promoted: [Bool; 4],
+) {
+  set_time_limit(120s)
+  season = Season { ..drawn, usual: none }
+  var product = season.product()
+  for year in 0..4 {
+    if is_promoted[year] {
+      product.promoted += List.filled_by(season.width, at => season.start(year) + at)
+    }
+  }
+
+  for through in max(76, season.start(1))..season.start(3) + 55 {
+    expect (through, product.class(through)) != (through, "DEAD")
+  }
 }
 
 type OutOfStep = Int where 10 <= it <= 18
