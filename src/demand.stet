@@ -61,7 +61,7 @@ pub fn measure(shelves: Map<Week, Shelf>, promoted: Set<Week>, last_week: Week) 
     promoted_weeks: year.size - ordinary.size,
     has_sold: shelves.any((_, shelf) => shelf.units > 0),
     variation: variation(ordinary),
-    season_score: season_score(season_weeks(shelves, promoted, season_end(shelves, last_week))),
+    season_score: season_score(season_weeks(shelves, promoted, last_week)),
   }
 }
 
@@ -131,30 +131,34 @@ fn variation(shelves: [Shelf]) -> Percent? {
   percent((squares / F64(whole.days)).sqrt() / mean)
 }
 
-// The season test stops moving on half a year after the last sale, once it has two years to go on.
-// Otherwise a long season would look missed, and its product dead, before its 55 weeks were up.
-fn season_end(shelves: Map<Week, Shelf>, last_week: Week) -> Week {
-  weeks = shelves.keys()
-  first = weeks.min() else return last_week
-  last_sale = weeks.filter(week => shelves[week].units > 0).max() else return last_week
-  min(last_week, max(last_sale + weeks_in_year / 2, first + 2 * weeks_in_year - 1))
-}
-
 // Lists the weeks that the season test may look at, latest first. One that's left out has no days.
 fn season_weeks(shelves: Map<Week, Shelf>, promoted: Set<Week>, last_week: Week) -> List<Total> {
+  // The test stands still from half a year after the last sale, once it has two years to go on.
+  // Otherwise a long season would look missed, and its product dead, before its 55 weeks were up.
+  weeks = shelves.keys()
+  last_sale = weeks.filter(week => shelves[week].units > 0).max() else last_week
+  year_end = min(last_week, last_sale + weeks_in_year / 2)
+  end = min(last_week, max(year_end, (weeks.min() else last_week) + 2 * weeks_in_year - 1))
+
   // Promotions are left out, so that a yearly one doesn't pass for a season. But a product that's
-  // promoted all through its season would then have none, and could look dead between seasons.
-  start = last_week + 1 - 2 * weeks_in_year
-  all_units = total(shelves_between(shelves, start, last_week, Set())).units
-  ordinary_units = total(shelves_between(shelves, start, last_week, promoted)).units
-  counts_promotions = 10 * ordinary_units <= all_units
+  // promoted all through either year's season would then have none, and could look dead.
+  counts_promotions = sells_on_promotion(shelves, promoted, year_end)
+    or sells_on_promotion(shelves, promoted, year_end - weeks_in_year)
 
   List.filled_by(tested_weeks + period_weeks - 1 + weeks_in_year + out_of_step, ago => {
-    week = Week(last_week - ago)
+    week = Week(end - ago)
     shelf = shelves.get(week) else return Total {}
     if promoted.has(week) and not counts_promotions { return Total {} }
     Total { units: shelf.units, days: shelf.days }
   })
+}
+
+// Says whether promotions had nine tenths of the sales in the year that ends with `last_week`.
+fn sells_on_promotion(shelves: Map<Week, Shelf>, promoted: Set<Week>, last_week: Week) -> Bool {
+  start = last_week + 1 - weeks_in_year
+  all_units = total(shelves_between(shelves, start, last_week, Set())).units
+  ordinary_units = total(shelves_between(shelves, start, last_week, promoted)).units
+  all_units > 0 and 10 * ordinary_units <= all_units
 }
 
 // A period and an earlier one, over the weeks that had stock both times.

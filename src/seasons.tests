@@ -106,6 +106,9 @@ test "a good year between two ordinary ones doesn't lose the season while it's u
 
 test "Holy Week goods that were promoted in just one year aren't dead" {
   expect Product { ..palma(), promoted: holy_weeks[6..] }.class(last_run) == "AS"
+
+  // Both of these peaks are in the history's first 52 weeks.
+  expect Product { ..palma([0, 51]), promoted: [0] }.class(103) == "CS"
 }
 
 test "goods for both Easter and Christmas are seasonal, though only one of the peaks moves" {
