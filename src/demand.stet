@@ -135,10 +135,11 @@ fn variation(shelves: [Shelf]) -> Percent? {
 fn season_weeks(shelves: Map<Week, Shelf>, promoted: Set<Week>, last_week: Week) -> List<Total> {
   // The test stands still from half a year after the last sale, once it has two years to go on.
   // Otherwise a long season would look missed, and its product dead, before its 55 weeks were up.
-  weeks = shelves.keys()
-  last_sale = weeks.filter(week => shelves[week].units > 0).max() else last_week
+  first_week = shelves.keys().min() else last_week
+  last_sale = shelves.filter_map((week, shelf) => if shelf.units > 0 { week } else { none }).max()
+    else last_week
   year_end = min(last_week, last_sale + weeks_in_year / 2)
-  end = min(last_week, max(year_end, (weeks.min() else last_week) + 2 * weeks_in_year - 1))
+  end = min(last_week, max(year_end, first_week + 2 * weeks_in_year - 1))
 
   // Promotions are left out, so that a yearly one doesn't pass for a season. But a product that's
   // promoted all through either year's season would then have none, and could look dead.
@@ -155,6 +156,8 @@ fn season_weeks(shelves: Map<Week, Shelf>, promoted: Set<Week>, last_week: Week)
 
 // Says whether promotions had nine tenths of the sales in the year that ends with `last_week`.
 fn sells_on_promotion(shelves: Map<Week, Shelf>, promoted: Set<Week>, last_week: Week) -> Bool {
+  if promoted.is_empty() { return false }
+
   start = last_week + 1 - weeks_in_year
   all_units = total(shelves_between(shelves, start, last_week, Set())).units
   ordinary_units = total(shelves_between(shelves, start, last_week, promoted)).units
@@ -188,27 +191,24 @@ fn pairs_apart(weeks: [Total], gap: Int) -> List<Pair> {
 // Says how much of the rise and fall in sales also came a year before, give or take three weeks,
 // from 0 to 100.
 fn season_score(weeks: [Total]) -> Percent? {
-  year = pairs_apart(weeks, weeks_in_year)[..weeks_in_year]
+  by_gap =
+    List.filled_by(longest_year + 1 - shortest_year, at => pairs_apart(weeks, shortest_year + at))
+  year = by_gap[weeks_in_year - shortest_year][..weeks_in_year]
   if year.count(pair => pair.before.days >= 7 and pair.after.days >= 7) < min_periods {
     return none
   }
 
   sold = Total { units: weeks.sum(week => week.units), days: weeks.sum(week => week.days) }
-  if sold.units == 0 { return 0 }
-
-  by_gap =
-    List.filled_by(longest_year + 1 - shortest_year, at => pairs_apart(weeks, shortest_year + at))
   pairs = best_by_quarter(by_gap, sold.per_day())
 
-  // The quarters can hold one year's peak at each end, and a year's worth from one end holds one.
+  // The quarters can have a peak at each end, so they're scored without one end or the other.
   in_step =
     max(correlation(pairs.first_items(shortest_year)), correlation(pairs.last_items(shortest_year)))
-
-  // Broad peaks overlap even when they're out of step, but then they fit better at that gap.
-  is_out_of_step = [-out_of_step, out_of_step].any(
-    shift => correlation(pairs_apart(weeks, weeks_in_year + shift)) > in_step
-  )
-  score = if is_out_of_step or in_step <= 0.0 { 0 } else { percent(in_step) }
+  score = if in_step <= 0.0 or fits_better_out_of_step(weeks, in_step) {
+    0
+  } else {
+    percent(in_step)
+  }
 
   // If one year's peak has nothing to be compared with, what's left can't show that there's no
   // season.
@@ -217,6 +217,12 @@ fn season_score(weeks: [Total]) -> Percent? {
     tried => tried.any(pair => F64(pair.unpaired_units) > (1.0 + mild_swing) * F64(busiest))
   )
   if is_peak_unpaired and score < clear_score { none } else { score }
+}
+
+// Broad peaks overlap even when they're out of step, so a good score alone doesn't rule that out.
+fn fits_better_out_of_step(weeks: [Total], in_step: F64) -> Bool {
+  gaps = [weeks_in_year - out_of_step, weeks_in_year + out_of_step]
+  gaps.any(gap => correlation(pairs_apart(weeks, gap)) > in_step)
 }
 
 // Takes each quarter's pairs from the gap that fits it best. One gap won't do for them all, since
@@ -276,8 +282,8 @@ fn Total.per_day(self) -> F64 { F64(@units) / F64(@days) }
 // The units sold beyond a daily mean. A rate would give a period with few days too much weight.
 fn Total.excess(self, mean: F64) -> F64 { F64(@units) - mean * F64(@days) }
 
-// The squared excess, with two allowances that keep a score low: one for a mild
-// swing, and one for the variance that chance alone gives to a count of sales.
+// The squared excess, with two allowances that keep a score low: one for a mild swing, and one for
+// the variance that chance alone gives to a count of sales.
 fn Total.spread_from(self, mean: F64) -> F64 {
   expected = mean * F64(@days)
   @excess(mean).powi(2) + (mild_swing * expected).powi(2) + expected

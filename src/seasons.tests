@@ -98,6 +98,16 @@ test "a promotion or an empty shelf at every Easter is no season" {
   expect Product { ..palma(usual: 50), empty: holy_weeks }.class(last_run) == "AX"
 }
 
+test "114 weeks of history find a late season, and 104 keep one that was found" {
+  for through in week("2025-01-05")..=last_run {
+    longer = Product { ..palma(), empty: List.filled_by(max(0, through + 1 - 114), at => at) }
+    shorter = Product { ..palma(), empty: List.filled_by(through + 1 - 104, at => at) }
+    expect (through, longer.assessed(through).class.pattern()) == (through, :seasonal)
+    expect (through, shorter.assessed(through, :rated(:a, :seasonal)).class.pattern())
+      == (through, :seasonal)
+  }
+}
+
 test "a good year between two ordinary ones doesn't lose the season while it's under way" {
   var product = palma()
   for at in holy_weeks[2..4] { product.units[at] = 1500 }
