@@ -1,9 +1,7 @@
 # Notes
 
 ## Open questions about the spec
-- **Is "the supplied margin" a margin around the class boundaries?** It's taken to be one, and not the profit margin. It has a size in percentage points, and one in weeks for the tests of new and dead stock.
-- **Should a product that's only stocked in its season be ranked as if it sold all year?** Today it is. Its empty weeks can't count as weeks without demand, and the data doesn't say which of them were planned.
-- **Do promotions earn less per unit?** There's one margin for a product, so promotion sales count toward contribution at that margin.
+- **Should a season that was missed for lack of stock stop the count toward DEAD?** Today it doesn't. The empty weeks aren't counted, but the weeks on the shelf around them are, so a product that had no stock one Easter reaches its 55 weeks before the next.
 
 ## Rules that must always hold
 1. Every stocked product has exactly one class in each warehouse.
@@ -13,8 +11,13 @@
 5. A product that has sold lately is never called dead.
 6. A product never ranks behind one that earns less, and products that earn the same rank the same.
 7. The distance to the next boundary is how far the measure really has to move.
+8. A product that sells well every Easter is never called dead while its next season is still due.
+9. A clear season doesn't come and go with the week in which the report is run.
 
 ## Other rules
+- "The supplied margin" is a buffer around the class boundaries, and not the profit margin.
+- A product that's only stocked in its season is ranked at its in-stock rate.
+- Promotion sales earn the ordinary margin.
 - A product is stocked in a warehouse if it has any row there up to `--through`. One that's only in the previous report is dropped.
 - Weeks run from Monday to Sunday, and the week that holds `--through` counts in full. Later rows are ignored.
 - A week with no row counts as an empty shelf, so a week with stock and no sales needs a row.
@@ -29,8 +32,10 @@
 - Products that are new, dead or off the shelf all year aren't ranked, and add nothing to the warehouse's total. A product that earns nothing or loses money has 100% ahead of it.
 - A product that wasn't on the shelf all year keeps its previous class.
 - Variation needs four ordinary weeks on the shelf, and a sale in one of them. Without that, a product keeps its X, Y or Z, or else is Z.
-- The season test needs seven of the 13 periods, and the busiest one, to have had seven days of stock in both years. Without that, a product is S only if it was before, so with one year of data, a seasonal product that stays on the shelf can be DEAD. Its reasons then say that the season wasn't tested.
-- The season test leaves out promotion weeks, unless they hold nine tenths of the product's sales.
+- The season test needs 25 of the last 52 four-week periods to have had seven days of stock in both years, counting only weeks that had stock in both.
+- A season score under 70 is left blank if weeks that couldn't be compared sold over a fifth more than the busiest period that could.
+- The season score stands still from 26 weeks after a product's last sale, once it has two years of history.
+- The season test leaves out promotion weeks, unless they hold nine tenths of the product's sales in either of the two years. That line has no margin.
 - A sale in a promotion week counts as a sign of life.
 - A product that has been rated or dead is never NEW again, and a DEAD one with no sale in the history stays DEAD.
 - A value that's exactly on a boundary belongs to the higher side of it. A jump over two boundaries has to clear the margin at each.

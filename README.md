@@ -18,18 +18,25 @@ Pass that report to the next run as `--previous classes.csv`, and send the new o
 To use the library, add `Sales` rows to a `History`, and pass it to `classify` in src/stock_classes.stet, as [example/library.stet](example/library.stet) does.
 
 ## The classes
-Measures cover the 52 weeks that end with `--through`, and only the days with stock. The season test needs two years.
+Measures cover the 52 weeks that end with `--through`, and only the days with stock.
 
 | Class | Meaning, with the default boundaries |
 |-|-|
 | A, B, C | Products are ranked by **contribution**, the margin earned in a full week on the shelf. A product is A while those ahead of it earn under 80% of the warehouse's total, B under 95%, and otherwise C. |
 | X, Y, Z | The second letter is the **variation** of weekly demand (standard deviation over mean), without promotion weeks: X under 50%, Y under 100%, and otherwise Z. |
-| S | In place of X, Y or Z, for a **season score** of 70 or more. That says how much of the rise and fall in sales came in the same four-week periods of both years. Trends, mild swings and stray sales score low. |
+| S | In place of X, Y or Z, for a **season score** of 70 or more. See [Seasons](#seasons). |
 | NEW | It has been fewer than 13 weeks since it first reached the shelf. |
 | DEAD | It has had 26 weeks on the shelf with no sale, or 55 if it's seasonal. |
 | UNRATED | It wasn't on the shelf all year, and has no earlier class to keep. |
 
 In the report, `share_next` is the class beyond the nearest boundary of `share_ahead`, and `share_distance` is how many points away that is, margin included. `variation` and `season_score` have the same pair. `days_until_dead` counts days on the shelf with no sale. A blank means that a measure is unknown or doesn't apply.
+
+## Seasons
+**The rule.** The season score says how much of the rise and fall in sales also came a year before, give or take three weeks, as Easter does. Sales are added up over every run of four weeks. Each quarter of the last 56 weeks is set beside the one from 49 to 55 weeks earlier that fits it best, and the score is how closely the two years agree. It's 0 if they agree better ten weeks out of step. Single peaks, trends, mild swings and stray sales score low. Empty weeks are left out, and so are promotions, unless they had nine tenths of a year's sales.
+
+**Its limit.** Sales can't always tell a season from luck. Two large orders that happen to be a year apart look like one, so a product that sells in a few lumps is sometimes S. A peak that moves by four to nine weeks may go either way, and so may one that's several times as high or as low as the last.
+
+**The history that it needs.** A product needs two peaks and at least 77 weeks, or a little more if its season is broad. Supply 114 weeks, which hold the last two Easters even when both are late, or three years for seasons that last over a month. With too little history, or no stock at one of the peaks, the score may be blank, and a product is then S only if it was before. So one that has had a single season can be DEAD before its second.
 
 ## What's proved
 These are about the library, for calls that return.
@@ -38,10 +45,11 @@ These are about the library, for calls that return.
 - A row's units are added once, to its week under the current code, and to nothing else. A second row for the same code and week is refused. An old code and its replacement always share a current code, since that's checked on every call.
 - Given a product's measures and previous class, its class changes only after a measure has cleared the margin. There's one exception: UNRATED has no boundaries to clear. Finding the previous class is only tested.
 - With the default boundaries, a product that sold in the last 25 weeks isn't DEAD. The same holds for any others, with `--dead-weeks` less `--margin-weeks`, up to a year.
+- A product with a sale in the history isn't DEAD in under 55 quiet weeks on the shelf, if its season score clears the margin, or is blank and it was S. For one that was already DEAD, take `--margin-weeks` off that. That a season gets such a score is only tested.
 - In one ranking, a larger contribution never has a worse rank or a larger share ahead of it.
 - For a rated or new product, a move of one measure that's shorter than its distance keeps the class, and one that just crosses that boundary changes it.
 
 ## What's only tested
-Contribution, variation, the share ahead, who is ranked, and the classes of a first run are compared with a slow model on made-up histories. The season score, the reasons, the CSV files and the command have example tests.
+Contribution, variation, the share ahead, who is ranked, and the classes of a first run are compared with a slow model on made-up histories. Made-up seasons of any date, up to 13 weeks long, are run in every week, to see that they stay S and die on the day that was given. Peaks that are out of step are run likewise, to see that they're never S. The season score's other cases, the reasons, the CSV files and the command have example tests.
 
-All the data is held in memory. 20,000 products in 8 warehouses over two years (17 million rows) took 18 seconds and 2.2 GB.
+All the data is held in memory. 20,000 products in 8 warehouses over two years (17 million rows) took 19 seconds and 2.1 GB.
