@@ -45,7 +45,7 @@ These are about the library, for calls that return.
 - A row's units are added once, to its week under the current code, and to nothing else. A second row for the same code and week is refused. An old code and its replacement always share a current code, since that's checked on every call.
 - Given a product's measures and previous class, its class changes only after a measure has cleared the margin. There's one exception: UNRATED has no boundaries to clear. Finding the previous class is only tested.
 - With the default boundaries, a product that sold in the last 25 weeks isn't DEAD. The same holds for any others, with `--dead-weeks` less `--margin-weeks`, up to a year.
-- A product with a sale in the history isn't DEAD in under 55 quiet weeks on the shelf, if its season score clears the margin, or is blank and it was S. For one that was already DEAD, take `--margin-weeks` off that. That a season gets such a score is only tested.
+- A product that has ever sold, and was on the shelf in the last year, isn't DEAD in under 55 quiet weeks if its season score clears the margin, or is blank and it was S. For one that was already DEAD, take `--margin-weeks` off that. Finding the score and counting the quiet weeks are only tested.
 - In one ranking, a larger contribution never has a worse rank or a larger share ahead of it.
 - For a rated or new product, a move of one measure that's shorter than its distance keeps the class, and one that just crosses that boundary changes it.
 
