@@ -42,32 +42,59 @@ pub fn Successors.new(links: [Replacement]) -> Successors fails LinkError {
     }
   }
 
-  next_codes = Map.of(links, link => (link.old_code, link.new_code))
-  var successors = Successors {}
-  for code, _ in next_codes {
-    successors.current_codes[code] = end_of_chain(next_codes, code)
-  }
-
-  // A code may have two links, as long as both lead to the same product.
-  for link in links {
-    if successors.current(link.old_code) != successors.current(link.new_code) {
-      fail :split(link.old_code)
+  // Chains are settled from their ends. A link waits until its new code has no links left, so those
+  // in a circle wait forever, even if it has a way out.
+  var successors = Successors {}, waiting = copy links
+  while not waiting.is_empty() {
+    invariant every link in waiting { links.has(link) }
+    invariant every link in links {
+      waiting.has(link) or (successors.follows(link) and not is_replaced(waiting, link.new_code))
     }
+
+    invariant every code, product in successors.current_codes {
+      is_replaced(links, code) and not is_replaced(links, product)
+    }
+
+    unsettled = Set.of(waiting.map(link => link.old_code))
+    prove every code: Code { unsettled.has(code) == is_replaced(waiting, code) }
+    ready = waiting.filter(link => not unsettled.has(link.new_code))
+    if ready.is_empty() { fail :circular(waiting[0].old_code) }
+
+    successors.settle(ready)
+    waiting.retain(link => unsettled.has(link.new_code))
   }
 
   successors
 }
 
-spec fn is_replaced(links: [Replacement], code: Code) -> Bool {
-  any link in links { link.old_code == code }
+// Gives each link's old code the current code of its new one.
+fn Successors.settle(edit self, ready: [Replacement]) fails LinkError {
+  proved require every link in ready { not is_replaced(ready, link.new_code) }
+
+  claim if succeeds {
+    every link in ready { @follows(link) }
+  }
+
+  claim every code, product in old @current_codes { @current_codes.get(code) == product }
+  claim every code, product in @current_codes {
+    (old @current_codes).get(code) == product or any link in ready {
+      link.old_code == code and (old self).current(link.new_code) == product
+    }
+  }
+
+  for link in ready {
+    // A code may have two links, as long as both lead to the same product.
+    product = @current(link.new_code)
+    if @current_codes.get_or_insert(link.old_code, product) != product {
+      fail :split(link.old_code)
+    }
+  }
 }
 
-fn end_of_chain(next_codes: Map<Code, Code>, start: Code) -> Code fails LinkError {
-  claim if succeeds { not next_codes.has(result) }
+spec fn Successors.follows(self, link: Replacement) -> Bool {
+  @current_codes.get(link.old_code) == @current(link.new_code)
+}
 
-  // A chain that takes more steps than there are links has used one of them twice.
-  var code = start
-  for _ in 0..=next_codes.size { code = next_codes.get(code) else return code }
-
-  fail :circular(start)
+spec fn is_replaced(links: [Replacement], code: Code) -> Bool {
+  any link in links { link.old_code == code }
 }
