@@ -42,6 +42,16 @@ pub fn Successors.new(links: [Replacement]) -> Successors fails LinkError {
     }
   }
 
+  // Each code's current one is at the end of its own links, so unlinked codes stay apart.
+  claim if succeeds {
+    every code: Code { leads_to(links, code, result.current(code)) }
+  }
+
+  // Every circle is refused, and nothing is refused but a circle or a code with two successors.
+  claim if has_circle(links) { fails }
+  claim if fails :circular(_) { has_circle(links) }
+  claim if fails :split(code) { has_two_successors(links, code) }
+
   // Chains are settled from their ends. A link waits until its new code has no links left, so those
   // in a circle wait forever, even if it has a way out.
   var successors = Successors {}, waiting = copy links
@@ -52,13 +62,24 @@ pub fn Successors.new(links: [Replacement]) -> Successors fails LinkError {
     }
 
     invariant every code, product in successors.current_codes {
-      is_replaced(links, code) and not is_replaced(links, product)
+      is_replaced(links, code) and ends_at(links, code, product)
+    }
+
+    invariant every circle: List<Replacement> {
+      if is_endless(circle, links) {
+        every link in circle { waiting.has(link) }
+      }
     }
 
     unsettled = Set.of(waiting.map(link => link.old_code))
     prove every code: Code { unsettled.has(code) == is_replaced(waiting, code) }
     ready = waiting.filter(link => not unsettled.has(link.new_code))
+    prove if ready.is_empty() { is_endless(waiting, links) }
     if ready.is_empty() { fail :circular(waiting[0].old_code) }
+
+    prove every link in ready {
+      ends_at(links, link.old_code, successors.current(link.new_code))
+    }
 
     successors.settle(ready)
     waiting.retain(link => unsettled.has(link.new_code))
@@ -82,6 +103,15 @@ fn Successors.settle(edit self, ready: [Replacement]) fails LinkError {
     }
   }
 
+  claim never fails :circular(_)
+  claim if fails :split(code) {
+    any link in ready {
+      link.old_code == code
+        and @current_codes.has(code)
+        and @current(code) != (old self).current(link.new_code)
+    }
+  }
+
   for link in ready {
     // A code may have two links, as long as both lead to the same product.
     product = @current(link.new_code)
@@ -97,4 +127,38 @@ spec fn Successors.follows(self, link: Replacement) -> Bool {
 
 spec fn is_replaced(links: [Replacement], code: Code) -> Bool {
   any link in links { link.old_code == code }
+}
+
+// True if `to` is `from`, or is reached from it by links: no group of codes that holds `from`, and
+// that no link leads out of, can be without `to`.
+spec fn leads_to(links: [Replacement], from: Code, to: Code) -> Bool {
+  every group: Set<Code> {
+    if group.has(from) and has_no_way_out(group, links) { group.has(to) }
+  }
+}
+
+spec fn has_no_way_out(group: Set<Code>, links: [Replacement]) -> Bool {
+  every link in links {
+    if group.has(link.old_code) { group.has(link.new_code) }
+  }
+}
+
+spec fn has_circle(links: [Replacement]) -> Bool {
+  any circle: List<Replacement> { is_endless(circle, links) }
+}
+
+// True if each of `chosen` leads to another of them, so that following them has to go round.
+spec fn is_endless(chosen: [Replacement], links: [Replacement]) -> Bool {
+  not chosen.is_empty()
+    and every link in chosen { links.has(link) and is_replaced(chosen, link.new_code) }
+}
+
+spec fn has_two_successors(links: [Replacement], code: Code) -> Bool {
+  any one: Code, other: Code {
+    one != other and ends_at(links, code, one) and ends_at(links, code, other)
+  }
+}
+
+spec fn ends_at(links: [Replacement], code: Code, end: Code) -> Bool {
+  leads_to(links, code, end) and not is_replaced(links, end)
 }
