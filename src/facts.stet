@@ -49,6 +49,12 @@ pub type FactIndex {
 }
 
 pub fn FactIndex.new(facts: Facts, successors: Successors) -> FactIndex fails Conflict {
+  claim if succeeds {
+    every item: Item {
+      is_previous(result.previous(item), item, facts.previous, successors)
+    }
+  }
+
   var index = FactIndex {}
   for row in facts.margins {
     scope = Scope { product: row.product, warehouse: row.warehouse }
@@ -60,7 +66,22 @@ pub fn FactIndex.new(facts: Facts, successors: Successors) -> FactIndex fails Co
     index.promotions.get_or_insert(scope, Set()).add(week_of(row.week))
   }
 
-  for row in facts.previous {
+  for at, row in facts.previous {
+    invariant every done in facts.previous[..at] {
+      index.own_classes.get(Item { warehouse: done.warehouse, product: done.product }) == done.class
+    }
+
+    invariant every item, _ in index.own_classes {
+      any done in facts.previous[..at] { done.is_for(item) }
+    }
+
+    invariant every item: Item {
+      match index.inherited_classes.get(item) {
+        some(class) => is_best_inherited(class, item, facts.previous[..at], successors)
+        none => every done in facts.previous[..at] { not done.passes_to(item, successors) }
+      }
+    }
+
     item = Item { warehouse: row.warehouse, product: row.product }
     if index.own_classes.get_or_insert(item, row.class) != row.class { fail :classes(item) }
 
@@ -74,7 +95,60 @@ pub fn FactIndex.new(facts: Facts, successors: Successors) -> FactIndex fails Co
   index
 }
 
+// A product's previous class is the one in its own row. If it has none, or was UNRATED, it's the
+// best in the rows of the codes that it replaced.
+pub spec fn is_previous(
+  found: Class?,
+  item: Item,
+  rows: [EarlierClass],
+  successors: Successors,
+) -> Bool {
+  if any row in rows { row.is_for(item) and row.class != :unrated } {
+    every row in rows {
+      if row.is_for(item) { found == row.class }
+    }
+  } else if any row in rows { row.passes_to(item, successors) } {
+    found is some(class) and is_best_inherited(class, item, rows, successors)
+  } else {
+    found == if any row in rows { row.is_for(item) } { some(Class.unrated) } else { none }
+  }
+}
+
+spec fn is_best_inherited(
+  class: Class,
+  item: Item,
+  rows: [EarlierClass],
+  successors: Successors,
+) -> Bool {
+  (any row in rows { row.passes_to(item, successors) and row.class == class })
+    and every row in rows {
+      if row.passes_to(item, successors) { standing(class) <= standing(row.class) }
+    }
+}
+
+spec fn EarlierClass.is_for(self, item: Item) -> Bool {
+  @warehouse == item.warehouse and @product == item.product
+}
+
+spec fn EarlierClass.passes_to(self, item: Item, successors: Successors) -> Bool {
+  @warehouse == item.warehouse
+    and @product != item.product
+    and successors.current(@product) == item.product
+}
+
+// The best class has the lowest number: AX, AY, AZ, AS, BX and so on.
+spec fn standing(class: Class) -> Int {
+  match class {
+    :rated(importance, pattern) => 4 * Int(importance) + Int(pattern)
+    :new => 12
+    :dead => 13
+    :unrated => 14
+  }
+}
+
 fn more_closely_managed(one: Class, other: Class) -> Class {
+  claim result == if standing(one) <= standing(other) { one } else { other }
+
   all_classes().first_where(class => class == one or class == other)
     else panic("every class is in the list")
 }

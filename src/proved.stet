@@ -3,70 +3,108 @@ import ./classes { Class, Percent, Policy, Share }
 import ./demand { Demand }
 import ./distances { Gap, distances_of }
 import ./decision { decide }
+import ./facts { EarlierClass, Facts }
+import ./history { History, Item }
+import ./stock_classes { classify }
 
-pub proof fn importance_changes_only_past_the_margin(
-  demand: Demand,
-  share: Share,
-  previous: Class,
+// Whatever else the report holds, a product that it gives a class keeps that class until a measure
+// has cleared the margin.
+pub proof fn a_supplied_class_changes_only_past_the_margin(
+  history: History,
+  facts: Facts,
   policy: Policy,
+  row: EarlierClass,
 ) {
-  spec class = decide(demand, share, previous, policy)
+  require facts.previous.has(row), row.class != :unrated
 
-  claim if previous is :rated(was, _) and class is :rated(now, _) {
-    (now == :a) == (share < policy.a_share + if was == :a { policy.margin } else { -policy.margin })
-        and (now == :c)
-          == (share >= policy.b_share + if was == :c { -policy.margin } else { policy.margin })
-      or demand.year.days == 0 and now == was
+  spec item = Item { warehouse: row.warehouse, product: row.product }
+
+  claim if classify(history, facts, policy) returns found and found.get(item) is some(now) {
+    clears_the_margin(
+      row.class,
+      now.class,
+      now.evidence.demand,
+      now.place?.share_ahead else 100,
+      policy,
+    )
+  }
+
+  prove every demand: Demand, share: Share {
+    clears_the_margin(row.class, decide(demand, share, row.class, policy), demand, share, policy)
+  } by {
+    a_class_changes_only_past_the_margin(demand, share, row.class, policy)
   }
 }
 
-pub proof fn pattern_changes_only_past_the_margin(
+pub proof fn a_class_changes_only_past_the_margin(
   demand: Demand,
   share: Share,
   previous: Class,
   policy: Policy,
 ) {
-  spec class = decide(demand, share, previous, policy)
+  claim clears_the_margin(previous, decide(demand, share, previous, policy), demand, share, policy)
+}
 
-  claim if previous is :rated(_, was) and class is :rated(_, now) and now != was {
-    if now == :seasonal {
-      demand.season_score is some(score) and score >= policy.season_score + policy.margin
-    } else if was == :seasonal {
-      demand.season_score is some(score) and score < policy.season_score - policy.margin
-    } else {
-      demand.variation is some(variation)
-        and (was != :steady or variation >= policy.x_variation + policy.margin)
-        and (now != :erratic or variation >= policy.y_variation + policy.margin)
-        and (was != :erratic or variation < policy.y_variation - policy.margin)
-        and (now != :steady or variation < policy.x_variation - policy.margin)
-    }
+spec fn clears_the_margin(
+  previous: Class,
+  class: Class,
+  demand: Demand,
+  share: Share,
+  policy: Policy,
+) -> Bool {
+  importance_clears(previous, class, demand, share, policy)
+    and pattern_clears(previous, class, demand, policy)
+    and new_and_dead_clear(previous, class, demand, policy)
+}
+
+spec fn importance_clears(
+  previous: Class,
+  class: Class,
+  demand: Demand,
+  share: Share,
+  policy: Policy,
+) -> Bool {
+  :rated(was, _) = previous else return true
+  :rated(now, _) = class else return true
+  (now == :a) == (share < policy.a_share + if was == :a { policy.margin } else { -policy.margin })
+      and (now == :c)
+        == (share >= policy.b_share + if was == :c { -policy.margin } else { policy.margin })
+    or demand.year.days == 0 and now == was
+}
+
+spec fn pattern_clears(previous: Class, class: Class, demand: Demand, policy: Policy) -> Bool {
+  :rated(_, was) = previous else return true
+  :rated(_, now) = class else return true
+  if now == was {
+    true
+  } else if now == :seasonal {
+    demand.season_score is some(score) and score >= policy.season_score + policy.margin
+  } else if was == :seasonal {
+    demand.season_score is some(score) and score < policy.season_score - policy.margin
+  } else {
+    demand.variation is some(variation)
+      and (was != :steady or variation >= policy.x_variation + policy.margin)
+      and (now != :erratic or variation >= policy.y_variation + policy.margin)
+      and (was != :erratic or variation < policy.y_variation - policy.margin)
+      and (now != :steady or variation < policy.x_variation - policy.margin)
   }
 }
 
-pub proof fn new_and_dead_change_only_past_the_margin(
-  demand: Demand,
-  share: Share,
-  previous: Class,
-  policy: Policy,
-) {
-  spec class = decide(demand, share, previous, policy)
-  spec margin_days = 7 * policy.margin_weeks
+spec fn new_and_dead_clear(previous: Class, class: Class, demand: Demand, policy: Policy) -> Bool {
+  if previous == class or previous == :unrated { return true }
+
+  margin_days = 7 * policy.margin_weeks
+  is_old = demand.age_days >= 7 * policy.new_weeks + margin_days
+  is_quiet = demand.quiet_days >= 7 * policy.dead_weeks + margin_days
+  is_revived = demand.has_sold
+    and (demand.quiet_days < 7 * policy.dead_weeks - margin_days
+      or (demand.season_score is some(score) and score >= policy.season_score + policy.margin))
 
   // A product that has a class never goes back to being new or unrated.
-  claim if class is :new | :unrated { previous == class or previous == :unrated }
-  claim if previous == :new and class != :new {
-    demand.age_days >= 7 * policy.new_weeks + margin_days
-  }
-
-  claim if class == :dead and previous is :new | :rated(_, _) {
-    demand.quiet_days >= 7 * policy.dead_weeks + margin_days
-  }
-
-  claim if previous == :dead and class != :dead {
-    demand.has_sold
-      and (demand.quiet_days < 7 * policy.dead_weeks - margin_days
-        or (demand.season_score is some(score) and score >= policy.season_score + policy.margin))
-  }
+  class is not :new | :unrated
+    and (previous != :new or is_old)
+    and (class != :dead or is_quiet)
+    and (previous != :dead or is_revived)
 }
 
 // Whatever its earlier class, a product on the shelf isn't dead soon after a sale.

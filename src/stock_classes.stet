@@ -3,7 +3,7 @@ import ./classes { Class, Policy, Share }
 import ./decision { decide, status }
 import ./demand { Demand, measure, shows_sales }
 import ./distances { Distances, distances_of }
-import ./facts { FactIndex, Facts }
+import ./facts { FactIndex, Facts, is_previous }
 import ./history { History, Item, Record, Week }
 import ./ranking { Pesos, Place, Ranking }
 import ./reasons { Reason, reasons_for }
@@ -49,6 +49,13 @@ pub fn classify(
 
   claim if succeeds {
     every _, assessment in result { follows_the_rules(assessment, policy) }
+  }
+
+  // The class that each product starts from is the one that was supplied for it.
+  claim if succeeds {
+    every item, assessment in result {
+      is_previous(assessment.evidence.previous, item, facts.previous, history.successors)
+    }
   }
 
   // No product is dead if the history has a recent sale of it.
