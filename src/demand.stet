@@ -1,6 +1,6 @@
 // Measures one product's demand in one warehouse, from the weeks when it was on the shelf.
 import ./classes { Percent }
-import ./history { Shelf, Week }
+import ./history { Shelf, Week, days_between, days_in, units_between, units_in }
 
 pub const weeks_in_year = 52
 
@@ -48,6 +48,7 @@ pub data Demand {
 // `shelves` has no week after `last_week`.
 pub fn measure(shelves: Map<Week, Shelf>, promoted: Set<Week>, last_week: Week) -> Demand {
   claim shows_sales(result, shelves, last_week)
+  claim counts_only_the_shelf(result, shelves, promoted, last_week)
 
   weeks = shelves.keys()
   year_start = last_week + 1 - weeks_in_year
@@ -74,6 +75,52 @@ pub spec fn shows_sales(demand: Demand, shelves: Map<Week, Shelf>, last_week: We
   }
 }
 
+// An empty week adds no days to the year or to the quiet time, and variation never sees it.
+pub spec fn counts_only_the_shelf(
+  demand: Demand,
+  shelves: Map<Week, Shelf>,
+  promoted: Set<Week>,
+  last_week: Week,
+) -> Bool {
+  demand.year.units == units_between(shelves, last_week - 51, last_week)
+    and demand.year.days == days_between(shelves, last_week - 51, last_week)
+    and is_quiet_time(demand.quiet_days, shelves, last_week)
+    and demand.variation == variation(stocked_weeks(shelves, last_week - 51, last_week, promoted))
+}
+
+// The quiet time is the days on the shelf since the last sale, or all of them if there was none.
+spec fn is_quiet_time(days: Int, shelves: Map<Week, Shelf>, last_week: Week) -> Bool {
+  any start: Int {
+    is_quiet_start(start, shelves, last_week) and days == days_between(shelves, start, last_week)
+  }
+}
+
+spec fn is_quiet_start(start: Int, shelves: Map<Week, Shelf>, last_week: Week) -> Bool {
+  (every week, shelf in shelves {
+    if start <= week <= last_week { shelf.units == 0 }
+  })
+    and (units_in(shelves, start - 1) > 0 and start - 1 <= last_week
+      or every week, _ in shelves { start <= week })
+}
+
+spec fn stocked_weeks(
+  shelves: Map<Week, Shelf>,
+  first: Int,
+  last: Int,
+  left_out: Set<Week>,
+) -> List<Shelf> {
+  decreases last + 1 - first
+  claim result.size <= max(0, last + 1 - first)
+
+  if last < first { return [] }
+  earlier = stocked_weeks(shelves, first, last - 1, left_out)
+  if Week.of(last) is some(week) and shelves.get(week) is some(shelf) and not left_out.has(week) {
+    earlier + [shelf]
+  } else {
+    earlier
+  }
+}
+
 // Lists the weeks on the shelf from `first` to `last`, in order, apart from those in `left_out`.
 fn shelves_between(
   shelves: Map<Week, Shelf>,
@@ -83,9 +130,20 @@ fn shelves_between(
 ) -> List<Shelf> {
   claim result.is_empty()
     == every week, _ in shelves { week < first or week > last or left_out.has(week) }
+  claim result == stocked_weeks(shelves, first, last, left_out)
+  claim if left_out.is_empty() {
+    result.sum(shelf => shelf.units) == units_between(shelves, first, last)
+      and result.sum(shelf => shelf.days) == days_between(shelves, first, last)
+  }
 
   var found = List<Shelf>()
   for week in first..last + 1 {
+    invariant found == stocked_weeks(shelves, first, week - 1, left_out)
+    invariant if left_out.is_empty() {
+      found.sum(shelf => shelf.units) == units_between(shelves, first, week - 1)
+        and found.sum(shelf => shelf.days) == days_between(shelves, first, week - 1)
+    }
+
     if shelves.get(week) is some(shelf) and not left_out.has(week) { found.push(shelf) }
   }
 
@@ -102,15 +160,25 @@ fn quiet_days(shelves: Map<Week, Shelf>, first_week: Week, last_week: Week) -> S
     if shelf.units > 0 and first_week <= week <= last_week { result <= 7 * (last_week - week) }
   }
 
+  claim if every week, _ in shelves { first_week <= week } {
+    is_quiet_time(result, shelves, last_week)
+  }
+
   var days = 0
   for week in reverse first_week..last_week + 1 {
+    invariant days == days_between(shelves, week, last_week)
     invariant every later, shelf in shelves {
       if week <= later <= last_week { shelf.units == 0 }
     }
 
     shelf = shelves.get(week) else continue
-    if shelf.units > 0 { break }
+    prove if shelf.units > 0 { is_quiet_start(week + 1, shelves, last_week) }
+    if shelf.units > 0 { return days }
     days += shelf.days
+  }
+
+  prove if every week, _ in shelves { first_week <= week } {
+    is_quiet_start(first_week, shelves, last_week)
   }
 
   days
@@ -133,6 +201,9 @@ fn variation(shelves: [Shelf]) -> Percent? {
 
 // Lists the weeks that the season test may look at, latest first. One that's left out has no days.
 fn season_weeks(shelves: Map<Week, Shelf>, promoted: Set<Week>, last_week: Week) -> List<Total> {
+  // Each week has its own sales and days or none, so an empty one is never given any days.
+  claim any latest: Int { are_weeks_until(latest, result, shelves) }
+
   // The test stands still from half a year after the last sale, once it has two years to go on.
   // Otherwise a long season would look missed, and its product dead, before its 55 weeks were up.
   first_week = shelves.keys().min() else last_week
@@ -146,12 +217,23 @@ fn season_weeks(shelves: Map<Week, Shelf>, promoted: Set<Week>, last_week: Week)
   counts_promotions = sells_on_promotion(shelves, promoted, year_end)
     or sells_on_promotion(shelves, promoted, year_end - weeks_in_year)
 
-  List.filled_by(tested_weeks + period_weeks - 1 + weeks_in_year + out_of_step, ago => {
+  weeks = List.filled_by(tested_weeks + period_weeks - 1 + weeks_in_year + out_of_step, ago => {
     week = Week(end - ago)
     shelf = shelves.get(week) else return Total {}
     if promoted.has(week) and not counts_promotions { return Total {} }
     Total { units: shelf.units, days: shelf.days }
   })
+
+  prove are_weeks_until(end, weeks, shelves)
+  weeks
+}
+
+spec fn are_weeks_until(latest: Int, weeks: [Total], shelves: Map<Week, Shelf>) -> Bool {
+  every ago, week in weeks {
+    week == Total {}
+      or (week.units == units_in(shelves, latest - ago)
+        and week.days == days_in(shelves, latest - ago))
+  }
 }
 
 // Says whether promotions had nine tenths of the sales in the year that ends with `last_week`.
@@ -173,19 +255,39 @@ data Pair {
 
 // Pairs each tested period with the one `gap` weeks before it, latest first.
 fn pairs_apart(weeks: [Total], gap: Int) -> List<Pair> {
-  List.filled_by(tested_weeks, latest => {
-    var pair = Pair {}
-    for ago in latest..latest + period_weeks {
-      if weeks[ago].days > 0 and weeks[ago + gap].days > 0 {
-        pair.before.add(weeks[ago + gap])
-        pair.after.add(weeks[ago])
-      } else {
-        pair.unpaired_units += weeks[ago].units + weeks[ago + gap].units
-      }
-    }
+  List.filled_by(tested_weeks, latest => pair_at(weeks, latest, gap))
+}
 
-    pair
-  })
+fn pair_at(weeks: [Total], latest: Int, gap: Int) -> Pair {
+  // A week is never compared with one that had no stock.
+  claim is_paired_total(result.after, weeks, latest, latest + period_weeks, gap)
+  claim is_paired_total(result.before, weeks, latest + gap, latest + gap + period_weeks, -gap)
+
+  var pair = Pair {}
+  for ago in latest..latest + period_weeks {
+    invariant is_paired_total(pair.after, weeks, latest, ago, gap)
+    invariant is_paired_total(pair.before, weeks, latest + gap, ago + gap, -gap)
+
+    if weeks[ago].days > 0 and weeks[ago + gap].days > 0 {
+      pair.before.add(weeks[ago + gap])
+      pair.after.add(weeks[ago])
+    } else {
+      pair.unpaired_units += weeks[ago].units + weeks[ago + gap].units
+    }
+  }
+
+  pair
+}
+
+spec fn is_paired_total(sold: Total, weeks: [Total], from: Int, to: Int, gap: Int) -> Bool {
+  sold.units == range_list(from, to).sum(ago => if_paired(weeks, ago, gap).units)
+    and sold.days == range_list(from, to).sum(ago => if_paired(weeks, ago, gap).days)
+}
+
+spec fn if_paired(weeks: [Total], ago: Int, gap: Int) -> Total {
+  week = weeks.get(ago) else return Total {}
+  other = weeks.get(ago + gap) else return Total {}
+  if week.days > 0 and other.days > 0 { week } else { Total {} }
 }
 
 // Says how much of the rise and fall in sales also came a year before, give or take three weeks,

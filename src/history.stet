@@ -20,6 +20,26 @@ pub data Item { warehouse: Code, product: Code }
 
 pub data Shelf { units: Size, days: Days } where days >= 1
 
+pub spec fn units_between(shelves: Map<Week, Shelf>, first: Int, last: Int) -> Int {
+  range_list(first, last + 1).sum(week => units_in(shelves, week))
+}
+
+pub spec fn days_between(shelves: Map<Week, Shelf>, first: Int, last: Int) -> Int {
+  range_list(first, last + 1).sum(week => days_in(shelves, week))
+}
+
+pub spec fn units_in(shelves: Map<Week, Shelf>, week: Int) -> Int {
+  shelf_in(shelves, week)?.units else 0
+}
+
+pub spec fn days_in(shelves: Map<Week, Shelf>, week: Int) -> Int {
+  shelf_in(shelves, week)?.days else 0
+}
+
+spec fn shelf_in(shelves: Map<Week, Shelf>, week: Int) -> Shelf? {
+  if -(1 << 31) <= week < 1 << 31 { shelves.get(Week(week)) } else { none }
+}
+
 pub type Record {
   pub readonly shelves: Map<Week, Shelf> = Map(),
   // The weeks that have been reported under each of the product's codes, even the empty ones.

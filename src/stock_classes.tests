@@ -1,3 +1,4 @@
+import random
 import time
 import ./facts { EarlierClass, Margin, Promotion }
 import ./history { Days, Sales }
@@ -60,6 +61,24 @@ test "a good seller keeps its class through 40 weeks of empty shelves" {
 
   // The same weeks with stock on the shelf are weeks without demand.
   expect classes(rows + run("a", 64, 103, 0)) == "a=DEAD b=AX"
+}
+
+test "a steady seller looks the same, however its shelf was emptied" (seed: u32, per_day: u8) {
+  var rng = random.new(seed), rows = List<Sales>()
+  daily_units = 1 + u32(per_day)
+  while rows.size < 104 {
+    days = if rng.below(2) == 0 { 0 } else { 1 + rng.below(7) }
+    last = min(103, rows.size + rng.below(40))
+    rows += run("a", rows.size, last, daily_units * u32(days), days)
+  }
+
+  found = classified(rows, a_was(:rated(:a, :steady)))[Item { warehouse: "GDL", product: "a" }]
+  demand = found.evidence.demand
+  expect found.class == :rated(:a, :steady) and demand.quiet_days == 0
+  expect (demand.variation else 0) == 0 and (demand.season_score else 0) == 0
+  if rows[52..].any(row => row.days_in_stock > 0) {
+    expect found.evidence.contribution.units == 700 * Int(daily_units)
+  }
 }
 
 test "a successor is neither new nor dead, and its old code has no class" {
