@@ -58,11 +58,77 @@ pub type History {
   pub readonly successors: Successors,
   pub readonly last_week: Week,
   pub readonly records: Map<Item, Record>,
+  // The rows that were accepted, up to the last week. Only claims use them, and they aren't stored.
+  pub readonly rows: ProofOnly<List<Sales>> = proof_only([]),
+}
+  // A product's units for the year are those of its rows, under any of its codes, each taken once.
+  claim every item: Item {
+    year_units(@records, item, @last_week) == units_sold(@rows, @successors, item, @last_week)
+  }
+
+  // A product is on the shelf for as many days as the best stocked of its rows for that week shows.
+  claim every row in @rows {
+    row.shelf_days() <= days_at(@records, row.item(@successors), week_of(row.week))
+  }
+  claim every item: Item, week: Week {
+    days_at(@records, item, week) == 0 or any row in @rows {
+      row.item(@successors) == item
+        and week_of(row.week) == week
+        and row.shelf_days() == days_at(@records, item, week)
+    }
+  }
+
+// What a product's rows sold in the 52 weeks that end with `last_week`.
+pub spec fn units_sold(rows: [Sales], successors: Successors, item: Item, last_week: Week) -> Int {
+  rows.sum(row => if row.item(successors) == item and 0 <= last_week - week_of(row.week) < 52 {
+    Int(row.units)
+  } else {
+    0
+  })
+}
+
+spec fn Sales.item(self, successors: Successors) -> Item {
+  Item { warehouse: @warehouse, product: successors.current(@product) }
+}
+
+spec fn Sales.shelf_days(self) -> Int {
+  if @units > 0 { max(@days_in_stock, 1) } else { @days_in_stock }
+}
+
+spec fn year_units(records: Map<Item, Record>, item: Item, last_week: Week) -> Int {
+  if records.get(item) is some(record) {
+    units_between(record.shelves, last_week - 51, last_week)
+  } else {
+    0
+  }
+}
+
+spec fn days_at(records: Map<Item, Record>, item: Item, week: Week) -> Int {
+  if records.get(item) is some(record) { days_in(record.shelves, week) } else { 0 }
+}
+
+// A change to one week's units changes a total by just as much, if that week is in it.
+proof fn one_week_changes(
+  before: Map<Week, Shelf>,
+  after: Map<Week, Shelf>,
+  week: Week,
+  first: Int,
+  last: Int,
+) {
+  require every other: Week { other == week or after.get(other) == before.get(other) }
+  decreases last + 1 - first
+
+  claim units_between(after, first, last)
+    == units_between(before, first, last)
+      + if first <= week <= last { units_in(after, week) - units_in(before, week) } else { 0 }
+
+  if first <= last { one_week_changes(before, after, week, first, last - 1) }
 }
 
 // Starts a history that ends with the week that holds `through`.
 pub fn History.new(through: time.Date, take successors: Successors) -> History {
-  claim result.records.is_empty()
+  claim result.records.is_empty() and result.rows.is_empty()
+  claim result.last_week == week_of(through) and identical(result.successors, old successors)
 
   History { successors, last_week: week_of(through), records: Map() }
 }
@@ -79,7 +145,8 @@ pub fn History.add(edit self, sales: Sales) fails RepeatedWeek {
   spec is_in_time = sales_week <= old @last_week
   spec is_counted = succeeds and is_in_time
 
-  claim identical(self, History { ..old self, records: @records })
+  claim identical(self, History { ..old self, records: @records, rows: @rows })
+  claim @rows == if is_counted { old @rows + [sales] } else { old @rows }
 
   // A row is refused exactly when its code already has one for that week.
   claim fails == (is_in_time and (old self).has_row(target, sales.product, sales_week))
@@ -109,8 +176,18 @@ pub fn History.add(edit self, sales: Sales) fails RepeatedWeek {
   if week > @last_week { return }
 
   item = @item(sales.warehouse, sales.product)
-  edit record = @records.get_or_insert(item, Record {})
-  edit weeks = record.reported.get_or_insert(sales.product, Set())
+  @records.get_or_insert(item, Record {}).add(sales, week, proof_only(@last_week))
+  @rows = proof_only(@rows + [sales])
+}
+
+fn Record.add(edit self, sales: Sales, week: Week, last_week: ProofOnly<Week>) fails RepeatedWeek {
+  claim units_between(@shelves, last_week - 51, last_week)
+      == units_between(old @shelves, last_week - 51, last_week)
+        + if succeeds and 0 <= last_week - week < 52 { Int(sales.units) } else { 0 } by {
+    one_week_changes(old @shelves, @shelves, week, last_week - 51, last_week)
+  }
+
+  edit weeks = @reported.get_or_insert(sales.product, Set())
   if weeks.has(week) { fail RepeatedWeek { sales } }
   weeks.add(week)
 
@@ -118,7 +195,7 @@ pub fn History.add(edit self, sales: Sales) fails RepeatedWeek {
 
   // A sale shows that there was stock for a day at least. When an old and a new code were both in
   // stock, their days may overlap, so only the larger number is sure to have had no empty day.
-  edit shelf = record.shelves.get_or_insert(week, Shelf { units: 0, days: 1 })
+  edit shelf = @shelves.get_or_insert(week, Shelf { units: 0, days: 1 })
   shelf = Shelf { units: shelf.units + sales.units, days: max(shelf.days, sales.days_in_stock) }
 }
 
