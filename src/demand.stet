@@ -82,6 +82,7 @@ pub spec fn counts_only_the_shelf(
   promoted: Set<Week>,
   last_week: Week,
 ) -> Bool {
+  opaque
   demand.year.units == units_between(shelves, last_week - 51, last_week)
     and demand.year.days == days_between(shelves, last_week - 51, last_week)
     and is_quiet_time(demand.quiet_days, shelves, last_week)

@@ -50,18 +50,37 @@ pub type FactIndex {
 
 pub fn FactIndex.new(facts: Facts, successors: Successors) -> FactIndex fails Conflict {
   claim if succeeds {
-    every item: Item {
-      is_previous(result.previous(item), item, facts.previous, successors)
-    }
+    every item: Item { result.answers_for(item, facts, successors) }
   }
 
+  claim if fails { has_conflict(facts) }
+
   var index = FactIndex {}
-  for row in facts.margins {
+  for at, row in facts.margins {
+    invariant every done in facts.margins[..at] {
+      index.margins.get(Scope { product: done.product, warehouse: done.warehouse }) == done.margin
+    }
+
+    invariant every scope, _ in index.margins {
+      any done in facts.margins[..at] {
+        done.product == scope.product and done.warehouse == scope.warehouse
+      }
+    }
+
     scope = Scope { product: row.product, warehouse: row.warehouse }
     if index.margins.get_or_insert(scope, row.margin) != row.margin { fail :margins(row.product) }
   }
 
-  for row in facts.promotions {
+  for at, row in facts.promotions {
+    invariant every scope: Scope, week: Week {
+      (index.promotions.get(scope) is some(weeks) and weeks.has(week))
+        == any done in facts.promotions[..at] {
+          successors.current(done.product) == scope.product
+            and done.warehouse == scope.warehouse
+            and week_of(done.week) == week
+        }
+    }
+
     scope = Scope { product: successors.current(row.product), warehouse: row.warehouse }
     index.promotions.get_or_insert(scope, Set()).add(week_of(row.week))
   }
@@ -93,6 +112,54 @@ pub fn FactIndex.new(facts: Facts, successors: Successors) -> FactIndex fails Co
   }
 
   index
+}
+
+// Whatever is looked up for this product is what the rows say of it.
+pub spec fn FactIndex.answers_for(self, item: Item, facts: Facts, successors: Successors) -> Bool {
+  opaque
+  is_margin(@margin(item), item, facts.margins)
+    and is_previous(@previous(item), item, facts.previous, successors)
+    and every week: Week {
+      @has_promotion(item, week) == is_promoted(week, item, facts.promotions, successors)
+    }
+}
+
+// One product has been given two margins for the same place, or two previous classes.
+spec fn has_conflict(facts: Facts) -> Bool {
+  (any one in facts.margins, other in facts.margins {
+    one.product == other.product and one.warehouse == other.warehouse and one.margin != other.margin
+  })
+    or any one in facts.previous, other in facts.previous {
+      one.product == other.product and one.warehouse == other.warehouse and one.class != other.class
+    }
+}
+
+// A product's margin is its current code's, for its own warehouse or else for all of them.
+pub spec fn is_margin(found: Pesos?, item: Item, rows: [Margin]) -> Bool {
+  if has_margin(rows, item.product, item.warehouse) {
+    every row in rows {
+      if row.product == item.product and row.warehouse == item.warehouse { found == row.margin }
+    }
+  } else if has_margin(rows, item.product, none) {
+    every row in rows {
+      if row.product == item.product and row.warehouse is none { found == row.margin }
+    }
+  } else {
+    found is none
+  }
+}
+
+spec fn has_margin(rows: [Margin], product: Code, warehouse: Code?) -> Bool {
+  any row in rows { row.product == product and row.warehouse == warehouse }
+}
+
+// A product was promoted whenever any of its codes was, in its warehouse or in all of them.
+pub spec fn is_promoted(week: Week, item: Item, rows: [Promotion], successors: Successors) -> Bool {
+  any row in rows {
+    successors.current(row.product) == item.product
+      and (row.warehouse is none or row.warehouse == item.warehouse)
+      and week_of(row.week) == week
+  }
 }
 
 // A product's previous class is the one in its own row. If it has none, or was UNRATED, it's the
@@ -159,12 +226,19 @@ pub fn FactIndex.margin(self, item: Item) -> Pesos? {
 }
 
 pub fn FactIndex.promoted_weeks(self, item: Item) -> Set<Week> {
+  claim every week: Week { result.has(week) == @has_promotion(item, week) }
+
   var weeks = Set<Week>()
   for scope in [Scope.local(item), Scope.everywhere(item)] {
     if @promotions.get(scope) is some(found) { weeks.add_all(found) }
   }
 
   weeks
+}
+
+spec fn FactIndex.has_promotion(self, item: Item, week: Week) -> Bool {
+  (@promotions.get(Scope.local(item)) is some(own) and own.has(week))
+    or (@promotions.get(Scope.everywhere(item)) is some(general) and general.has(week))
 }
 
 // A successor with no class of its own carries on from the codes that it replaced.

@@ -1,10 +1,10 @@
 // The library's main call. Add the weekly sales to a History, and pass it to `classify`.
 import ./classes { Class, Policy, Share }
 import ./decision { decide, status }
-import ./demand { Demand, measure, shows_sales }
+import ./demand { Demand, Total, counts_only_the_shelf, measure, shows_sales }
 import ./distances { Distances, distances_of }
-import ./facts { FactIndex, Facts, is_previous }
-import ./history { History, Item, Record, Week }
+import ./facts { Conflict, FactIndex, Facts, is_margin, is_previous, is_promoted }
+import ./history { History, Item, Record, Week, units_sold }
 import ./ranking { Pesos, Place, Ranking }
 import ./reasons { Reason, reasons_for }
 import ./successors { Code }
@@ -51,11 +51,9 @@ pub fn classify(
     every _, assessment in result { follows_the_rules(assessment, policy) }
   }
 
-  // The class that each product starts from is the one that was supplied for it.
+  // All that a product is judged on comes from what was supplied about it.
   claim if succeeds {
-    every item, assessment in result {
-      is_previous(assessment.evidence.previous, item, facts.previous, history.successors)
-    }
+    every item, assessment in result { is_evidence_for(assessment.evidence, item, history, facts) }
   }
 
   // No product is dead if the history has a recent sale of it.
@@ -70,7 +68,7 @@ pub fn classify(
     }
   }
 
-  all_evidence = gather(history, FactIndex(facts, history.successors))
+  all_evidence = gather(history, facts)
   rankings = rank_warehouses(all_evidence, policy)
 
   var assessments = Map<Item, Assessment>()
@@ -94,42 +92,104 @@ spec fn follows_the_rules(assessment: Assessment, policy: Policy) -> Bool {
     and assessment.distances == distances_of(evidence.demand, share, assessment.class, policy)
 }
 
-fn gather(history: History, index: FactIndex) -> Map<Item, Evidence> fails MarginError {
+pub spec fn is_evidence_for(
+  evidence: Evidence,
+  item: Item,
+  history: History,
+  facts: Facts,
+) -> Bool {
+  opaque
+  record = history.records.get(item) else return false
+  demand = evidence.demand
+
+  // Each row of the last year counts once, whichever of the product's codes it was under.
+  has_its_units =
+    demand.year.units == units_sold(history.rows, history.successors, item, history.last_week)
+  has_its_margin = any margin: Pesos? {
+    is_margin(margin, item, facts.margins)
+      and is_contribution(evidence.contribution, demand.year, margin)
+  }
+
+  has_its_weeks = any promoted: Set<Week> {
+    (every week: Week {
+      promoted.has(week) == is_promoted(week, item, facts.promotions, history.successors)
+    }) and counts_only_the_shelf(demand, record.shelves, promoted, history.last_week)
+  }
+
+  has_its_units
+    and has_its_margin
+    and has_its_weeks
+    and is_previous(evidence.previous, item, facts.previous, history.successors)
+}
+
+// The contribution is seven days' sales at this margin, to the nearest centavo.
+spec fn is_contribution(contribution: Pesos, year: Total, margin: Pesos?) -> Bool {
+  opaque
+  if year.units == 0 { return contribution == 0 }
+  per_unit = margin else return false
+  error = contribution.units * year.days - 7 * year.units * per_unit.units
+  year.days > 0 and -year.days <= 2 * error <= year.days
+}
+
+fn gather(history: History, facts: Facts) -> Map<Item, Evidence> fails Conflict | MarginError {
   claim if succeeds {
     every item: Item { result.has(item) == history.records.has(item) }
   }
 
   claim if succeeds {
     every item, evidence in result {
-      evidence.previous == index.previous(item)
+      is_evidence_for(evidence, item, history, facts)
         and shows_sales(evidence.demand, history.records[item].shelves, history.last_week)
     }
   }
 
+  index = FactIndex(facts, history.successors)
   var all_evidence = Map<Item, Evidence>(), unpriced = Set<Code>()
-  for item, record in history.records {
-    demand = measure(record.shelves, index.promoted_weeks(item), history.last_week)
-    var contribution: Pesos = 0
-    if demand.year.units > 0 {
-      if index.margin(item) is some(margin) {
-        contribution = margin.mul_div(7 * demand.year.units, demand.year.days, :half_up)
-          else fail :too_large(item.product)
-      } else {
-        unpriced.add(item.product)
-      }
+  for item, _ in history.records {
+    invariant every done, evidence in all_evidence {
+      unpriced.has(done.product) or is_evidence_for(evidence, done, history, facts)
     }
 
-    replaced_codes = record.reported.keys().filter(code => code != item.product).sorted()
-    all_evidence[item] = Evidence {
-      demand,
-      contribution,
-      previous: index.previous(item),
-      replaced_codes,
-    }
+    evidence = evidence_for(item, history, index, proof_only(facts))
+    if evidence.demand.year.units > 0 and index.margin(item) is none { unpriced.add(item.product) }
+    all_evidence[item] = evidence
   }
 
   if not unpriced.is_empty() { fail :missing(unpriced.keys().sorted()) }
   all_evidence
+}
+
+fn evidence_for(item: Item, history: History, index: FactIndex, facts: ProofOnly<Facts>) -> Evidence
+    fails MarginError {
+  proved require history.records.has(item), index.answers_for(item, facts, history.successors)
+
+  claim if succeeds {
+    shows_sales(result.demand, history.records[item].shelves, history.last_week)
+  }
+
+  claim if succeeds and (result.demand.year.units == 0 or index.margin(item) is not none) {
+    is_evidence_for(result, item, history, facts)
+  }
+
+  record = history.records[item]
+  demand = measure(record.shelves, index.promoted_weeks(item), history.last_week)
+  Evidence {
+    demand,
+    contribution: contribution_of(demand.year, index.margin(item))
+      else fail :too_large(item.product),
+    previous: index.previous(item),
+    replaced_codes: record.reported.keys().filter(code => code != item.product).sorted(),
+  }
+}
+
+// Returns none if it's too large to count. A product with no margin is refused by the caller.
+fn contribution_of(year: Total, margin: Pesos?) -> Pesos? {
+  claim if result is some(found) and (year.units == 0 or margin is not none) {
+    is_contribution(found, year, margin)
+  }
+
+  if year.units == 0 { return 0 }
+  (margin else 0).mul_div(7 * year.units, year.days, :half_up)
 }
 
 fn Evidence.is_ranked(self, policy: Policy) -> Bool {
