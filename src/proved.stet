@@ -107,6 +107,26 @@ spec fn new_and_dead_clear(previous: Class, class: Class, demand: Demand, policy
     and (previous != :dead or is_revived)
 }
 
+// In a warehouse's report, earning more never puts a product behind, and so ties share a place.
+pub proof fn no_product_ranks_behind_one_that_earns_less(
+  history: History,
+  facts: Facts,
+  policy: Policy,
+  one: Item,
+  other: Item,
+) {
+  require one.warehouse == other.warehouse
+
+  claim if classify(history, facts, policy) returns found
+      and found.get(one) is some(more)
+      and more.place is some(ahead)
+      and found.get(other) is some(less)
+      and less.place is some(behind)
+      and more.evidence.contribution >= less.evidence.contribution {
+    ahead.rank <= behind.rank and ahead.share_ahead <= behind.share_ahead
+  }
+}
+
 // Whatever its earlier class, a product on the shelf isn't dead soon after a sale.
 pub proof fn a_recent_seller_is_not_dead(
   demand: Demand,

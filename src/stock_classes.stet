@@ -5,7 +5,7 @@ import ./demand { Demand, Total, counts_only_the_shelf, measure, shows_sales }
 import ./distances { Distances, distances_of }
 import ./facts { Conflict, FactIndex, Facts, is_margin, is_previous, is_promoted }
 import ./history { History, Item, Record, Week, units_sold }
-import ./ranking { Pesos, Place, Ranking }
+import ./ranking { Pesos, Place, Ranking, is_place_among, order_is_ignored }
 import ./reasons { Reason, reasons_for }
 import ./successors { Code }
 
@@ -56,6 +56,8 @@ pub fn classify(
     every item, assessment in result { is_evidence_for(assessment.evidence, item, history, facts) }
   }
 
+  claim if succeeds { are_placed_by_warehouse(result, history.records.keys()) }
+
   // No product is dead if the history has a recent sale of it.
   claim if succeeds {
     every item, record in history.records {
@@ -68,28 +70,39 @@ pub fn classify(
     }
   }
 
-  all_evidence = gather(history, facts)
-  rankings = rank_warehouses(all_evidence, policy)
-
-  var assessments = Map<Item, Assessment>()
-  for item, evidence in all_evidence {
-    invariant every done, assessment in assessments {
-      all_evidence.get(done) == assessment.evidence
-    }
-
-    assessments[item] = assess(evidence, rankings[item.warehouse], policy)
-  }
-
-  assessments
+  assess_all(history.records.keys(), gather(history, facts), policy)
 }
 
 // The class and the distances come from the measures that are reported with them. The share makes
-// no difference to a product that isn't ranked.
+// no difference to a product that isn't ranked, and just the rated ones on the shelf are ranked.
 spec fn follows_the_rules(assessment: Assessment, policy: Policy) -> Bool {
   evidence = assessment.evidence
   share = assessment.place?.share_ahead else 100
   assessment.class == decide(evidence.demand, share, evidence.previous else :unrated, policy)
     and assessment.distances == distances_of(evidence.demand, share, assessment.class, policy)
+    and (assessment.place is not none)
+      == (assessment.class is :rated(_, _) and evidence.demand.year.days > 0)
+}
+
+// Each rank and share ahead is among the ranked products of that warehouse, and no others.
+pub spec fn are_placed_by_warehouse(assessments: Map<Item, Assessment>, items: [Item]) -> Bool {
+  opaque
+  every item, found in assessments {
+    found.is_placed_among(placed_in(item.warehouse, items, assessments))
+  }
+}
+
+spec fn Assessment.is_placed_among(self, rivals: [Int]) -> Bool {
+  if @place is some(place) { is_place_among(place, @evidence.contribution, rivals) } else { true }
+}
+
+// What each of a warehouse's products with a place earns, in centavos.
+spec fn placed_in(warehouse: Code, items: [Item], assessments: Map<Item, Assessment>) -> List<Int> {
+  last = items.last() else return []
+  earlier = placed_in(warehouse, items[..items.size - 1], assessments)
+  found = assessments.get(last) else return earlier
+  if last.warehouse != warehouse or found.place is none { return earlier }
+  earlier + [found.evidence.contribution.units]
 }
 
 pub spec fn is_evidence_for(
@@ -192,25 +205,86 @@ fn contribution_of(year: Total, margin: Pesos?) -> Pesos? {
   (margin else 0).mul_div(7 * year.units, year.days, :half_up)
 }
 
+fn assess_all(
+  items: [Item],
+  all_evidence: Map<Item, Evidence>,
+  policy: Policy,
+) -> Map<Item, Assessment> {
+  claim every item: Item { result.has(item) == all_evidence.has(item) }
+  claim every item, found in result {
+    all_evidence.get(item) == found.evidence and follows_the_rules(found, policy)
+  }
+
+  claim are_placed_by_warehouse(result, items)
+
+  rankings = rank_warehouses(items, all_evidence, policy)
+  var assessments = Map<Item, Assessment>()
+  for item, evidence in all_evidence {
+    invariant every done, found in assessments {
+      all_evidence.get(done) == found.evidence
+        and (found.place is not none) == found.evidence.is_ranked(policy)
+        and found.is_placed_among(ranked_in(done.warehouse, items, all_evidence, policy))
+    }
+
+    spec rivals = ranked_in(item.warehouse, items, all_evidence, policy)
+    assessments[item] = assess(evidence, rankings[item.warehouse], policy, proof_only(rivals))
+  }
+
+  prove every warehouse: Code {
+    placed_in(warehouse, items, assessments) == ranked_in(warehouse, items, all_evidence, policy)
+  } by {
+    the_ranked_are_placed(warehouse, items, all_evidence, assessments, policy)
+  }
+
+  assessments
+}
+
 fn Evidence.is_ranked(self, policy: Policy) -> Bool {
+  claim never panics
+
   status(@demand, @previous else :unrated, policy) == :active
 }
 
 // Every warehouse gets a ranking, even if none of its products is in it.
-fn rank_warehouses(all_evidence: Map<Item, Evidence>, policy: Policy) -> Map<Code, Ranking> {
+fn rank_warehouses(
+  items: [Item],
+  all_evidence: Map<Item, Evidence>,
+  policy: Policy,
+) -> Map<Code, Ranking> {
+  claim every warehouse, ranking in result {
+    ranking.holds(ranked_in(warehouse, items, all_evidence, policy))
+  }
+
   var by_warehouse = Map<Code, List<Pesos>>()
-  for item, evidence in all_evidence {
+  for at, item in items {
+    invariant every warehouse: Code {
+      (by_warehouse.get(warehouse) else []).map(amount => amount.units)
+        == ranked_in(warehouse, items[..at], all_evidence, policy)
+    }
+
+    evidence = all_evidence[item]
     edit contributions = by_warehouse.get_or_insert(item.warehouse, [])
     if evidence.is_ranked(policy) { contributions.push(evidence.contribution) }
   }
 
-  Map.of_pairs(by_warehouse.map((warehouse, contributions) => (warehouse, Ranking(contributions))))
+  var rankings = Map<Code, Ranking>()
+  for warehouse, contributions in by_warehouse { rankings[warehouse] = Ranking(contributions) }
+  rankings
 }
 
-fn assess(evidence: Evidence, ranking: Ranking, policy: Policy) -> Assessment {
+fn assess(
+  evidence: Evidence,
+  ranking: Ranking,
+  policy: Policy,
+  rivals: ProofOnly<List<Int>>,
+) -> Assessment {
+  proved require ranking.holds(rivals)
+
   claim follows_the_rules(result, policy) and result.evidence == evidence
+  claim (result.place is not none) == evidence.is_ranked(policy) and result.is_placed_among(rivals)
 
   place = ranking.place(evidence.contribution)
+  proof order_is_ignored(ranking, place, evidence.contribution, rivals)
   class = decide(evidence.demand, place.share_ahead, evidence.previous else :unrated, policy)
   Assessment {
     class,
@@ -218,5 +292,40 @@ fn assess(evidence: Evidence, ranking: Ranking, policy: Policy) -> Assessment {
     reasons: reasons_for(class, place, evidence, policy),
     distances: distances_of(evidence.demand, place.share_ahead, class, policy),
     evidence,
+  }
+}
+
+// The list that `placed_in` will give, before any product has its place.
+spec fn ranked_in(
+  warehouse: Code,
+  items: [Item],
+  all_evidence: Map<Item, Evidence>,
+  policy: Policy,
+) -> List<Int> {
+  last = items.last() else return []
+  earlier = ranked_in(warehouse, items[..items.size - 1], all_evidence, policy)
+  found = all_evidence.get(last) else return earlier
+  if last.warehouse != warehouse or not found.is_ranked(policy) { return earlier }
+  earlier + [found.contribution.units]
+}
+
+proof fn the_ranked_are_placed(
+  warehouse: Code,
+  items: [Item],
+  all_evidence: Map<Item, Evidence>,
+  assessments: Map<Item, Assessment>,
+  policy: Policy,
+) {
+  require every item: Item { assessments.has(item) == all_evidence.has(item) }
+  require every item, found in assessments {
+    all_evidence.get(item) == found.evidence
+      and (found.place is not none) == found.evidence.is_ranked(policy)
+  }
+
+  claim placed_in(warehouse, items, assessments)
+    == ranked_in(warehouse, items, all_evidence, policy)
+
+  if not items.is_empty() {
+    the_ranked_are_placed(warehouse, items[..items.size - 1], all_evidence, assessments, policy)
   }
 }
