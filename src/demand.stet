@@ -97,11 +97,15 @@ spec fn is_quiet_time(days: Int, shelves: Map<Week, Shelf>, last_week: Week) -> 
 }
 
 spec fn is_quiet_start(start: Int, shelves: Map<Week, Shelf>, last_week: Week) -> Bool {
-  (every week, shelf in shelves {
+  follows_a_sale = start - 1 <= last_week and units_in(shelves, start - 1) > 0
+  is_unsold_since(start, shelves, last_week)
+    and (follows_a_sale or every week, _ in shelves { start <= week })
+}
+
+pub spec fn is_unsold_since(start: Int, shelves: Map<Week, Shelf>, last_week: Week) -> Bool {
+  every week, shelf in shelves {
     if start <= week <= last_week { shelf.units == 0 }
-  })
-    and (units_in(shelves, start - 1) > 0 and start - 1 <= last_week
-      or every week, _ in shelves { start <= week })
+  }
 }
 
 spec fn stocked_weeks(

@@ -125,7 +125,7 @@ pub spec fn FactIndex.answers_for(self, item: Item, facts: Facts, successors: Su
 }
 
 // One product has been given two margins for the same place, or two previous classes.
-spec fn has_conflict(facts: Facts) -> Bool {
+pub spec fn has_conflict(facts: Facts) -> Bool {
   (any one in facts.margins, other in facts.margins {
     one.product == other.product and one.warehouse == other.warehouse and one.margin != other.margin
   })

@@ -1,10 +1,10 @@
 // What's proved about the choice of a class, in terms of the policy's own numbers.
 import ./classes { Class, Percent, Policy, Share }
-import ./demand { Demand }
+import ./demand { Demand, is_unsold_since }
 import ./distances { Gap, distances_of }
 import ./decision { decide }
 import ./facts { EarlierClass, Facts }
-import ./history { History, Item }
+import ./history { History, Item, days_between }
 import ./stock_classes { classify }
 
 // Whatever else the report holds, a product that it gives a class keeps that class until a measure
@@ -124,6 +124,25 @@ pub proof fn no_product_ranks_behind_one_that_earns_less(
       and less.place is some(behind)
       and more.evidence.contribution >= less.evidence.contribution {
     ahead.rank <= behind.rank and ahead.share_ahead <= behind.share_ahead
+  }
+}
+
+// However long its shelf was empty, a product only dies after its full time on the shelf, unsold.
+pub proof fn empty_weeks_never_make_a_product_dead(
+  history: History,
+  facts: Facts,
+  policy: Policy,
+  item: Item,
+) {
+  claim if classify(history, facts, policy) returns found
+      and found.get(item) is some(now)
+      and now.class == :dead
+      and now.evidence.previous != :dead
+      and history.records.get(item) is some(record) {
+    any start: Int {
+      is_unsold_since(start, record.shelves, history.last_week)
+        and days_between(record.shelves, start, history.last_week) >= 7 * policy.dead_weeks
+    }
   }
 }
 

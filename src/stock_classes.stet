@@ -3,7 +3,7 @@ import ./classes { Class, Policy, Share }
 import ./decision { decide, status }
 import ./demand { Demand, Total, counts_only_the_shelf, measure, shows_sales }
 import ./distances { Distances, distances_of }
-import ./facts { Conflict, FactIndex, Facts, is_margin, is_previous, is_promoted }
+import ./facts { Conflict, FactIndex, Facts, has_conflict, is_margin, is_previous, is_promoted }
 import ./history { History, Item, Record, Week, units_sold }
 import ./ranking { Pesos, Place, Ranking, is_place_among, order_is_ignored }
 import ./reasons { Reason, reasons_for }
@@ -68,6 +68,12 @@ pub fn classify(
         }
       }
     }
+  }
+
+  // A conflict or a missing margin is only reported if there is one.
+  claim if fails Conflict(_) { has_conflict(facts) }
+  claim if fails MarginError.missing(_) {
+    any item, _ in history.records { lacks_a_margin(item, history, facts) }
   }
 
   assess_all(history.records.keys(), gather(history, facts), policy)
@@ -144,6 +150,12 @@ spec fn is_contribution(contribution: Pesos, year: Total, margin: Pesos?) -> Boo
   year.days > 0 and -year.days <= 2 * error <= year.days
 }
 
+pub spec fn lacks_a_margin(item: Item, history: History, facts: Facts) -> Bool {
+  opaque
+  units_sold(history.rows, history.successors, item, history.last_week) > 0
+    and is_margin(none, item, facts.margins)
+}
+
 fn gather(history: History, facts: Facts) -> Map<Item, Evidence> fails Conflict | MarginError {
   claim if succeeds {
     every item: Item { result.has(item) == history.records.has(item) }
@@ -156,12 +168,20 @@ fn gather(history: History, facts: Facts) -> Map<Item, Evidence> fails Conflict 
     }
   }
 
+  claim if fails Conflict(_) { has_conflict(facts) }
+  claim if fails MarginError.missing(_) {
+    any item, _ in history.records { lacks_a_margin(item, history, facts) }
+  }
+
   index = FactIndex(facts, history.successors)
   var all_evidence = Map<Item, Evidence>(), unpriced = Set<Code>()
   for item, _ in history.records {
     invariant every done, evidence in all_evidence {
       unpriced.has(done.product) or is_evidence_for(evidence, done, history, facts)
     }
+
+    invariant unpriced.is_empty()
+      or any done, _ in history.records { lacks_a_margin(done, history, facts) }
 
     evidence = evidence_for(item, history, index, proof_only(facts))
     if evidence.demand.year.units > 0 and index.margin(item) is none { unpriced.add(item.product) }
@@ -183,6 +203,12 @@ fn evidence_for(item: Item, history: History, index: FactIndex, facts: ProofOnly
   claim if succeeds and (result.demand.year.units == 0 or index.margin(item) is not none) {
     is_evidence_for(result, item, history, facts)
   }
+
+  claim if succeeds and result.demand.year.units > 0 and index.margin(item) is none {
+    lacks_a_margin(item, history, facts)
+  }
+
+  claim if fails { fails :too_large(_) }
 
   record = history.records[item]
   demand = measure(record.shelves, index.promoted_weeks(item), history.last_week)
