@@ -1,10 +1,10 @@
 // Compares the library with a slow model on made-up histories. The model works on the raw rows.
 import random
 import time
-import ./classes { Class, Importance, Pattern }
+import ./classes { Class, Importance, Pattern, Percent, Policy, Share, Variation, all_classes }
 import ./facts { EarlierClass, Facts, Margin, Promotion }
 import ./history { History, Item, Sales }
-import ./ranking { Pesos }
+import ./ranking { Pesos, Place }
 import ./stock_classes { Assessment, classify }
 import ./successors { Code, Replacement, Successors }
 
@@ -50,7 +50,11 @@ fn make_world(seed: u32) -> World {
   World { rows, centavos, promoted_weeks: [rng.below(104), 52 + rng.below(52)] }
 }
 
-fn classified(world: World, previous: List<EarlierClass> = []) -> Map<Item, Assessment> {
+fn classified(
+  world: World,
+  previous: List<EarlierClass> = [],
+  policy: Policy = Policy {},
+) -> Map<Item, Assessment> {
   var history = History(day(last_week), Successors(links))
   for row in world.rows {
     history.add(Sales {
@@ -64,7 +68,7 @@ fn classified(world: World, previous: List<EarlierClass> = []) -> Map<Item, Asse
 
   margins = world.centavos.map((product, amount) => Margin { product, margin: Pesos.units(amount) })
   promotions = world.promoted_weeks.map(week => Promotion { product: "old", week: day(week) })
-  classify(history, Facts { margins, promotions, previous })
+  classify(history, Facts { margins, promotions, previous }, policy)
 }
 
 // The model. These are the weeks when an item was on the shelf, under any of its codes.
@@ -87,8 +91,8 @@ fn shelf_weeks(world: World, item: Item) -> List<Row> {
 
 fn last_year(weeks: [Row]) -> List<Row> { weeks.filter(row => row.week >= 52) }
 
-fn weekly_centavos(world: World, item: Item) -> Int {
-  year = last_year(shelf_weeks(world, item))
+fn weekly_centavos(world: World, item: Item, weeks: [Row]) -> Int {
+  year = last_year(weeks)
   if year.is_empty() { return 0 }
   earned = F64(7 * world.centavos[item.product] * year.sum(row => row.units))
   (earned / F64(year.sum(row => row.days))).round().to_int() else panic("it's small")
@@ -102,75 +106,182 @@ fn model_variation(weeks: [Row]) -> F64? {
   100.0 * (days.sum(sold => (sold - mean) * (sold - mean)) / F64(days.size)).sqrt() / mean
 }
 
+const best_first: List<Text> =
+  "AX AY AZ AS BX BY BZ BS CX CY CZ CS NEW DEAD UNRATED".words().map(word => "{word}")
+
+fn model_previous(report: [EarlierClass], item: Item) -> Class? {
+  rows = report.filter(
+    row => row.warehouse == item.warehouse and successor_of(row.product) == item.product
+  )
+  own = rows.first_where(row => row.product == item.product and row.class != :unrated)
+  (own else rows.min_by(row => best_first.find("{row.class}") else panic("that's a class")))?.class
+}
+
+// A product that was on one side of a boundary has to go past it by the margin to change sides.
+fn is_past(value: Int, boundary: Int, margin: Int, was_past: Bool?) -> Bool {
+  was = was_past else return value >= boundary
+  if was { boundary - value <= margin } else { value - boundary >= margin }
+}
+
+// Counts how many of two boundaries a percentage is past, given how many it was past before.
+fn boundaries_past(value: Int, lower: Percent, upper: Percent, policy: Policy, was: Int?) -> Int {
+  Int(is_past(value, lower.units, policy.margin.units, was.map(count => count >= 1)))
+    + Int(is_past(value, upper.units, policy.margin.units, was.map(count => count >= 2)))
+}
+
+fn is_seasonal(score: Percent?, previous: Class, policy: Policy) -> Bool {
+  was: Bool? = if previous is :new | :unrated { none } else { "{previous}".ends_with("S") }
+  known = score else return was == true
+  is_past(known.units, policy.season_score.units, policy.margin.units, was)
+}
+
 // Returns the class of an item that isn't ranked.
-fn unranked_class(weeks: [Row], is_seasonal: Bool) -> Class? {
-  if last_year(weeks).is_empty() { return :unrated }
-  if last_week - weeks[0].week < 12 { return :new }
+fn unranked_class(weeks: [Row], seasonal: Bool, previous: Class, policy: Policy) -> Class? {
+  if last_year(weeks).is_empty() { return previous }
+
+  age = last_week + 1 - weeks[0].week
+  if previous == :unrated and age < policy.new_weeks { return :new }
+  if previous == :new and age < Int(policy.new_weeks) + policy.margin_weeks { return :new }
 
   last_sale = weeks.last_where(row => row.units > 0)?.week else -1
+  if previous == :dead and last_sale == -1 { return :dead }
+
   quiet_days = weeks.filter(row => row.week > last_sale).sum(row => row.days)
-  if quiet_days >= if is_seasonal { 385 } else { 182 } { :dead } else { none }
+  allowed_weeks = max(Int(policy.dead_weeks), if seasonal { 55 } else { 0 })
+  was_dead: Bool? = if previous == :unrated { none } else { previous == :dead }
+  if is_past(quiet_days, 7 * allowed_weeks, 7 * Int(policy.margin_weeks), was_dead) {
+    :dead
+  } else {
+    none
+  }
 }
 
-// The season score is taken from the library, and has its own tests.
-fn is_seasonal(assessment: Assessment) -> Bool {
-  assessment.evidence.demand.season_score is some(score) and score >= 70
+fn model_steadiness(variation: Percent?, previous: Class, policy: Policy) -> Pattern {
+  patterns = [Pattern.steady, :variable, :erratic]
+  was = patterns.find_where(pattern => previous.pattern() == pattern)
+  known = variation else return patterns[was else 2]
+  patterns[boundaries_past(known.units, policy.x_variation, policy.y_variation, policy, was)]
 }
 
-test "the classes and measures match the model" (seed: u32) {
-  world = make_world(seed)
-  found = classified(world)
+// Returns the variation that was reported, if it's the model's to the nearest hundredth.
+fn checked_variation(world: World, item: Item, weeks: [Row], found: Assessment) -> Percent? {
+  ordinary = last_year(weeks).filter(row => not promoted_weeks(world, item).has(row.week))
+  variation = found.evidence.demand.variation
+  if model_variation(ordinary) is some(exact) {
+    expect variation is some(rounded) and (F64(rounded.units) - 100.0 * exact).abs() < 0.500001
+  } else {
+    expect variation is none
+  }
+
+  variation
+}
+
+fn promoted_weeks(world: World, item: Item) -> List<Int> {
+  if item.product == "a" { world.promoted_weeks } else { [] }
+}
+
+// A product that's ranked, with all that's known of it before it's compared with the others.
+data Contender { centavos: Int, previous: Class, pattern: Pattern }
+
+fn compare_with_model(world: World, report: List<EarlierClass>, policy: Policy) {
+  found = classified(world, report, policy)
   stocked = world.rows
     .filter(row => row.week <= last_week)
     .map(row => Item { warehouse: row.warehouse, product: successor_of(row.code) })
   expect Set.of(found.keys()) == Set.of(stocked)
 
-  var earnings = Map<Item, Int>()
+  var contenders = Map<Item, Contender>()
   for item, assessment in found {
-    expect assessment.evidence.contribution.units == weekly_centavos(world, item)
-    if unranked_class(shelf_weeks(world, item), is_seasonal(assessment)) is some(class) {
+    weeks = shelf_weeks(world, item)
+    centavos = weekly_centavos(world, item, weeks)
+    expect assessment.evidence.contribution.units == centavos
+    expect assessment.evidence.previous == model_previous(report, item)
+
+    previous = model_previous(report, item) else :unrated
+    variation = checked_variation(world, item, weeks, assessment)
+
+    // The season score is taken from the library, and has its own tests.
+    seasonal = is_seasonal(assessment.evidence.demand.season_score, previous, policy)
+    if unranked_class(weeks, seasonal, previous, policy) is some(class) {
       expect assessment.class == class and assessment.place is none
     } else {
-      earnings[item] = weekly_centavos(world, item)
-    }
-  }
-
-  for item, own in earnings {
-    rivals = earnings.filter_map(
-      (other, amount) => if other.warehouse == item.warehouse and amount > 0 {
-        amount
+      pattern = if seasonal {
+        Pattern.seasonal
       } else {
-        none
+        model_steadiness(variation, previous, policy)
       }
-    )
-    ahead = 100 * rivals.filter(amount => amount > own).sum()
-    importance: Importance = if ahead < 80 * rivals.sum() {
-      :a
-    } else if ahead < 95 * rivals.sum() {
-      :b
-    } else {
-      :c
-    }
 
-    ordinary = last_year(shelf_weeks(world, item))
-      .filter(row => item.product != "a" or not world.promoted_weeks.has(row.week))
-    variation = found[item].evidence.demand.variation
-    if model_variation(ordinary) is some(exact) {
-      // It's reported to the nearest hundredth.
-      expect variation is some(rounded) and (F64(rounded.units) - 100.0 * exact).abs() < 0.500001
-    } else {
-      expect variation is none
+      contenders[item] = Contender { centavos, previous, pattern }
     }
-
-    pattern: Pattern = match variation {
-      _ if is_seasonal(found[item]) => :seasonal
-      some(percent) if percent < 50 => :steady
-      some(percent) if percent < 100 => :variable
-      else => :erratic
-    }
-
-    expect found[item].class == :rated(importance, pattern)
   }
+
+  for item, own in contenders {
+    rivals = contenders.filter_map((other, rival) => if other.warehouse == item.warehouse {
+      rival.centavos
+    } else {
+      none
+    })
+
+    ahead = rivals.filter(amount => amount > own.centavos)
+    share = if own.centavos > 0 {
+      10_000 * ahead.sum() / rivals.sum(amount => max(amount, 0))
+    } else {
+      10_000
+    }
+
+    expect found[item].place == Place { rank: 1 + ahead.size, share_ahead: Share.units(share) }
+
+    was = own.previous.importance().map(importance => Int(importance))
+    importance = Importance.all[boundaries_past(share, policy.a_share, policy.b_share, policy, was)]
+    expect found[item].class == :rated(importance, own.pattern)
+  }
+}
+
+test "a first run's classes and measures match the model" (seed: u32) {
+  set_time_limit(120s)
+  compare_with_model(make_world(seed), [], Policy {})
+}
+
+// Most codes get a class, even those that have been replaced.
+fn make_report(edit rng: random.Rng) -> List<EarlierClass> {
+  var report = List<EarlierClass>()
+  for warehouse in warehouses {
+    for product in codes {
+      // The three classes that aren't rated come up twice as often as the others.
+      choices = all_classes() + [:new, :dead, :unrated]
+      class = choices.get(rng.below(choices.size + 4)) else continue
+      report.push(EarlierClass { warehouse, product, class })
+    }
+  }
+
+  rng.shuffle(edit report)
+  report
+}
+
+// The boundaries are where the made-up products are, and the margins wide enough to hold many.
+fn make_policy(edit rng: random.Rng) -> Policy {
+  a_share = rng.below(10_001)
+  x_variation = rng.below(10_000)
+  dead_weeks = 1 + rng.below(70)
+  Policy {
+    a_share: Share.units(a_share),
+    b_share: Share.units(a_share + rng.below(10_001 - a_share)),
+    x_variation: Variation.units(x_variation),
+    y_variation: Variation.units(x_variation + rng.below(15_000)),
+    season_score: Share.units(rng.below(10_001)),
+    new_weeks: u16(rng.below(60)),
+    dead_weeks: u16(dead_weeks),
+    margin: Share.units(rng.below(3000)),
+    margin_weeks: u16(rng.below(min(dead_weeks, 20))),
+  }
+}
+
+// A policy that Stet generates tends to have its boundaries at the ends of their ranges.
+test "a later run matches the model, whatever the policy" (seed: u32, extreme: Policy) {
+  set_time_limit(120s)
+  var rng = random.new(seed)
+  policy = if rng.below(4) == 0 { extreme } else { make_policy(edit rng) }
+  compare_with_model(make_world(u32(rng.below(1 << 32))), make_report(edit rng), policy)
 }
 
 test "neither the order of the rows nor the empty weeks make a difference" (seed: u32) {
