@@ -5,10 +5,11 @@ import ./classes { Class, Importance, Pattern, Percent, Policy, Share, Variation
 import ./facts { EarlierClass, Facts, Margin, Promotion }
 import ./history { History, Item, Sales }
 import ./ranking { Pesos, Place }
+import ./season_model { StockedWeek, model_score }
 import ./stock_classes { Assessment, classify }
 import ./successors { Code, Replacement, Successors }
 
-const last_week = 103
+const last_week = 155
 const warehouses: List<Code> = ["GDL", "MTY"]
 const codes: List<Code> = ["oldest", "old", "a", "b", "c", "d"]
 
@@ -31,9 +32,9 @@ fn make_world(seed: u32) -> World {
   var rng = random.new(seed), rows = List<Row>()
   for warehouse in warehouses {
     for code in codes {
-      first = max(0, rng.below(200) - 95)
-      last_sale = rng.below(200)
-      runs_out = rng.below(300)
+      first = max(0, rng.below(300) - 143)
+      last_sale = rng.below(300)
+      runs_out = rng.below(450)
       level = 1 + rng.below(20)
       is_seasonal = rng.below(4) == 0
       for week in first..=last_week + 1 {
@@ -47,7 +48,17 @@ fn make_world(seed: u32) -> World {
 
   var centavos = Map<Code, Int>()
   for code in codes { centavos[code] = rng.below(1000) - 50 }
-  World { rows, centavos, promoted_weeks: [rng.below(104), 52 + rng.below(52)] }
+
+  // A year may have most or all of its season promoted, as well as a stray week.
+  var promoted_weeks = List<Int>()
+  for year in 0..3 {
+    promoted_weeks.push(52 * year + rng.below(52))
+    if rng.below(3) == 0 {
+      promoted_weeks += List.filled_by(6 + rng.below(3), at => 52 * year + at)
+    }
+  }
+
+  World { rows, centavos, promoted_weeks }
 }
 
 fn classified(
@@ -72,26 +83,26 @@ fn classified(
 }
 
 // The model. These are the weeks when an item was on the shelf, under any of its codes.
-fn shelf_weeks(world: World, item: Item) -> List<Row> {
+fn shelf_weeks(world: World, item: Item) -> List<StockedWeek> {
   own = world.rows.filter(
     row => row.warehouse == item.warehouse and successor_of(row.code) == item.product
   )
-  var weeks = List<Row>()
+  var weeks = List<StockedWeek>()
   for week in 0..=last_week {
     rows = own.filter(row => row.week == week)
     units = rows.sum(row => row.units)
     days = rows.map(row => if row.units > 0 { max(row.days, 1) } else { row.days }).max() else 0
-    if days > 0 {
-      weeks.push(Row { warehouse: item.warehouse, code: item.product, week, units, days })
-    }
+    if days > 0 { weeks.push(StockedWeek { week, units, days }) }
   }
 
   weeks
 }
 
-fn last_year(weeks: [Row]) -> List<Row> { weeks.filter(row => row.week >= 52) }
+fn last_year(weeks: [StockedWeek]) -> List<StockedWeek> {
+  weeks.filter(row => row.week > last_week - 52)
+}
 
-fn weekly_centavos(world: World, item: Item, weeks: [Row]) -> Int {
+fn weekly_centavos(world: World, item: Item, weeks: [StockedWeek]) -> Int {
   year = last_year(weeks)
   if year.is_empty() { return 0 }
   earned = F64(7 * world.centavos[item.product] * year.sum(row => row.units))
@@ -99,7 +110,7 @@ fn weekly_centavos(world: World, item: Item, weeks: [Row]) -> Int {
 }
 
 // Spreads each week's sales over its days, and takes the variation of the days.
-fn model_variation(weeks: [Row]) -> F64? {
+fn model_variation(weeks: [StockedWeek]) -> F64? {
   if weeks.size < 4 or weeks.all(row => row.units == 0) { return none }
   days = weeks.flat_map(row => List.filled(row.days, F64(row.units) / F64(row.days)))
   mean = days.sum() / F64(days.size)
@@ -136,7 +147,7 @@ fn is_seasonal(score: Percent?, previous: Class, policy: Policy) -> Bool {
 }
 
 // Returns the class of an item that isn't ranked.
-fn unranked_class(weeks: [Row], seasonal: Bool, previous: Class, policy: Policy) -> Class? {
+fn unranked_class(weeks: [StockedWeek], seasonal: Bool, previous: Class, policy: Policy) -> Class? {
   if last_year(weeks).is_empty() { return previous }
 
   age = last_week + 1 - weeks[0].week
@@ -164,7 +175,12 @@ fn model_steadiness(variation: Percent?, previous: Class, policy: Policy) -> Pat
 }
 
 // Returns the variation that was reported, if it's the model's to the nearest hundredth.
-fn checked_variation(world: World, item: Item, weeks: [Row], found: Assessment) -> Percent? {
+fn checked_variation(
+  world: World,
+  item: Item,
+  weeks: [StockedWeek],
+  found: Assessment,
+) -> Percent? {
   ordinary = last_year(weeks).filter(row => not promoted_weeks(world, item).has(row.week))
   variation = found.evidence.demand.variation
   if model_variation(ordinary) is some(exact) {
@@ -200,8 +216,10 @@ fn compare_with_model(world: World, report: List<EarlierClass>, policy: Policy) 
     previous = model_previous(report, item) else :unrated
     variation = checked_variation(world, item, weeks, assessment)
 
-    // The season score is taken from the library, and has its own tests.
-    seasonal = is_seasonal(assessment.evidence.demand.season_score, previous, policy)
+    score = model_score(weeks, promoted_weeks(world, item), last_week)
+    expect assessment.evidence.demand.season_score == score
+
+    seasonal = is_seasonal(score, previous, policy)
     if unranked_class(weeks, seasonal, previous, policy) is some(class) {
       expect assessment.class == class and assessment.place is none
     } else {
