@@ -34,6 +34,7 @@
 - Variation needs four ordinary weeks on the shelf, and a sale in one of them. Without that, a product keeps its X, Y or Z, or else is Z.
 - The season test needs 25 of the last 52 four-week periods to have had seven days of stock in both years, counting only weeks that had stock in both.
 - A season score under 70 is left blank if weeks that couldn't be compared sold over a fifth more than the busiest period that could.
+- A product with a blank season score isn't made S, but gets 55 weeks until DEAD if it has a yearly peak: in the 49 weeks up to its last sale, over half of its sales were within six weeks of the busiest, and it had a sale 49 to 55 weeks before that one. This never revives a DEAD product.
 - The season score stands still from 26 weeks after a product's last sale, once it has two years of history.
 - The season test leaves out promotion weeks, unless they hold nine tenths of the product's sales in either of the two years. That line has no margin.
 - A sale in a promotion week counts as a sign of life.

@@ -26,7 +26,7 @@ Measures cover the 52 weeks that end with `--through`, and only the days with st
 | X, Y, Z | The second letter is the **variation** of weekly demand (standard deviation over mean), without promotion weeks: X under 50%, Y under 100%, and otherwise Z. |
 | S | In place of X, Y or Z, for a **season score** of 70 or more. See [Seasons](#seasons). |
 | NEW | It has been fewer than 13 weeks since it first reached the shelf. |
-| DEAD | It has had 26 weeks on the shelf with no sale, or 55 if it's seasonal. |
+| DEAD | It has had 26 weeks on the shelf with no sale, or 55 if it is or may be seasonal. |
 | UNRATED | It wasn't on the shelf all year, and has no earlier class to keep. |
 
 In the report, `share_next` is the class beyond the nearest boundary of `share_ahead`, and `share_distance` is how many points away that is, margin included. `variation` and `season_score` have the same pair. `days_until_dead` counts days on the shelf with no sale. A blank means that a measure is unknown or doesn't apply.
@@ -36,7 +36,7 @@ In the report, `share_next` is the class beyond the nearest boundary of `share_a
 
 **Its limit.** Sales can't always tell a season from luck. Two large orders that happen to be a year apart look like one, so a product that sells in a few lumps is sometimes S. A peak that moves by four to nine weeks may go either way, and so may one that's several times as high or as low as the last.
 
-**The history that it needs.** A product needs two peaks and at least 77 weeks, or a little more if its season is broad. Supply 114 weeks, which hold the last two Easters even when both are late, or three years for seasons that last over a month. With too little history, or no stock at one of the peaks, the score may be blank, and a product is then S only if it was before. So one that has had a single season can be DEAD before its second.
+**The history that it needs.** A product needs two peaks and at least 77 weeks, or a little more if its season is broad. Supply 114 weeks, which hold the last two Easters even when both are late, or three years for seasons that last over a month. With too little history, or no stock at one of the peaks, the score may be blank, and a product is then S only if it was before. It still gets 55 weeks until DEAD if most of its sales are in one peak, and it sold a year before that too. But one that has had a single season can be DEAD before its second.
 
 ## What's proved
 These are about the library, for calls that return.

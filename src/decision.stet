@@ -36,9 +36,16 @@ fn is_new(demand: Demand, previous: Class, policy: Policy) -> Bool {
 }
 
 // A seasonal product is expected to be quiet until its next season, which may be late.
-pub fn quiet_boundary(is_seasonal: Bool, policy: Policy) -> Boundary {
-  weeks = if is_seasonal { max(policy.dead_weeks, longest_year) } else { policy.dead_weeks }
+pub fn quiet_boundary(demand: Demand, previous: Class, policy: Policy) -> Boundary {
+  awaits_a_season = is_seasonal(demand, previous, policy) or may_be_seasonal(demand, previous)
+  weeks = if awaits_a_season { max(policy.dead_weeks, longest_year) } else { policy.dead_weeks }
   Boundary { at: 7 * Int(weeks), margin: 7 * Int(policy.margin_weeks) }
+}
+
+// Empty shelves can leave too little to score, and that mustn't make a yearly seller look dead. But
+// only a sale or a score brings back one that's dead already.
+pub fn may_be_seasonal(demand: Demand, previous: Class) -> Bool {
+  demand.season_score is none and demand.has_yearly_peak and previous != :dead
 }
 
 fn is_dead(demand: Demand, previous: Class, policy: Policy) -> Bool {
@@ -51,8 +58,7 @@ fn is_dead(demand: Demand, previous: Class, policy: Policy) -> Bool {
     :dead => :above
   }
 
-  quiet_boundary(is_seasonal(demand, previous, policy), policy).side(demand.quiet_days, was)
-    == :above
+  quiet_boundary(demand, previous, policy).side(demand.quiet_days, was) == :above
 }
 
 fn is_seasonal(demand: Demand, previous: Class, policy: Policy) -> Bool {

@@ -9,6 +9,7 @@ const seller = Demand {
   has_sold: true,
   variation: 10.00,
   season_score: 0.00,
+  has_yearly_peak: false,
 }
 
 // Decides by the default policy.

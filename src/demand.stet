@@ -31,6 +31,9 @@ const clear_score = 70
 // Swings of this size, as a part of the mean, are too small to call a season.
 const mild_swing = 0.2
 
+// A product's peak is its busiest week, and this many weeks on each side.
+const peak_reach = 6
+
 // Sales and days on the shelf, over some weeks.
 pub data Total { units: Size = 0, days: Size = 0 }
 
@@ -43,6 +46,7 @@ pub data Demand {
   has_sold: Bool,          // at any time in the history
   variation: Percent?,     // none if there's too little to go on
   season_score: Percent?,  // likewise
+  has_yearly_peak: Bool,   // a sign of a season that needs no stock between the peaks
 }
 
 // `shelves` has no week after `last_week`.
@@ -51,6 +55,7 @@ pub fn measure(shelves: Map<Week, Shelf>, promoted: Set<Week>, last_week: Week) 
   claim counts_only_the_shelf(result, shelves, promoted, last_week)
 
   weeks = shelves.keys()
+  last_sale = shelves.filter_map((week, shelf) => if shelf.units > 0 { week } else { none }).max()
   year_start = last_week + 1 - weeks_in_year
   year = shelves_between(shelves, year_start, last_week, Set())
   ordinary = shelves_between(shelves, year_start, last_week, promoted)
@@ -62,7 +67,10 @@ pub fn measure(shelves: Map<Week, Shelf>, promoted: Set<Week>, last_week: Week) 
     promoted_weeks: year.size - ordinary.size,
     has_sold: shelves.any((_, shelf) => shelf.units > 0),
     variation: variation(ordinary),
-    season_score: season_score(season_weeks(shelves, promoted, last_week)),
+    season_score: season_score(
+      season_weeks(shelves, promoted, last_sale else last_week, last_week)
+    ),
+    has_yearly_peak: last_sale is some(week) and has_yearly_peak(shelves, week),
   }
 }
 
@@ -204,16 +212,31 @@ fn variation(shelves: [Shelf]) -> Percent? {
   percent((squares / F64(whole.days)).sqrt() / mean)
 }
 
+// Says whether one peak had most of the sales in the short year that ends with `last_sale`, and
+// there was a sale a year before its busiest week.
+fn has_yearly_peak(shelves: Map<Week, Shelf>, last_sale: Week) -> Bool {
+  sold = List.filled_by(shortest_year, ago => shelves.get(Week(last_sale - ago))?.units else 0)
+  busiest = sold.find_max_by(units => units) else panic("a year has weeks")
+  peak = sold[max(0, busiest - peak_reach)..min(sold.size, busiest + peak_reach + 1)]
+  if 2 * peak.sum() <= sold.sum() { return false }
+
+  week = Week(last_sale - busiest)
+  total(shelves_between(shelves, week - longest_year, week - shortest_year, Set())).units > 0
+}
+
 // Lists the weeks that the season test may look at, latest first. One that's left out has no days.
-fn season_weeks(shelves: Map<Week, Shelf>, promoted: Set<Week>, last_week: Week) -> List<Total> {
+fn season_weeks(
+  shelves: Map<Week, Shelf>,
+  promoted: Set<Week>,
+  last_sale: Week,
+  last_week: Week,
+) -> List<Total> {
   // Each week has its own sales and days or none, so an empty one is never given any days.
   claim any latest: Int { are_weeks_until(latest, result, shelves) }
 
   // The test stands still from half a year after the last sale, once it has two years to go on.
   // Otherwise a long season would look missed, and its product dead, before its 55 weeks were up.
   first_week = shelves.keys().min() else last_week
-  last_sale = shelves.filter_map((week, shelf) => if shelf.units > 0 { week } else { none }).max()
-    else last_week
   year_end = min(last_week, last_sale + weeks_in_year / 2)
   end = min(last_week, max(year_end, first_week + 2 * weeks_in_year - 1))
 

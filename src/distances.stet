@@ -27,12 +27,11 @@ pub fn distances_of(demand: Demand, share: Share, class: Class, policy: Policy) 
   match class {
     :dead | :unrated => Distances {}
     :new => Distances { days_until_rated: age_boundary(policy).line(:below) - demand.age_days }
-    :rated(_, pattern) => Distances {
+    :rated(_, _) => Distances {
       share: share_gap(demand, share, class, policy),
       variation: variation_gap(demand, share, class, policy),
       season: season_gap(demand, share, class, policy),
-      days_until_dead: quiet_boundary(pattern == :seasonal, policy).line(:below)
-        - demand.quiet_days,
+      days_until_dead: quiet_boundary(demand, class, policy).line(:below) - demand.quiet_days,
     }
   }
 }

@@ -5,7 +5,7 @@ import ./classes { Class, Importance, Pattern, Percent, Policy, Share, Variation
 import ./facts { EarlierClass, Facts, Margin, Promotion }
 import ./history { History, Item, Sales }
 import ./ranking { Pesos, Place }
-import ./season_model { StockedWeek, model_score }
+import ./season_model { StockedWeek, model_has_yearly_peak, model_score }
 import ./stock_classes { Assessment, classify }
 import ./successors { Code, Replacement, Successors }
 
@@ -147,7 +147,12 @@ fn is_seasonal(score: Percent?, previous: Class, policy: Policy) -> Bool {
 }
 
 // Returns the class of an item that isn't ranked.
-fn unranked_class(weeks: [StockedWeek], seasonal: Bool, previous: Class, policy: Policy) -> Class? {
+fn unranked_class(
+  weeks: [StockedWeek],
+  awaits_a_season: Bool,
+  previous: Class,
+  policy: Policy,
+) -> Class? {
   if last_year(weeks).is_empty() { return previous }
 
   age = last_week + 1 - weeks[0].week
@@ -158,7 +163,7 @@ fn unranked_class(weeks: [StockedWeek], seasonal: Bool, previous: Class, policy:
   if previous == :dead and last_sale == -1 { return :dead }
 
   quiet_days = weeks.filter(row => row.week > last_sale).sum(row => row.days)
-  allowed_weeks = max(Int(policy.dead_weeks), if seasonal { 55 } else { 0 })
+  allowed_weeks = max(Int(policy.dead_weeks), if awaits_a_season { 55 } else { 0 })
   was_dead: Bool? = if previous == :unrated { none } else { previous == :dead }
   if is_past(quiet_days, 7 * allowed_weeks, 7 * Int(policy.margin_weeks), was_dead) {
     :dead
@@ -218,9 +223,11 @@ fn compare_with_model(world: World, report: List<EarlierClass>, policy: Policy) 
 
     score = model_score(weeks, promoted_weeks(world, item), last_week)
     expect assessment.evidence.demand.season_score == score
+    expect assessment.evidence.demand.has_yearly_peak == model_has_yearly_peak(weeks)
 
     seasonal = is_seasonal(score, previous, policy)
-    if unranked_class(weeks, seasonal, previous, policy) is some(class) {
+    may_be_seasonal = score is none and previous != :dead and model_has_yearly_peak(weeks)
+    if unranked_class(weeks, seasonal or may_be_seasonal, previous, policy) is some(class) {
       expect assessment.class == class and assessment.place is none
     } else {
       pattern = if seasonal {

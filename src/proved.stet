@@ -171,7 +171,7 @@ pub proof fn a_seasonal_product_is_not_dead_while_its_season_is_due(
   require demand.quiet_days < 7 * (55 - if previous == :dead { policy.margin_weeks } else { 0 })
   require match demand.season_score {
     some(score) => score >= policy.season_score + policy.margin
-    none => previous.pattern() == :seasonal
+    none => previous.pattern() == :seasonal or (demand.has_yearly_peak and previous != :dead)
   }
 
   claim decide(demand, share, previous, policy) != :dead

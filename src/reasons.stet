@@ -1,6 +1,6 @@
 // Says why a product has its class.
 import ./classes { Class, Percent, Policy }
-import ./decision { decide, status }
+import ./decision { decide, may_be_seasonal, status }
 import ./demand { Demand, weeks_in_year }
 import ./ranking { Place }
 import ./stock_classes { Evidence }
@@ -12,6 +12,7 @@ pub type Reason =
   | variation_untested
   | seasonal(Percent)
   | season_untested
+  | may_be_seasonal
   | new(weeks: Int)
   | dead(quiet_days: Int)
   | absent_all_year
@@ -29,6 +30,7 @@ pub Reason is Shown {
       :variation_untested => "too few ordinary weeks or sales to measure variation"
       :seasonal(score) => "its season repeats, with a score of {score}"
       :season_untested => "too little history to test for a season"
+      :may_be_seasonal => "may be seasonal, as its peak came a year before too"
       :new(weeks) => "first on the shelf {weeks.with_noun("week", "weeks")} ago"
       :dead(days) => "no sale in its last {days.with_noun("day", "days")} on the shelf"
       :absent_all_year => "not on the shelf in the last {weeks_in_year} weeks"
@@ -83,6 +85,7 @@ fn rated_reasons(class: Class, place: Place, demand: Demand) -> List<Reason> {
       if demand.variation is some(variation) { :varies(variation) } else { :variation_untested }
     )
     if demand.promoted_weeks > 0 { reasons.push(:promoted(demand.promoted_weeks)) }
+    if may_be_seasonal(demand, class) { reasons.push(:may_be_seasonal) }
   }
 
   if demand.year.days < 7 * weeks_in_year { reasons.push(:part_year(demand.year.days)) }

@@ -49,6 +49,15 @@ pub fn model_score(stocked: [StockedWeek], promoted: [Int], last_week: Int) -> P
   if score < 70 and 5 * most_unpaired > 6 * busiest { none } else { score }
 }
 
+pub fn model_has_yearly_peak(stocked: [StockedWeek]) -> Bool {
+  last_sale = stocked.last_where(row => row.units > 0) else return false
+  year = stocked.filter(row => row.week > last_sale.week - 49)
+  busiest = year.max_by(row => (row.units, row.week)) else panic("the last sale is in it")
+  in_peak = year.filter(row => (row.week - busiest.week).abs() <= 6).sum(row => row.units)
+  2 * in_peak > year.sum(row => row.units)
+    and stocked.any(row => row.units > 0 and 49 <= busiest.week - row.week <= 55)
+}
+
 fn is_mostly_promoted(stocked: [StockedWeek], promoted: [Int], last: Int) -> Bool {
   year = stocked.filter(row => last - 52 < row.week <= last)
   on_promotion = year.filter(row => promoted.has(row.week)).sum(row => row.units)

@@ -1,5 +1,6 @@
 // Runs the library week after week on one product, as the planners do, to see that its season
 // holds.
+import random
 import time
 import ./classes { Class }
 import ./facts { EarlierClass, Facts, Margin, Promotion }
@@ -16,19 +17,25 @@ fn week(date: Str) -> Int {
   ((time.Date.parse(date) else panic("that's a date")).day_number() - start.day_number()) / 7
 }
 
-// `units` has each week's sales. The shelf is full, apart from the `empty` weeks.
-data Product { units: List<Int>, promoted: List<Int> = [], empty: List<Int> = [] }
+// `units` has what each week sells if the shelf is full. It is, apart from the `empty` weeks and
+// those in `part_days`.
+data Product {
+  units: List<Int>,
+  promoted: List<Int> = [],
+  empty: List<Int> = [],
+  part_days: Map<Int, Int> = Map(),
+}
 
 fn Product.assessed(self, through: Int, previous: Class = :unrated) -> Assessment {
   var history = History(day(through), Successors([]))
   for at, units in @units {
-    is_empty = @empty.has(at)
+    days = if @empty.has(at) { 0 } else { @part_days.get(at) else 7 }
     history.add(Sales {
       warehouse: "GDL",
       product: "PALMA",
       week: day(at),
-      units: if is_empty { 0 } else { u32(units) },
-      days_in_stock: if is_empty { 0 } else { 7 },
+      units: u32(units * days / 7),
+      days_in_stock: days,
     })
   }
 
@@ -218,4 +225,95 @@ test "peaks that are ten weeks or more out of step are never S" (
   }
 
   expect product.weekly_classes(76, 199).filter(class => class.ends_with("S")) == []
+}
+
+// Moves each week's sales by up to a quarter. Apart from the peaks, one week in ten is empty and
+// one in ten runs out early.
+fn Product.roughened(self, edit rng: random.Rng) -> Product {
+  var rough = self
+  for at, units in @units {
+    rough.units[at] = units * (75 + rng.below(51)) / 100
+    if units >= 300 { continue }
+    match rng.below(10) {
+      0 => rough.empty.push(at)
+      1 => rough.part_days[at] = 1 + rng.below(6)
+      else => {}
+    }
+  }
+
+  rough
+}
+
+test "a clear season is S in every week, through noise and empty weeks" (
+  season: Season,
+  seed: u32,
+) {
+  set_time_limit(120s)
+  var rng = random.new(seed)
+  product = season.product().roughened(edit rng)
+  for through in max(season.start(1) + season.width, 104)..season.start(3) + 55 {
+    expect (through, product.assessed(through).class.pattern()) == (through, :seasonal)
+  }
+}
+
+// The week of Easter Sunday, by the Gregorian rule, for a year from 1900 to 2099.
+fn easter_week(year: Int) -> Int {
+  moon = (19 * (year % 19) + 24) % 30
+  full_moon = moon - Int(moon == 29 or (moon == 28 and year % 19 > 10))
+  day_after = time.Date { year, month: 3, day: 22 }.day_number() + full_moon
+  (day_after - start.day_number()) / 7
+}
+
+test easter_week {
+  2024 => week("2024-03-31")
+  2025 => week("2025-04-20")
+  2038 => week("2038-04-25")
+  2049 => week("2049-04-18")
+}
+
+type Year = Int where 2023 <= it <= 2095
+
+// The shelf may also be empty for any one stretch of up to two years, apart from the peaks.
+test "Holy Week goods are never dead, in any years, through noise and empty weeks" (
+  first: Year,
+  seed: u32,
+) {
+  set_time_limit(120s)
+  var rng = random.new(seed)
+  easters = List.filled_by(5, at => easter_week(first + at) - week("{first}-01-08"))
+  units =
+    List.filled_by(easters[4], at => if easters.has(at) or easters.has(at + 1) { 500 } else { 0 })
+  var product = Product { units }.roughened(edit rng)
+  emptied = max(0, rng.below(200) - 50)
+  for at in emptied..emptied + rng.below(104) {
+    if units.get(at) == 0 { product.empty.push(at) }
+  }
+
+  expect product.weekly_classes(easters[1], easters[4] - 1).find("DEAD") == none
+  for through in easters[1]..easters[4] by 3 {
+    expect (through, product.class(through)) != (through, "DEAD")
+  }
+}
+
+// Its shelf was empty from its first season to its second, so there's too little to score.
+const restocked = Product {
+  ..palma(holy_weeks[..4]),
+  empty: List.filled_by(holy_weeks[2] - holy_weeks[1] - 1, at => holy_weeks[1] + 1 + at),
+}
+
+test "Holy Week goods that weren't stocked between their first two seasons aren't dead" {
+  found = restocked.assessed(holy_weeks[3] + 30)
+  expect found.class == :rated(:a, :erratic) and found.evidence.demand.season_score is none
+  expect found.distances.days_until_dead == 7 * 26 and found.reasons.has(:may_be_seasonal)
+}
+
+test "a season that can't be scored still ends, and needs a peak that came back" {
+  expect restocked.class(holy_weeks[3] + 54) == "CZ"
+    and restocked.class(holy_weeks[3] + 55) == "DEAD"
+  expect Product { ..restocked, units: palma(holy_weeks[2..4]).units }.class(holy_weeks[3] + 26)
+    == "DEAD"
+
+  // A steady seller has no peak, though it sold a year before too.
+  steady = Product { units: List.filled(70, 50) }.assessed(69)
+  expect steady.evidence.demand.season_score is none and steady.distances.days_until_dead == 189
 }
