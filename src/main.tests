@@ -64,6 +64,20 @@ test "bad data is refused with 1, and nothing is printed" with scenarios {
   })
 }
 
+test "data that contradicts itself is refused, and the product is named" with scenarios {
+  with_tool(() => {
+    write_file("last", "warehouse,product,class\nGDL,salt,AX\nGDL,salt,DEAD\n")
+    expect run_command("{command} --previous last")
+      == refusal(1, "salt has two different previous classes in GDL")
+
+    write_file("margins", "product,margin\nbeans,1\nbeans,2\n")
+    expect run_command(command) == refusal(1, "beans has two different margins")
+
+    write_file("links", "old_code,new_code\na,b\na,c\n")
+    expect run_command(command) == refusal(1, "a is replaced by two different products")
+  })
+}
+
 test "a missing file or a bad option is refused with 2" with scenarios {
   with_tool(() => {
     expect run_command("{command} --previous gone") == refusal(2, "gone: no such file or folder")
