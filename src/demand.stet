@@ -185,13 +185,8 @@ fn quiet_days(shelves: Map<Week, Shelf>, first_week: Week, last_week: Week) -> S
     }
 
     shelf = shelves.get(week) else continue
-    prove if shelf.units > 0 { is_quiet_start(week + 1, shelves, last_week) }
     if shelf.units > 0 { return days }
     days += shelf.days
-  }
-
-  prove if every week, _ in shelves { first_week <= week } {
-    is_quiet_start(first_week, shelves, last_week)
   }
 
   days
@@ -294,6 +289,8 @@ fn pair_at(weeks: [Total], latest: Int, gap: Int) -> Pair {
   var pair = Pair {}
   for ago in latest..latest + period_weeks {
     invariant is_paired_total(pair.after, weeks, latest, ago, gap)
+
+    // The earlier period grows in step with it.
     invariant is_paired_total(pair.before, weeks, latest + gap, ago + gap, -gap)
 
     if weeks[ago].days > 0 and weeks[ago + gap].days > 0 {

@@ -44,6 +44,8 @@ pub fn Ranking.new(contributions: [Pesos]) -> Ranking {
   var running_totals: List<i128> = [0]
   for at, amount in amounts {
     invariant running_totals.size == at + 1
+
+    // Each total is what the products before it earn.
     invariant every i, total in running_totals {
       total == amounts[..i].sum(earned => max(earned, 0))
     }
@@ -60,7 +62,6 @@ pub fn Ranking.place(self, contribution: Pesos) -> Place {
   claim is_place_among(result, contribution, @amounts)
 
   ahead = @amounts.partition_point(amount => amount > contribution.units)
-  prove @amounts.count(amount => amount > contribution.units) == ahead
   prove @amounts.sum(amount => if amount > contribution.units { max(amount, 0) } else { 0 })
     == @running_totals[ahead]
   total = @running_totals[@amounts.size]
