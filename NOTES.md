@@ -2,6 +2,7 @@
 
 ## Open questions about the spec
 - **Should a season that was missed for lack of stock stop the count toward DEAD?** Today it doesn't. The empty weeks aren't counted, but the weeks on the shelf around them are, so a product that had no stock one Easter reaches its 55 weeks before the next.
+- **Should a product whose season can't be scored get the benefit of the doubt?** Today it has 55 weeks until DEAD if it has a yearly peak, as defined below. Otherwise Easter goods that were off the shelf between seasons would break rule 8. The price is that such a product that really has stopped is DEAD up to 29 weeks later.
 
 ## Rules that must always hold
 1. Every stocked product has exactly one class in each warehouse.
@@ -25,7 +26,7 @@
 - When an old and a new code share a week, their units are added, and the larger of their days in stock is used.
 - Units are whole numbers from 0 to 4,294,967,295, so a week of net returns is refused. Margins have at most two decimals, and may be negative.
 - Codes are compared exactly, apart from spaces around them, and are printed as given. Import them into a spreadsheet as text.
-- Replacements hold in every warehouse, one unit for one. A circle, or a code with two different successors, is refused.
+- Replacements hold in every warehouse, one unit for one. A circle is refused, even if it has a way out, and so is a code whose links end at two different successors.
 - Old sales are valued at the successor's margin. If a product sold in the last year and has no margin, the run is refused.
 - A warehouse's own margin comes before the general one. Two different margins or previous classes for one product are refused.
 - A successor inherits its old codes' promotions. If it has no previous class, or was UNRATED, it inherits the best of theirs.

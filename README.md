@@ -34,22 +34,28 @@ In the report, `share_next` is the class beyond the nearest boundary of `share_a
 ## Seasons
 **The rule.** The season score says how much of the rise and fall in sales also came a year before, give or take three weeks, as Easter does. Sales are added up over every run of four weeks. Each quarter of the last 56 weeks is set beside the one from 49 to 55 weeks earlier that fits it best, and the score is how closely the two years agree. It's 0 if they agree better ten weeks out of step. Single peaks, trends, mild swings and stray sales score low. Empty weeks are left out, and so are promotions, unless they had nine tenths of a year's sales.
 
-**Its limit.** Sales can't always tell a season from luck. Two large orders that happen to be a year apart look like one, so a product that sells in a few lumps is sometimes S. A peak that moves by four to nine weeks may go either way, and so may one that's several times as high or as low as the last.
+**Its limit.** Sales can't always tell a season from luck. Two large orders that happen to be a year apart look like one, so a product that sells in a few lumps is sometimes S. Of made-up products that sell in one week in ten, that's 5% with three years of history and 11% with 90 weeks, or 16% and 18% if one week in ten is empty and one runs out early. A peak that moves by four to nine weeks may go either way, and so may one that's several times as high or as low as the last.
 
 **The history that it needs.** A product needs two peaks and at least 77 weeks, or a little more if its season is broad. Supply 114 weeks, which hold the last two Easters even when both are late, or three years for seasons that last over a month. With too little history, or no stock at one of the peaks, the score may be blank, and a product is then S only if it was before. It still gets 55 weeks until DEAD if most of its sales are in one peak, and it sold a year before that too. But one that has had a single season can be DEAD before its second.
 
 ## What's proved
 These are about the library, for calls that return.
-- Every product with a row up to `--through` gets exactly one class in that warehouse, under its current code, and nothing else gets one.
-- Adding an empty week changes no product's weeks on the shelf. That the measures use only those weeks is tested.
-- A row's units are added once, to its week under the current code, and to nothing else. A second row for the same code and week is refused. An old code and its replacement always share a current code, since that's checked on every call.
-- Given a product's measures and previous class, its class changes only after a measure has cleared the margin. There's one exception: UNRATED has no boundaries to clear. Finding the previous class is only tested.
-- With the default boundaries, a product that sold in the last 25 weeks isn't DEAD. The same holds for any others, with `--dead-weeks` less `--margin-weeks`, up to a year.
-- A product that has ever sold, and was on the shelf in the last year, isn't DEAD in under 55 quiet weeks if its season score clears the margin, or is blank and it was S. For one that was already DEAD, take `--margin-weeks` off that. Finding the score and counting the quiet weeks are only tested.
-- In one ranking, a larger contribution never has a worse rank or a larger share ahead of it.
-- For a rated or new product, a move of one measure that's shorter than its distance keeps the class, and one that just crosses that boundary changes it.
+- **One class each.** Every product with a row up to `--through` gets exactly one class in that warehouse, under its current code, and nothing else gets one.
+- **Replaced codes.** A code's current one is at the end of its own links, so linked codes share one and unlinked codes stay apart. Every circle is refused, and so is a code with two successors. No other links are.
+- **Sales count once.** A product's units for the year are those of its rows under all of its codes, each taken once. Its contribution is those units per seven days on the shelf, at the margin that was supplied for it, to the nearest centavo. A second row for the same code and week is refused.
+- **Empty weeks.** A week's days on the shelf are the most that any of its rows shows, or one if it has only a sale. Contribution and the quiet time count only those days. Variation is given only the year's weeks on the shelf that weren't promoted, and the season test pairs only weeks that both had stock. No product becomes DEAD without `--dead-weeks` of days on the shelf since its last sale. The formulas for variation and the season score are only tested.
+- **The margin.** A product's previous class is the one in the supplied report, or the best that it inherits. That class changes only after a measure has cleared the margin. There's one exception: UNRATED has no boundaries to clear.
+- **Recent sellers.** With the default boundaries, a product that sold in the last 25 weeks isn't DEAD. The same holds for any others, with `--dead-weeks` less `--margin-weeks`, up to a year.
+- **Seasonal products.** A product that has ever sold, and was on the shelf in the last year, isn't DEAD in under 55 quiet weeks if its season score clears the margin. For one that was already DEAD, take `--margin-weeks` off that. With a blank score, it has the 55 weeks if it was S, or has a yearly peak and wasn't DEAD. Finding the score and the peak is only tested.
+- **Ranks.** Just the products that are rated, and were on the shelf in the last year, are ranked. A rank is one more than the number of those in the same warehouse that earn more, and the share ahead is their part of its total, rounded down. So none ranks behind one that earns less, and ties share a place.
+- **Distances.** For a rated or new product, a move of one measure that's shorter than its distance keeps the class, and one that just crosses that boundary changes it.
+- **Refusals.** A run is refused for a missing margin, or for two different margins or previous classes, only if that's so. The refusal of a contribution that's too large is only tested.
 
 ## What's only tested
-Contribution, variation, the share ahead, who is ranked, and the classes of a first run are compared with a slow model on made-up histories. Made-up seasons of any date, up to 13 weeks long, are run in every week, to see that they stay S and die on the day that was given. Peaks that are out of step are run likewise, to see that they're never S. The season score's other cases, the reasons, the CSV files and the command have example tests.
+Variation, the season score and the classes are compared with a slow model on made-up histories, for first runs and for later ones under any policy. That's what checks a product's age, and the boundaries of a first run. The model's season score uses the same formula as the library, so it catches a slip, and not a bad rule.
+
+Made-up seasons of any date, up to 13 weeks long, are run in every week, to see that they stay S and die on the day that was given. With two years of history, they also stay S through noise and scattered empty weeks. Holy Week goods are run on real Easters up to 2099, with long empty stretches too, to see that they're never DEAD after their second. Peaks that are out of step, and mild noise, are never S, and lumpy demand may not become S much more often than it does today.
+
+The reasons, the CSV files and the command have example tests, and a report is read back with made-up codes. Nothing has been tried on real sales.
 
 All the data is held in memory. 20,000 products in 8 warehouses over two years (17 million rows) took 19 seconds and 2.1 GB.
