@@ -318,6 +318,41 @@ test "a season that can't be scored still ends, and needs a peak that came back"
   expect steady.evidence.demand.season_score is none and steady.distances.days_until_dead == 189
 }
 
+// The weeks in which it's DEAD, in weekly runs from its second Easter.
+fn Product.dead_weeks(self) -> List<Int> {
+  classes = @weekly_classes(holy_weeks[3], last_run)
+  List
+    .filled_by(classes.size, at => holy_weeks[3] + at)
+    .filter(through => classes[through - holy_weeks[3]] == "DEAD")
+}
+
+test "Holy Week goods aren't dead because of one large order" {
+  var product = palma()
+  product.units[week(each("2024-12-02", "2025-05-26"))] = 1500
+  expect product.dead_weeks() == []
+}
+
+test "Holy Week goods aren't dead because one Easter was ten times as good" {
+  var product = palma()
+  for at in holy_weeks[4..6] { product.units[at] = 5000 }
+  expect product.dead_weeks() == []
+}
+
+test "Holy Week goods aren't dead because they sold out on the first day" {
+  product = Product {
+    ..palma(),
+    part_days: Map.of_pairs([(holy_weeks[4], 1)]),
+    empty: [holy_weeks[5]],
+  }
+
+  expect product.dead_weeks() == []
+}
+
+test "goods for both Easter and Christmas aren't dead before they can be scored" {
+  cod = palma(holy_weeks + [50, 51, 102, 103, 154, 155, 206, 207])
+  expect Product { ..cod, empty: List.filled_by(28, at => 16 + at) }.dead_weeks() == []
+}
+
 // Kinds of demand with no season. Each week sells `usual`, and one in `one_in` sells up to `most`
 // units more.
 table Noise | usual: Int | one_in: Int | most: Int {
