@@ -353,6 +353,74 @@ test "goods for both Easter and Christmas aren't dead before they can be scored"
   expect Product { ..cod, empty: List.filled_by(28, at => 16 + at) }.dead_weeks() == []
 }
 
+// A run of sales that has nothing to do with Easter, such as a large order or Christmas.
+data Burst {
+  weeks_after: Int where 1 <= it <= 40,
+  width: Int where 1 <= it <= 8,
+  units: u16,
+  is_promoted: Bool,
+}
+
+// One Holy Week, and what else was sold in the year before it.
+data Easter {
+  units: Int where 100 <= it <= 10_000,
+  days_in_stock: Int where 1 <= it <= 7,
+  is_promoted: Bool,
+  burst: Burst?,
+}
+
+// Its history ends just before one more Easter, and has a stray sale in one week in twenty.
+fn easter_goods(weeks: [Int], easters: [Easter], edit rng: random.Rng) -> Product {
+  var product = Product { units: List.filled_by(weeks[easters.size], _ => Int(rng.below(20) == 0)) }
+  for year, easter in easters {
+    for at in weeks[year] - 1..=weeks[year] {
+      product.units[at] = easter.units
+      product.part_days[at] = easter.days_in_stock
+      if easter.is_promoted { product.promoted.push(at) }
+    }
+
+    burst = easter.burst else continue
+    first = weeks[year] - 2 - burst.weeks_after - burst.width
+    for at in max(0, first + 1)..first + 1 + burst.width {
+      product.units[at] = Int(burst.units)
+      if burst.is_promoted { product.promoted.push(at) }
+    }
+  }
+
+  product
+}
+
+fn easter_weeks(first: Year, count: Int) -> List<Int> {
+  List.filled_by(count, at => easter_week(first + at) - week("{first}-01-08"))
+}
+
+test "goods that sell well every Easter are never dead, whatever their season score" (
+  first: Year,
+  easters: [Easter; 4],
+  seed: u32,
+) {
+  set_time_limit(120s)
+  var rng = random.new(seed)
+  weeks = easter_weeks(first, 5)
+  product = easter_goods(weeks, easters, edit rng)
+  expect product.weekly_classes(weeks[1], weeks[4] - 1).find("DEAD") == none
+}
+
+// The other harm. It may fade away, and may end with a clearance sale.
+test "a product that sold all year is dead 26 weeks after it stops" (
+  weeks: HistoryWeeks,
+  fades: Bool,
+  clearance: u16?,
+  seed: u32,
+) {
+  var rng = random.new(seed)
+  var units =
+    List.filled_by(weeks, at => 20 + rng.below(20) + if fades { 9 * (weeks - at) } else { 0 })
+  if clearance is some(sold) { units.push(1 + Int(sold) / 200) }
+  product = Product { units: units + List.filled(26, 0) }
+  expect product.class(units.size + 24) != "DEAD" and product.class(units.size + 25) == "DEAD"
+}
+
 // Kinds of demand with no season. Each week sells `usual`, and one in `one_in` sells up to `most`
 // units more.
 table Noise | usual: Int | one_in: Int | most: Int {
