@@ -2,7 +2,7 @@
 
 ## Open questions about the spec
 - **Should a season that was missed for lack of stock stop the count toward DEAD?** Today it doesn't. The empty weeks aren't counted, but the weeks on the shelf around them are, so a product that had no stock one Easter reaches its 55 weeks before the next.
-- **Should a product whose season can't be scored get the benefit of the doubt?** Today it has 55 weeks until DEAD if it has a yearly peak, as defined below. Otherwise Easter goods that were off the shelf between seasons would break rule 8. The price is that such a product that really has stopped is DEAD up to 29 weeks later.
+- **Should a product with a yearly peak get the benefit of the doubt, whatever its season score?** Today it does, or Easter goods with one large order would break rule 8. The price is that such a product that really has stopped is DEAD up to 29 weeks later, and some lumpy sellers are among them.
 
 ## Rules that must always hold
 1. Every stocked product has exactly one class in each warehouse.
@@ -35,7 +35,8 @@
 - Variation needs four ordinary weeks on the shelf, and a sale in one of them. Without that, a product keeps its X, Y or Z, or else is Z.
 - The season test needs 25 of the last 52 four-week periods to have had seven days of stock in both years, counting only weeks that had stock in both.
 - A season score under 70 is left blank if weeks that couldn't be compared sold over a fifth more than the busiest period that could.
-- A product with a blank season score isn't made S, but gets 55 weeks until DEAD if it has a yearly peak: in the 49 weeks up to its last sale, over half of its sales were within six weeks of the busiest, and it had a sale 49 to 55 weeks before that one. This never revives a DEAD product.
+- A peak is a week in the last 260 that sold two units or more, and at least 26 times the weekly rate of the days on the shelf from 7 to 42 weeks before it, with any 13 weeks in a row set aside. It's a yearly peak if there was another 49 to 55 weeks earlier.
+- A yearly peak never revives a DEAD product.
 - The season score stands still from 26 weeks after a product's last sale, once it has two years of history.
 - The season test leaves out promotion weeks, unless they hold nine tenths of the product's sales in either of the two years. That line has no margin.
 - A sale in a promotion week counts as a sign of life.

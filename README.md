@@ -26,7 +26,7 @@ Measures cover the 52 weeks that end with `--through`, and only the days with st
 | X, Y, Z | The second letter is the **variation** of weekly demand (standard deviation over mean), without promotion weeks: X under 50%, Y under 100%, and otherwise Z. |
 | S | In place of X, Y or Z, for a **season score** of 70 or more. See [Seasons](#seasons). |
 | NEW | It has been fewer than 13 weeks since it first reached the shelf. |
-| DEAD | It has had 26 weeks on the shelf with no sale, or 55 if it is or may be seasonal. |
+| DEAD | It has had 26 weeks on the shelf with no sale, or 55 if it's S, and no [yearly peak](#yearly-peaks) is still due. |
 | UNRATED | It wasn't on the shelf all year, and has no earlier class to keep. |
 
 In the report, `share_next` is the class beyond the nearest boundary of `share_ahead`, and `share_distance` is how many points away that is, margin included. `variation` and `season_score` have the same pair. `days_until_dead` counts days on the shelf with no sale. A blank means that a measure is unknown or doesn't apply.
@@ -36,7 +36,12 @@ In the report, `share_next` is the class beyond the nearest boundary of `share_a
 
 **Its limit.** Sales can't always tell a season from luck. Two large orders that happen to be a year apart look like one, so a product that sells in a few lumps is sometimes S. Of made-up products that sell in one week in ten, that's 5% with three years of history and 11% with 90 weeks, or 16% and 18% if one week in ten is empty and one runs out early. A peak that moves by four to nine weeks may go either way, and so may one that's several times as high or as low as the last.
 
-**The history that it needs.** A product needs two peaks and at least 77 weeks, or a little more if its season is broad. Supply 114 weeks, which hold the last two Easters even when both are late, or three years for seasons that last over a month. With too little history, or no stock at one of the peaks, the score may be blank, and a product is then S only if it was before. It still gets 55 weeks until DEAD if most of its sales are in one peak, and it sold a year before that too. But one that has had a single season can be DEAD before its second.
+**The history that it needs.** A product needs two peaks and at least 77 weeks, or a little more if its season is broad. Supply 114 weeks, which hold the last two Easters even when both are late, or three years for seasons that last over a month. With too little history, or no stock at one of the peaks, the score may be blank, and a product is then S only if it was before. One that has had a single season can be DEAD before its second.
+
+## Yearly peaks
+One large order, or one poor year, can spoil a season score. So whatever its score, a product that had a peak two years running doesn't become DEAD until 55 weeks after the latest. A peak is a week that sold as much as half a year of its off season would. The product isn't made S by that, and its reasons say "may be seasonal".
+
+Lumps pass for yearly peaks more often than for seasons. Of made-up products that sold in one week in ten and then stopped, about a quarter aren't yet DEAD after 32 weeks, and an eighth after 45.
 
 ## What's proved
 These are about the library, for calls that return.
@@ -46,7 +51,7 @@ These are about the library, for calls that return.
 - **Empty weeks.** A week's days on the shelf are the most that any of its rows shows, or one if it has only a sale. Contribution and the quiet time count only those days. Variation is given only the year's weeks on the shelf that weren't promoted, and the season test pairs only weeks that both had stock. No product becomes DEAD without `--dead-weeks` of days on the shelf since its last sale. The formulas for variation and the season score are only tested.
 - **The margin.** A product's previous class is the one in the supplied report, or the best that it inherits. That class changes only after a measure has cleared the margin. There's one exception: UNRATED has no boundaries to clear.
 - **Recent sellers.** With the default boundaries, a product that sold in the last 25 weeks isn't DEAD. The same holds for any others, with `--dead-weeks` less `--margin-weeks`, up to a year.
-- **Seasonal products.** A product that has ever sold, and was on the shelf in the last year, isn't DEAD in under 55 quiet weeks if its season score clears the margin. For one that was already DEAD, take `--margin-weeks` off that. With a blank score, it has the 55 weeks if it was S, or has a yearly peak and wasn't DEAD. Finding the score and the peak is only tested.
+- **Seasonal products.** A product that has ever sold, and was on the shelf in the last year, isn't DEAD in under 55 quiet weeks if its season score clears the margin. For one that was already DEAD, take `--margin-weeks` off that. With a blank score, it has the 55 weeks if it was S. Whatever the score, no product becomes DEAD before the wait that was found for its yearly peak is over. Finding the score and that wait is only tested.
 - **Ranks.** Just the products that are rated, and were on the shelf in the last year, are ranked. A rank is one more than the number of those in the same warehouse that earn more, and the share ahead is their part of its total, rounded down. So none ranks behind one that earns less, and ties share a place.
 - **Distances.** For a rated or new product, a move of one measure that's shorter than its distance keeps the class, and one that just crosses that boundary changes it.
 - **Refusals.** A run is refused for a missing margin, or for two different margins or previous classes, only if that's so. The refusal of a contribution that's too large is only tested.
@@ -54,7 +59,7 @@ These are about the library, for calls that return.
 ## What's only tested
 Variation, the season score and the classes are compared with a slow model on made-up histories, for first runs and for later ones under any policy. That's what checks a product's age, and the boundaries of a first run. The model's season score uses the same formula as the library, so it catches a slip, and not a bad rule.
 
-Made-up seasons of any date, up to 13 weeks long, are run in every week, to see that they stay S and die on the day that was given. With two years of history, they also stay S through noise and scattered empty weeks. Holy Week goods are run on real Easters up to 2099, with long empty stretches too, to see that they're never DEAD after their second. Peaks that are out of step, and mild noise, are never S, and lumpy demand may not become S much more often than it does today.
+Made-up seasons of any date, up to 13 weeks long, are run in every week, to see that they stay S and die on the day that was given. With two years of history, they also stay S through noise and scattered empty weeks. Holy Week goods are run on real Easters up to 2099, with long empty stretches, peaks of any height and other orders too, to see that they're never DEAD after their second. Products that sold all year are DEAD on time. Peaks that are out of step, and mild noise, are never S, and lumpy demand may not become S much more often than it does today.
 
 The reasons, the CSV files and the command have example tests, and a report is read back with made-up codes. Nothing has been tried on real sales.
 

@@ -37,15 +37,15 @@ fn is_new(demand: Demand, previous: Class, policy: Policy) -> Bool {
 
 // A seasonal product is expected to be quiet until its next season, which may be late.
 pub fn quiet_boundary(demand: Demand, previous: Class, policy: Policy) -> Boundary {
-  awaits_a_season = is_seasonal(demand, previous, policy) or may_be_seasonal(demand, previous)
-  weeks = if awaits_a_season { max(policy.dead_weeks, longest_year) } else { policy.dead_weeks }
-  Boundary { at: 7 * Int(weeks), margin: 7 * Int(policy.margin_weeks) }
-}
+  season_wait = if is_seasonal(demand, previous, policy) { 7 * longest_year } else { 0 }
 
-// Empty shelves can leave too little to score, and that mustn't make a yearly seller look dead. But
-// only a sale or a score brings back one that's dead already.
-pub fn may_be_seasonal(demand: Demand, previous: Class) -> Bool {
-  demand.season_score is none and demand.has_yearly_peak and previous != :dead
+  // A low or blank score mustn't make a yearly seller look dead. But only a sale or a score brings
+  // back one that's dead already, since finding a peak has no margin.
+  peak_wait = if previous == :dead { 0 } else { demand.yearly_peak_wait }
+  Boundary {
+    at: max(7 * Int(policy.dead_weeks), max(season_wait, peak_wait)),
+    margin: 7 * Int(policy.margin_weeks),
+  }
 }
 
 fn is_dead(demand: Demand, previous: Class, policy: Policy) -> Bool {

@@ -9,7 +9,7 @@ const seller = Demand {
   has_sold: true,
   variation: 10.00,
   season_score: 0.00,
-  has_yearly_peak: false,
+  yearly_peak_wait: 0,
 }
 
 // Decides by the default policy.

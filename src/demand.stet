@@ -1,11 +1,12 @@
 // Measures one product's demand in one warehouse, from the weeks when it was on the shelf.
 import ./classes { Percent }
 import ./history { Shelf, Week, days_between, days_in, units_between, units_in }
+import ./peaks { yearly_peak_wait }
 
 pub const weeks_in_year = 52
 
 // A season may come back three weeks early or late, as Easter does.
-const shortest_year = weeks_in_year - 3
+pub const shortest_year = weeks_in_year - 3
 pub const longest_year = weeks_in_year + 3
 
 // A peak that's this many weeks early or late is no season.
@@ -31,9 +32,6 @@ const clear_score = 70
 // Swings of this size, as a part of the mean, are too small to call a season.
 const mild_swing = 0.2
 
-// A product's peak is its busiest week, and this many weeks on each side.
-const peak_reach = 6
-
 // Sales and days on the shelf, over some weeks.
 pub data Total { units: Size = 0, days: Size = 0 }
 
@@ -46,7 +44,7 @@ pub data Demand {
   has_sold: Bool,          // at any time in the history
   variation: Percent?,     // none if there's too little to go on
   season_score: Percent?,  // likewise
-  has_yearly_peak: Bool,   // a sign of a season that needs no stock between the peaks
+  yearly_peak_wait: Size,  // the quiet days after which a yearly peak is overdue, or 0
 }
 
 // `shelves` has no week after `last_week`.
@@ -70,7 +68,7 @@ pub fn measure(shelves: Map<Week, Shelf>, promoted: Set<Week>, last_week: Week) 
     season_score: season_score(
       season_weeks(shelves, promoted, last_sale else last_week, last_week)
     ),
-    has_yearly_peak: last_sale is some(week) and has_yearly_peak(shelves, week),
+    yearly_peak_wait: yearly_peak_wait(shelves, last_sale else last_week, last_week),
   }
 }
 
@@ -205,18 +203,6 @@ fn variation(shelves: [Shelf]) -> Percent? {
   }
 
   percent((squares / F64(whole.days)).sqrt() / mean)
-}
-
-// Says whether one peak had most of the sales in the short year that ends with `last_sale`, and
-// there was a sale a year before its busiest week.
-fn has_yearly_peak(shelves: Map<Week, Shelf>, last_sale: Week) -> Bool {
-  sold = List.filled_by(shortest_year, ago => shelves.get(Week(last_sale - ago))?.units else 0)
-  busiest = sold.find_max_by(units => units) else panic("a year has weeks")
-  peak = sold[max(0, busiest - peak_reach)..min(sold.size, busiest + peak_reach + 1)]
-  if 2 * peak.sum() <= sold.sum() { return false }
-
-  week = Week(last_sale - busiest)
-  total(shelves_between(shelves, week - longest_year, week - shortest_year, Set())).units > 0
 }
 
 // Lists the weeks that the season test may look at, latest first. One that's left out has no days.
@@ -399,9 +385,13 @@ fn Swings.fit(self) -> F64 {
   if @before == 0.0 { 0.0 } else { @repeated / @before.sqrt() }
 }
 
-fn Total.add(edit self, other: Total) {
+pub fn Total.add(edit self, other: Total) {
   @units += other.units
   @days += other.days
+}
+
+pub fn Total.minus(self, part: Total) -> Total {
+  Total { units: @units - part.units, days: @days - part.days }
 }
 
 fn Total.per_day(self) -> F64 { F64(@units) / F64(@days) }

@@ -9,7 +9,7 @@ const seller = Demand {
   has_sold: true,
   variation: 90.00,
   season_score: 20.00,
-  has_yearly_peak: false,
+  yearly_peak_wait: 0,
 }
 
 test "each distance is to the nearer boundary, and includes the margin" {

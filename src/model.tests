@@ -5,7 +5,7 @@ import ./classes { Class, Importance, Pattern, Percent, Policy, Share, Variation
 import ./facts { EarlierClass, Facts, Margin, Promotion }
 import ./history { History, Item, Sales }
 import ./ranking { Pesos, Place }
-import ./season_model { StockedWeek, model_has_yearly_peak, model_score }
+import ./season_model { StockedWeek, model_yearly_peak_wait, model_score }
 import ./stock_classes { Assessment, classify }
 import ./successors { Code, Replacement, Successors }
 
@@ -149,7 +149,7 @@ fn is_seasonal(score: Percent?, previous: Class, policy: Policy) -> Bool {
 // Returns the class of an item that isn't ranked.
 fn unranked_class(
   weeks: [StockedWeek],
-  awaits_a_season: Bool,
+  season_wait_days: Int,
   previous: Class,
   policy: Policy,
 ) -> Class? {
@@ -163,9 +163,9 @@ fn unranked_class(
   if previous == :dead and last_sale == -1 { return :dead }
 
   quiet_days = weeks.filter(row => row.week > last_sale).sum(row => row.days)
-  allowed_weeks = max(Int(policy.dead_weeks), if awaits_a_season { 55 } else { 0 })
+  allowed_days = max(7 * Int(policy.dead_weeks), season_wait_days)
   was_dead: Bool? = if previous == :unrated { none } else { previous == :dead }
-  if is_past(quiet_days, 7 * allowed_weeks, 7 * Int(policy.margin_weeks), was_dead) {
+  if is_past(quiet_days, allowed_days, 7 * Int(policy.margin_weeks), was_dead) {
     :dead
   } else {
     none
@@ -223,11 +223,13 @@ fn compare_with_model(world: World, report: List<EarlierClass>, policy: Policy) 
 
     score = model_score(weeks, promoted_weeks(world, item), last_week)
     expect assessment.evidence.demand.season_score == score
-    expect assessment.evidence.demand.has_yearly_peak == model_has_yearly_peak(weeks)
+    peak_wait = model_yearly_peak_wait(weeks, last_week)
+    expect assessment.evidence.demand.yearly_peak_wait == peak_wait
 
     seasonal = is_seasonal(score, previous, policy)
-    may_be_seasonal = score is none and previous != :dead and model_has_yearly_peak(weeks)
-    if unranked_class(weeks, seasonal or may_be_seasonal, previous, policy) is some(class) {
+    wait_days =
+      max(if seasonal { 7 * 55 } else { 0 }, if previous == :dead { 0 } else { peak_wait })
+    if unranked_class(weeks, wait_days, previous, policy) is some(class) {
       expect assessment.class == class and assessment.place is none
     } else {
       pattern = if seasonal {

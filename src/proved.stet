@@ -171,8 +171,20 @@ pub proof fn a_seasonal_product_is_not_dead_while_its_season_is_due(
   require demand.quiet_days < 7 * (55 - if previous == :dead { policy.margin_weeks } else { 0 })
   require match demand.season_score {
     some(score) => score >= policy.season_score + policy.margin
-    none => previous.pattern() == :seasonal or (demand.has_yearly_peak and previous != :dead)
+    none => previous.pattern() == :seasonal
   }
+
+  claim decide(demand, share, previous, policy) != :dead
+}
+
+// Whatever its season score, a product doesn't die before its yearly peak is overdue.
+pub proof fn a_product_is_not_dead_while_its_yearly_peak_is_due(
+  demand: Demand,
+  share: Share,
+  previous: Class,
+  policy: Policy,
+) {
+  require previous != :dead, demand.quiet_days < demand.yearly_peak_wait
 
   claim decide(demand, share, previous, policy) != :dead
 }

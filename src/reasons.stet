@@ -1,6 +1,6 @@
 // Says why a product has its class.
 import ./classes { Class, Percent, Policy }
-import ./decision { decide, may_be_seasonal, status }
+import ./decision { decide, status }
 import ./demand { Demand, weeks_in_year }
 import ./ranking { Place }
 import ./stock_classes { Evidence }
@@ -85,7 +85,7 @@ fn rated_reasons(class: Class, place: Place, demand: Demand) -> List<Reason> {
       if demand.variation is some(variation) { :varies(variation) } else { :variation_untested }
     )
     if demand.promoted_weeks > 0 { reasons.push(:promoted(demand.promoted_weeks)) }
-    if may_be_seasonal(demand, class) { reasons.push(:may_be_seasonal) }
+    if demand.yearly_peak_wait > demand.quiet_days { reasons.push(:may_be_seasonal) }
   }
 
   if demand.year.days < 7 * weeks_in_year { reasons.push(:part_year(demand.year.days)) }

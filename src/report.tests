@@ -28,7 +28,7 @@ const full = Assessment {
       has_sold: true,
       variation: 90.00,
       season_score: 20.00,
-      has_yearly_peak: false,
+      yearly_peak_wait: 0,
     },
     contribution: 123.45,
     previous: :rated(:c, :steady),

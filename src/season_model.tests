@@ -49,13 +49,21 @@ pub fn model_score(stocked: [StockedWeek], promoted: [Int], last_week: Int) -> P
   if score < 70 and 5 * most_unpaired > 6 * busiest { none } else { score }
 }
 
-pub fn model_has_yearly_peak(stocked: [StockedWeek]) -> Bool {
-  last_sale = stocked.last_where(row => row.units > 0) else return false
-  year = stocked.filter(row => row.week > last_sale.week - 49)
-  busiest = year.max_by(row => (row.units, row.week)) else panic("the last sale is in it")
-  in_peak = year.filter(row => (row.week - busiest.week).abs() <= 6).sum(row => row.units)
-  2 * in_peak > year.sum(row => row.units)
-    and stocked.any(row => row.units > 0 and 49 <= busiest.week - row.week <= 55)
+pub fn model_yearly_peak_wait(stocked: [StockedWeek], last_week: Int) -> Int {
+  last_sale = stocked.last_where(row => row.units > 0) else return 0
+  searched = stocked.filter(row => row.week > last_week - 260)
+  peaks = searched.filter(row => is_peak(searched, row)).map(row => row.week)
+  latest = peaks.last_where(week => peaks.any(other => 49 <= week - other <= 55)) else return 0
+  7 * max(0, 55 - (last_sale.week - latest))
+}
+
+// It sold half a year's worth, at the rate of the 7 to 42 weeks before it less any 13 in a row.
+fn is_peak(stocked: [StockedWeek], candidate: StockedWeek) -> Bool {
+  off_season = stocked.filter(row => 7 <= candidate.week - row.week <= 42)
+  candidate.units >= 2 and List.filled_by(24, at => candidate.week - 42 + at).any(aside => {
+    rest = off_season.filter(row => row.week < aside or row.week >= aside + 13)
+    candidate.units * rest.sum(row => row.days) >= 26 * 7 * rest.sum(row => row.units)
+  })
 }
 
 fn is_mostly_promoted(stocked: [StockedWeek], promoted: [Int], last: Int) -> Bool {

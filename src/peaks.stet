@@ -1,0 +1,75 @@
+// Finds the peaks that come back each year. The season score can miss those, since one large order
+// or one poor year spoils it, and that mustn't make a yearly seller look dead.
+import ./demand { Total, longest_year, shortest_year }
+import ./history { Shelf, Week }
+
+// This is enough for two peaks, and the wait for the next.
+const searched_weeks = 260
+
+// A single sale is no peak.
+const min_peak_units = 2
+
+// A week at the peak sells as much as this many days on the shelf in the off season.
+const peak_worth_days = 182
+
+// A peak's off season is the time since a year before, apart from this many weeks at each end.
+const peak_reach = 6
+
+// One stretch of the off season is set aside, as it may hold a large order or a second season.
+const set_aside_weeks = 13
+
+// What a week shows of a season, from the least to the most.
+type Sign = nothing | peak | yearly_peak
+
+// Returns how many quiet days after `last_sale` it takes for a peak that has come two years running
+// to be overdue, or 0 if none was due.
+pub fn yearly_peak_wait(shelves: Map<Week, Shelf>, last_sale: Week, last_week: Week) -> Size {
+  first_week = max(shelves.keys().min() else last_week, last_week + 1 - searched_weeks)
+  weeks = List.filled_by(last_week + 1 - first_week, at => {
+    shelf = shelves.get(Week(first_week + at)) else return Total {}
+    Total { units: shelf.units, days: shelf.days }
+  })
+
+  latest = signs_of(weeks).find_last_where(sign => sign == :yearly_peak) else return 0
+  7 * max(0, first_week + latest + longest_year - last_sale)
+}
+
+// `weeks` is oldest first, and an empty one has no days.
+fn signs_of(weeks: [Total]) -> List<Sign> {
+  var signs = List<Sign>(), running_totals = List<Total>(), sold = Total {}
+  for at, week in weeks {
+    running_totals.push(sold)
+    sold.add(week)
+
+    year_before = signs[max(0, at - longest_year)..max(0, at + 1 - shortest_year)]
+    is_due = year_before.any(sign => sign != :nothing)
+    signs.push(
+      if not is_peak(week.units, at, running_totals) {
+        :nothing
+      } else if is_due {
+        :yearly_peak
+      } else {
+        :peak
+      }
+    )
+  }
+
+  signs
+}
+
+// `running_totals[n]` is the total of the first n weeks. Only days on the shelf can show that a
+// product sells out of season, so with none of those, any week with a few sales is a peak.
+fn is_peak(units: Size, at: Int, running_totals: [Total]) -> Bool {
+  if units < min_peak_units { return false }
+
+  start = max(0, at - shortest_year + peak_reach + 1)
+  end = max(0, at - peak_reach)
+  off_season = running_totals[end].minus(running_totals[start])
+  for aside in start..=max(start, end - set_aside_weeks) {
+    set_aside = running_totals[min(end, aside + set_aside_weeks)].minus(running_totals[aside])
+    rest = off_season.minus(set_aside)
+    if units * rest.days >= peak_worth_days * rest.units { return true }
+  }
+
+  false
+}
