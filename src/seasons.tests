@@ -406,6 +406,10 @@ test "goods that sell well every Easter are never dead, whatever their season sc
   expect product.weekly_classes(weeks[1], weeks[4] - 1).find("DEAD") == none
 }
 
+test "Holy Week goods aren't dead because their shelf was empty one Easter" {
+  expect Product { ..palma(), empty: holy_weeks[4..6] }.dead_weeks() == []
+}
+
 // The other harm. It may fade away, and may end with a clearance sale.
 test "a product that sold all year is dead 26 weeks after it stops" (
   weeks: HistoryWeeks,
