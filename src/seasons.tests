@@ -410,6 +410,56 @@ test "Holy Week goods aren't dead because their shelf was empty one Easter" {
   expect Product { ..palma(), empty: holy_weeks[4..6] }.dead_weeks() == []
 }
 
+// The shelf is empty for a season, and for some weeks on each side.
+data Shortage { weeks_before: Int where 0 <= it <= 8, weeks_after: Int where 0 <= it <= 8 }
+
+fn Shortage.weeks(self, first: Int, last: Int) -> List<Int> {
+  List.filled_by(@weeks_before + last + 1 - first + @weeks_after, at => first - @weeks_before + at)
+}
+
+// It's only run from the second Easter that had stock, as one season doesn't show that it's yearly.
+test "goods that sell well at every Easter with stock are never dead" (
+  first: Year,
+  easters: [Easter; 4],
+  shortages: [Shortage?; 3],
+  seed: u32,
+) {
+  set_time_limit(120s)
+  var rng = random.new(seed)
+  weeks = easter_weeks(first, 5)
+  var product = easter_goods(weeks, easters, edit rng), stocked = List<Int>()
+  for at, easter in weeks[1..4] {
+    if shortages[at] is some(shortage) {
+      product.empty += shortage.weeks(easter - 1, easter)
+    } else {
+      stocked.push(easter)
+    }
+  }
+
+  second = stocked.first() else return
+  expect product.weekly_classes(second, weeks[4] - 1).find("DEAD") == none
+}
+
+// Each run has only the last 114 weeks, so the peaks that showed the season drop out of it.
+test "a season that was out of stock has another year, and no more" (
+  drawn: Season,
+  shortage: Shortage,
+) {
+  set_time_limit(120s)
+  season = Season { ..drawn, usual: none }
+  last_sale = season.start(2) + season.width - 1
+  missed = shortage.weeks(season.start(3), season.start(3) + season.width - 1)
+  units = season.product().units + List.filled(20, 0)
+  var previous: Class = :unrated
+  for through in last_sale..season.start(3) + 55 {
+    forgotten = List.filled_by(max(0, through + 1 - 114), at => at)
+    previous = Product { units, empty: forgotten + missed }.assessed(through, previous).class
+    expect (through, previous) != (through, :dead)
+  }
+
+  expect Product { units, empty: missed }.class(missed[missed.size - 1] + 56, previous) == "DEAD"
+}
+
 // The other harm. It may fade away, and may end with a clearance sale.
 test "a product that sold all year is dead 26 weeks after it stops" (
   weeks: HistoryWeeks,
