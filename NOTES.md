@@ -1,7 +1,7 @@
 # Notes
 
 ## Open questions about the spec
-- **Should a season that was missed for lack of stock stop the count toward DEAD?** Today it doesn't. The empty weeks aren't counted, but the weeks on the shelf around them are, so a product that had no stock one Easter reaches its 55 weeks before the next.
+- **How much of a season has to be missed for it not to count?** Today one empty week is enough, out of all those in which a peak was due, since Holy Week can be a single week. So a product that really has stopped waits another year each time that happens, for up to five years. The alternative is to ask for several empty weeks, and let some good sellers be DEAD.
 - **Should a product with a yearly peak get the benefit of the doubt, whatever its season score?** Today it does, or Easter goods with one large order would break rule 8. The price is that such a product that really has stopped is DEAD up to 29 weeks later, and some lumpy sellers are among them.
 
 ## Rules that must always hold
@@ -34,8 +34,8 @@
 - A product that wasn't on the shelf all year keeps its previous class.
 - Variation needs four ordinary weeks on the shelf, and a sale in one of them. Without that, a product keeps its X, Y or Z, or else is Z.
 - The season test needs 25 of the last 52 four-week periods to have had seven days of stock in both years, counting only weeks that had stock in both.
-- A season score under 70 is left blank if weeks that couldn't be compared sold over a fifth more than the busiest period that could.
-- A peak is a week in the last 260 that sold two units or more, and at least 26 times the weekly rate of the days on the shelf from 7 to 42 weeks before it, with any 13 weeks in a row set aside. It's a yearly peak if there was another 49 to 55 weeks earlier.
+- A season score under 70 is left blank if weeks that couldn't be compared sold over a fifth more than the busiest period that could, or if a peak was missed after quiet days on the shelf since the last sale.
+- A peak is a week in the last 260 that sold two units or more, and at least 26 times the weekly rate of the days on the shelf from 7 to 42 weeks before it, with any 13 weeks in a row set aside. It's a yearly peak if there was another 49 to 55 weeks earlier. An empty week stands in for a peak that was due in it.
 - A yearly peak never revives a DEAD product.
 - The season score stands still from 26 weeks after a product's last sale, once it has two years of history.
 - The season test leaves out promotion weeks, unless they hold nine tenths of the product's sales in either of the two years. That line has no margin.

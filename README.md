@@ -41,7 +41,9 @@ In the report, `share_next` is the class beyond the nearest boundary of `share_a
 ## Yearly peaks
 One large order, or one poor year, can spoil a season score. So whatever its score, a product that had a peak two years running doesn't become DEAD until 55 weeks after the latest. A peak is a week that sold as much as half a year of its off season would. The product isn't made S by that, and its reasons say "may be seasonal".
 
-Lumps pass for yearly peaks more often than for seasons. Of made-up products that sold in one week in ten and then stopped, about a quarter aren't yet DEAD after 32 weeks, and an eighth after 45.
+**A missed season.** If the shelf was empty in a week when a peak was due back, the 55 weeks start again from that week, for an S product too. Peaks on either side of a missed season count as two years running, if the history holds them both. They're looked for in the last five years.
+
+**Its price.** Lumps pass for yearly peaks more often than for seasons. Of made-up products that sold in one week in ten and then stopped, about a quarter aren't yet DEAD after 32 weeks, and an eighth after 45. If one week in ten is also empty, even after they stop, over half aren't DEAD after 66 weeks, since any empty week could have hidden a lump.
 
 ## What's proved
 These are about the library, for calls that return.
@@ -51,7 +53,7 @@ These are about the library, for calls that return.
 - **Empty weeks.** A week's days on the shelf are the most that any of its rows shows, or one if it has only a sale. Contribution and the quiet time count only those days. Variation is given only the year's weeks on the shelf that weren't promoted, and the season test pairs only weeks that both had stock. No product becomes DEAD without `--dead-weeks` of days on the shelf since its last sale. The formulas for variation and the season score are only tested.
 - **The margin.** A product's previous class is the one in the supplied report, or the best that it inherits. That class changes only after a measure has cleared the margin. There's one exception: UNRATED has no boundaries to clear.
 - **Recent sellers.** With the default boundaries, a product that sold in the last 25 weeks isn't DEAD. The same holds for any others, with `--dead-weeks` less `--margin-weeks`, up to a year.
-- **Seasonal products.** A product that has ever sold, and was on the shelf in the last year, isn't DEAD in under 55 quiet weeks if its season score clears the margin. For one that was already DEAD, take `--margin-weeks` off that. With a blank score, it has the 55 weeks if it was S. Whatever the score, no product becomes DEAD before the wait that was found for its yearly peak is over. Finding the score and that wait is only tested.
+- **Seasonal products.** A product that has ever sold, and was on the shelf in the last year, isn't DEAD in under 55 quiet weeks if its season score clears the margin. For one that was already DEAD, take `--margin-weeks` off that. With a blank score, it has the 55 weeks if it was S. Either way, it also has any longer wait that was found for a missed season. Whatever the score, no product becomes DEAD before the wait that was found for its yearly peak is over. Finding the score and those waits is only tested.
 - **Ranks.** Just the products that are rated, and were on the shelf in the last year, are ranked. A rank is one more than the number of those in the same warehouse that earn more, and the share ahead is their part of its total, rounded down. So none ranks behind one that earns less, and ties share a place.
 - **Distances.** For a rated or new product, a move of one measure that's shorter than its distance keeps the class, and one that just crosses that boundary changes it.
 - **Refusals.** A run is refused for a missing margin, or for two different margins or previous classes, only if that's so. The refusal of a contribution that's too large is only tested.
@@ -59,7 +61,7 @@ These are about the library, for calls that return.
 ## What's only tested
 Variation, the season score and the classes are compared with a slow model on made-up histories, for first runs and for later ones under any policy. That's what checks a product's age, and the boundaries of a first run. The model's season score uses the same formula as the library, so it catches a slip, and not a bad rule.
 
-Made-up seasons of any date, up to 13 weeks long, are run in every week, to see that they stay S and die on the day that was given. With two years of history, they also stay S through noise and scattered empty weeks. Holy Week goods are run on real Easters up to 2099, with long empty stretches, peaks of any height and other orders too, to see that they're never DEAD after their second. Products that sold all year are DEAD on time. Peaks that are out of step, and mild noise, are never S, and lumpy demand may not become S much more often than it does today.
+Made-up seasons of any date, up to 13 weeks long, are run in every week, to see that they stay S and die on the day that was given. With two years of history, they also stay S through noise and scattered empty weeks. Holy Week goods are run on real Easters up to 2099, with long empty stretches, peaks of any height, other orders and missed Easters too, to see that they're never DEAD after their second. A season that was out of stock has one more year, and products that sold all year are DEAD on time. Peaks that are out of step, and mild noise, are never S, and lumpy demand may not become S much more often than it does today.
 
 The reasons, the CSV files and the command have example tests, and a report is read back with made-up codes. Nothing has been tried on real sales.
 

@@ -35,13 +35,18 @@ fn is_new(demand: Demand, previous: Class, policy: Policy) -> Bool {
   }
 }
 
-// A seasonal product is expected to be quiet until its next season, which may be late.
+// A seasonal product is expected to be quiet until its next season, which may be late, or a year
+// later still if its shelf was empty.
 pub fn quiet_boundary(demand: Demand, previous: Class, policy: Policy) -> Boundary {
-  season_wait = if is_seasonal(demand, previous, policy) { 7 * longest_year } else { 0 }
+  season_wait = if is_seasonal(demand, previous, policy) {
+    max(7 * longest_year, demand.waits.any_peak)
+  } else {
+    0
+  }
 
   // A low or blank score mustn't make a yearly seller look dead. But only a sale or a score brings
   // back one that's dead already, since finding a peak has no margin.
-  peak_wait = if previous == :dead { 0 } else { demand.yearly_peak_wait }
+  peak_wait = if previous == :dead { 0 } else { demand.waits.yearly_peak }
   Boundary {
     at: max(7 * Int(policy.dead_weeks), max(season_wait, peak_wait)),
     margin: 7 * Int(policy.margin_weeks),

@@ -1,4 +1,5 @@
 import ./demand { Total }
+import ./peaks { Waits }
 
 const seller = Demand {
   year: Total { units: 520, days: 364 },
@@ -9,7 +10,7 @@ const seller = Demand {
   has_sold: true,
   variation: 10.00,
   season_score: 0.00,
-  yearly_peak_wait: 0,
+  waits: Waits {},
 }
 
 // Decides by the default policy.

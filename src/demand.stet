@@ -1,7 +1,7 @@
 // Measures one product's demand in one warehouse, from the weeks when it was on the shelf.
 import ./classes { Percent }
 import ./history { Shelf, Week, days_between, days_in, units_between, units_in }
-import ./peaks { yearly_peak_wait }
+import ./peaks { Waits, waits_for_peaks }
 
 pub const weeks_in_year = 52
 
@@ -44,7 +44,7 @@ pub data Demand {
   has_sold: Bool,          // at any time in the history
   variation: Percent?,     // none if there's too little to go on
   season_score: Percent?,  // likewise
-  yearly_peak_wait: Size,  // the quiet days after which a yearly peak is overdue, or 0
+  waits: Waits,            // for peaks that are due back, whatever the score
 }
 
 // `shelves` has no week after `last_week`.
@@ -57,6 +57,7 @@ pub fn measure(shelves: Map<Week, Shelf>, promoted: Set<Week>, last_week: Week) 
   year_start = last_week + 1 - weeks_in_year
   year = shelves_between(shelves, year_start, last_week, Set())
   ordinary = shelves_between(shelves, year_start, last_week, promoted)
+  waits = waits_for_peaks(shelves, last_sale else last_week, last_week)
   Demand {
     year: total(year),
     age_days: if weeks.min() is some(first) { 7 * (last_week + 1 - first) } else { 0 },
@@ -66,9 +67,10 @@ pub fn measure(shelves: Map<Week, Shelf>, promoted: Set<Week>, last_week: Week) 
     has_sold: shelves.any((_, shelf) => shelf.units > 0),
     variation: variation(ordinary),
     season_score: season_score(
-      season_weeks(shelves, promoted, last_sale else last_week, last_week)
+      season_weeks(shelves, promoted, last_sale else last_week, last_week),
+      waits.is_peak_missed(),
     ),
-    yearly_peak_wait: yearly_peak_wait(shelves, last_sale else last_week, last_week),
+    waits,
   }
 }
 
@@ -303,7 +305,7 @@ spec fn if_paired(weeks: [Total], ago: Int, gap: Int) -> Total {
 
 // Says how much of the rise and fall in sales also came a year before, give or take three weeks,
 // from 0 to 100.
-fn season_score(weeks: [Total]) -> Percent? {
+fn season_score(weeks: [Total], is_peak_missed: Bool) -> Percent? {
   by_gap =
     List.filled_by(longest_year + 1 - shortest_year, at => pairs_apart(weeks, shortest_year + at))
   year = by_gap[weeks_in_year - shortest_year][..weeks_in_year]
@@ -324,12 +326,12 @@ fn season_score(weeks: [Total]) -> Percent? {
   }
 
   // If one year's peak has nothing to be compared with, what's left can't show that there's no
-  // season.
+  // season. A peak that was missed since the last sale may be later than all the tested weeks.
   busiest = pairs.map(pair => max(pair.before.units, pair.after.units)).max() else 0
   is_peak_unpaired = by_gap.any(
     tried => tried.any(pair => F64(pair.unpaired_units) > (1.0 + mild_swing) * F64(busiest))
   )
-  if is_peak_unpaired and score < clear_score { none } else { score }
+  if (is_peak_unpaired or is_peak_missed) and score < clear_score { none } else { score }
 }
 
 // Broad peaks overlap even when they're out of step, so a good score alone doesn't rule that out.

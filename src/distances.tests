@@ -1,4 +1,5 @@
 import ./demand { Total }
+import ./peaks { Waits }
 
 const seller = Demand {
   year: Total { units: 520, days: 364 },
@@ -9,7 +10,7 @@ const seller = Demand {
   has_sold: true,
   variation: 90.00,
   season_score: 20.00,
-  yearly_peak_wait: 0,
+  waits: Waits {},
 }
 
 test "each distance is to the nearer boundary, and includes the margin" {

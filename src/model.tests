@@ -4,8 +4,9 @@ import time
 import ./classes { Class, Importance, Pattern, Percent, Policy, Share, Variation, all_classes }
 import ./facts { EarlierClass, Facts, Margin, Promotion }
 import ./history { History, Item, Sales }
+import ./peaks { Waits }
 import ./ranking { Pesos, Place }
-import ./season_model { StockedWeek, model_yearly_peak_wait, model_score }
+import ./season_model { StockedWeek, model_waits, model_score }
 import ./stock_classes { Assessment, classify }
 import ./successors { Code, Replacement, Successors }
 
@@ -223,12 +224,14 @@ fn compare_with_model(world: World, report: List<EarlierClass>, policy: Policy) 
 
     score = model_score(weeks, promoted_weeks(world, item), last_week)
     expect assessment.evidence.demand.season_score == score
-    peak_wait = model_yearly_peak_wait(weeks, last_week)
-    expect assessment.evidence.demand.yearly_peak_wait == peak_wait
+    (any_peak, yearly_peak) = model_waits(weeks, last_week)
+    expect assessment.evidence.demand.waits == Waits { any_peak, yearly_peak }
 
     seasonal = is_seasonal(score, previous, policy)
-    wait_days =
-      max(if seasonal { 7 * 55 } else { 0 }, if previous == :dead { 0 } else { peak_wait })
+    wait_days = max(
+      if seasonal { max(7 * 55, any_peak) } else { 0 },
+      if previous == :dead { 0 } else { yearly_peak },
+    )
     if unranked_class(weeks, wait_days, previous, policy) is some(class) {
       expect assessment.class == class and assessment.place is none
     } else {

@@ -3,7 +3,8 @@
 import ./demand { Total, longest_year, shortest_year }
 import ./history { Shelf, Week }
 
-// This is enough for two peaks, and the wait for the next.
+// This holds two peaks, two more that were missed, and the wait for the next. Without a limit, a
+// product that's off the shelf near its old peak every year could never be dead.
 const searched_weeks = 260
 
 // A single sale is no peak.
@@ -21,17 +22,34 @@ const set_aside_weeks = 13
 // What a week shows of a season, from the least to the most.
 type Sign = nothing | peak | yearly_peak
 
-// Returns how many quiet days after `last_sale` it takes for a peak that has come two years running
-// to be overdue, or 0 if none was due.
-pub fn yearly_peak_wait(shelves: Map<Week, Shelf>, last_sale: Week, last_week: Week) -> Size {
+// The quiet days after which the latest peak is overdue, or 0 if none was due at the last sale.
+pub data Waits {
+  any_peak: Size = 0,
+  yearly_peak: Size = 0,  // one that has come twice
+}
+
+// Says whether an empty shelf since the last sale has made the wait longer.
+pub fn Waits.is_peak_missed(self) -> Bool { @any_peak > 7 * longest_year }
+
+pub fn waits_for_peaks(shelves: Map<Week, Shelf>, last_sale: Week, last_week: Week) -> Waits {
   first_week = max(shelves.keys().min() else last_week, last_week + 1 - searched_weeks)
   weeks = List.filled_by(last_week + 1 - first_week, at => {
     shelf = shelves.get(Week(first_week + at)) else return Total {}
     Total { units: shelf.units, days: shelf.days }
   })
 
-  latest = signs_of(weeks).find_last_where(sign => sign == :yearly_peak) else return 0
-  7 * max(0, first_week + latest + longest_year - last_sale)
+  signs = signs_of(weeks)
+  Waits {
+    any_peak: wait_for(:peak, signs, weeks, last_sale - first_week),
+    yearly_peak: wait_for(:yearly_peak, signs, weeks, last_sale - first_week),
+  }
+}
+
+// A peak is due for a long year after its latest sign, which may be before the last sale or after.
+fn wait_for(least: Sign, signs: [Sign], weeks: [Total], last_sale: Int) -> Size {
+  latest = signs.find_last_where(sign => Int(sign) >= Int(least)) else return 0
+  if latest <= last_sale { return 7 * max(0, longest_year - (last_sale - latest)) }
+  weeks[last_sale + 1..=latest].sum(week => week.days) + 7 * longest_year
 }
 
 // `weeks` is oldest first, and an empty one has no days.
@@ -42,16 +60,15 @@ fn signs_of(weeks: [Total]) -> List<Sign> {
     sold.add(week)
 
     year_before = signs[max(0, at - longest_year)..max(0, at + 1 - shortest_year)]
-    is_due = year_before.any(sign => sign != :nothing)
-    signs.push(
-      if not is_peak(week.units, at, running_totals) {
-        :nothing
-      } else if is_due {
-        :yearly_peak
-      } else {
-        :peak
-      }
-    )
+    due = year_before.max_by(sign => Int(sign)) else :nothing
+    if week.days == 0 {
+      // An empty shelf can't show that a peak has stopped, so it's due again in a year.
+      signs.push(due)
+    } else if is_peak(week.units, at, running_totals) {
+      signs.push(if due == :nothing { :peak } else { :yearly_peak })
+    } else {
+      signs.push(:nothing)
+    }
   }
 
   signs

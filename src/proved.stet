@@ -159,8 +159,9 @@ pub proof fn a_recent_seller_is_not_dead(
   claim decide(demand, share, previous, policy) != :dead
 }
 
-// A season may come three weeks late, so 54 quiet weeks don't show that it has stopped. A product
-// that's already dead has to clear the margin to come back.
+// A season may come three weeks late, so 54 quiet weeks don't show that it has stopped, and nor
+// does a season that met an empty shelf. A product that's already dead has to clear the margin to
+// come back.
 pub proof fn a_seasonal_product_is_not_dead_while_its_season_is_due(
   demand: Demand,
   share: Share,
@@ -168,7 +169,9 @@ pub proof fn a_seasonal_product_is_not_dead_while_its_season_is_due(
   policy: Policy,
 ) {
   require demand.year.days > 0, demand.has_sold
-  require demand.quiet_days < 7 * (55 - if previous == :dead { policy.margin_weeks } else { 0 })
+  require demand.quiet_days
+    < max(7 * 55, demand.waits.any_peak)
+      - if previous == :dead { 7 * policy.margin_weeks } else { 0 }
   require match demand.season_score {
     some(score) => score >= policy.season_score + policy.margin
     none => previous.pattern() == :seasonal
@@ -184,7 +187,7 @@ pub proof fn a_product_is_not_dead_while_its_yearly_peak_is_due(
   previous: Class,
   policy: Policy,
 ) {
-  require previous != :dead, demand.quiet_days < demand.yearly_peak_wait
+  require previous != :dead, demand.quiet_days < demand.waits.yearly_peak
 
   claim decide(demand, share, previous, policy) != :dead
 }

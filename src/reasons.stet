@@ -1,7 +1,7 @@
 // Says why a product has its class.
 import ./classes { Class, Percent, Policy }
 import ./decision { decide, status }
-import ./demand { Demand, weeks_in_year }
+import ./demand { Demand, longest_year, weeks_in_year }
 import ./ranking { Place }
 import ./stock_classes { Evidence }
 import ./successors { Code }
@@ -13,6 +13,7 @@ pub type Reason =
   | seasonal(Percent)
   | season_untested
   | may_be_seasonal
+  | missed_season
   | new(weeks: Int)
   | dead(quiet_days: Int)
   | absent_all_year
@@ -30,7 +31,8 @@ pub Reason is Shown {
       :variation_untested => "too few ordinary weeks or sales to measure variation"
       :seasonal(score) => "its season repeats, with a score of {score}"
       :season_untested => "too little history to test for a season"
-      :may_be_seasonal => "may be seasonal, as its peak came a year before too"
+      :may_be_seasonal => "may be seasonal, as its peak came in an earlier year too"
+      :missed_season => "off the shelf when its season was due"
       :new(weeks) => "first on the shelf {weeks.with_noun("week", "weeks")} ago"
       :dead(days) => "no sale in its last {days.with_noun("day", "days")} on the shelf"
       :absent_all_year => "not on the shelf in the last {weeks_in_year} weeks"
@@ -85,9 +87,10 @@ fn rated_reasons(class: Class, place: Place, demand: Demand) -> List<Reason> {
       if demand.variation is some(variation) { :varies(variation) } else { :variation_untested }
     )
     if demand.promoted_weeks > 0 { reasons.push(:promoted(demand.promoted_weeks)) }
-    if demand.yearly_peak_wait > demand.quiet_days { reasons.push(:may_be_seasonal) }
+    if demand.waits.yearly_peak > demand.quiet_days { reasons.push(:may_be_seasonal) }
   }
 
+  if 7 * longest_year <= demand.quiet_days < demand.waits.any_peak { reasons.push(:missed_season) }
   if demand.year.days < 7 * weeks_in_year { reasons.push(:part_year(demand.year.days)) }
   reasons
 }

@@ -1,6 +1,7 @@
 import ./demand { Demand, Total }
 import ./distances { Distances, Gap }
 import ./facts { EarlierClass }
+import ./peaks { Waits }
 import ./ranking { Place }
 import ./stock_classes { Evidence }
 import ./successors { Code }
@@ -28,7 +29,7 @@ const full = Assessment {
       has_sold: true,
       variation: 90.00,
       season_score: 20.00,
-      yearly_peak_wait: 0,
+      waits: Waits {},
     },
     contribution: 123.45,
     previous: :rated(:c, :steady),
@@ -45,7 +46,7 @@ test "each value is printed under its own name" {
       + "season_score=20.00 season_next=BS season_distance=52.00 "
       + "days_until_rated=63 days_until_dead=175 "
       + "reasons=its season repeats, with a score of 71.25 | "
-      + "may be seasonal, as its peak came a year before too"
+      + "may be seasonal, as its peak came in an earlier year too"
 }
 
 // A code that came back changed would lose its previous class, and the margin with it.

@@ -46,15 +46,38 @@ pub fn model_score(stocked: [StockedWeek], promoted: [Int], last_week: Int) -> P
   score = Percent.from_float(exact, :half_up) else panic("it's from 0 to 100")
 
   busiest = best.flat_map(period => [period.earlier.units, period.later.units]).max() else 0
-  if score < 70 and 5 * most_unpaired > 6 * busiest { none } else { score }
+  is_missed = model_waits(stocked, last_week).0 > 7 * 55
+  if score < 70 and (is_missed or 5 * most_unpaired > 6 * busiest) { none } else { score }
 }
 
-pub fn model_yearly_peak_wait(stocked: [StockedWeek], last_week: Int) -> Int {
-  last_sale = stocked.last_where(row => row.units > 0) else return 0
+// Returns the waits for any peak, and for a yearly one.
+pub fn model_waits(stocked: [StockedWeek], last_week: Int) -> (Int, Int) {
   searched = stocked.filter(row => row.week > last_week - 260)
   peaks = searched.filter(row => is_peak(searched, row)).map(row => row.week)
-  latest = peaks.last_where(week => peaks.any(other => 49 <= week - other <= 55)) else return 0
-  7 * max(0, 55 - (last_sale.week - latest))
+  seasons = with_missed(peaks, stocked, last_week)
+  yearly = peaks.filter(week => follows_one_of(week, seasons))
+  (wait_after(seasons, stocked), wait_after(with_missed(yearly, stocked, last_week), stocked))
+}
+
+fn follows_one_of(week: Int, seasons: [Int]) -> Bool {
+  seasons.any(earlier => 49 <= week - earlier <= 55)
+}
+
+// Adds the empty weeks in which one of them was due back.
+fn with_missed(peaks: [Int], stocked: [StockedWeek], last_week: Int) -> List<Int> {
+  var seasons = copy peaks
+  for week in last_week - 259..=last_week {
+    if follows_one_of(week, seasons) and stocked.all(row => row.week != week) { seasons.push(week) }
+  }
+
+  seasons
+}
+
+fn wait_after(seasons: [Int], stocked: [StockedWeek]) -> Int {
+  latest = seasons.max() else return 0
+  last_sale = stocked.last_where(row => row.units > 0)?.week else panic("a peak is a sale")
+  excused = stocked.filter(row => last_sale < row.week <= latest).sum(row => row.days)
+  max(0, 7 * 55 + excused - 7 * max(0, last_sale - latest))
 }
 
 // It sold half a year's worth, at the rate of the 7 to 42 weeks before it less any 13 in a row.

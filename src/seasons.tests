@@ -407,7 +407,10 @@ test "goods that sell well every Easter are never dead, whatever their season sc
 }
 
 test "Holy Week goods aren't dead because their shelf was empty one Easter" {
-  expect Product { ..palma(), empty: holy_weeks[4..6] }.dead_weeks() == []
+  product = Product { ..palma(), empty: holy_weeks[4..6] }
+  expect product.dead_weeks() == []
+  expect product.assessed(holy_weeks[5] + 10).reasons.has(:missed_season)
+  expect not product.assessed(holy_weeks[7] + 10).reasons.has(:missed_season)
 }
 
 // The shelf is empty for a season, and for some weeks on each side.

@@ -1,0 +1,33 @@
+// A product that sold 100 units in each of the `peaks`, and nothing in the other weeks from 0.
+fn waits_in_weeks(peaks: [Week], empty: [Week], last_week: Week) -> (Int, Int) {
+  var shelves = Map<Week, Shelf>()
+  for week in 0..=last_week {
+    if not empty.has(week) {
+      shelves[week] = Shelf { units: if peaks.has(week) { 100 } else { 0 }, days: 7 }
+    }
+  }
+
+  found = waits_for_peaks(shelves, peaks.last() else last_week, last_week)
+  (found.any_peak / 7, found.yearly_peak / 7)
+}
+
+test "a peak is yearly if it's back after 49 to 55 weeks" {
+  expect waits_in_weeks([0, each(49, 55)], [], 80) == (55, 55)
+  expect waits_in_weeks([0, each(48, 56)], [], 80) == (55, 0)
+}
+
+test "a later order doesn't put off a yearly peak" {
+  expect waits_in_weeks([0, 52, 72], [], 80) == (55, 35)
+}
+
+test "only an empty week in which the peak was due adds to the wait" {
+  expect waits_in_weeks([0, 52], [100, 108], 120) == (55, 55)
+  expect waits_in_weeks([0, 52], [104], 120) == (106, 106)
+}
+
+test "a peak is forgotten after five years, even if its shelf is empty every time" {
+  empty: List<Week> = [104, 156, 208, 260]
+  expect waits_in_weeks([0, 52], empty, 259) == (208, 208)
+  expect waits_in_weeks([0, 52], empty, 260) == (259, 0)
+  expect waits_in_weeks([0, 52], empty, 312) == (0, 0)
+}
