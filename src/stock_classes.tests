@@ -159,3 +159,24 @@ test "the reasons say what couldn't be tested" {
   expect reasons_of_a(run("a", 103, 103, 5), a_was(:rated(:a, :seasonal)))
     .contains("too little history to test for a season")
 }
+
+// The last report was made before "old" was linked to "a", so it has a row for each.
+fn before_the_link(old_class: Class, own_class: Class) -> Facts {
+  previous = [
+    EarlierClass { warehouse: "GDL", product: "old", class: old_class },
+    EarlierClass { warehouse: "GDL", product: "a", class: own_class },
+  ]
+  Facts { ..one_peso, previous }
+}
+
+test "a link that's supplied late doesn't leave a good seller dead" {
+  // The old code was only stocked in its season, and the new one is waiting for its first.
+  rows = run("old", 20, 21, 500) + run("old", 72, 73, 500) + run("a", 74, 103, 0)
+  expect classes(rows) == "a=AZ"
+  expect classes(rows, before_the_link(:rated(:a, :erratic), :dead)) == "a=AZ"
+}
+
+test "a link that's supplied late doesn't lose the margin" {
+  rows = run("old", 0, 100, 19) + run("a", 101, 103, 19) + run("b", 0, 103, 81)
+  expect classes(rows, before_the_link(:rated(:a, :steady), :new)) == "a=AX b=AX"
+}
