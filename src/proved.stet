@@ -36,6 +36,36 @@ pub proof fn a_supplied_class_changes_only_past_the_margin(
   }
 }
 
+// A change of code never costs a product its rating, whatever the report says of its other codes.
+pub proof fn a_rating_under_any_code_is_held_by_the_margin(
+  history: History,
+  facts: Facts,
+  policy: Policy,
+  row: EarlierClass,
+) {
+  require facts.previous.has(row), row.class is :rated(_, _)
+
+  spec item = Item { warehouse: row.warehouse, product: history.successors.current(row.product) }
+
+  claim if classify(history, facts, policy) returns found and found.get(item) is some(now) {
+    now.evidence.previous is some(was)
+      and was is :rated(_, _)
+      and clears_the_margin(
+        was,
+        now.class,
+        now.evidence.demand,
+        now.place?.share_ahead else 100,
+        policy,
+      )
+  }
+
+  prove every demand: Demand, share: Share, was: Class {
+    clears_the_margin(was, decide(demand, share, was, policy), demand, share, policy)
+  } by {
+    a_class_changes_only_past_the_margin(demand, share, was, policy)
+  }
+}
+
 pub proof fn a_class_changes_only_past_the_margin(
   demand: Demand,
   share: Share,
