@@ -29,7 +29,7 @@
 - Replacements hold in every warehouse, one unit for one. A circle is refused, even if it has a way out, and so is a code whose links end at two different successors.
 - Old sales are valued at the successor's margin. If a product sold in the last year and has no margin, the run is refused.
 - A warehouse's own margin comes before the general one. Two different margins or previous classes for one product are refused.
-- A successor inherits its old codes' promotions. If it has no previous class, or was UNRATED, it inherits the best of theirs.
+- A successor inherits its old codes' promotions. If it has no previous class, or was UNRATED, it inherits the best of theirs. So does one that was NEW or DEAD, if one of them was rated.
 - Products that are new, dead or off the shelf all year aren't ranked, and add nothing to the warehouse's total. A product that earns nothing or loses money has 100% ahead of it.
 - A product that wasn't on the shelf all year keeps its previous class.
 - Variation needs four ordinary weeks on the shelf, and a sale in one of them. Without that, a product keeps its X, Y or Z, or else is Z.

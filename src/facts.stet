@@ -162,15 +162,15 @@ pub spec fn is_promoted(week: Week, item: Item, rows: [Promotion], successors: S
   }
 }
 
-// A product's previous class is the one in its own row. If it has none, or was UNRATED, it's the
-// best in the rows of the codes that it replaced.
+// A product's previous class is the one in its own row. If it has none that stands, it's the best
+// in the rows of the codes that it replaced.
 pub spec fn is_previous(
   found: Class?,
   item: Item,
   rows: [EarlierClass],
   successors: Successors,
 ) -> Bool {
-  if any row in rows { row.is_for(item) and row.class != :unrated } {
+  if any row in rows { row.is_for(item) and row.stands(rows, successors) } {
     every row in rows {
       if row.is_for(item) { found == row.class }
     }
@@ -178,6 +178,18 @@ pub spec fn is_previous(
     found is some(class) and is_best_inherited(class, item, rows, successors)
   } else {
     found == if any row in rows { row.is_for(item) } { some(Class.unrated) } else { none }
+  }
+}
+
+// A rating always stands, and NEW or DEAD does unless a code that it replaced was rated.
+pub spec fn EarlierClass.stands(self, rows: [EarlierClass], successors: Successors) -> Bool {
+  item = Item { warehouse: @warehouse, product: @product }
+  match @class {
+    :rated(_, _) => true
+    :new | :dead => not any row in rows {
+      row.passes_to(item, successors) and row.class is :rated(_, _)
+    }
+    :unrated => false
   }
 }
 
@@ -241,8 +253,14 @@ spec fn FactIndex.has_promotion(self, item: Item, week: Week) -> Bool {
     or (@promotions.get(Scope.everywhere(item)) is some(general) and general.has(week))
 }
 
-// A successor with no class of its own carries on from the codes that it replaced.
+// A successor with no class of its own carries on from the codes that it replaced. So does one that
+// was NEW or DEAD beside a rated one, since it was judged before the link was known.
 pub fn FactIndex.previous(self, item: Item) -> Class? {
-  own = @own_classes.get(item)
-  if own is none or own == :unrated { @inherited_classes.get(item) else own } else { own }
+  inherited = @inherited_classes.get(item)
+  own = @own_classes.get(item) else return inherited
+  match own {
+    :rated(_, _) => own
+    :new | :dead => if inherited is some(:rated(_, _)) { inherited } else { own }
+    :unrated => inherited else own
+  }
 }

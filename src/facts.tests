@@ -55,8 +55,15 @@ test "a successor with no class takes the best of those that it replaced" {
   good = Class.rated(:b, :erratic)
   expect previous_of_new([("old", :dead), ("older", good)]) == good
   expect previous_of_new([("old", good), ("older", :dead), ("new", :unrated)]) == good
-  expect previous_of_new([("old", good), ("new", :new)]) == :new
   expect previous_of_new([("other", good)]) is none
+}
+
+test "a successor's own class stands, unless it was NEW or DEAD and an old code was rated" {
+  good = Class.rated(:b, :erratic)
+  own = each(Class.new, :dead)
+  expect previous_of_new([("old", good), ("new", own)]) == good
+  expect previous_of_new([("old", each(Class.new, :dead, :unrated)), ("new", own)]) == own
+  expect previous_of_new([("old", :rated(:a, :steady)), ("new", good)]) == good
 }
 
 expect previous_of_new([("new", :dead), ("new", :new)]) fails :classes(_)

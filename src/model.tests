@@ -125,7 +125,9 @@ fn model_previous(report: [EarlierClass], item: Item) -> Class? {
   rows = report.filter(
     row => row.warehouse == item.warehouse and successor_of(row.product) == item.product
   )
-  own = rows.first_where(row => row.product == item.product and row.class != :unrated)
+  rated = rows.filter(row => row.class is :rated(_, _))
+  known = if rated.is_empty() { rows.filter(row => row.class != :unrated) } else { rated }
+  own = known.first_where(row => row.product == item.product)
   (own else rows.min_by(row => best_first.find("{row.class}") else panic("that's a class")))?.class
 }
 

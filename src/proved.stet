@@ -3,19 +3,19 @@ import ./classes { Class, Percent, Policy, Share }
 import ./demand { Demand, is_unsold_since }
 import ./distances { Gap, distances_of }
 import ./decision { decide }
-import ./facts { EarlierClass, Facts }
+import ./facts { EarlierClass, Facts, is_previous }
 import ./history { History, Item, days_between }
 import ./stock_classes { classify }
 
-// Whatever else the report holds, a product that it gives a class keeps that class until a measure
-// has cleared the margin.
+// A product that the report gives a class keeps that class until a measure has cleared the margin.
+// The next claim covers a NEW or DEAD one whose old code was rated.
 pub proof fn a_supplied_class_changes_only_past_the_margin(
   history: History,
   facts: Facts,
   policy: Policy,
   row: EarlierClass,
 ) {
-  require facts.previous.has(row), row.class != :unrated
+  require facts.previous.has(row), row.stands(facts.previous, history.successors)
 
   spec item = Item { warehouse: row.warehouse, product: row.product }
 
@@ -57,6 +57,10 @@ pub proof fn a_rating_under_any_code_is_held_by_the_margin(
         now.place?.share_ahead else 100,
         policy,
       )
+  }
+
+  prove every found: Class? {
+    if is_previous(found, item, facts.previous, history.successors) { found is some(:rated(_, _)) }
   }
 
   prove every demand: Demand, share: Share, was: Class {
