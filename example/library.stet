@@ -1,10 +1,6 @@
 // Calls the library with no files: a product that changed its code, and then ran out of stock.
+import stock_classes { Facts, History, Margin, Policy, Replacement, Sales, Successors, classify }
 import time
-import ../src/classes { Policy }
-import ../src/facts { Facts, Margin }
-import ../src/history { History, Sales }
-import ../src/stock_classes { classify }
-import ../src/successors { Replacement, Successors }
 
 fn main() {
   through = time.Date { year: 2027, month: 1, day: 3 }
