@@ -15,7 +15,7 @@ Pass that report to the next run as `--previous classes.csv`, and send the new o
 | promotions | `product`, `week`, and optionally `warehouse` |
 | replacements | `old_code`, `new_code` |
 
-To use the library, add `Sales` rows to a `History`, and pass it to `classify` in src/stock_classes.stet, as [example/library.stet](example/library.stet) does.
+To use the library in another project, run `stet add DIR scope/stock_classes` there, and `import scope/stock_classes`. Add `Sales` rows to a `History`, and pass it to `classify`, as [example/library.stet](example/library.stet) does.
 
 ## The classes
 Measures cover the 52 weeks that end with `--through`, and only the days with stock.

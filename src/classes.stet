@@ -94,14 +94,14 @@ pub data Policy {
 pub Policy is cli.Cli
 
 // Percentages are compared in hundredths of a point, just as they're printed.
-pub fn Policy.importance_scale(self) -> Scale {
+internal fn Policy.importance_scale(self) -> Scale {
   Scale { lower: @a_share.units, upper: @b_share.units, margin: @margin.units }
 }
 
-pub fn Policy.variation_scale(self) -> Scale {
+internal fn Policy.variation_scale(self) -> Scale {
   Scale { lower: @x_variation.units, upper: @y_variation.units, margin: @margin.units }
 }
 
-pub fn Policy.season_boundary(self) -> Boundary {
+internal fn Policy.season_boundary(self) -> Boundary {
   Boundary { at: @season_score.units, margin: @margin.units }
 }

@@ -387,12 +387,12 @@ fn Swings.fit(self) -> F64 {
   if @before == 0.0 { 0.0 } else { @repeated / @before.sqrt() }
 }
 
-pub fn Total.add(edit self, other: Total) {
+internal fn Total.add(edit self, other: Total) {
   @units += other.units
   @days += other.days
 }
 
-pub fn Total.minus(self, part: Total) -> Total {
+internal fn Total.minus(self, part: Total) -> Total {
   Total { units: @units - part.units, days: @days - part.days }
 }
 
