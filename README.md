@@ -49,7 +49,7 @@ One large order, or one poor year, can spoil a season score. So whatever its sco
 These are about the library, for calls that return.
 - **One class each.** Every product with a row up to `--through` gets exactly one class in that warehouse, under its current code, and nothing else gets one.
 - **Replaced codes.** A code's current one is at the end of its own links, so linked codes share one and unlinked codes stay apart. Every circle is refused, and so is a code with two successors. No other links are.
-- **Sales count once.** A product's units for the year are those of its rows under all of its codes, each taken once. Its contribution is those units per seven days on the shelf, at the margin that was supplied for it, to the nearest centavo. A second row for the same code and week is refused.
+- **Sales count once.** A product's units for the year are those of its rows under all of its codes, each taken once. Its contribution is those units per seven days on the shelf, at the margin that was supplied for it, to the nearest centavo. A second row for the same code and week is refused, up to `--through`.
 - **Empty weeks.** A week's days on the shelf are the most that any of its rows shows, or one if it has only a sale. Contribution and the quiet time count only those days. Variation is given only the year's weeks on the shelf that weren't promoted, and the season test pairs only weeks that both had stock. No product becomes DEAD without `--dead-weeks` of days on the shelf since its last sale. The formulas for variation and the season score are only tested.
 - **The margin.** A product's previous class is the one in the supplied report, or the best that it inherits, and it's a rating if any of its codes had one. That class changes only after a measure has cleared the margin. There's one exception: UNRATED has no boundaries to clear.
 - **Recent sellers.** With the default boundaries, a product that sold in the last 25 weeks isn't DEAD. The same holds for any others, with `--dead-weeks` less `--margin-weeks`, up to a year.

@@ -129,7 +129,11 @@ spec fn new_and_dead_clear(previous: Class, class: Class, demand: Demand, policy
 
   margin_days = 7 * policy.margin_weeks
   is_old = demand.age_days >= 7 * policy.new_weeks + margin_days
-  is_quiet = demand.quiet_days >= 7 * policy.dead_weeks + margin_days
+  stays_seasonal = previous.pattern() == :seasonal
+    and (demand.season_score else 100) >= policy.season_score - policy.margin
+  season_wait = if stays_seasonal { max(7 * 55, demand.waits.any_peak) } else { 0 }
+  wait = max(7 * policy.dead_weeks, max(season_wait, demand.waits.yearly_peak))
+  is_quiet = demand.quiet_days >= wait + margin_days
   is_revived = demand.has_sold
     and (demand.quiet_days < 7 * policy.dead_weeks - margin_days
       or (demand.season_score is some(score) and score >= policy.season_score + policy.margin))
