@@ -43,7 +43,7 @@ One large order, or one poor year, can spoil a season score. So whatever its sco
 
 **A missed season.** If the shelf was empty in a week when a peak was due back, the 55 weeks start again from that week, for an S product too. Peaks on either side of a missed season count as two years running, if the history holds them both. They're looked for in the last five years.
 
-**Its price.** Lumps pass for yearly peaks more often than for seasons. Of made-up products that sold in one week in ten and then stopped, about a quarter aren't yet DEAD after 32 weeks, and an eighth after 45. If one week in ten is also empty, even after they stop, over half aren't DEAD after 66 weeks, since any empty week could have hidden a lump.
+**Its price.** Lumps pass for yearly peaks more often than for seasons. Of made-up products that sold in one week in ten and then stopped, 31% aren't yet DEAD after 32 weeks, 17% after 45 and none after 55. If one week in ten is also empty, even after they stop, 59% aren't DEAD after 66 weeks, since any empty week could have hidden a lump.
 
 ## What's proved
 These are about the library, for calls that return.
@@ -61,7 +61,7 @@ These are about the library, for calls that return.
 ## What's only tested
 Variation, the season score and the classes are compared with a slow model on made-up histories, for first runs and for later ones under any policy. That's what checks a product's age, and the boundaries of a first run. The model's season score uses the same formula as the library, so it catches a slip, and not a bad rule.
 
-Made-up seasons of any date, up to 13 weeks long, are run in every week, to see that they stay S and die on the day that was given. With two years of history, they also stay S through noise and scattered empty weeks. Holy Week goods are run on real Easters up to 2099, with long empty stretches, peaks of any height, other orders and missed Easters too, to see that they're never DEAD after their second. A season that was out of stock has one more year, and products that sold all year are DEAD on time. Peaks that are out of step, and mild noise, are never S, and lumpy demand may not become S much more often than it does today.
+Made-up seasons of any date, up to 13 weeks long, are run in every week, to see that they stay S and die on the day that was given. With two years of history, they also stay S through noise and scattered empty weeks. Holy Week goods are run on real Easters up to 2099, with long empty stretches, peaks of any height, other orders and missed Easters too, to see that they're never DEAD after their second. A season that was out of stock has one more year, and products that sold all year are DEAD on time. Peaks that are out of step, and mild noise, are never S, and lumpy demand may not become S, or outlive its 26 weeks, much more often than it does today.
 
 The reasons, the CSV files and the command have example tests, and a report is read back with made-up codes. Nothing has been tried on real sales.
 

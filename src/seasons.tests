@@ -491,13 +491,18 @@ table Noise | usual: Int | one_in: Int | most: Int {
   spiky     | 20         | 10          | 200
 }
 
-// Draws a product, and says whether it's S in a first run.
-fn Noise.is_lucky(self, weeks: Int, is_rough: Bool, edit rng: random.Rng) -> Bool {
+fn Noise.product(self, weeks: Int, edit rng: random.Rng) -> Product {
   var product = Product { units: [] }
   for _ in 0..weeks {
     product.units.push(@usual + if rng.below(@one_in) == 0 { 1 + rng.below(@most) } else { 0 })
   }
 
+  product
+}
+
+// Draws a product, and says whether it's S in a first run.
+fn Noise.is_lucky(self, weeks: Int, is_rough: Bool, edit rng: random.Rng) -> Bool {
+  var product = @product(weeks, edit rng)
   if is_rough { product = product.roughened(edit rng) }
   product.assessed(weeks - 1).class.pattern() == :seasonal
 }
@@ -545,4 +550,36 @@ test "lumps pass for a season no more often than they do today" {
 // This is the least history that's scored, so there are few periods for luck to have to match.
 test "wide noise is seldom S, even with 78 weeks of history" {
   expect lucky_count(:wide, 78, is_rough: true) <= 4
+}
+
+// Counts how many of 1,000 products aren't DEAD when they stopped after three years.
+fn lingering_count(noise: Noise, quiet_weeks: Int, is_rough: Bool) -> Int {
+  var rng = random.new(1), count = 0
+  for _ in 0..1000 {
+    var product = Product {
+      units: noise.product(156, edit rng).units + List.filled(quiet_weeks, 0),
+    }
+
+    if is_rough { product = product.roughened(edit rng) }
+    count += Int(product.class(155 + quiet_weeks) != "DEAD")
+  }
+
+  count
+}
+
+// As above, each limit is today's count and about a tenth more.
+test "lumps that have stopped pass for a yearly peak no more often than they do today" {
+  set_time_limit(120s)
+  (noise, quiet_weeks, is_rough, limit) = each(
+    (Noise.stray, 32, false, 0),
+    (Noise.patchy, 32, false, 8),
+    (Noise.lumpy, 32, false, 46),
+    (Noise.rare, 32, false, 345),
+    (Noise.rare, 45, false, 185),
+    (Noise.rare, 55, false, 0),
+    (Noise.mild, 66, true, 0),
+    (Noise.rare, 66, true, 650),
+  )
+
+  expect lingering_count(noise, quiet_weeks, is_rough) <= limit
 }
