@@ -3,6 +3,9 @@
 ## Open questions about the spec
 - **How much of a season has to be missed for it not to count?** Today one empty week is enough, out of all those in which a peak was due, since Holy Week can be a single week. So a product that really has stopped waits another year each time that happens, for up to five years. The alternative is to ask for several empty weeks, and let some good sellers be DEAD.
 - **Should a product with a yearly peak get the benefit of the doubt, whatever its season score?** Today it does, or Easter goods with one large order would break rule 8. The price is that such a product that really has stopped is DEAD up to 29 weeks later, and some lumpy sellers are among them.
+- **Should a yearly peak revive a DEAD product?** Today it doesn't, as finding a peak has no margin (rule 4). So if runs are 25 weeks or more apart, a product that was DEAD before its second season can sell well between two runs and stay DEAD, unless its season score clears the margin. That's an exception to rule 8.
+- **Should S outlast one odd year?** Today one large order or one very different peak can cost Holy Week goods their S for months, and a broad season that grows by half each year goes in and out of it. The score clears the margin each time, so those don't count as clear seasons for rule 9.
+- **Should a product need some time on the shelf before it's rated?** Today empty weeks count toward NEW's 13, and a rate from a single day is ranked like any other. So a launch that had two days of stock and no sale is CZ after 13 weeks. The alternative is to count only weeks on the shelf, which would keep goods that are stocked just in their season NEW for years.
 
 ## Rules that must always hold
 1. Every stocked product has exactly one class in each warehouse.
@@ -36,7 +39,6 @@
 - The season test needs 25 of the last 52 four-week periods to have had seven days of stock in both years, counting only weeks that had stock in both.
 - A season score under 70 is left blank if weeks that couldn't be compared sold over a fifth more than the busiest period that could, or if a peak was missed after quiet days on the shelf since the last sale.
 - A peak is a week in the last 260 that sold two units or more, and at least 26 times the weekly rate of the days on the shelf from 7 to 42 weeks before it, with any 13 weeks in a row set aside. It's a yearly peak if there was another 49 to 55 weeks earlier. An empty week stands in for a peak that was due in it.
-- A yearly peak never revives a DEAD product.
 - The season score stands still from 26 weeks after a product's last sale, once it has two years of history.
 - The season test leaves out promotion weeks, unless they hold nine tenths of the product's sales in either of the two years. That line has no margin.
 - A sale in a promotion week counts as a sign of life.
