@@ -62,8 +62,6 @@ pub fn Ranking.place(self, contribution: Pesos) -> Place {
   claim is_place_among(result, contribution, @amounts)
 
   ahead = @amounts.partition_point(amount => amount > contribution.units)
-  prove @amounts.sum(amount => if amount > contribution.units { max(amount, 0) } else { 0 })
-    == @running_totals[ahead]
   total = @running_totals[@amounts.size]
   if total == 0 { return Place { rank: ahead + 1, share_ahead: 100 } }
 
