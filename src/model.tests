@@ -316,6 +316,12 @@ test "a later run matches the model, whatever the policy" (seed: u32, extreme: P
   compare_with_model(make_world(u32(rng.below(1 << 32))), make_report(edit rng), policy)
 }
 
+test "a peak near the start of a history matches the model" {
+  var rng = random.new(4231217548)
+  policy = if rng.below(4) == 0 { Policy {} } else { make_policy(edit rng) }
+  compare_with_model(make_world(u32(rng.below(1 << 32))), make_report(edit rng), policy)
+}
+
 test "neither the order of the rows nor the empty weeks make a difference" (seed: u32) {
   world = make_world(seed)
   var rows = world.rows.filter(row => row.units > 0 or row.days > 0), rng = random.new(seed)

@@ -79,14 +79,18 @@ fn signs_of(weeks: [Total]) -> List<Sign> {
 fn is_peak(units: Size, at: Int, running_totals: [Total]) -> Bool {
   if units < min_peak_units { return false }
 
-  start = max(0, at - shortest_year + peak_reach + 1)
-  end = max(0, at - peak_reach)
-  off_season = running_totals[end].minus(running_totals[start])
-  for aside in start..=max(start, end - set_aside_weeks) {
-    set_aside = running_totals[min(end, aside + set_aside_weeks)].minus(running_totals[aside])
-    rest = off_season.minus(set_aside)
+  start = at - shortest_year + peak_reach + 1
+  end = at - peak_reach
+  off_season = total_between(start, end, running_totals)
+  for aside in start..=end - set_aside_weeks {
+    rest = off_season.minus(total_between(aside, aside + set_aside_weeks, running_totals))
     if units * rest.days >= peak_worth_days * rest.units { return true }
   }
 
   false
+}
+
+// The weeks before the history add nothing, just as empty ones do.
+fn total_between(start: Int, end: Int, running_totals: [Total]) -> Total {
+  running_totals[max(0, end)].minus(running_totals[max(0, start)])
 }

@@ -31,3 +31,11 @@ test "a peak is forgotten after five years, even if its shelf is empty every tim
   expect waits_in_weeks([0, 52], empty, 260) == (259, 0)
   expect waits_in_weeks([0, 52], empty, 312) == (0, 0)
 }
+
+// With its first week set aside, week 20 has 13 weeks that sold one unit in all.
+test "the stretch that's set aside may begin before the history does" {
+  sold = [100, 0, 0, 0, 0, 0, 0, 0, 0, 0, 0, 0, 0, 1, 0, 0, 0, 0, 0, 0, 2]
+  var shelves = Map<Week, Shelf>()
+  for week, units in sold { shelves[Week(week)] = Shelf { units, days: 7 } }
+  expect waits_for_peaks(shelves, 20, 20).any_peak == 7 * 55
+}
