@@ -256,6 +256,22 @@ test "a clear season is S in every week, through noise and empty weeks" (
   }
 }
 
+// With its noise, the last peak is 2.4 times the one before, and its score falls to 69.94 in one
+// week. So the test above fails for it, as NOTES.md's question about an odd year says.
+test "the margin holds a broad season that more than doubled, through empty weeks" {
+  season = Season {
+    first_start: 2,
+    shifts: [2, 1, 0],
+    width: 13,
+    heights: [300, 300, 300, 598],
+    usual: none,
+  }
+
+  var rng = random.new(7)
+  classes = season.product().roughened(edit rng).weekly_classes(104, season.start(3) + 54)
+  expect classes.filter(class => not class.ends_with("S")) == []
+}
+
 // The week of Easter Sunday, by the Gregorian rule, for a year from 1900 to 2099.
 fn easter_week(year: Int) -> Int {
   moon = (19 * (year % 19) + 24) % 30
