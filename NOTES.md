@@ -1,8 +1,6 @@
 # Notes
 
 ## Open questions about the spec
-- **How much of a season has to be missed for it not to count?** Today one empty week is enough, out of all those in which a peak was due, since Holy Week can be a single week. So a product that really has stopped waits another year each time that happens, for up to five years. The alternative is to ask for several empty weeks, and let some good sellers be DEAD.
-- **Should a product with a yearly peak get the benefit of the doubt, whatever its season score?** Today it does, or Easter goods with one large order would break rule 8. The price is that such a product that really has stopped is DEAD up to 29 weeks later, and some lumpy sellers are among them.
 - **Should a yearly peak revive a DEAD product?** Today it doesn't, as finding a peak has no margin (rule 4). So if runs are 25 weeks or more apart, a product that was DEAD before its second season can sell well between two runs and stay DEAD, unless its season score clears the margin. That's an exception to rule 8.
 - **Should S outlast one odd year?** Today one large order or one very different peak can cost Holy Week goods their S for months, and a broad season that grows by half each year goes in and out of it. The score clears the margin each time, so those don't count as clear seasons for rule 9. With no previous report, a 13-week season that more than doubles and has some empty weeks can also dip under 70 for a week, which `stet test --for` can find.
 - **Should a product need some time on the shelf before it's rated?** Today empty weeks count toward NEW's 13, and a rate from a single day is ranked like any other. So a launch that had two days of stock and no sale is CZ after 13 weeks. The alternative is to count only weeks on the shelf, which would keep goods that are stocked just in their season NEW for years.

@@ -41,7 +41,7 @@ In the report, `share_next` is the class beyond the nearest boundary of `share_a
 ## Yearly peaks
 One large order, or one poor year, can spoil a season score. So whatever its score, a product that had a peak two years running doesn't become DEAD until 55 weeks after the latest. A peak is a week that sold as much as half a year of its off season would. The product isn't made S by that, and its reasons say "may be seasonal".
 
-**A missed season.** If the shelf was empty in a week when a peak was due back, the 55 weeks start again from that week, for an S product too. Peaks on either side of a missed season count as two years running, if the history holds them both. They're looked for in the last five years.
+**A missed season.** If the shelf was empty in a week when a peak was due back, the 55 weeks start again from that week, for an S product too. Peaks on either side of a missed season count as two years running, if the history holds them both. They're looked for in the last five years. One empty week is enough, so real seasonal goods that have stopped also wait another year to be DEAD, even for one missing row.
 
 **Its price.** Lumps pass for yearly peaks more often than for seasons. Of made-up products that sold in one week in ten and then stopped, 31% aren't yet DEAD after 32 weeks, 17% after 45 and none after 55. If one week in ten is also empty, even after they stop, 59% aren't DEAD after 66 weeks, since any empty week could have hidden a lump.
 

@@ -18,17 +18,19 @@ fn week(date: Str) -> Int {
 }
 
 // `units` has what each week sells if the shelf is full. It is, apart from the `empty` weeks and
-// those in `part_days`.
+// those in `part_days`. The `missing` weeks have no row.
 data Product {
   units: List<Int>,
   promoted: List<Int> = [],
   empty: List<Int> = [],
+  missing: List<Int> = [],
   part_days: Map<Int, Int> = Map(),
 }
 
 fn Product.assessed(self, through: Int, previous: Class = :unrated) -> Assessment {
   var history = History(day(through), Successors([]))
   for at, units in @units {
+    if @missing.has(at) { continue }
     days = if @empty.has(at) { 0 } else { @part_days.get(at) else 7 }
     history.add(Sales {
       warehouse: "GDL",
@@ -477,6 +479,16 @@ test "a season that was out of stock has another year, and no more" (
   }
 
   expect Product { units, empty: missed }.class(missed[missed.size - 1] + 56, previous) == "DEAD"
+}
+
+test "one missing row gives seasonal goods that have stopped another year" {
+  seasons = ["2023-11-13", "2024-11-11"].flat_map(date => List.filled_by(6, at => week(date) + at))
+  through = week("2026-03-01")
+  pino = Product { units: List.filled_by(through + 1, at => if seasons.has(at) { 200 } else { 0 }) }
+  expect pino.class(through) == "DEAD"
+
+  found = Product { ..pino, missing: [week("2025-12-01")] }.assessed(through)
+  expect found.class == :rated(:c, :seasonal) and found.distances.days_until_dead == 308
 }
 
 // The other harm. It may fade away, and may end with a clearance sale.
