@@ -481,6 +481,42 @@ test "a season that was out of stock has another year, and no more" (
   expect Product { units, empty: missed }.class(missed[missed.size - 1] + 56, previous) == "DEAD"
 }
 
+// Its rows begin in 2025, and its second Easter is so much better that it doesn't score as a
+// season.
+fn growing_palma(first_easter: Int = 20) -> Product {
+  var units = palma(holy_weeks[6..]).units + List.filled(20, 0)
+  for at in holy_weeks[4..6] { units[at] = first_easter }
+  Product { units, missing: List.filled_by(week("2025-01-06"), at => at) }
+}
+
+test "goods that were dead before their second Easter are revived by it, a year later" {
+  expect growing_palma().class(week("2026-01-04")) == "DEAD"
+
+  found = growing_palma().assessed(last_run, each(Class.dead, Class.unrated))
+  expect found.class == :rated(:a, :erratic) and found.distances.days_until_dead == 119
+}
+
+test "a yearly peak revives a product until the margin at the end of its wait" {
+  revived = growing_palma().assessed(week("2027-04-11"), :dead)
+  expect revived.evidence.demand.quiet_days == 371
+  expect revived.class == :rated(:c, :erratic) and revived.distances.days_until_dead == 21
+
+  held = growing_palma().assessed(week("2027-04-18"), :dead)
+  expect held.evidence.demand.quiet_days == 378
+  expect held.class == :dead and held.reasons.has(:held_by_margin)
+}
+
+test "a single peak doesn't revive a product" {
+  expect growing_palma(first_easter: 0).class(last_run, :dead) == "DEAD"
+}
+
+test "goods that haven't been stocked since their second Easter don't stay dead" {
+  sold_out = Product { ..growing_palma(), units: growing_palma().units[..=holy_weeks[7]] }
+  previous = each(Class.dead, Class.unrated)
+  expect sold_out.class(holy_weeks[7] + 52, previous) == "UNRATED"
+  expect sold_out.class(holy_weeks[7] + 51, previous) == "AZ"
+}
+
 test "one missing row gives seasonal goods that have stopped another year" {
   seasons = ["2023-11-13", "2024-11-11"].flat_map(date => List.filled_by(6, at => week(date) + at))
   through = week("2026-03-01")
