@@ -218,14 +218,18 @@ pub proof fn a_seasonal_product_is_not_dead_while_its_season_is_due(
   claim decide(demand, share, previous, policy) != :dead
 }
 
-// Whatever its season score, a product doesn't die before its yearly peak is overdue.
+// Whatever its season score, a product isn't dead before its yearly peak is overdue, even if it has
+// been off the shelf all year. One that's already dead has to clear the margin to come back.
 pub proof fn a_product_is_not_dead_while_its_yearly_peak_is_due(
   demand: Demand,
   share: Share,
   previous: Class,
   policy: Policy,
 ) {
-  require previous != :dead, demand.quiet_days < demand.waits.yearly_peak
+  require demand.quiet_days < demand.waits.yearly_peak
+  require if previous == :dead {
+    demand.has_sold and demand.quiet_days < demand.waits.yearly_peak - 7 * policy.margin_weeks
+  }
 
   claim decide(demand, share, previous, policy) != :dead
 }

@@ -424,6 +424,29 @@ test "goods that sell well every Easter are never dead, whatever their season sc
   expect product.weekly_classes(weeks[1], weeks[4] - 1).find("DEAD") == none
 }
 
+// The last report may be of any age, so it may say anything. The rows may stop after any Easter.
+test "goods that sold well at two Easters aren't dead, however seldom the report is run" (
+  first: Year,
+  easters: [Easter; 4],
+  previous: Class,
+  seed: u32,
+) {
+  set_time_limit(120s)
+  var rng = random.new(seed)
+  weeks = easter_weeks(first, 5)
+  stocked = easter_goods(weeks, easters, edit rng)
+  easter = weeks[1 + rng.below(3)]
+  sold_out = Product { ..stocked, units: stocked.units[..=easter] }
+
+  // The wait is 55 weeks, and the margin takes one.
+  for through in easter..easter + 54 {
+    for product in [stocked, sold_out] {
+      expect (through, product.class(through, :dead)) != (through, "DEAD")
+      expect (through, product.class(through, previous)) != (through, "DEAD")
+    }
+  }
+}
+
 test "Holy Week goods aren't dead because their shelf was empty one Easter" {
   product = Product { ..palma(), empty: holy_weeks[4..6] }
   expect product.dead_weeks() == []
