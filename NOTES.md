@@ -1,7 +1,7 @@
 # Notes
 
 ## Open questions about the spec
-- **Should a yearly peak revive a DEAD product?** Today it doesn't, as finding a peak has no margin (rule 4). So if runs are 25 weeks or more apart, a product that was DEAD before its second season can sell well between two runs and stay DEAD, unless its season score clears the margin. That's an exception to rule 8.
+- **What is a DEAD product that a yearly peak revives after a whole year off the shelf?** Rule 8 says that it isn't DEAD, though any other such product keeps its class. Today it's UNRATED, as it would be with no previous report, and the next run treats it like any UNRATED product. The alternatives are CZ, which would rate an empty shelf, or an exception to rule 8.
 - **Should S outlast one odd year?** Today one large order or one very different peak can cost Holy Week goods their S for months, and a broad season that grows by half each year goes in and out of it. The score clears the margin each time, so those don't count as clear seasons for rule 9. With no previous report, a 13-week season that more than doubles and has some empty weeks can also dip under 70 for a week, which `stet test --for` can find.
 - **Should a product need some time on the shelf before it's rated?** Today empty weeks count toward NEW's 13, and a rate from a single day is ranked like any other. So a launch that had two days of stock and no sale is CZ after 13 weeks. The alternative is to count only weeks on the shelf, which would keep goods that are stocked just in their season NEW for years.
 
@@ -13,7 +13,7 @@
 5. A product that has sold lately is never called dead.
 6. A product never ranks behind one that earns less, and products that earn the same rank the same.
 7. The distance to the next boundary is how far the measure really has to move.
-8. A product that sells well every Easter is never called dead while its next season is still due.
+8. A product that sold well at two Easters running isn't DEAD while its next is due, however seldom the report is run, apart from the margin at the end of that wait.
 9. A clear season doesn't come and go with the week in which the report is run.
 
 ## Other rules
@@ -32,7 +32,7 @@
 - A warehouse's own margin comes before the general one. Two different margins or previous classes for one product are refused.
 - A successor inherits its old codes' promotions. If it has no previous class, or was UNRATED, it inherits the best of theirs. So does one that was NEW or DEAD, if one of them was rated.
 - Products that are new, dead or off the shelf all year aren't ranked, and add nothing to the warehouse's total. A product that earns nothing or loses money has 100% ahead of it.
-- A product that wasn't on the shelf all year keeps its previous class.
+- A product that wasn't on the shelf all year keeps its previous class, unless it was DEAD and a yearly peak revives it.
 - Variation needs four ordinary weeks on the shelf, and a sale in one of them. Without that, a product keeps its X, Y or Z, or else is Z.
 - The season test needs 25 of the last 52 four-week periods to have had seven days of stock in both years, counting only weeks that had stock in both.
 - A season score under 70 is left blank if weeks that couldn't be compared sold over a fifth more than the busiest period that could, or if a peak was missed after quiet days on the shelf since the last sale.

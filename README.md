@@ -41,6 +41,8 @@ In the report, `share_next` is the class beyond the nearest boundary of `share_a
 ## Yearly peaks
 One large order, or one poor year, can spoil a season score. So whatever its score, a product that had a peak two years running doesn't become DEAD until 55 weeks after the latest. A peak is a week that sold as much as half a year of its off season would. The product isn't made S by that, and its reasons say "may be seasonal".
 
+**Coming back.** A yearly peak also revives a DEAD product, if its quiet days are fewer than that wait, less `--margin-weeks`. It's then rated, or UNRATED if it wasn't on the shelf all year. Dropping old weeks from the sales can make a lump pass for a yearly peak, and so revive a product with no new sale. Supply three years of history to make that less likely.
+
 **A missed season.** If the shelf was empty in a week when a peak was due back, the 55 weeks start again from that week, for an S product too. Peaks on either side of a missed season count as two years running, if the history holds them both. They're looked for in the last five years. One empty week is enough, so real seasonal goods that have stopped also wait another year to be DEAD, even for one missing row.
 
 **Its price.** Lumps pass for yearly peaks more often than for seasons. Of made-up products that sold in one week in ten and then stopped, 31% aren't yet DEAD after 32 weeks, 17% after 45 and none after 55. If one week in ten is also empty, even after they stop, 59% aren't DEAD after 66 weeks, since any empty week could have hidden a lump.
@@ -53,7 +55,7 @@ These are about the library, for calls that return.
 - **Empty weeks.** A week's days on the shelf are the most that any of its rows shows, or one if it has only a sale. Contribution and the quiet time count only those days. Variation is given only the year's weeks on the shelf that weren't promoted, and the season test pairs only weeks that both had stock. No product becomes DEAD without `--dead-weeks` of days on the shelf since its last sale. The formulas for variation and the season score are only tested.
 - **The margin.** A product's previous class is the one in the supplied report, or the best that it inherits, and it's a rating if any of its codes had one. That class changes only after a measure has cleared the margin. There's one exception: UNRATED has no boundaries to clear.
 - **Recent sellers.** With the default boundaries, a product that sold in the last 25 weeks isn't DEAD. The same holds for any others, with `--dead-weeks` less `--margin-weeks`, up to a year.
-- **Seasonal products.** A product that has ever sold, and was on the shelf in the last year, isn't DEAD in under 55 quiet weeks if its season score clears the margin. For one that was already DEAD, take `--margin-weeks` off that. With a blank score, it has the 55 weeks if it was S. Either way, it also has any longer wait that was found for a missed season. Whatever the score, no product becomes DEAD before the wait that was found for its yearly peak is over. Finding the score and those waits is only tested.
+- **Seasonal products.** A product that has ever sold, and was on the shelf in the last year, isn't DEAD in under 55 quiet weeks if its season score clears the margin. For one that was already DEAD, take `--margin-weeks` off that. With a blank score, it has the 55 weeks if it was S. Either way, it also has any longer wait that was found for a missed season. Whatever the score, no product becomes DEAD before the wait that was found for its yearly peak is over, or stays DEAD with more than `--margin-weeks` of it left. Finding the score and those waits is only tested.
 - **Ranks.** Just the products that are rated, and were on the shelf in the last year, are ranked. A rank is one more than the number of those in the same warehouse that earn more, and the share ahead is their part of its total, rounded down. So none ranks behind one that earns less, and ties share a place.
 - **Distances.** For a rated or new product, a move of one measure that's shorter than its distance keeps the class, and one that just crosses that boundary changes it.
 - **Refusals.** A run is refused for a missing margin, or for two different margins or previous classes, only if that's so. The refusal of a contribution that's too large is only tested.

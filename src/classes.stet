@@ -32,7 +32,7 @@ pub type Class =
   | rated(Importance, Pattern)
   | new
   | dead
-  | unrated  // It hasn't been on the shelf for a year, and had no class before.
+  | unrated  // It hasn't been on the shelf for a year, and has no class to keep.
 
 pub fn Class.importance(self) -> Importance? {
   if self is :rated(importance, _) { importance } else { none }

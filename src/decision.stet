@@ -15,7 +15,12 @@ pub fn status(demand: Demand, previous: Class, policy: Policy) -> Status {
 
 pub fn decide(demand: Demand, share_ahead: Share, previous: Class, policy: Policy) -> Class {
   match status(demand, previous, policy) {
-    :absent => previous
+    // A year off the shelf gives nothing to rate a product on, even one that's no longer dead.
+    :absent => if previous == :dead and is_revived_by_peak(demand, policy) {
+      :unrated
+    } else {
+      previous
+    }
     :new => :new
     :dead => :dead
     :active => :rated(importance(share_ahead, previous, policy), pattern(demand, previous, policy))
@@ -44,11 +49,9 @@ pub fn quiet_boundary(demand: Demand, previous: Class, policy: Policy) -> Bounda
     0
   }
 
-  // A low or blank score mustn't make a yearly seller look dead. But only a sale or a score brings
-  // back one that's dead already, since finding a peak has no margin.
-  peak_wait = if previous == :dead { 0 } else { demand.waits.yearly_peak }
+  // A low or blank score mustn't make a yearly seller look dead.
   Boundary {
-    at: max(7 * Int(policy.dead_weeks), max(season_wait, peak_wait)),
+    at: max(7 * Int(policy.dead_weeks), max(season_wait, demand.waits.yearly_peak)),
     margin: 7 * Int(policy.margin_weeks),
   }
 }
@@ -64,6 +67,10 @@ fn is_dead(demand: Demand, previous: Class, policy: Policy) -> Bool {
   }
 
   quiet_boundary(demand, previous, policy).side(demand.quiet_days, was) == :above
+}
+
+fn is_revived_by_peak(demand: Demand, policy: Policy) -> Bool {
+  demand.has_sold and demand.quiet_days < demand.waits.yearly_peak - 7 * Int(policy.margin_weeks)
 }
 
 fn is_seasonal(demand: Demand, previous: Class, policy: Policy) -> Bool {

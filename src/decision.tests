@@ -75,3 +75,11 @@ test "a seasonal product has 55 weeks" {
 test "a short history doesn't revive a dead product" {
   expect class_of(Demand { ..quiet(14), has_sold: false }, "DEAD") == "DEAD"
 }
+
+test "a yearly peak revives a dead product only past the margin, on the shelf or off it" {
+  due = Demand { ..quiet(377), waits: Waits { any_peak: 385, yearly_peak: 385 } }
+  absent = Demand { ..due, year: Total {} }
+  expect class_of(due, "DEAD") == "AX" and class_of(absent, "DEAD") == "UNRATED"
+  expect class_of(Demand { ..due, quiet_days: 378 }, "DEAD") == "DEAD"
+  expect class_of(Demand { ..absent, quiet_days: 378 }, "DEAD") == "DEAD"
+}

@@ -153,20 +153,24 @@ fn is_seasonal(score: Percent?, previous: Class, policy: Policy) -> Bool {
 fn unranked_class(
   weeks: [StockedWeek],
   season_wait_days: Int,
+  peak_wait_days: Int,
   previous: Class,
   policy: Policy,
 ) -> Class? {
-  if last_year(weeks).is_empty() { return previous }
+  last_sale = weeks.last_where(row => row.units > 0)?.week else -1
+  quiet_days = weeks.filter(row => row.week > last_sale).sum(row => row.days)
+  if last_year(weeks).is_empty() {
+    is_peak_due = quiet_days + 7 * Int(policy.margin_weeks) < peak_wait_days
+    return if previous == :dead and is_peak_due { :unrated } else { previous }
+  }
 
   age = last_week + 1 - weeks[0].week
   if previous == :unrated and age < policy.new_weeks { return :new }
   if previous == :new and age < Int(policy.new_weeks) + policy.margin_weeks { return :new }
 
-  last_sale = weeks.last_where(row => row.units > 0)?.week else -1
   if previous == :dead and last_sale == -1 { return :dead }
 
-  quiet_days = weeks.filter(row => row.week > last_sale).sum(row => row.days)
-  allowed_days = max(7 * Int(policy.dead_weeks), season_wait_days)
+  allowed_days = max(7 * Int(policy.dead_weeks), max(season_wait_days, peak_wait_days))
   was_dead: Bool? = if previous == :unrated { none } else { previous == :dead }
   if is_past(quiet_days, allowed_days, 7 * Int(policy.margin_weeks), was_dead) {
     :dead
@@ -230,11 +234,8 @@ fn compare_with_model(world: World, report: List<EarlierClass>, policy: Policy) 
     expect assessment.evidence.demand.waits == Waits { any_peak, yearly_peak }
 
     seasonal = is_seasonal(score, previous, policy)
-    wait_days = max(
-      if seasonal { max(7 * 55, any_peak) } else { 0 },
-      if previous == :dead { 0 } else { yearly_peak },
-    )
-    if unranked_class(weeks, wait_days, previous, policy) is some(class) {
+    season_wait = if seasonal { max(7 * 55, any_peak) } else { 0 }
+    if unranked_class(weeks, season_wait, yearly_peak, previous, policy) is some(class) {
       expect assessment.class == class and assessment.place is none
     } else {
       pattern = if seasonal {

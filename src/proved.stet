@@ -134,12 +134,16 @@ spec fn new_and_dead_clear(previous: Class, class: Class, demand: Demand, policy
   season_wait = if stays_seasonal { max(7 * 55, demand.waits.any_peak) } else { 0 }
   wait = max(7 * policy.dead_weeks, max(season_wait, demand.waits.yearly_peak))
   is_quiet = demand.quiet_days >= wait + margin_days
+  is_peak_due = demand.quiet_days < demand.waits.yearly_peak - margin_days
   is_revived = demand.has_sold
     and (demand.quiet_days < 7 * policy.dead_weeks - margin_days
+      or is_peak_due
       or (demand.season_score is some(score) and score >= policy.season_score + policy.margin))
 
-  // A product that has a class never goes back to being new or unrated.
-  class is not :new | :unrated
+  // A product that has a class is never new again. It's only unrated again if a yearly peak revives
+  // it after a year off the shelf.
+  class != :new
+    and (class != :unrated or (previous == :dead and is_peak_due and demand.year.days == 0))
     and (previous != :new or is_old)
     and (class != :dead or is_quiet)
     and (previous != :dead or is_revived)

@@ -53,6 +53,7 @@ pub fn reasons_for(class: Class, place: Place, evidence: Evidence, policy: Polic
   demand = evidence.demand
   previous = evidence.previous else :unrated
   var reasons: List<Reason> = match status(demand, previous, policy) {
+    :absent if previous == :dead and class != :dead => [:absent_all_year, :may_be_seasonal]
     :absent => [:absent_all_year]
     :new => [:new(demand.age_days / 7)]
     :dead => dead_reasons(demand)

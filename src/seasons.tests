@@ -538,6 +538,15 @@ test "goods that haven't been stocked since their second Easter don't stay dead"
   previous = each(Class.dead, Class.unrated)
   expect sold_out.class(holy_weeks[7] + 52, previous) == "UNRATED"
   expect sold_out.class(holy_weeks[7] + 51, previous) == "AZ"
+  expect sold_out.assessed(holy_weeks[7] + 52, :dead).reasons
+    == [:absent_all_year, :may_be_seasonal]
+}
+
+// README.md gives this limit. With no weeks before them, its last steady sales look like a peak.
+test "dropping old weeks can revive a product with no new sale" {
+  product = Product { units: List.filled(60, 50) + List.filled(51, 0) + [2] + List.filled(30, 0) }
+  expect product.class(141, :dead) == "DEAD"
+  expect Product { ..product, missing: List.filled_by(50, at => at) }.class(141, :dead) == "AZ"
 }
 
 test "one missing row gives seasonal goods that have stopped another year" {
