@@ -3,7 +3,6 @@
 ## Open questions about the spec
 - **What is a DEAD product that a yearly peak revives after a whole year off the shelf?** Rule 8 says that it isn't DEAD, though any other such product keeps its class. Today it's UNRATED, as it would be with no previous report, and the next run treats it like any UNRATED product. The alternatives are CZ, which would rate an empty shelf, or an exception to rule 8.
 - **Should S outlast one odd year?** Today one large order or one very different peak can cost Holy Week goods their S for months, and a broad season that grows by half each year goes in and out of it. The score clears the margin each time, so those don't count as clear seasons for rule 9. With no previous report, a 13-week season that more than doubles and has some empty weeks can also dip under 70 for a week, which `stet test --for` can find.
-- **Should a product need some time on the shelf before it's rated?** Today empty weeks count toward NEW's 13, and a rate from a single day is ranked like any other. So a launch that had two days of stock and no sale is CZ after 13 weeks. The alternative is to count only weeks on the shelf, which would keep goods that are stocked just in their season NEW for years.
 
 ## Rules that must always hold
 1. Every stocked product has exactly one class in each warehouse.
@@ -15,6 +14,8 @@
 7. The distance to the next boundary is how far the measure really has to move.
 8. A product that sold well at two Easters running isn't DEAD while its next is due, however seldom the report is run, apart from the margin at the end of that wait.
 9. A clear season doesn't come and go with the week in which the report is run.
+10. Unless `--new-weeks` is 0, no product gets its first rating on less than a week on the shelf.
+11. Running again on the same sales, with the new report as the previous one, changes no class.
 
 ## Other rules
 - "The supplied margin" is a buffer around the class boundaries, and not the profit margin.
@@ -40,7 +41,8 @@
 - The season score stands still from 26 weeks after a product's last sale, once it has two years of history.
 - The season test leaves out promotion weeks, unless they hold nine tenths of the product's sales in either of the two years. That line has no margin.
 - A sale in a promotion week counts as a sign of life.
-- A product that has been rated or dead is never NEW again, and a DEAD one with no sale in the history stays DEAD.
+- A product that was NEW or UNRATED, or has no previous class, is NEW until it has had seven days on the shelf, over its whole history in that warehouse and under all of its codes. Those days have no margin.
+- A product whose previous class is a rating or DEAD is never NEW, even if the supplied sales show under a week on the shelf. A DEAD one with no sale in the history stays DEAD.
 - A value that's exactly on a boundary belongs to the higher side of it. A jump over two boundaries has to clear the margin at each.
 - A margin can put a boundary out of reach: with 95% and a margin above 5, nothing falls to C. No distance is given to such a boundary.
 - A DEAD product is given no distances, since a sale revives it.
