@@ -25,11 +25,11 @@ Measures cover the 52 weeks that end with `--through`, and only the days with st
 | A, B, C | Products are ranked by **contribution**, the margin earned in a full week on the shelf. A product is A while those ahead of it earn under 80% of the warehouse's total, B under 95%, and otherwise C. |
 | X, Y, Z | The second letter is the **variation** of weekly demand (standard deviation over mean), without promotion weeks: X under 50%, Y under 100%, and otherwise Z. |
 | S | In place of X, Y or Z, for a **season score** of 70 or more. See [Seasons](#seasons). |
-| NEW | It has been fewer than 13 weeks since it first reached the shelf. |
+| NEW | It has been fewer than 13 weeks since it first reached the shelf, or it has had fewer than seven days on the shelf in its whole history. So goods that are stocked only a few days a year can stay NEW for several seasons. `--new-weeks 0` turns the seven days off too. |
 | DEAD | It has had 26 weeks on the shelf with no sale, or 55 if it's S, and no [yearly peak](#yearly-peaks) is still due. |
 | UNRATED | It wasn't on the shelf all year, and has no earlier class to keep. |
 
-In the report, `share_next` is the class beyond the nearest boundary of `share_ahead`, and `share_distance` is how many points away that is, margin included. `variation` and `season_score` have the same pair. `days_until_dead` counts days on the shelf with no sale. A blank means that a measure is unknown or doesn't apply.
+In the report, `share_next` is the class beyond the nearest boundary of `share_ahead`, and `share_distance` is how many points away that is, margin included. `variation` and `season_score` have the same pair. `days_until_rated` is the larger of the days of age and the days on the shelf that a NEW product still needs. `days_until_dead` counts days on the shelf with no sale. A blank means that a measure is unknown or doesn't apply.
 
 ## Seasons
 **The rule.** The season score says how much of the rise and fall in sales also came a year before, give or take three weeks, as Easter does. Sales are added up over every run of four weeks. Each quarter of the last 56 weeks is set beside the one from 49 to 55 weeks earlier that fits it best, and the score is how closely the two years agree. It's 0 if they agree better ten weeks out of step. Single peaks, trends, mild swings and stray sales score low. Empty weeks are left out, and so are promotions, unless they had nine tenths of a year's sales.
@@ -54,10 +54,11 @@ These are about the library, for calls that return.
 - **Sales count once.** A product's units for the year are those of its rows under all of its codes, each taken once. Its contribution is those units per seven days on the shelf, at the margin that was supplied for it, to the nearest centavo. A second row for the same code and week is refused, up to `--through`.
 - **Empty weeks.** A week's days on the shelf are the most that any of its rows shows, or one if it has only a sale. Contribution and the quiet time count only those days. Variation is given only the year's weeks on the shelf that weren't promoted, and the season test pairs only weeks that both had stock. No product becomes DEAD without `--dead-weeks` of days on the shelf since its last sale. The formulas for variation and the season score are only tested.
 - **The margin.** A product's previous class is the one in the supplied report, or the best that it inherits, and it's a rating if any of its codes had one. That class changes only after a measure has cleared the margin. There's one exception: UNRATED has no boundaries to clear.
+- **Launches.** Unless `--new-weeks` is 0, a product that was NEW or UNRATED, or has no previous class, isn't rated or ranked with fewer than seven days on the shelf in its whole history. If it was on the shelf in the last year, it's NEW for just as long as it lacks those days or the age. Working out its age is only tested.
 - **Recent sellers.** With the default boundaries, a product that sold in the last 25 weeks isn't DEAD. The same holds for any others, with `--dead-weeks` less `--margin-weeks`, up to a year.
 - **Seasonal products.** A product that has ever sold, and was on the shelf in the last year, isn't DEAD in under 55 quiet weeks if its season score clears the margin. For one that was already DEAD, take `--margin-weeks` off that. With a blank score, it has the 55 weeks if it was S. Either way, it also has any longer wait that was found for a missed season. Whatever the score, no product becomes DEAD before the wait that was found for its yearly peak is over, or stays DEAD with more than `--margin-weeks` of it left. Finding the score and those waits is only tested.
 - **Ranks.** Just the products that are rated, and were on the shelf in the last year, are ranked. A rank is one more than the number of those in the same warehouse that earn more, and the share ahead is their part of its total, rounded down. So none ranks behind one that earns less, and ties share a place.
-- **Distances.** For a rated or new product, a move of one measure that's shorter than its distance keeps the class, and one that just crosses that boundary changes it.
+- **Distances.** For a rated or new product, a move of one measure that's shorter than its distance keeps the class, and one that just crosses that boundary changes it. For a NEW product that's short of its seven days, that's so if it's on the shelf from now on.
 - **Refusals.** A run is refused for a missing margin, or for two different margins or previous classes, only if that's so. The refusal of a contribution that's too large is only tested.
 
 ## What's only tested

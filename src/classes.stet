@@ -81,7 +81,7 @@ pub data Policy {
   x_variation: Variation = 50,   // X while weekly demand varies by less than this %
   y_variation: Variation = 100,  // Y while it varies by less than this
   season_score: Share = 70,      // S from this score up
-  new_weeks: u16 = 13,           // NEW for this long after reaching the shelf
+  new_weeks: u16 = 13,           // NEW for this long, and unless 0, until 7 days on the shelf
   dead_weeks: u16 = 26,          // DEAD after this long on the shelf with no sale
   margin: Share = 2,             // points by which a percentage has to clear a boundary
   margin_weeks: u16 = 1,         // the same, for the boundaries in weeks

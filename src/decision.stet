@@ -4,6 +4,9 @@ import ./boundaries { Boundary, Side }
 import ./classes { Class, Importance, Pattern, Percent, Policy, Share }
 import ./demand { Demand, longest_year }
 
+// Fewer days on the shelf than this say too little about how well a launch sells.
+const min_shelf_days = 7
+
 // Only the active products are ranked.
 pub type Status = absent | new | dead | active
 
@@ -31,13 +34,20 @@ pub fn age_boundary(policy: Policy) -> Boundary {
   Boundary { at: 7 * Int(policy.new_weeks), margin: 7 * Int(policy.margin_weeks) }
 }
 
+// The days on the shelf that a launch still needs for its first rating. They have no margin.
+pub fn shelf_days_needed(demand: Demand, policy: Policy) -> Size {
+  if policy.new_weeks == 0 { 0 } else { max(0, min_shelf_days - demand.shelf_days) }
+}
+
 // A product that has been rated or dead is never new again, even if its early weeks are missing.
 fn is_new(demand: Demand, previous: Class, policy: Policy) -> Bool {
-  match previous {
-    :unrated => age_boundary(policy).side(demand.age_days, none) == :below
-    :new => age_boundary(policy).side(demand.age_days, :below) == :below
-    :rated(_, _) | :dead => false
+  was: Side? = match previous {
+    :unrated => none
+    :new => :below
+    :rated(_, _) | :dead => return false
   }
+
+  age_boundary(policy).side(demand.age_days, was) == :below or shelf_days_needed(demand, policy) > 0
 }
 
 // A seasonal product is expected to be quiet until its next season, which may be late, or a year

@@ -4,6 +4,7 @@ import ./peaks { Waits }
 const seller = Demand {
   year: Total { units: 520, days: 364 },
   age_days: 728,
+  shelf_days: 728,
   absent_weeks: 0,
   quiet_days: 0,
   promoted_weeks: 0,

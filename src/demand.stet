@@ -38,6 +38,7 @@ pub data Total { units: Size = 0, days: Size = 0 }
 pub data Demand {
   year: Total,             // over the last 52 weeks, promotions included
   age_days: Size,          // since the start of its first week on the shelf
+  shelf_days: Size,        // in the whole history
   absent_weeks: Size,      // since its last week on the shelf
   quiet_days: Size,        // on the shelf since the week of its last sale
   promoted_weeks: Size,    // on the shelf in the last 52 weeks
@@ -61,6 +62,7 @@ pub fn measure(shelves: Map<Week, Shelf>, promoted: Set<Week>, last_week: Week) 
   Demand {
     year: total(year),
     age_days: if weeks.min() is some(first) { 7 * (last_week + 1 - first) } else { 0 },
+    shelf_days: shelves.values().sum(shelf => shelf.days),
     absent_weeks: if weeks.max() is some(latest) { last_week - latest } else { 0 },
     quiet_days: quiet_days(shelves, weeks.min() else last_week, last_week),
     promoted_weeks: year.size - ordinary.size,
@@ -83,7 +85,7 @@ pub spec fn shows_sales(demand: Demand, shelves: Map<Week, Shelf>, last_week: We
   }
 }
 
-// An empty week adds no days to the year or to the quiet time, and variation never sees it.
+// An empty week adds to none of the counts of days on the shelf, and variation never sees it.
 pub spec fn counts_only_the_shelf(
   demand: Demand,
   shelves: Map<Week, Shelf>,
@@ -93,6 +95,7 @@ pub spec fn counts_only_the_shelf(
   opaque
   demand.year.units == units_between(shelves, last_week - 51, last_week)
     and demand.year.days == days_between(shelves, last_week - 51, last_week)
+    and demand.shelf_days == shelves.values().sum(shelf => shelf.days)
     and is_quiet_time(demand.quiet_days, shelves, last_week)
     and demand.variation == variation(stocked_weeks(shelves, last_week - 51, last_week, promoted))
 }

@@ -21,6 +21,7 @@ test "empty and part weeks don't make steady demand look erratic" {
     ..demand,
     year: Total { units: 180, days: 18 },
     age_days: 49,
+    shelf_days: 18,
     absent_weeks: 1,
     quiet_days: 0,
     variation: 0.00,

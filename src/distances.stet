@@ -2,7 +2,7 @@
 // run starts from this class.
 import ./boundaries { Side }
 import ./classes { Class, Percent, Policy, Share }
-import ./decision { age_boundary, decide, quiet_boundary }
+import ./decision { age_boundary, decide, quiet_boundary, shelf_days_needed }
 import ./demand { Demand }
 
 // `next` is the class on the other side, if the other measures stay as they are.
@@ -14,8 +14,8 @@ pub data Distances {
   share: Gap? = none,
   variation: Gap? = none,
   season: Gap? = none,
-  days_until_rated: Int? = none,
-  days_until_dead: Int? = none,  // on the shelf, with no sale
+  days_until_rated: Int? = none,  // of age or on the shelf, whichever it needs more of
+  days_until_dead: Int? = none,   // on the shelf, with no sale
 }
 
 const whole = 10_000  // 100%, in hundredths of a point
@@ -26,7 +26,10 @@ pub fn distances_of(demand: Demand, share: Share, class: Class, policy: Policy) 
 
   match class {
     :dead | :unrated => Distances {}
-    :new => Distances { days_until_rated: age_boundary(policy).line(:below) - demand.age_days }
+    :new => {
+      age_needed = age_boundary(policy).line(:below) - demand.age_days
+      Distances { days_until_rated: max(age_needed, shelf_days_needed(demand, policy)) }
+    }
     :rated(_, _) => Distances {
       share: share_gap(demand, share, class, policy),
       variation: variation_gap(demand, share, class, policy),

@@ -4,6 +4,7 @@ import ./peaks { Waits }
 const seller = Demand {
   year: Total { units: 520, days: 364 },
   age_days: 35,
+  shelf_days: 35,
   absent_weeks: 0,
   quiet_days: 14,
   promoted_weeks: 0,

@@ -167,6 +167,9 @@ fn unranked_class(
   age = last_week + 1 - weeks[0].week
   if previous == :unrated and age < policy.new_weeks { return :new }
   if previous == :new and age < Int(policy.new_weeks) + policy.margin_weeks { return :new }
+  if previous is :new | :unrated and policy.new_weeks != 0 and weeks.sum(row => row.days) < 7 {
+    return :new
+  }
 
   if previous == :dead and last_sale == -1 { return :dead }
 
@@ -347,6 +350,29 @@ test "a second run on the same data changes no class" (earlier_seed: u32, seed: 
   world = make_world(seed)
   first = classes_of(classified(world, classes_of(classified(make_world(earlier_seed)))))
   expect classes_of(classified(world, first)) == first
+}
+
+// Each product has a few days on the shelf in three years, under any of its codes.
+fn make_sparse_world(edit rng: random.Rng) -> World {
+  world = make_world(u32(rng.below(1 << 32)))
+  var rows = List<Row>()
+  for row in world.rows {
+    if rng.below(40) == 0 { rows.push(Row { ..row, days: rng.below(5) }) }
+  }
+
+  World { ..world, rows }
+}
+
+test "products that are seldom stocked match the model, and a second run changes none" (seed: u32) {
+  var rng = random.new(seed)
+  policy = Policy { ..make_policy(edit rng), new_weeks: each(0, 1, 13) }
+  world = make_sparse_world(edit rng)
+  report = make_report(edit rng)
+  for previous in [report, []] {
+    compare_with_model(world, previous, policy)
+    first = classes_of(classified(world, previous, policy))
+    expect classes_of(classified(world, first, policy)) == first
+  }
 }
 
 test "the made-up histories reach every kind of class" {

@@ -188,6 +188,40 @@ pub proof fn empty_weeks_never_make_a_product_dead(
   }
 }
 
+// A launch is new for as long as it lacks the age or the seven days, and only its age has a margin.
+pub proof fn a_launch_is_new_until_it_has_its_age_and_its_days(
+  demand: Demand,
+  share: Share,
+  previous: Class,
+  policy: Policy,
+) {
+  require demand.year.days > 0, previous is :new | :unrated
+
+  spec margin_weeks = if previous == :new { policy.margin_weeks } else { 0 }
+
+  claim (decide(demand, share, previous, policy) == :new)
+    == (demand.age_days < 7 * (policy.new_weeks + margin_weeks)
+      or (policy.new_weeks != 0 and demand.shelf_days < 7))
+}
+
+// A few days of stock never give a product its first rating, or a place ahead of another.
+pub proof fn a_first_rating_takes_a_week_on_the_shelf(
+  history: History,
+  facts: Facts,
+  policy: Policy,
+  item: Item,
+) {
+  require policy.new_weeks != 0
+
+  claim if classify(history, facts, policy) returns found
+      and found.get(item) is some(now)
+      and (now.evidence.previous else :unrated) is :new | :unrated
+      and history.records.get(item) is some(record)
+      and record.shelves.values().sum(shelf => shelf.days) < 7 {
+    now.class is :new | :unrated and now.place is none
+  }
+}
+
 // Whatever its earlier class, a product on the shelf isn't dead soon after a sale.
 pub proof fn a_recent_seller_is_not_dead(
   demand: Demand,
@@ -345,7 +379,18 @@ pub proof fn the_distances_in_days_are_exact(
   spec class = decide(demand, share, previous, policy)
   spec found = distances_of(demand, share, class, policy)
 
+  // A launch that's on the shelf from now on is new for just that many days.
   claim if class == :new {
+    found.days_until_rated is some(days) and every shelf_days: Size {
+      if shelf_days - demand.shelf_days == later - demand.age_days {
+        (decide(Demand { ..demand, age_days: later, shelf_days }, share, class, policy) != :new)
+          == (later >= demand.age_days + days)
+      }
+    }
+  }
+
+  // If it needs no more days on the shelf, it only has to age.
+  claim if class == :new and (demand.shelf_days >= 7 or policy.new_weeks == 0) {
     found.days_until_rated is some(days)
       and (decide(Demand { ..demand, age_days: later }, share, class, policy) != :new)
         == (later >= demand.age_days + days)

@@ -1,6 +1,6 @@
 // Says why a product has its class.
 import ./classes { Class, Percent, Policy }
-import ./decision { decide, status }
+import ./decision { decide, shelf_days_needed, status }
 import ./demand { Demand, longest_year, weeks_in_year }
 import ./ranking { Place }
 import ./stock_classes { Evidence }
@@ -15,6 +15,7 @@ pub type Reason =
   | may_be_seasonal
   | missed_season
   | new(weeks: Int)
+  | barely_stocked(days: Int)
   | dead(quiet_days: Int)
   | absent_all_year
   | held_by_margin
@@ -34,6 +35,7 @@ pub Reason is Shown {
       :may_be_seasonal => "may be seasonal, as its peak came in an earlier year too"
       :missed_season => "off the shelf when its season was due"
       :new(weeks) => "first on the shelf {weeks.with_noun("week", "weeks")} ago"
+      :barely_stocked(days) => "only {days.with_noun("day", "days")} on the shelf so far"
       :dead(days) => "no sale in its last {days.with_noun("day", "days")} on the shelf"
       :absent_all_year => "not on the shelf in the last {weeks_in_year} weeks"
       :held_by_margin => "held by the margin"
@@ -55,7 +57,7 @@ pub fn reasons_for(class: Class, place: Place, evidence: Evidence, policy: Polic
   var reasons: List<Reason> = match status(demand, previous, policy) {
     :absent if previous == :dead and class != :dead => [:absent_all_year, :may_be_seasonal]
     :absent => [:absent_all_year]
-    :new => [:new(demand.age_days / 7)]
+    :new => new_reasons(demand, policy)
     :dead => dead_reasons(demand)
     :active => rated_reasons(class, place, demand)
   }
@@ -67,6 +69,12 @@ pub fn reasons_for(class: Class, place: Place, evidence: Evidence, policy: Polic
 
   if 0 < demand.absent_weeks < weeks_in_year { reasons.push(:absent_lately(demand.absent_weeks)) }
   if not evidence.replaced_codes.is_empty() { reasons.push(:includes(evidence.replaced_codes)) }
+  reasons
+}
+
+fn new_reasons(demand: Demand, policy: Policy) -> List<Reason> {
+  var reasons: List<Reason> = [:new(demand.age_days / 7)]
+  if shelf_days_needed(demand, policy) > 0 { reasons.push(:barely_stocked(demand.shelf_days)) }
   reasons
 }
 

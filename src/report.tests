@@ -23,6 +23,7 @@ const full = Assessment {
     demand: Demand {
       year: Total { units: 520, days: 364 },
       age_days: 728,
+      shelf_days: 700,
       absent_weeks: 0,
       quiet_days: 14,
       promoted_weeks: 0,

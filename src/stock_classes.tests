@@ -180,3 +180,61 @@ test "a link that's supplied late doesn't lose the margin" {
   rows = run("old", 0, 100, 19) + run("a", 101, 103, 19) + run("b", 0, 103, 81)
   expect classes(rows, before_the_link(:rated(:a, :steady), :new)) == "a=AX b=AX"
 }
+
+fn a_assessed(rows: [Sales], given: Facts = one_peso, policy: Policy = Policy {}) -> Assessment {
+  classified(rows, given, policy)[Item { warehouse: "GDL", product: "a" }]
+}
+
+// Its only row has two days of stock, 17 weeks ago.
+fn short_launch(units: u32) -> List<Sales> { run("a", 87, 87, units, days: 2) }
+
+test "a launch is new until it has had both its weeks and seven days on the shelf" {
+  given = each(one_peso, a_was(:new), a_was(:unrated))
+  found = a_assessed(short_launch(0), given)
+  expect found.class == :new and found.distances.days_until_rated == 5
+  expect reasons_of_a(short_launch(0), given)
+    == "first on the shelf 17 weeks ago; only 2 days on the shelf so far; "
+      + "off the shelf for the last 16 weeks"
+
+  young = a_assessed(run("a", 103, 103, 0, days: 2), given)
+  expect young.class == :new and young.distances.days_until_rated == 91
+  expect young.reasons == [:new(1), :barely_stocked(2)]
+}
+
+test "two good days don't push a steady seller down" {
+  rows = short_launch(400) + run("b", 0, 103, 100)
+  expect classes(rows) == "a=NEW b=AX"
+  expect classified(rows).map((_, found) => found.place?.rank) == [none, 1]
+}
+
+test "the seventh day on the shelf rates a launch, under any code and however long ago" {
+  code: Code = each("a", "old")
+  week = each(86, 0)
+  six_days = a_assessed(short_launch(400) + run(code, week, week, 0, days: 4), a_was(:new))
+  expect six_days.class == :new and six_days.distances.days_until_rated == 1
+  expect classes(short_launch(400) + run(code, week, week, 0, days: 5), a_was(:new)) == "a=AZ"
+}
+
+test "a launch's days aren't counted twice under two codes, and a sale counts as one" {
+  expect a_assessed(short_launch(0) + run("old", 87, 87, 0, days: 5)).distances.days_until_rated
+    == 2
+  expect a_assessed(run("a", 80, 85, 1, days: 0)).distances.days_until_rated == 1
+}
+
+test "the seven days don't apply to a product that was rated or dead, or with no new weeks" {
+  for found in [
+    a_assessed(short_launch(0), a_was(:rated(:c, :erratic))),
+    a_assessed(short_launch(0), policy: Policy { new_weeks: 0 }),
+  ] {
+    expect found.class == :rated(:c, :erratic) and found.distances.days_until_dead == 187
+  }
+
+  expect classes(short_launch(0), a_was(:dead)) == "a=DEAD"
+  expect classes(short_launch(400), a_was(:dead)) == "a=AZ"
+}
+
+test "a launch that wasn't on the shelf all year keeps its class" {
+  rows = run("a", 51, 51, 400, days: 2)
+  expect classes(rows) == "a=UNRATED" and classes(rows, a_was(:new)) == "a=NEW"
+  expect a_assessed(rows, a_was(:new)).distances == Distances {}
+}
