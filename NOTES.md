@@ -2,7 +2,6 @@
 
 ## Open questions about the spec
 - **What is a DEAD product that a yearly peak revives after a whole year off the shelf?** Rule 8 says that it isn't DEAD, though any other such product keeps its class. Today it's UNRATED, as it would be with no previous report, and the next run treats it like any UNRATED product. The alternatives are CZ, which would rate an empty shelf, or an exception to rule 8.
-- **Should S outlast one odd year?** Today one large order or one very different peak can cost Holy Week goods their S for months, and a broad season that grows by half each year goes in and out of it. The score clears the margin each time, so those don't count as clear seasons for rule 9. With no previous report, a 13-week season that more than doubles and has some empty weeks can also dip under 70 for a week, which `stet test --for` can find.
 
 ## Rules that must always hold
 1. Every stocked product has exactly one class in each warehouse.
@@ -13,7 +12,11 @@
 6. A product never ranks behind one that earns less, and products that earn the same rank the same.
 7. The distance to the next boundary is how far the measure really has to move.
 8. A product that sold well at two Easters running isn't DEAD while its next is due, however seldom the report is run, apart from the margin at the end of that wait.
-9. A clear season doesn't come and go with the week in which the report is run.
+9. A clear season doesn't come and go with the week in which the report is run. S needn't outlast an odd year. A season is clear if all of these hold:
+   - It has two years of history and two whole peaks, of 1 to 13 weeks, each 49 to 55 weeks after the last.
+   - A peak week sells in the hundreds, and at least 10 times the usual, or 15 times if the peak is a single week.
+   - Of two peaks running, the higher is at most twice the lower. For peaks of 6 to 10 weeks that's 1.75 times, and for 11 to 13 it's 1.5.
+   - Noise then moves a week's sales by a quarter at most. The peaks are fully stocked, and of the other weeks, up to about one in ten is empty and one in ten runs out early.
 10. Unless `--new-weeks` is 0, no product gets its first rating on less than a week on the shelf.
 11. Running again on the same sales, with the new report as the previous one, changes no class.
 

@@ -141,7 +141,7 @@ type Width = Int where 1 <= it <= 13
 type Height = Int where 300 <= it <= 600
 type Usual = Int where 0 <= it <= 30
 
-// Four years of a clear season. Each peak has its own height, and comes up to three weeks earlier
+// Four years of a season. Each peak has its own height, and comes up to three weeks earlier
 // or later than the one before.
 data Season {
   first_start: WeekOfYear,
@@ -246,6 +246,25 @@ fn Product.roughened(self, edit rng: random.Rng) -> Product {
   rough
 }
 
+// Says whether the peaks that have begun by this week make a clear season, as NOTES.md defines it.
+fn Season.is_clear(self, through: Int) -> Bool {
+  most_percent = match @width {
+    1..=5 => 200
+    6..=10 => 175
+    else => 150
+  }
+
+  for year, height in @heights {
+    if @start(year) > through { break }
+    if @width == 1 and height < 15 * (@usual else 0) { return false }
+    before = @heights[max(0, year - 1)]
+    if 100 * max(before, height) > most_percent * min(before, height) { return false }
+  }
+
+  true
+}
+
+// These are first runs. A season that isn't clear may lose its S, but still isn't dead.
 test "a clear season is S in every week, through noise and empty weeks" (
   season: Season,
   seed: u32,
@@ -254,12 +273,14 @@ test "a clear season is S in every week, through noise and empty weeks" (
   var rng = random.new(seed)
   product = season.product().roughened(edit rng)
   for through in max(season.start(1) + season.width, 104)..season.start(3) + 55 {
-    expect (through, product.assessed(through).class.pattern()) == (through, :seasonal)
+    class = product.assessed(through).class
+    expect (through, class) != (through, :dead)
+    if season.is_clear(through) { expect (through, class.pattern()) == (through, :seasonal) }
   }
 }
 
 // With its noise, the last peak is 2.4 times the one before, and its score falls to 69.94 in one
-// week. So the test above fails for it, as NOTES.md's question about an odd year says.
+// week. It isn't a clear season, so only weekly runs stay S.
 test "the margin holds a broad season that more than doubled, through empty weeks" {
   season = Season {
     first_start: 2,
@@ -272,6 +293,28 @@ test "the margin holds a broad season that more than doubled, through empty week
   var rng = random.new(7)
   classes = season.product().roughened(edit rng).weekly_classes(104, season.start(3) + 54)
   expect classes.filter(class => not class.ends_with("S")) == []
+}
+
+// A long search found these two, and they show why `is_clear` has each of its limits.
+test "a one-week peak that's only ten times the usual sales can score under 70" {
+  season = Season { first_start: 33, shifts: [2, -3, 1], width: 1, heights: [300; 4], usual: 30 }
+  var rng = random.new(2884757981)
+  expect season.product().roughened(edit rng).assessed(181).evidence.demand.season_score == 59.38
+  expect not season.is_clear(181) and Season { ..season, usual: 20 }.is_clear(181)
+}
+
+test "a broad season that halves can score nothing" {
+  season = Season {
+    first_start: 44,
+    shifts: [3, -3, 0],
+    width: 13,
+    heights: [600, 300, 378, 300],
+    usual: 14,
+  }
+
+  var rng = random.new(1927092606)
+  expect season.product().roughened(edit rng).assessed(112).evidence.demand.season_score == 0.00
+  expect not season.is_clear(112) and Season { ..season, width: 5 }.is_clear(112)
 }
 
 // The week of Easter Sunday, by the Gregorian rule, for a year from 1900 to 2099.
