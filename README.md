@@ -54,6 +54,7 @@ These are about the library, for calls that return.
 - **Sales count once.** A product's units for the year are those of its rows under all of its codes, each taken once. Its contribution is those units per seven days on the shelf, at the margin that was supplied for it, to the nearest centavo. A second row for the same code and week is refused, up to `--through`.
 - **Empty weeks.** A week's days on the shelf are the most that any of its rows shows, or one if it has only a sale. Contribution and the quiet time count only those days. Variation is given only the year's weeks on the shelf that weren't promoted, and the season test pairs only weeks that both had stock. No product becomes DEAD without `--dead-weeks` of days on the shelf since its last sale. The formulas for variation and the season score are only tested.
 - **The margin.** A product's previous class is the one in the supplied report, or the best that it inherits, and it's a rating if any of its codes had one. That class changes only after a measure has cleared the margin. There's one exception: UNRATED has no boundaries to clear.
+- **A second run.** The same measures never change a class twice, or move a product into or out of the ranking. That a second run on the same sales finds the same measures is only tested.
 - **Launches.** Unless `--new-weeks` is 0, a product that was NEW or UNRATED, or has no previous class, isn't rated or ranked with fewer than seven days on the shelf in its whole history. If it was on the shelf in the last year, it's NEW for just as long as it lacks those days or the age. Working out its age is only tested.
 - **Recent sellers.** With the default boundaries, a product that sold in the last 25 weeks isn't DEAD. The same holds for any others, with `--dead-weeks` less `--margin-weeks`, up to a year.
 - **Seasonal products.** A product that has ever sold, and was on the shelf in the last year, isn't DEAD in under 55 quiet weeks if its season score clears the margin. For one that was already DEAD, take `--margin-weeks` off that. With a blank score, it has the 55 weeks if it was S. Either way, it also has any longer wait that was found for a missed season. Whatever the score, no product becomes DEAD before the wait that was found for its yearly peak is over, or stays DEAD with more than `--margin-weeks` of it left. Finding the score and those waits is only tested.

@@ -320,6 +320,14 @@ test "a later run matches the model, whatever the policy" (seed: u32, extreme: P
   compare_with_model(make_world(u32(rng.below(1 << 32))), make_report(edit rng), policy)
 }
 
+test "a second run changes no class, whatever the policy and the earlier report" (seed: u32) {
+  var rng = random.new(seed)
+  policy = make_policy(edit rng)
+  world = make_world(u32(rng.below(1 << 32)))
+  first = classes_of(classified(world, make_report(edit rng), policy))
+  expect classes_of(classified(world, first, policy)) == first
+}
+
 test "a peak near the start of a history matches the model" {
   var rng = random.new(4231217548)
   policy = if rng.below(4) == 0 { Policy {} } else { make_policy(edit rng) }

@@ -2,7 +2,7 @@
 import ./classes { Class, Percent, Policy, Share }
 import ./demand { Demand, is_unsold_since }
 import ./distances { Gap, distances_of }
-import ./decision { decide }
+import ./decision { decide, status }
 import ./facts { EarlierClass, Facts, is_previous }
 import ./history { History, Item, days_between }
 import ./stock_classes { classify }
@@ -282,6 +282,9 @@ pub proof fn a_class_settles_at_once(
   spec class = decide(demand, share, previous, policy)
 
   claim decide(demand, share, class, policy) == class
+
+  // Nor does the product enter or leave the ranking, which would move the others' shares.
+  claim status(demand, class, policy) == status(demand, previous, policy)
 }
 
 // A move that's shorter than the gap keeps the class, and so does any move if there's no gap.
