@@ -27,7 +27,7 @@ Measures cover the 52 weeks that end with `--through`, and only the days with st
 | S | In place of X, Y or Z, for a **season score** of 70 or more. See [Seasons](#seasons). |
 | NEW | It has been fewer than 13 weeks since it first reached the shelf, or it has had fewer than seven days on the shelf in its whole history. So goods that are stocked only a few days a year can stay NEW for several seasons. `--new-weeks 0` turns the seven days off too. |
 | DEAD | It has had 26 weeks on the shelf with no sale, or 55 if it's S, and no [yearly peak](#yearly-peaks) is still due. |
-| UNRATED | It wasn't on the shelf all year, and has no earlier class to keep. |
+| UNRATED | It wasn't on the shelf all year, and has no earlier class to keep, or was DEAD and has a yearly peak due. |
 
 In the report, `share_next` is the class beyond the nearest boundary of `share_ahead`, and `share_distance` is how many points away that is, margin included. `variation` and `season_score` have the same pair. `days_until_rated` is the larger of the days of age and the days on the shelf that a NEW product still needs. `days_until_dead` counts days on the shelf with no sale. A blank means that a measure is unknown or doesn't apply.
 
@@ -36,7 +36,7 @@ In the report, `share_next` is the class beyond the nearest boundary of `share_a
 
 **Its limit.** Sales can't always tell a season from luck. Two large orders that happen to be a year apart look like one, so a product that sells in a few lumps is sometimes S. Of made-up products that sell in one week in ten, that's 5% with three years of history and 11% with 90 weeks, or 16% and 18% if one week in ten is empty and one runs out early. A peak that moves by four to nine weeks may go either way, and so may one that's several times as high or as low as the last.
 
-**The history that it needs.** A product needs two peaks and at least 77 weeks, or a little more if its season is broad. Supply 114 weeks, which hold the last two Easters even when both are late, or three years for seasons that last over a month. With too little history, or no stock at one of the peaks, the score may be blank, and a product is then S only if it was before. One that has had a single season can be DEAD before its second.
+**The history that it needs.** A product needs two peaks and at least 77 weeks, or a little more if its season is broad. Supply three years if you can, which [yearly peaks](#yearly-peaks) and seasons of over a month need. It takes 114 weeks to hold the last two Easters when both are late. With too little history, or no stock at one of the peaks, the score may be blank, and a product is then S only if it was before. One that has had a single season can be DEAD before its second.
 
 ## Yearly peaks
 One large order, or one poor year, can spoil a season score. So whatever its score, a product that had a peak two years running doesn't become DEAD until 55 weeks after the latest. A peak is a week that sold as much as half a year of its off season would. The product isn't made S by that, and its reasons say "may be seasonal".
@@ -53,7 +53,7 @@ These are about the library, for calls that return.
 - **Replaced codes.** A code's current one is at the end of its own links, so linked codes share one and unlinked codes stay apart. Every circle is refused, and so is a code with two successors. No other links are.
 - **Sales count once.** A product's units for the year are those of its rows under all of its codes, each taken once. Its contribution is those units per seven days on the shelf, at the margin that was supplied for it, to the nearest centavo. A second row for the same code and week is refused, up to `--through`.
 - **Empty weeks.** A week's days on the shelf are the most that any of its rows shows, or one if it has only a sale. Contribution and the quiet time count only those days. Variation is given only the year's weeks on the shelf that weren't promoted, and the season test pairs only weeks that both had stock. No product becomes DEAD without `--dead-weeks` of days on the shelf since its last sale. The formulas for variation and the season score are only tested.
-- **The margin.** A product's previous class is the one in the supplied report, or the best that it inherits, and it's a rating if any of its codes had one. That class changes only after a measure has cleared the margin. There's one exception: UNRATED has no boundaries to clear.
+- **The margin.** A product's previous class is the one in the supplied report, or the best that it inherits, and it's a rating if any of its codes had one. That class changes only after a measure has cleared the margin. Revival by a yearly peak counts as that. There's one exception: UNRATED has no boundaries to clear.
 - **A second run.** The same measures never change a class twice, or move a product into or out of the ranking. That a second run on the same sales finds the same measures is only tested.
 - **Launches.** Unless `--new-weeks` is 0, a product that was NEW or UNRATED, or has no previous class, isn't rated or ranked with fewer than seven days on the shelf in its whole history. If it was on the shelf in the last year, it's NEW for just as long as it lacks those days or the age. Working out its age is only tested.
 - **Recent sellers.** With the default boundaries, a product that sold in the last 25 weeks isn't DEAD. The same holds for any others, with `--dead-weeks` less `--margin-weeks`, up to a year.
@@ -65,7 +65,7 @@ These are about the library, for calls that return.
 ## What's only tested
 Variation, the season score and the classes are compared with a slow model on made-up histories, for first runs and for later ones under any policy. That's what checks a product's age, and the boundaries of a first run. The model's season score uses the same formula as the library, so it catches a slip, and not a bad rule.
 
-Made-up seasons of any date, up to 13 weeks long, are run in every week, to see that they stay S and die on the day that was given. With two years of history, those that NOTES.md calls clear are also S in every first run through noise and scattered empty weeks, and the others are never DEAD. Holy Week goods are run on real Easters up to 2099, with long empty stretches, peaks of any height, other orders and missed Easters too, to see that they're never DEAD after their second. A season that was out of stock has one more year, and products that sold all year are DEAD on time. Peaks that are out of step, and mild noise, are never S, and lumpy demand may not become S, or outlive its 26 weeks, much more often than it does today.
+Made-up seasons of any date, up to 13 weeks long, are run in every week, to see that they stay S and die on the day that was given. With two years of history, those that NOTES.md calls clear are also S in every first run through noise and scattered empty weeks, and the others are never DEAD. Holy Week goods are run on real Easters up to 2099, with long empty stretches, peaks of any height, other orders and missed Easters too, to see that they're never DEAD after their second. For 53 weeks after an Easter, that's also tested with any previous class, on the shelf or off it. A season that was out of stock has one more year, and products that sold all year are DEAD on time. Peaks that are out of step, and mild noise, are never S, and lumpy demand may not become S, or outlive its 26 weeks, much more often than it does today.
 
 The reasons, the CSV files and the command have example tests, and a report is read back with made-up codes. Nothing has been tried on real sales.
 
