@@ -65,7 +65,7 @@ These are about the library, for calls that return.
 ## What's only tested
 Variation, the season score and the classes are compared with a slow model on made-up histories, for first runs and for later ones under any policy. That's what checks a product's age, and the boundaries of a first run. The model's season score uses the same formula as the library, so it catches a slip, and not a bad rule.
 
-Made-up seasons of any date, up to 13 weeks long, are run in every week, to see that they stay S and die on the day that was given. With two years of history, those that NOTES.md calls clear are also S in every first run through noise and scattered empty weeks, and the others are never DEAD. Holy Week goods are run on real Easters up to 2099, with long empty stretches, peaks of any height, other orders and missed Easters too, to see that they're never DEAD after their second. For 53 weeks after an Easter, that's also tested with any previous class, on the shelf or off it. A season that was out of stock has one more year, and products that sold all year are DEAD on time. Peaks that are out of step, and mild noise, are never S, and lumpy demand may not become S, or outlive its 26 weeks, much more often than it does today.
+Made-up seasons of any date, up to 13 weeks long, are run in every week, to see that they stay S and die on the day that was given. With two years of history, those that NOTES.md calls clear are also S in every first run through noise and scattered empty weeks, and the others aren't DEAD while a peak is due. Holy Week goods are run on real Easters up to 2099, with long empty stretches, peaks of any height, other orders and missed Easters too, to see that they're never DEAD after their second. For 53 weeks after an Easter, that's also tested with any previous class, on the shelf or off it. A season that was out of stock has one more year, and products that sold all year are DEAD on time. Peaks that are out of step, and mild noise, are never S, and lumpy demand may not become S, or outlive its 26 weeks, much more often than it does today.
 
 The reasons, the CSV files and the command have example tests, and a report is read back with made-up codes. Nothing has been tried on real sales.
 
