@@ -1,13 +1,13 @@
 # Notes
 
 ## Open questions about the spec
-- **What is a DEAD product that a yearly peak revives after a whole year off the shelf?** Rule 8 says that it isn't DEAD, though any other such product keeps its class. Today it's UNRATED, as it would be with no previous report, and the next run treats it like any UNRATED product. The alternatives are CZ, which would rate an empty shelf, or an exception to rule 8.
+- **Should the calendar make a product S if it has no counted season and was off the shelf all year?** The ticket says both that a rated product is S while its seasons apply, and that with no counted season a year off the shelf works as before. The second is followed, so an AZ stays AZ and a DEAD one isn't revived by the calendar, until it's back on the shelf. It isn't ranked either way.
 
 ## Rules that must always hold
 1. Every stocked product has exactly one class in each warehouse.
-2. A week with nothing on the shelf never counts as a week without demand.
+2. A week with nothing on the shelf never counts as a week without demand. The one exception is in the contribution of a product with a counted season, where weeks outside its seasons count only what they sold. An empty week in a season has no exception.
 3. A sale under a replaced code counts once, toward its successor.
-4. A class changes only after clearing the supplied margin.
+4. A class changes only after clearing the supplied margin. Becoming S by the calendar, and entering or leaving DELISTED, have no boundary to clear.
 5. A product that has sold lately is never called dead.
 6. A product never ranks behind one that earns less, and products that earn the same rank the same.
 7. The distance to the next boundary is how far the measure really has to move.
@@ -19,10 +19,13 @@
    - Noise then moves a week's sales by a quarter at most. The peaks are fully stocked, and of the other weeks, up to about one in ten is empty and one in ten runs out early.
 10. Unless `--new-weeks` is 0, no product gets its first rating on less than a week on the shelf.
 11. Running again on the same sales, with the new report as the previous one, changes no class.
+12. While a product's seasons apply, its contribution doesn't move between the end of one stocked season and the end of the next, wherever Easter falls.
+13. A delisted product's sales never change another product's class, apart from counting toward its successor.
+14. A product with no calendar rows, under any code, is measured just as it is with no calendar.
 
 ## Other rules
 - "The supplied margin" is a buffer around the class boundaries, and not the profit margin.
-- A product that's only stocked in its season is ranked at its in-stock rate.
+- A product that's only stocked in its season is ranked at its in-stock rate, unless the calendar gives it a counted season.
 - Promotion sales earn the ordinary margin.
 - A product is stocked in a warehouse if it has any row there up to `--through`. One that's only in the previous report is dropped.
 - Weeks run from Monday to Sunday, and the week that holds `--through` counts in full. Later rows are ignored.
@@ -32,11 +35,11 @@
 - Units are whole numbers from 0 to 4,294,967,295, so a week of net returns is refused. Margins have at most two decimals, and may be negative.
 - Codes are compared exactly, apart from spaces around them, and are printed as given. Import them into a spreadsheet as text.
 - Replacements hold in every warehouse, one unit for one. A circle is refused, even if it has a way out, and so is a code whose links end at two different successors.
-- Old sales are valued at the successor's margin. If a product sold in the last year and has no margin, the run is refused.
+- Old sales are valued at the successor's margin. If a product has sales that count toward its contribution and no margin, the run is refused.
 - A warehouse's own margin comes before the general one. Two different margins or previous classes for one product are refused.
 - A successor inherits its old codes' promotions. If it has no previous class, or was UNRATED, it inherits the best of theirs. So does one that was NEW or DEAD, if one of them was rated.
-- Products that are new, dead or off the shelf all year aren't ranked, and add nothing to the warehouse's total. A product that earns nothing or loses money has 100% ahead of it.
-- A product that wasn't on the shelf all year keeps its previous class, unless it was DEAD and a yearly peak revives it.
+- Products that are new, dead, delisted, or off the shelf all year with no counted season aren't ranked, and add nothing to the warehouse's total. A product that earns nothing or loses money has 100% ahead of it.
+- A product that wasn't on the shelf all year, and has no counted season, keeps its previous class. It's UNRATED if it was DELISTED and no longer is, or was DEAD and a yearly peak revives it.
 - Variation needs four ordinary weeks on the shelf, and a sale in one of them. Without that, a product keeps its X, Y or Z, or else is Z.
 - The season test needs 25 of the last 52 four-week periods to have had seven days of stock in both years, counting only weeks that had stock in both.
 - A season score under 70 is left blank if weeks that couldn't be compared sold over a fifth more than the busiest period that could, or if a peak was missed after quiet days on the shelf since the last sale.
@@ -49,3 +52,11 @@
 - A value that's exactly on a boundary belongs to the higher side of it. A jump over two boundaries has to clear the margin at each.
 - A margin can put a boundary out of reach: with 95% and a margin above 5, nothing falls to C. No distance is given to such a boundary.
 - A DEAD product is given no distances, since a sale revives it.
+- A previous class of DELISTED counts as UNRATED, though the report's `previous` column shows the product's own as it was supplied. An old code's is inherited as UNRATED.
+- A delisted product's variation and season score are still printed.
+- Two delisting dates in one week are the same delisting. Two different weeks, or a season whose `to` is before its `from`, are refused even for a code that isn't stocked.
+- A joined season of over 52 weeks is refused even if it's long past or its product is delisted. The message names the current code.
+- A warehouse's calendar rows replace the general ones of that code only, so a successor's don't hide its old codes' general seasons.
+- If a season began before the counted year, only its weeks in that year count. One that's left out takes its sales with it.
+- Reasons say that no further season is given once the last one has finished. They name each week by its Monday.
+- `days_until_dead` supposes that a product's seasons go on applying. Once they stop, its S and its wait depend on its score again.
