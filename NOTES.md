@@ -52,7 +52,7 @@
 - A value that's exactly on a boundary belongs to the higher side of it. A jump over two boundaries has to clear the margin at each.
 - A margin can put a boundary out of reach: with 95% and a margin above 5, nothing falls to C. No distance is given to such a boundary.
 - A DEAD product is given no distances, since a sale revives it.
-- A previous class of DELISTED counts as UNRATED, though the report's `previous` column shows the product's own as it was supplied. An old code's is inherited as UNRATED.
+- A previous class of DELISTED counts as UNRATED, though the report's `previous` column still shows it if the product has no class to inherit. An old code's is inherited as UNRATED.
 - A delisted product's variation and season score are still printed.
 - Two delisting dates in one week are the same delisting. Two different weeks, or a season whose `to` is before its `from`, are refused even for a code that isn't stocked.
 - A joined season of over 52 weeks is refused even if it's long past or its product is delisted. The message names the current code.

@@ -4,6 +4,7 @@
 pub module
 
 import ./src/boundaries
+import ./src/calendar
 import ./src/classes
 import ./src/demand
 import ./src/distances
@@ -17,7 +18,7 @@ import ./src/successors
 
 // Classes every product that the history has a row for, under its current code.
 pub fn classify(sales: History, given: Facts, policy: Policy = Policy {}) -> Map<Item, Assessment>
-    fails Conflict | MarginError {
+    fails CalendarError | Conflict | MarginError {
   stock_classes.classify(sales, given, policy)
 }
 
@@ -36,6 +37,7 @@ pub type Facts = facts.Facts
 pub type Margin = facts.Margin
 pub type Promotion = facts.Promotion
 pub type EarlierClass = facts.EarlierClass
+pub type Delisting = calendar.Delisting
 pub type Policy = classes.Policy
 pub type Pesos = ranking.Pesos
 pub type Percent = classes.Percent
@@ -62,4 +64,5 @@ pub type Waits = peaks.Waits
 pub type LinkError = successors.LinkError
 pub type RepeatedWeek = history.RepeatedWeek
 pub type Conflict = facts.Conflict
+pub type CalendarError = calendar.CalendarError
 pub type MarginError = stock_classes.MarginError

@@ -33,6 +33,7 @@ pub type Class =
   | new
   | dead
   | unrated  // It hasn't been on the shelf for a year, and has no class to keep.
+  | delisted
 
 pub fn Class.importance(self) -> Importance? {
   if self is :rated(importance, _) { importance } else { none }
@@ -42,6 +43,11 @@ pub fn Class.pattern(self) -> Pattern? {
   if self is :rated(_, pattern) { pattern } else { none }
 }
 
+// A product that's no longer delisted has no class to carry on from, and nor has its successor.
+pub fn Class.carried_on(self) -> Class {
+  if self == :delisted { :unrated } else { self }
+}
+
 // Lists the classes from the one that's managed most closely to the one that's managed least.
 pub fn all_classes() -> List<Class> {
   var classes = List<Class>()
@@ -49,7 +55,7 @@ pub fn all_classes() -> List<Class> {
     for pattern in Pattern.all { classes.push(:rated(importance, pattern)) }
   }
 
-  classes + [:new, :dead, :unrated]
+  classes + [:new, :dead, :unrated, :delisted]
 }
 
 pub Class is Shown {
@@ -59,6 +65,7 @@ pub Class is Shown {
       :new => "NEW"
       :dead => "DEAD"
       :unrated => "UNRATED"
+      :delisted => "DELISTED"
     }
   }
 }

@@ -1,5 +1,5 @@
 // Decides a product's class from its measures and the class that it had before. A product with no
-// earlier class is passed as :unrated.
+// earlier class is passed as :unrated, and a previous class of :delisted counts the same.
 import ./boundaries { Boundary, Side }
 import ./classes { Class, Importance, Pattern, Percent, Policy, Share }
 import ./demand { Demand, longest_year }
@@ -8,9 +8,10 @@ import ./demand { Demand, longest_year }
 const min_shelf_days = 7
 
 // Only the active products are ranked.
-pub type Status = absent | new | dead | active
+pub type Status = delisted | absent | new | dead | active
 
 pub fn status(demand: Demand, previous: Class, policy: Policy) -> Status {
+  if demand.delisted_from is not none { return :delisted }
   if demand.year.days == 0 { return :absent }
   if is_new(demand, previous, policy) { return :new }
   if is_dead(demand, previous, policy) { :dead } else { :active }
@@ -18,11 +19,12 @@ pub fn status(demand: Demand, previous: Class, policy: Policy) -> Status {
 
 pub fn decide(demand: Demand, share_ahead: Share, previous: Class, policy: Policy) -> Class {
   match status(demand, previous, policy) {
+    :delisted => :delisted
     // A year off the shelf gives nothing to rate a product on, even one that's no longer dead.
     :absent => if previous == :dead and is_revived_by_peak(demand, policy) {
       :unrated
     } else {
-      previous
+      previous.carried_on()
     }
     :new => :new
     :dead => :dead
@@ -42,7 +44,7 @@ pub fn shelf_days_needed(demand: Demand, policy: Policy) -> Size {
 // A product that has been rated or dead is never new again, even if its early weeks are missing.
 fn is_new(demand: Demand, previous: Class, policy: Policy) -> Bool {
   was: Side? = match previous {
-    :unrated => none
+    :unrated | :delisted => none
     :new => :below
     :rated(_, _) | :dead => return false
   }
@@ -71,7 +73,7 @@ fn is_dead(demand: Demand, previous: Class, policy: Policy) -> Bool {
   if previous == :dead and not demand.has_sold { return true }
 
   was: Side? = match previous {
-    :unrated => none
+    :unrated | :delisted => none
     :rated(_, _) | :new => :below
     :dead => :above
   }
@@ -85,7 +87,7 @@ fn is_revived_by_peak(demand: Demand, policy: Policy) -> Bool {
 
 fn is_seasonal(demand: Demand, previous: Class, policy: Policy) -> Bool {
   was: Side? = match previous {
-    :unrated | :new => none
+    :unrated | :delisted | :new => none
     :rated(_, :seasonal) => :above
     :rated(_, _) | :dead => :below
   }

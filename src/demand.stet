@@ -46,6 +46,9 @@ pub data Demand {
   variation: Percent?,     // none if there's too little to go on
   season_score: Percent?,  // likewise
   waits: Waits,            // for peaks that are due back, whatever the score
+
+  // What the planners' calendar says of it.
+  delisted_from: Week? = none,  // none until that week has come
 }
 
 // `shelves` has no week after `last_week`.

@@ -25,7 +25,7 @@ pub fn distances_of(demand: Demand, share: Share, class: Class, policy: Policy) 
   if demand.year.days == 0 { return Distances {} }
 
   match class {
-    :dead | :unrated => Distances {}
+    :dead | :unrated | :delisted => Distances {}
     :new => {
       age_needed = age_boundary(policy).line(:below) - demand.age_days
       Distances { days_until_rated: max(age_needed, shelf_days_needed(demand, policy)) }

@@ -1,6 +1,7 @@
-// What planners supply beside the sales: margins, promotion weeks and earlier classes.
+// What planners supply beside the sales: margins, promotion weeks, earlier classes and a calendar.
 import csv
 import time
+import ./calendar { Delisting }
 import ./classes { Class, all_classes }
 import ./history { Item, Week, week_of }
 import ./ranking { Pesos }
@@ -21,6 +22,7 @@ pub data Facts {
   margins: List<Margin>,
   promotions: List<Promotion> = [],
   previous: List<EarlierClass> = [],
+  delistings: List<Delisting> = [],
 }
 
 pub type Conflict = margins(Code) | classes(Item)
@@ -35,10 +37,15 @@ pub Conflict is Shown {
 }
 
 // A product in one warehouse, or in all of them.
-data Scope { product: Code, warehouse: Code? }
+internal data Scope { product: Code, warehouse: Code? }
 
-fn Scope.local(item: Item) -> Scope { Scope { product: item.product, warehouse: item.warehouse } }
-fn Scope.everywhere(item: Item) -> Scope { Scope { product: item.product, warehouse: none } }
+internal fn Scope.local(item: Item) -> Scope {
+  Scope { product: item.product, warehouse: item.warehouse }
+}
+
+internal fn Scope.everywhere(item: Item) -> Scope {
+  Scope { product: item.product, warehouse: none }
+}
 
 // The facts, ready to be looked up by a product's current code.
 pub type FactIndex {
@@ -106,8 +113,9 @@ pub fn FactIndex.new(facts: Facts, successors: Successors) -> FactIndex fails Co
 
     heir = Item { ..item, product: successors.current(row.product) }
     if heir != item {
-      edit inherited = index.inherited_classes.get_or_insert(heir, row.class)
-      inherited = more_closely_managed(inherited, row.class)
+      class = row.class.carried_on()
+      edit inherited = index.inherited_classes.get_or_insert(heir, class)
+      inherited = more_closely_managed(inherited, class)
     }
   }
 
@@ -176,8 +184,10 @@ pub spec fn is_previous(
     }
   } else if any row in rows { row.passes_to(item, successors) } {
     found is some(class) and is_best_inherited(class, item, rows, successors)
+  } else if any row in rows { row.is_for(item) } {
+    any row in rows { row.is_for(item) and found == row.class }
   } else {
-    found == if any row in rows { row.is_for(item) } { some(Class.unrated) } else { none }
+    found is none
   }
 }
 
@@ -189,7 +199,7 @@ pub spec fn EarlierClass.stands(self, rows: [EarlierClass], successors: Successo
     :new | :dead => not any row in rows {
       row.passes_to(item, successors) and row.class is :rated(_, _)
     }
-    :unrated => false
+    :unrated | :delisted => false
   }
 }
 
@@ -199,7 +209,9 @@ spec fn is_best_inherited(
   rows: [EarlierClass],
   successors: Successors,
 ) -> Bool {
-  (any row in rows { row.passes_to(item, successors) and row.class == class })
+  (any row in rows {
+    row.passes_to(item, successors) and row.class.carried_on() == class
+  })
     and every row in rows {
       if row.passes_to(item, successors) { standing(class) <= standing(row.class) }
     }
@@ -222,6 +234,7 @@ spec fn standing(class: Class) -> Int {
     :new => 12
     :dead => 13
     :unrated => 14
+    :delisted => 15
   }
 }
 
@@ -261,6 +274,6 @@ pub fn FactIndex.previous(self, item: Item) -> Class? {
   match own {
     :rated(_, _) => own
     :new | :dead => if inherited is some(:rated(_, _)) { inherited } else { own }
-    :unrated => inherited else own
+    :unrated | :delisted => inherited else own
   }
 }

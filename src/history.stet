@@ -9,6 +9,12 @@ pub type Week = i32
 
 pub fn week_of(date: time.Date) -> Week { Week((date.day_number() + 3).floor_div(7)) }
 
+// The calendar's first week has no Monday, so it begins with its first day.
+pub fn start_of(week: Week) -> time.Date {
+  first_day = time.Date { year: 0, month: 1, day: 1 }
+  time.Date.from_day_number(max(7 * Int(week) - 3, first_day.day_number()))
+}
+
 pub type Days = Int where 0 <= it <= 7, "must be from 0 to 7"
 
 // One row of the planners' weekly sales. `week` is any day of that week.

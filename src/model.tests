@@ -119,16 +119,21 @@ fn model_variation(weeks: [StockedWeek]) -> F64? {
 }
 
 const best_first: List<Text> =
-  "AX AY AZ AS BX BY BZ BS CX CY CZ CS NEW DEAD UNRATED".words().map(word => "{word}")
+  "AX AY AZ AS BX BY BZ BS CX CY CZ CS NEW DEAD UNRATED DELISTED".words().map(word => "{word}")
 
 fn model_previous(report: [EarlierClass], item: Item) -> Class? {
   rows = report.filter(
     row => row.warehouse == item.warehouse and successor_of(row.product) == item.product
   )
   rated = rows.filter(row => row.class is :rated(_, _))
-  known = if rated.is_empty() { rows.filter(row => row.class != :unrated) } else { rated }
+  known = if rated.is_empty() { rows.filter(row => row.class is :new | :dead) } else { rated }
   own = known.first_where(row => row.product == item.product)
-  (own else rows.min_by(row => best_first.find("{row.class}") else panic("that's a class")))?.class
+  if own is some(row) { return row.class }
+
+  // DELISTED is only shown for the product's own row, when there's nothing to inherit.
+  best = try rows.min_by(row => best_first.find("{row.class}") else panic("that's a class"))
+  is_inherited = rows.any(row => row.product != item.product)
+  if best.class == :delisted and is_inherited { :unrated } else { best.class }
 }
 
 // A product that was on one side of a boundary has to go past it by the margin to change sides.
@@ -228,7 +233,8 @@ fn compare_with_model(world: World, report: List<EarlierClass>, policy: Policy) 
     expect assessment.evidence.contribution.units == centavos
     expect assessment.evidence.previous == model_previous(report, item)
 
-    previous = model_previous(report, item) else :unrated
+    supplied = model_previous(report, item) else :unrated
+    previous = if supplied == :delisted { Class.unrated } else { supplied }
     variation = checked_variation(world, item, weeks, assessment)
 
     score = model_score(weeks, promoted_weeks(world, item), last_week)
@@ -283,7 +289,7 @@ fn make_report(edit rng: random.Rng) -> List<EarlierClass> {
   var report = List<EarlierClass>()
   for warehouse in warehouses {
     for product in codes {
-      // The three classes that aren't rated come up twice as often as the others.
+      // NEW, DEAD and UNRATED come up twice as often as the others.
       choices = all_classes() + [:new, :dead, :unrated]
       class = choices.get(rng.below(choices.size + 4)) else continue
       report.push(EarlierClass { warehouse, product, class })

@@ -1,7 +1,9 @@
 // Says why a product has its class.
+import time
 import ./classes { Class, Percent, Policy }
 import ./decision { decide, shelf_days_needed, status }
 import ./demand { Demand, longest_year, weeks_in_year }
+import ./history { start_of }
 import ./ranking { Place }
 import ./stock_classes { Evidence }
 import ./successors { Code }
@@ -18,6 +20,8 @@ pub type Reason =
   | barely_stocked(days: Int)
   | dead(quiet_days: Int)
   | absent_all_year
+  | delisted(from: time.Date)
+  | still_on_shelf
   | held_by_margin
   | part_year(days: Int)
   | absent_lately(weeks: Int)
@@ -38,6 +42,8 @@ pub Reason is Shown {
       :barely_stocked(days) => "only {days.with_noun("day", "days")} on the shelf so far"
       :dead(days) => "no sale in its last {days.with_noun("day", "days")} on the shelf"
       :absent_all_year => "not on the shelf in the last {weeks_in_year} weeks"
+      :delisted(from) => "delisted from the week of {from}"
+      :still_on_shelf => "still on the shelf in the last week"
       :held_by_margin => "held by the margin"
       :part_year(days) => "judged on {days.with_noun("day", "days")} in stock"
       :absent_lately(weeks) => "off the shelf for the last {weeks.with_noun("week", "weeks")}"
@@ -55,6 +61,7 @@ pub fn reasons_for(class: Class, place: Place, evidence: Evidence, policy: Polic
   demand = evidence.demand
   previous = evidence.previous else :unrated
   var reasons: List<Reason> = match status(demand, previous, policy) {
+    :delisted => delisted_reasons(demand)
     :absent if previous == :dead and class != :dead => [:absent_all_year, :may_be_seasonal]
     :absent => [:absent_all_year]
     :new => new_reasons(demand, policy)
@@ -69,6 +76,13 @@ pub fn reasons_for(class: Class, place: Place, evidence: Evidence, policy: Polic
 
   if 0 < demand.absent_weeks < weeks_in_year { reasons.push(:absent_lately(demand.absent_weeks)) }
   if not evidence.replaced_codes.is_empty() { reasons.push(:includes(evidence.replaced_codes)) }
+  reasons
+}
+
+fn delisted_reasons(demand: Demand) -> List<Reason> {
+  week = demand.delisted_from else panic("a delisted product has a week")
+  var reasons: List<Reason> = [:delisted(start_of(week))]
+  if demand.shelf_days > 0 and demand.absent_weeks == 0 { reasons.push(:still_on_shelf) }
   reasons
 }
 

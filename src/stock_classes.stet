@@ -1,4 +1,5 @@
 // The library's main call. Add the weekly sales to a History, and pass it to `classify`.
+import ./calendar { Calendar, CalendarError }
 import ./classes { Class, Policy, Share }
 import ./decision { decide, status }
 import ./demand { Demand, Total, counts_only_the_shelf, measure, shows_sales }
@@ -19,7 +20,7 @@ pub data Evidence {
 
 pub data Assessment {
   class: Class,
-  place: Place?,  // none for a product that's new, dead or off the shelf all year
+  place: Place?,  // none for a product that's new, dead, delisted or off the shelf all year
   reasons: List<Reason>,
   distances: Distances,
   evidence: Evidence,
@@ -126,7 +127,7 @@ pub spec fn is_evidence_for(
     demand.year.units == units_sold(history.rows, history.successors, item, history.last_week)
   has_its_margin = any margin: Pesos? {
     is_margin(margin, item, facts.margins)
-      and is_contribution(evidence.contribution, demand.year, margin)
+      and is_contribution(evidence.contribution, demand, margin)
   }
 
   has_its_weeks = any promoted: Set<Week> {
@@ -142,9 +143,10 @@ pub spec fn is_evidence_for(
 }
 
 // The contribution is seven days' sales at this margin, to the nearest centavo.
-spec fn is_contribution(contribution: Pesos, year: Total, margin: Pesos?) -> Bool {
+spec fn is_contribution(contribution: Pesos, demand: Demand, margin: Pesos?) -> Bool {
   opaque
-  if year.units == 0 { return contribution == 0 }
+  year = demand.year
+  if demand.delisted_from is not none or year.units == 0 { return contribution == 0 }
   per_unit = margin else return false
   error = contribution.units * year.days - 7 * year.units * per_unit.units
   year.days > 0 and -year.days <= 2 * error <= year.days
@@ -156,7 +158,8 @@ pub spec fn lacks_a_margin(item: Item, history: History, facts: Facts) -> Bool {
     and is_margin(none, item, facts.margins)
 }
 
-fn gather(history: History, facts: Facts) -> Map<Item, Evidence> fails Conflict | MarginError {
+fn gather(history: History, facts: Facts) -> Map<Item, Evidence>
+    fails CalendarError | Conflict | MarginError {
   claim if succeeds {
     every item: Item { result.has(item) == history.records.has(item) }
   }
@@ -174,6 +177,7 @@ fn gather(history: History, facts: Facts) -> Map<Item, Evidence> fails Conflict 
   }
 
   index = FactIndex(facts, history.successors)
+  calendar = Calendar(facts.delistings)
   var all_evidence = Map<Item, Evidence>(), unpriced = Set<Code>()
   for item, _ in history.records {
     invariant every done, evidence in all_evidence {
@@ -183,8 +187,8 @@ fn gather(history: History, facts: Facts) -> Map<Item, Evidence> fails Conflict 
     invariant unpriced.is_empty()
       or any done, _ in history.records { lacks_a_margin(done, history, facts) }
 
-    evidence = evidence_for(item, history, index, proof_only(facts))
-    if evidence.demand.year.units > 0 and index.margin(item) is none { unpriced.add(item.product) }
+    evidence = evidence_for(item, history, index, calendar, proof_only(facts))
+    if needs_a_margin(evidence.demand) and index.margin(item) is none { unpriced.add(item.product) }
     all_evidence[item] = evidence
   }
 
@@ -192,43 +196,54 @@ fn gather(history: History, facts: Facts) -> Map<Item, Evidence> fails Conflict 
   all_evidence
 }
 
-fn evidence_for(item: Item, history: History, index: FactIndex, facts: ProofOnly<Facts>) -> Evidence
-    fails MarginError {
+fn evidence_for(
+  item: Item,
+  history: History,
+  index: FactIndex,
+  calendar: Calendar,
+  facts: ProofOnly<Facts>,
+) -> Evidence fails MarginError {
   proved require history.records.has(item), index.answers_for(item, facts, history.successors)
 
   claim if succeeds {
     shows_sales(result.demand, history.records[item].shelves, history.last_week)
   }
 
-  claim if succeeds and (result.demand.year.units == 0 or index.margin(item) is not none) {
+  claim if succeeds and (not needs_a_margin(result.demand) or index.margin(item) is not none) {
     is_evidence_for(result, item, history, facts)
   }
 
-  claim if succeeds and result.demand.year.units > 0 and index.margin(item) is none {
+  claim if succeeds and needs_a_margin(result.demand) and index.margin(item) is none {
     lacks_a_margin(item, history, facts)
   }
 
   claim if fails { fails :too_large(_) }
 
   record = history.records[item]
-  demand = measure(record.shelves, index.promoted_weeks(item), history.last_week)
+  demand = Demand {
+    ..measure(record.shelves, index.promoted_weeks(item), history.last_week),
+    delisted_from: calendar.delisted_from(item, history.last_week),
+  }
+
   Evidence {
     demand,
-    contribution: contribution_of(demand.year, index.margin(item))
-      else fail :too_large(item.product),
+    contribution: contribution_of(demand, index.margin(item)) else fail :too_large(item.product),
     previous: index.previous(item),
     replaced_codes: record.reported.keys().filter(code => code != item.product).sorted(),
   }
 }
 
+// Only the sales that count toward a contribution need a margin.
+fn needs_a_margin(demand: Demand) -> Bool { demand.delisted_from is none and demand.year.units > 0 }
+
 // Returns none if it's too large to count. A product with no margin is refused by the caller.
-fn contribution_of(year: Total, margin: Pesos?) -> Pesos? {
-  claim if result is some(found) and (year.units == 0 or margin is not none) {
-    is_contribution(found, year, margin)
+fn contribution_of(demand: Demand, margin: Pesos?) -> Pesos? {
+  claim if result is some(found) and (not needs_a_margin(demand) or margin is not none) {
+    is_contribution(found, demand, margin)
   }
 
-  if year.units == 0 { return 0 }
-  (margin else 0).mul_div(7 * year.units, year.days, :half_up)
+  if not needs_a_margin(demand) { return 0 }
+  (margin else 0).mul_div(7 * demand.year.units, demand.year.days, :half_up)
 }
 
 fn assess_all(

@@ -1,0 +1,121 @@
+// Runs the library on a planner's calendar. Each case is in GDL beside CAFE, which sells 100 in
+// every week, and each product earns 10 pesos a unit.
+import time
+import ./calendar { Delisting }
+import ./classes { Class }
+import ./distances { Distances }
+import ./facts { EarlierClass, Facts, Margin }
+import ./history { Days, History, Item, Sales }
+import ./stock_classes { Assessment, classify }
+import ./successors { Code, Replacement, Successors }
+
+fn date(text: Str) -> time.Date { time.Date.read(text) else panic("that's a date") }
+
+// The same sales in each week from `first` to `last`.
+fn sells(product: Code, units: u32, first: Str, last: Str, days: Days = 7) -> List<Sales> {
+  date(first)
+    .through(date(last))
+    .filter(week => week == week.monday())
+    .map(week => Sales { warehouse: "GDL", product, week, units, days_in_stock: days })
+}
+
+// VIEJA was replaced by ROSCA.
+data Case {
+  product: Code,
+  sales: List<Sales>,
+  delistings: List<Delisting> = [],
+  previous: List<EarlierClass> = [],
+  has_margin: Bool = true,
+  through: time.Date = time.Date { year: 2027, month: 1, day: 3 },
+}
+
+fn Case.was(self, class: Str, code: Code? = none) -> Case {
+  row = EarlierClass {
+    warehouse: "GDL",
+    product: code else @product,
+    class: Class.read(class) else panic("that's a class"),
+  }
+
+  Case { ..self, previous: @previous + [row] }
+}
+
+fn Case.on(self, through: Str) -> Case { Case { ..self, through: date(through) } }
+
+fn Case.classified(self) -> Map<Item, Assessment> {
+  links = [Replacement { old_code: "VIEJA", new_code: "ROSCA" }]
+  var history = History(@through, Successors(links))
+  for row in sells("CAFE", 100, "2024-01-01", "{@through}") + @sales { history.add(row) }
+
+  var margins: List<Margin> = [Margin { product: "CAFE", margin: 10 }]
+  if @has_margin { margins.push(Margin { product: @product, margin: 10 }) }
+  classify(history, Facts { margins, previous: @previous, delistings: @delistings })
+}
+
+fn Case.assessed(self, product: Code? = none) -> Assessment {
+  @classified()[Item { warehouse: "GDL", product: product else @product }]
+}
+
+// The class, any rank, and the contribution.
+fn Case.summary(self, product: Code? = none) -> Text {
+  found = @assessed(product)
+  rank = if found.place is some(place) { " #{place.rank}" } else { "" }
+  "{found.class}{rank} {found.evidence.contribution}"
+}
+
+fn Case.reasons(self) -> Text { @assessed().reasons.map(reason => "{reason}").join("; ") }
+
+fn delisting(product: Code, week: Str, warehouse: Code? = none) -> Delisting {
+  Delisting { product, week: date(week), warehouse }
+}
+
+const tele = Case {
+  product: "TELE",
+  sales: sells("TELE", 900, "2025-01-06", "2026-02-23"),
+  delistings: [delisting("TELE", "2026-03-02")],
+}
+
+test "a delisted product keeps its row, needs no margin, and pushes nothing down" {
+  gone = Case { ..tele.was(each("AX", "NEW", "DEAD", "UNRATED", "DELISTED")), has_margin: false }
+  expect gone.summary() == "DELISTED 0.00" and gone.assessed().distances == Distances {}
+  expect gone.summary("CAFE") == "AX #1 1000.00"
+  expect gone.reasons()
+    == "delisted from the week of 2026-03-02; off the shelf for the last 44 weeks"
+}
+
+test "a product is delisted even if it still sells, and the reasons say so" {
+  selling = Case { ..tele, sales: sells("TELE", 900, "2025-01-06", "2026-12-28") }
+  expect selling.on("2026-03-01").summary() == "AX #1 9000.00"
+  expect selling.on(each("2026-03-02", "2027-01-03")).summary() == "DELISTED 0.00"
+  expect selling.reasons()
+    == "delisted from the week of 2026-03-02; still on the shelf in the last week"
+
+  never_stocked = Case { ..tele, sales: sells("TELE", 0, "2026-12-28", "2026-12-28", days: 0) }
+  expect never_stocked.reasons() == "delisted from the week of 2026-03-02"
+}
+
+test "a product that's listed again is classed as if it had been unrated" {
+  delistings = tele.delistings + [delisting("TELE", "2027-01-04", "GDL")]
+  back = Case { ..tele.was("DELISTED"), delistings }
+  expect back.summary() == "AX #1 9000.00" and back.summary("CAFE") == "BX #2 1000.00"
+  expect back.assessed().evidence.previous == :delisted
+
+  expect Case { ..back, sales: sells("TELE", 9, "2026-12-07", "2026-12-28") }.summary()
+    == "NEW 90.00"
+  expect Case { ..back, sales: sells("TELE", 9, "2025-01-06", "2025-12-29") }.summary()
+    == "UNRATED 0.00"
+}
+
+test "a successor takes the sales of a delisted code, but not its delisting" {
+  heir = Case {
+    product: "ROSCA",
+    sales: sells("VIEJA", 900, "2025-01-06", "2026-02-23"),
+    delistings: [delisting("VIEJA", "2026-03-02")],
+  }.was("DELISTED", "VIEJA")
+
+  expect heir.summary() == "AX #1 9000.00" and heir.assessed().evidence.previous == :unrated
+}
+
+test "a delisting may be on the first day of the calendar" {
+  expect Case { ..tele, delistings: [delisting("TELE", "0000-01-01")] }.reasons()
+    .starts_with("delisted from the week of 0000-01-01")
+}
