@@ -87,3 +87,27 @@ test "a missing file or a bad option is refused with 2" with scenarios {
     expect result.exit_code == 2 and result.stdout == ""
   })
 }
+
+test "a delisted product comes after the ranked ones, until it's listed again" with scenarios {
+  with_tool(() => {
+    write_file("gone", "product,week,warehouse\nbeans,2026-12-30,\nbeans,2027-01-04,GDL\n")
+    first = run_command("{command} --delistings gone").stdout
+    expect classes_in(first)
+      == "GDL,beans,AZ, GDL,salt,UNRATED, MTY,0750100000017,AZ, MTY,beans,DELISTED,"
+    expect csv.rows(first, ',')[4].join(",")
+      == "MTY,beans,DELISTED,,,0.00,,,,,,,,,,,,"
+        + "delisted from the week of 2026-12-28 | still on the shelf in the last week"
+
+    write_file("last", first)
+    expect classes_in(run_command("{command} --previous last").stdout)
+      .contains("MTY,beans,AZ,DELISTED")
+  })
+}
+
+test "two delisting weeks for one code are refused" with scenarios {
+  with_tool(() => {
+    write_file("gone", "product,week\nTELE,2026-03-02\nTELE,2026-03-09\n")
+    expect run_command("{command} --delistings gone")
+      == refusal(1, "TELE has two different delisting weeks")
+  })
+}

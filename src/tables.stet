@@ -1,5 +1,6 @@
 // Reads the planners' CSV files. Columns are found by name, and others are ignored.
 import csv
+import ./calendar { Delisting }
 import ./facts { EarlierClass, Margin, Promotion }
 import ./history { History, Sales }
 import ./successors { Replacement }
@@ -15,6 +16,10 @@ pub fn read_margins(text: Str) -> List<Margin> { rows<Margin>(text, optional: ["
 
 pub fn read_promotions(text: Str) -> List<Promotion> {
   rows<Promotion>(text, optional: ["warehouse"])
+}
+
+pub fn read_delistings(text: Str) -> List<Delisting> {
+  rows<Delisting>(text, optional: ["warehouse"])
 }
 
 // Reads the report of an earlier run.
