@@ -37,6 +37,7 @@ pub type Facts = facts.Facts
 pub type Margin = facts.Margin
 pub type Promotion = facts.Promotion
 pub type EarlierClass = facts.EarlierClass
+pub type Season = calendar.Season
 pub type Delisting = calendar.Delisting
 pub type Policy = classes.Policy
 pub type Pesos = ranking.Pesos

@@ -1,7 +1,7 @@
 // What planners supply beside the sales: margins, promotion weeks, earlier classes and a calendar.
 import csv
 import time
-import ./calendar { Delisting }
+import ./calendar { Delisting, Season }
 import ./classes { Class, all_classes }
 import ./history { Item, Week, week_of }
 import ./ranking { Pesos }
@@ -22,6 +22,7 @@ pub data Facts {
   margins: List<Margin>,
   promotions: List<Promotion> = [],
   previous: List<EarlierClass> = [],
+  seasons: List<Season> = [],
   delistings: List<Delisting> = [],
 }
 

@@ -177,7 +177,7 @@ fn gather(history: History, facts: Facts) -> Map<Item, Evidence>
   }
 
   index = FactIndex(facts, history.successors)
-  calendar = Calendar(facts.delistings)
+  calendar = Calendar(facts.seasons, facts.delistings, history.successors)
   var all_evidence = Map<Item, Evidence>(), unpriced = Set<Code>()
   for item, _ in history.records {
     invariant every done, evidence in all_evidence {
