@@ -13,6 +13,7 @@ import ./src/history
 import ./src/peaks
 import ./src/ranking
 import ./src/reasons
+import ./src/selling_year
 import ./src/stock_classes
 import ./src/successors
 
@@ -60,6 +61,7 @@ pub type Evidence = stock_classes.Evidence
 pub type Demand = demand.Demand
 pub type Total = demand.Total
 pub type Waits = peaks.Waits
+pub type Seasons = selling_year.Seasons
 
 // What's refused.
 pub type LinkError = successors.LinkError

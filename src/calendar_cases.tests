@@ -1,7 +1,7 @@
 // Runs the library on a planner's calendar. Each case is in GDL beside CAFE, which sells 100 in
 // every week, and each product earns 10 pesos a unit.
 import time
-import ./calendar { Delisting }
+import ./calendar { Delisting, Season }
 import ./classes { Class }
 import ./distances { Distances }
 import ./facts { EarlierClass, Facts, Margin }
@@ -23,6 +23,7 @@ fn sells(product: Code, units: u32, first: Str, last: Str, days: Days = 7) -> Li
 data Case {
   product: Code,
   sales: List<Sales>,
+  seasons: List<Season> = [],
   delistings: List<Delisting> = [],
   previous: List<EarlierClass> = [],
   has_margin: Bool = true,
@@ -48,7 +49,12 @@ fn Case.classified(self) -> Map<Item, Assessment> {
 
   var margins: List<Margin> = [Margin { product: "CAFE", margin: 10 }]
   if @has_margin { margins.push(Margin { product: @product, margin: 10 }) }
-  classify(history, Facts { margins, previous: @previous, delistings: @delistings })
+  classify(history, Facts {
+    margins,
+    previous: @previous,
+    seasons: @seasons,
+    delistings: @delistings,
+  })
 }
 
 fn Case.assessed(self, product: Code? = none) -> Assessment {
@@ -118,4 +124,63 @@ test "a successor takes the sales of a delisted code, but not its delisting" {
 test "a delisting may be on the first day of the calendar" {
   expect Case { ..tele, delistings: [delisting("TELE", "0000-01-01")] }.reasons()
     .starts_with("delisted from the week of 0000-01-01")
+}
+
+fn season(product: Code, from: Str, to: Str, warehouse: Code? = none) -> Season {
+  Season { product, from: date(from), to: date(to), warehouse }
+}
+
+const pino = Case {
+  product: "PINO",
+  sales: sells("PINO", 0, "2025-08-04", "2025-11-03")
+    + sells("PINO", 200, "2025-11-10", "2025-12-15")
+    + sells("PINO", 0, "2025-12-22", "2027-01-18"),
+  seasons: [season("PINO", "2025-11-10", "2025-12-21"), season("PINO", "2026-11-09", "2026-12-20")],
+  through: date("2026-07-05"),
+}
+
+test "a product with seasons is S, and waits 55 weeks, even if it was dead" {
+  expect Case { ..pino, seasons: [] }.assessed().class == :dead
+
+  found = each(pino, pino.was("DEAD"), pino.was("BZ")).assessed()
+  expect found.class == :rated(:b, :seasonal) and found.distances.days_until_dead == 196
+}
+
+test "the calendar's wait has the margin in weeks on both sides" {
+  expect pino.was("DEAD").on("2026-12-27").assessed().class.pattern() == :seasonal
+  expect pino.was("DEAD").on("2027-01-03").assessed().class == :dead
+  expect pino.was("BS").on("2027-01-10").assessed().class.pattern() == :seasonal
+  expect pino.was("BS")
+    .on("2027-01-17")
+    .reasons()
+    .starts_with("no sale in its last 392 days on the shelf; ")
+}
+
+test "the first letter keeps its margin when the calendar changes the second" {
+  expect pino.was("AZ").assessed().class == :rated(:a, :seasonal)
+  expect pino.was("AZ").reasons().contains("held by the margin")
+}
+
+test "a launch with seasons is still new" { expect pino.on("2025-10-26").summary() == "NEW 0.00" }
+
+test "a season that has yet to come leaves the contribution as it is" {
+  expect Case { ..pino, seasons: [pino.seasons[1]] }.summary() == "BS #2 250.00"
+}
+
+test "a low score doesn't matter until the seasons have stopped applying" {
+  steady = Case {
+    product: "PAN",
+    sales: sells("PAN", 100, "2024-01-01", "2026-12-28"),
+    seasons: [season("PAN", "2025-12-01", "2025-12-07")],
+  }
+
+  last = steady.was("AX").on("2026-12-27")
+  expect last.summary() == "AS #1 1000.00" and last.assessed().evidence.demand.season_score == 0.00
+  expect last.assessed().distances.season is none and last.assessed().distances.variation is none
+  expect last.reasons().contains("the calendar makes it seasonal")
+  expect last.reasons().contains("no further season is given")
+
+  lapsed = steady.was("AS")
+  expect lapsed.summary() == "AX #1 1000.00"
+  expect lapsed.assessed() == Case { ..lapsed, seasons: [] }.assessed()
 }

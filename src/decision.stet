@@ -86,6 +86,8 @@ fn is_revived_by_peak(demand: Demand, policy: Policy) -> Bool {
 }
 
 fn is_seasonal(demand: Demand, previous: Class, policy: Policy) -> Bool {
+  if demand.seasons is not none { return true }
+
   was: Side? = match previous {
     :unrated | :delisted | :new => none
     :rated(_, :seasonal) => :above

@@ -2,6 +2,7 @@
 import ./classes { Percent }
 import ./history { Shelf, Week, days_between, days_in, units_between, units_in }
 import ./peaks { Waits, waits_for_peaks }
+import ./selling_year { Seasons }
 
 pub const weeks_in_year = 52
 
@@ -48,6 +49,7 @@ pub data Demand {
   waits: Waits,            // for peaks that are due back, whatever the score
 
   // What the planners' calendar says of it.
+  seasons: Seasons? = none,     // none unless they apply
   delisted_from: Week? = none,  // none until that week has come
 }
 

@@ -56,6 +56,8 @@ fn variation_gap(demand: Demand, share: Share, class: Class, policy: Policy) -> 
 }
 
 fn season_gap(demand: Demand, share: Share, class: Class, policy: Policy) -> Gap? {
+  if demand.seasons is not none { return none }
+
   score = try demand.season_score
   side: Side = if class.pattern() == :seasonal { :above } else { :below }
   crossing = try policy.season_boundary().crossing(score.units, side, whole)

@@ -18,6 +18,7 @@ data Options {
   through: time.Date,       // a day in the last week to count
   promotions: cli.File?,    // CSV of product, week, and optionally warehouse
   replacements: cli.File?,  // CSV of old_code, new_code
+  seasons: cli.File?,       // CSV of product, from, to, and optionally warehouse
   delistings: cli.File?,    // CSV of product, week, and optionally warehouse
   previous: cli.File?,      // the output of the last run
   policy: Policy,
@@ -48,6 +49,7 @@ fn run(options: Options) -> Text fails BadInput | io.Error {
     margins: load(options.margins, tables.read_margins),
     promotions: load_rows(options.promotions, tables.read_promotions),
     previous: load_rows(options.previous, tables.read_previous),
+    seasons: load_rows(options.seasons, tables.read_seasons),
     delistings: load_rows(options.delistings, tables.read_delistings),
   }
 

@@ -111,3 +111,29 @@ test "two delisting weeks for one code are refused" with scenarios {
       == refusal(1, "TELE has two different delisting weeks")
   })
 }
+
+test "the calendar makes a product S, in the warehouse that it names" with scenarios {
+  with_tool(() => {
+    write_file("seasons", "product,from,to,warehouse\nold beans,2027-11-01,2027-11-30,GDL\n")
+    expect classes_in(run_command("{command} --seasons seasons").stdout)
+      == "GDL,beans,AS, GDL,salt,UNRATED, MTY,beans,AZ, MTY,0750100000017,BZ,"
+  })
+}
+
+test "a backward season is refused, and so is a long one if its product is stocked" with scenarios {
+  with_tool(() => {
+    write_file("seasons", "product,from,to\nROSCA,2026-01-06,2026-01-05\n")
+    expect run_command("{command} --seasons seasons")
+      == refusal(1, "ROSCA has a season that ends before it begins")
+
+    write_file(
+      "seasons",
+      "product,from,to\nsalt,2026-01-05,2026-07-05\nsalt,2026-07-06,2027-01-04\n",
+    )
+    expect run_command("{command} --seasons seasons")
+      == refusal(1, "salt has a season of over 52 weeks in GDL")
+
+    write_file("seasons", "product,from,to\nROSCA,2026-01-05,2027-01-04\n")
+    expect run_command("{command} --seasons seasons") == run_command(command)
+  })
+}

@@ -13,6 +13,8 @@ pub type Reason =
   | varies(Percent)
   | variation_untested
   | seasonal(Percent)
+  | seasonal_by_calendar
+  | no_further_season
   | season_untested
   | may_be_seasonal
   | missed_season
@@ -35,6 +37,8 @@ pub Reason is Shown {
       :varies(variation) => "weekly demand varies by {variation}%"
       :variation_untested => "too few ordinary weeks or sales to measure variation"
       :seasonal(score) => "its season repeats, with a score of {score}"
+      :seasonal_by_calendar => "the calendar makes it seasonal"
+      :no_further_season => "no further season is given"
       :season_untested => "too little history to test for a season"
       :may_be_seasonal => "may be seasonal, as its peak came in an earlier year too"
       :missed_season => "off the shelf when its season was due"
@@ -69,6 +73,10 @@ pub fn reasons_for(class: Class, place: Place, evidence: Evidence, policy: Polic
     :active => rated_reasons(class, place, demand)
   }
 
+  if demand.seasons is some(seasons) and class != :delisted {
+    if seasons.have_run_out { reasons.push(:no_further_season) }
+  }
+
   no_margin = Policy { ..policy, margin: 0, margin_weeks: 0 }
   if decide(demand, place.share_ahead, previous, no_margin) != class {
     reasons.push(:held_by_margin)
@@ -95,13 +103,18 @@ fn new_reasons(demand: Demand, policy: Policy) -> List<Reason> {
 // A product that once sold may only be between seasons, so say if that couldn't be ruled out.
 fn dead_reasons(demand: Demand) -> List<Reason> {
   var reasons: List<Reason> = [:dead(demand.quiet_days)]
-  if demand.has_sold and demand.season_score is none { reasons.push(:season_untested) }
+  if demand.has_sold and demand.season_score is none and demand.seasons is none {
+    reasons.push(:season_untested)
+  }
+
   reasons
 }
 
 fn rated_reasons(class: Class, place: Place, demand: Demand) -> List<Reason> {
   var reasons: List<Reason> = [:ranked(place)]
-  if class.pattern() == :seasonal {
+  if demand.seasons is not none {
+    reasons.push(:seasonal_by_calendar)
+  } else if class.pattern() == :seasonal {
     reasons.push(
       if demand.season_score is some(score) { :seasonal(score) } else { :season_untested }
     )

@@ -8,6 +8,7 @@ import ./facts { Conflict, FactIndex, Facts, has_conflict, is_margin, is_previou
 import ./history { History, Item, Record, Week, units_sold }
 import ./ranking { Pesos, Place, Ranking, is_place_among, order_is_ignored }
 import ./reasons { Reason, reasons_for }
+import ./selling_year { applying_seasons }
 import ./successors { Code }
 
 // What's known of a product before it's compared with the others.
@@ -202,7 +203,7 @@ fn evidence_for(
   index: FactIndex,
   calendar: Calendar,
   facts: ProofOnly<Facts>,
-) -> Evidence fails MarginError {
+) -> Evidence fails CalendarError | MarginError {
   proved require history.records.has(item), index.answers_for(item, facts, history.successors)
 
   claim if succeeds {
@@ -217,17 +218,19 @@ fn evidence_for(
     lacks_a_margin(item, history, facts)
   }
 
-  claim if fails { fails :too_large(_) }
+  claim if fails { fails MarginError.too_large(_) or fails CalendarError(_) }
 
   record = history.records[item]
   demand = Demand {
     ..measure(record.shelves, index.promoted_weeks(item), history.last_week),
+    seasons: applying_seasons(calendar.seasons_of(item), history.last_week),
     delisted_from: calendar.delisted_from(item, history.last_week),
   }
 
   Evidence {
     demand,
-    contribution: contribution_of(demand, index.margin(item)) else fail :too_large(item.product),
+    contribution: contribution_of(demand, index.margin(item))
+      else fail MarginError.too_large(item.product),
     previous: index.previous(item),
     replaced_codes: record.reported.keys().filter(code => code != item.product).sorted(),
   }

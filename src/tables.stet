@@ -1,6 +1,6 @@
 // Reads the planners' CSV files. Columns are found by name, and others are ignored.
 import csv
-import ./calendar { Delisting }
+import ./calendar { Delisting, Season }
 import ./facts { EarlierClass, Margin, Promotion }
 import ./history { History, Sales }
 import ./successors { Replacement }
@@ -17,6 +17,8 @@ pub fn read_margins(text: Str) -> List<Margin> { rows<Margin>(text, optional: ["
 pub fn read_promotions(text: Str) -> List<Promotion> {
   rows<Promotion>(text, optional: ["warehouse"])
 }
+
+pub fn read_seasons(text: Str) -> List<Season> { rows<Season>(text, optional: ["warehouse"]) }
 
 pub fn read_delistings(text: Str) -> List<Delisting> {
   rows<Delisting>(text, optional: ["warehouse"])
