@@ -62,6 +62,8 @@ pub type Demand = demand.Demand
 pub type Total = demand.Total
 pub type Waits = peaks.Waits
 pub type Seasons = selling_year.Seasons
+pub type SellingYear = selling_year.SellingYear
+pub type Span = calendar.Span
 
 // What's refused.
 pub type LinkError = successors.LinkError

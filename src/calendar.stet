@@ -31,6 +31,8 @@ pub CalendarError is Shown {
 // The weeks of a season, including both ends.
 pub data Span { first: Week, last: Week }
 
+pub fn Span.holds(self, week: Week) -> Bool { @first <= week <= @last }
+
 // The calendar, ready to be looked up by a product's current code.
 pub type Calendar {
   seasons: Map<Scope, List<Season>> = Map(),

@@ -1,12 +1,12 @@
 // Runs the library on a planner's calendar. Each case is in GDL beside CAFE, which sells 100 in
 // every week, and each product earns 10 pesos a unit.
 import time
-import ./calendar { Delisting, Season }
+import ./calendar { CalendarError, Delisting, Season }
 import ./classes { Class }
 import ./distances { Distances }
 import ./facts { EarlierClass, Facts, Margin }
 import ./history { Days, History, Item, Sales }
-import ./stock_classes { Assessment, classify }
+import ./stock_classes { Assessment, MarginError, classify }
 import ./successors { Code, Replacement, Successors }
 
 fn date(text: Str) -> time.Date { time.Date.read(text) else panic("that's a date") }
@@ -183,4 +183,141 @@ test "a low score doesn't matter until the seasons have stopped applying" {
   lapsed = steady.was("AS")
   expect lapsed.summary() == "AX #1 1000.00"
   expect lapsed.assessed() == Case { ..lapsed, seasons: [] }.assessed()
+}
+
+test "the year that ends with a season is spread over 52 weeks" {
+  expect each(pino, pino.was("DEAD")).summary() == "BS #2 230.77"
+  expect pino.was("AZ").summary() == "AS #2 230.77"
+}
+
+test "the rest of a first season is filled in while it's running" {
+  expect pino.on("2025-11-16").summary() == "BS #2 230.77"
+  expect pino.on("2025-11-16").reasons()
+    == "ranks 2, behind 81.24% of contribution; the calendar makes it seasonal; "
+      + "judged on 7 days in stock; counts the season in the weeks of 2025-11-10 to 2025-12-15"
+}
+
+const rosca = Case {
+  product: "ROSCA",
+  sales: sells("ROSCA", 900, "2025-12-29", "2026-01-05")
+    + sells("ROSCA", 1300, "2026-12-28", "2026-12-28"),
+  seasons: [
+    season("ROSCA", "2026-01-01", "2026-01-06"),
+    season("ROSCA", "2027-01-01", "2027-01-06"),
+  ],
+}
+
+test "two weeks of rosca don't push a steady seller down" {
+  expect each(rosca, rosca.was("AZ")).summary() == "AS #2 346.15"
+  expect rosca.summary("CAFE") == "AX #1 1000.00"
+}
+
+test "a season's empty week is filled in, and other weeks count what they sold" {
+  expect rosca.on("2027-01-10").summary() == "AS #2 500.00"
+
+  early = sells("ROSCA", 260, "2025-12-22", "2025-12-22", days: each(7, 1))
+  expect Case { ..rosca, sales: rosca.sales + early }.summary() == "AS #2 396.15"
+}
+
+test "a successor takes the season of a code that was delisted" {
+  heir = Case {
+    ..rosca,
+    sales: sells("VIEJA", 900, "2025-12-29", "2026-01-05") + [rosca.sales[2]],
+    seasons: [Season { ..rosca.seasons[0], product: "VIEJA" }, rosca.seasons[1]],
+    delistings: [delisting("VIEJA", "2026-02-02")],
+  }
+
+  expect heir.summary() == "AS #2 346.15"
+}
+
+test "a warehouse's own seasons are joined, and replace the general ones" {
+  local = [
+    season("ROSCA", "2025-12-22", "2025-12-28", "GDL"),
+    season("ROSCA", "2025-12-29", "2026-01-06", "GDL"),
+  ]
+  expect Case { ..rosca, seasons: rosca.seasons + local }.summary() == "AS #2 519.23"
+}
+
+test "a season may last all year, but no longer" {
+  first = season("ROSCA", "2026-01-05", "2026-07-05")
+  whole = Case { ..rosca, seasons: [first, season("ROSCA", "2026-07-06", "2027-01-03")] }
+  expect whole.summary() == "AS #1 11000.00"
+
+  longer = Case { ..rosca, seasons: [first, season("ROSCA", "2026-07-06", "2027-01-04")] }
+  expect longer.summary() fails CalendarError.long_season(_)
+}
+
+const palma = Case {
+  product: "PALMA",
+  sales: sells("PALMA", 500, "2024-03-18", "2024-03-25")
+    + sells("PALMA", 500, "2025-04-07", "2025-04-14")
+    + sells("PALMA", 500, "2026-03-23", "2026-03-30"),
+  seasons: [
+    season("PALMA", "2024-03-18", "2024-03-31"),
+    season("PALMA", "2025-04-07", "2025-04-20"),
+    season("PALMA", "2026-03-23", "2026-04-05"),
+  ],
+}
+
+const palma_in_2024 = Case { ..palma, sales: copy palma.sales[..2] }
+
+test "Holy Week goods are ranked the same before a late Easter, and after an early one" {
+  expect palma.on(each("2025-04-06", "2026-04-05")).summary() == "BS #2 192.31"
+  expect palma_in_2024.on("2026-01-04").summary() == "BS #2 192.31"
+
+  waiting = palma.on("2025-04-06")
+  expect waiting.assessed().distances.days_until_dead == 392
+  expect waiting.assessed().distances.share?.points == 5.87
+  expect waiting.reasons()
+    == "ranks 2, behind 83.87% of contribution; the calendar makes it seasonal; "
+      + "counts the season in the weeks of 2024-03-18 to 2024-03-25; "
+      + "off the shelf for the last 53 weeks"
+}
+
+test "seasons stop applying once more than 55 weeks have passed since the last" {
+  once = Case { ..palma_in_2024, seasons: [palma.seasons[0]] }
+  expect once.on("2025-04-20").summary() == "BS #2 192.31"
+  expect once.on("2025-04-20").reasons().contains("no further season is given")
+  expect once.on("2025-04-27").summary() == "UNRATED 0.00"
+}
+
+test "a season that ended 49 weeks before the counted one is left out, with its sales" {
+  (week, expected) = each(("2026-01-19", "CS #2 10.00"), ("2026-01-26", "BS #2 110.00"))
+  twice = Case {
+    product: "PAN",
+    sales: sells("PAN", 520, week, week) + sells("PAN", 52, "2026-12-28", "2026-12-28"),
+    seasons: [season("PAN", week, week), season("PAN", "2026-12-28", "2026-12-28")],
+  }
+
+  expect twice.summary() == expected
+}
+
+test "only the sales that count need a margin" {
+  unpriced = Case { ..palma_in_2024.on("2026-01-04"), has_margin: false }
+  expect unpriced.summary() fails MarginError.missing(["PALMA"])
+
+  sales =
+    sells("PALMA", 0, "2024-03-18", "2024-03-25") + sells("PALMA", 9, "2025-12-01", "2025-12-01")
+  expect Case { ..unpriced, sales }.summary() == "CS #2 0.00"
+}
+
+test "with no counted season, a product that was off the shelf all year keeps its class" {
+  class = each("AZ", "NEW", "DEAD", "UNRATED")
+  unstocked = Case { ..palma_in_2024.on("2026-01-04"), seasons: copy palma.seasons[1..] }
+  expect unstocked.was(class).summary() == "{class} 0.00"
+}
+
+test "a counted season of two days doesn't rate a launch" {
+  brief = Case {
+    ..palma.on("2026-01-04"),
+    sales: sells("PALMA", 90, "2024-03-18", "2024-03-18", 2),
+  }
+
+  expect brief.summary() == "NEW 121.15" and brief.assessed().distances.days_until_rated == 5
+}
+
+test "a delisting comes before any season" {
+  gone = Case { ..rosca, delistings: [delisting("ROSCA", "2026-12-28")], has_margin: false }
+  expect gone.summary() == "DELISTED 0.00"
+  expect gone.assessed().reasons == [:delisted(date("2026-12-28")), :still_on_shelf]
 }

@@ -12,7 +12,7 @@ pub type Status = delisted | absent | new | dead | active
 
 pub fn status(demand: Demand, previous: Class, policy: Policy) -> Status {
   if demand.delisted_from is not none { return :delisted }
-  if demand.year.days == 0 { return :absent }
+  if demand.is_absent() { return :absent }
   if is_new(demand, previous, policy) { return :new }
   if is_dead(demand, previous, policy) { :dead } else { :active }
 }

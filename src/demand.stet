@@ -2,7 +2,7 @@
 import ./classes { Percent }
 import ./history { Shelf, Week, days_between, days_in, units_between, units_in }
 import ./peaks { Waits, waits_for_peaks }
-import ./selling_year { Seasons }
+import ./selling_year { Seasons, SellingYear }
 
 pub const weeks_in_year = 52
 
@@ -52,6 +52,11 @@ pub data Demand {
   seasons: Seasons? = none,     // none unless they apply
   delisted_from: Week? = none,  // none until that week has come
 }
+
+pub fn Demand.selling_year(self) -> SellingYear? { (try @seasons).counted }
+
+// A year off the shelf gives nothing to class a product on, unless it has a counted season.
+pub fn Demand.is_absent(self) -> Bool { @year.days == 0 and @selling_year() is none }
 
 // `shelves` has no week after `last_week`.
 pub fn measure(shelves: Map<Week, Shelf>, promoted: Set<Week>, last_week: Week) -> Demand {

@@ -22,7 +22,7 @@ const whole = 10_000  // 100%, in hundredths of a point
 
 // `class` is what `decide` gave for these measures.
 pub fn distances_of(demand: Demand, share: Share, class: Class, policy: Policy) -> Distances {
-  if demand.year.days == 0 { return Distances {} }
+  if demand.is_absent() { return Distances {} }
 
   match class {
     :dead | :unrated | :delisted => Distances {}

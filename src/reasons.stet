@@ -5,6 +5,7 @@ import ./decision { decide, shelf_days_needed, status }
 import ./demand { Demand, longest_year, weeks_in_year }
 import ./history { start_of }
 import ./ranking { Place }
+import ./selling_year { Seasons }
 import ./stock_classes { Evidence }
 import ./successors { Code }
 
@@ -14,6 +15,7 @@ pub type Reason =
   | variation_untested
   | seasonal(Percent)
   | seasonal_by_calendar
+  | counted_season(first_week: time.Date, last_week: time.Date)
   | no_further_season
   | season_untested
   | may_be_seasonal
@@ -38,6 +40,7 @@ pub Reason is Shown {
       :variation_untested => "too few ordinary weeks or sales to measure variation"
       :seasonal(score) => "its season repeats, with a score of {score}"
       :seasonal_by_calendar => "the calendar makes it seasonal"
+      :counted_season(first, last) => "counts the season in the weeks of {first} to {last}"
       :no_further_season => "no further season is given"
       :season_untested => "too little history to test for a season"
       :may_be_seasonal => "may be seasonal, as its peak came in an earlier year too"
@@ -73,17 +76,28 @@ pub fn reasons_for(class: Class, place: Place, evidence: Evidence, policy: Polic
     :active => rated_reasons(class, place, demand)
   }
 
-  if demand.seasons is some(seasons) and class != :delisted {
-    if seasons.have_run_out { reasons.push(:no_further_season) }
-  }
+  if demand.seasons is some(seasons) and class != :delisted { reasons += calendar_reasons(seasons) }
 
   no_margin = Policy { ..policy, margin: 0, margin_weeks: 0 }
   if decide(demand, place.share_ahead, previous, no_margin) != class {
     reasons.push(:held_by_margin)
   }
 
-  if 0 < demand.absent_weeks < weeks_in_year { reasons.push(:absent_lately(demand.absent_weeks)) }
+  if demand.absent_weeks > 0 and not demand.is_absent() {
+    reasons.push(:absent_lately(demand.absent_weeks))
+  }
+
   if not evidence.replaced_codes.is_empty() { reasons.push(:includes(evidence.replaced_codes)) }
+  reasons
+}
+
+fn calendar_reasons(seasons: Seasons) -> List<Reason> {
+  var reasons = List<Reason>()
+  if seasons.counted is some(year) {
+    reasons.push(:counted_season(start_of(year.season.first), start_of(year.season.last)))
+  }
+
+  if seasons.have_run_out { reasons.push(:no_further_season) }
   reasons
 }
 
@@ -127,6 +141,13 @@ fn rated_reasons(class: Class, place: Place, demand: Demand) -> List<Reason> {
   }
 
   if 7 * longest_year <= demand.quiet_days < demand.waits.any_peak { reasons.push(:missed_season) }
-  if demand.year.days < 7 * weeks_in_year { reasons.push(:part_year(demand.year.days)) }
+
+  // With a counted season, only the empty days of season weeks are filled in.
+  (days, weeks) = match demand.selling_year() {
+    some(year) => (year.in_season.days, year.season_weeks)
+    none => (demand.year.days, weeks_in_year)
+  }
+
+  if days < 7 * weeks { reasons.push(:part_year(days)) }
   reasons
 }

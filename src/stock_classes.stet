@@ -2,7 +2,7 @@
 import ./calendar { Calendar, CalendarError }
 import ./classes { Class, Policy, Share }
 import ./decision { decide, status }
-import ./demand { Demand, Total, counts_only_the_shelf, measure, shows_sales }
+import ./demand { Demand, Total, counts_only_the_shelf, measure, shows_sales, weeks_in_year }
 import ./distances { Distances, distances_of }
 import ./facts { Conflict, FactIndex, Facts, has_conflict, is_margin, is_previous, is_promoted }
 import ./history { History, Item, Record, Week, units_sold }
@@ -14,14 +14,14 @@ import ./successors { Code }
 // What's known of a product before it's compared with the others.
 pub data Evidence {
   demand: Demand,
-  contribution: Pesos,  // the margin that it earns in a full week on the shelf
+  contribution: Pesos,  // the margin that it earns in a full week, or a 52nd of its selling year's
   previous: Class?,
   replaced_codes: List<Code>,  // those with rows in this warehouse
 }
 
 pub data Assessment {
   class: Class,
-  place: Place?,  // none for a product that's new, dead, delisted or off the shelf all year
+  place: Place?,  // none for a product that's new, dead, delisted or absent
   reasons: List<Reason>,
   distances: Distances,
   evidence: Evidence,
@@ -89,7 +89,7 @@ spec fn follows_the_rules(assessment: Assessment, policy: Policy) -> Bool {
   assessment.class == decide(evidence.demand, share, evidence.previous else :unrated, policy)
     and assessment.distances == distances_of(evidence.demand, share, assessment.class, policy)
     and (assessment.place is not none)
-      == (assessment.class is :rated(_, _) and evidence.demand.year.days > 0)
+      == (assessment.class is :rated(_, _) and not evidence.demand.is_absent())
 }
 
 // Each rank and share ahead is among the ranked products of that warehouse, and no others.
@@ -223,7 +223,7 @@ fn evidence_for(
   record = history.records[item]
   demand = Demand {
     ..measure(record.shelves, index.promoted_weeks(item), history.last_week),
-    seasons: applying_seasons(calendar.seasons_of(item), history.last_week),
+    seasons: applying_seasons(calendar.seasons_of(item), record.shelves, history.last_week),
     delisted_from: calendar.delisted_from(item, history.last_week),
   }
 
@@ -237,7 +237,11 @@ fn evidence_for(
 }
 
 // Only the sales that count toward a contribution need a margin.
-fn needs_a_margin(demand: Demand) -> Bool { demand.delisted_from is none and demand.year.units > 0 }
+fn needs_a_margin(demand: Demand) -> Bool {
+  if demand.delisted_from is not none { return false }
+  year = demand.selling_year() else return demand.year.units > 0
+  year.in_season.units > 0 or year.other_units > 0
+}
 
 // Returns none if it's too large to count. A product with no margin is refused by the caller.
 fn contribution_of(demand: Demand, margin: Pesos?) -> Pesos? {
@@ -246,7 +250,15 @@ fn contribution_of(demand: Demand, margin: Pesos?) -> Pesos? {
   }
 
   if not needs_a_margin(demand) { return 0 }
-  (margin else 0).mul_div(7 * demand.year.units, demand.year.days, :half_up)
+  per_unit = margin else 0
+  year = demand.selling_year()
+    else return per_unit.mul_div(7 * demand.year.units, demand.year.days, :half_up)
+
+  // The year's units are multiplied by its days in season, so that only the result is rounded.
+  days = year.in_season.days
+  filled_in = try year.in_season.units.checked_mul(7 * year.season_weeks)
+  units_by_days = try filled_in.checked_add(try year.other_units.checked_mul(days))
+  per_unit.mul_div(units_by_days, weeks_in_year * days, :half_up)
 }
 
 fn assess_all(
