@@ -1,9 +1,10 @@
 // Compares the library with a slow model on made-up histories. The model works on the raw rows.
 import random
 import time
+import ./calendar { Delisting, Season }
 import ./classes { Class, Importance, Pattern, Percent, Policy, Share, Variation, all_classes }
 import ./facts { EarlierClass, Facts, Margin, Promotion }
-import ./history { History, Item, Sales }
+import ./history { History, Item, Sales, week_of }
 import ./peaks { Waits }
 import ./ranking { Pesos, Place }
 import ./season_model { StockedWeek, model_waits, model_score }
@@ -26,7 +27,17 @@ fn successor_of(code: Code) -> Code {
 fn day(week: Int) -> time.Date { time.Date.from_day_number(20_000 + 7 * week) }
 
 data Row { warehouse: Code, code: Code, week: Int, units: Int, days: Int }
-data World { rows: List<Row>, centavos: Map<Code, Int>, promoted_weeks: List<Int> }
+
+// A season's weeks, or in `first`, a delisting's.
+data Entry { code: Code, warehouse: Code?, first: Int, last: Int }
+
+data World {
+  rows: List<Row>,
+  centavos: Map<Code, Int>,
+  promoted_weeks: List<Int>,
+  seasons: List<Entry> = [],
+  delistings: List<Entry> = [],
+}
 
 // Each code starts, stops selling and runs out at its own times, and may have a season.
 fn make_world(seed: u32) -> World {
@@ -80,7 +91,20 @@ fn classified(
 
   margins = world.centavos.map((product, amount) => Margin { product, margin: Pesos.units(amount) })
   promotions = world.promoted_weeks.map(week => Promotion { product: "old", week: day(week) })
-  classify(history, Facts { margins, promotions, previous }, policy)
+  seasons = world.seasons.map(row => Season {
+    product: row.code,
+    from: day(row.first),
+    to: day(row.last),
+    warehouse: row.warehouse,
+  })
+
+  delistings = world.delistings.map(row => Delisting {
+    product: row.code,
+    week: day(row.first),
+    warehouse: row.warehouse,
+  })
+
+  classify(history, Facts { margins, promotions, previous, seasons, delistings }, policy)
 }
 
 // The model. These are the weeks when an item was on the shelf, under any of its codes.
@@ -108,6 +132,58 @@ fn weekly_centavos(world: World, item: Item, weeks: [StockedWeek]) -> Int {
   if year.is_empty() { return 0 }
   earned = F64(7 * world.centavos[item.product] * year.sum(row => row.units))
   (earned / F64(year.sum(row => row.days))).round().to_int() else panic("it's small")
+}
+
+fn entries_for(entries: [Entry], code: Code, warehouse: Code) -> List<Entry> {
+  own = entries.filter(row => row.code == code and row.warehouse == warehouse)
+  if own.is_empty() {
+    entries.filter(row => row.code == code and row.warehouse is none)
+  } else {
+    own
+  }
+}
+
+fn is_delisted(world: World, item: Item) -> Bool {
+  entries_for(world.delistings, item.product, item.warehouse).any(row => row.first <= last_week)
+}
+
+// Lists the weeks of each season, or no seasons if they don't apply.
+fn model_seasons(world: World, item: Item) -> List<List<Int>> {
+  entries = codes
+    .filter(code => successor_of(code) == item.product)
+    .flat_map(code => entries_for(world.seasons, code, item.warehouse))
+  var seasons = List<List<Int>>()
+  for week in -100..400 {
+    if not entries.any(row => row.first <= week <= row.last) { continue }
+    if not seasons.any(season => season.has(week - 1)) { seasons.push([]) }
+    seasons[seasons.size - 1].push(week)
+  }
+
+  if seasons.any(season => end_of(season) + 55 >= last_week) { seasons } else { [] }
+}
+
+fn end_of(season: [Int]) -> Int { season[season.size - 1] }
+
+// Returns the contribution by the calendar, if there's a counted season.
+fn season_centavos(world: World, item: Item, weeks: [StockedWeek]) -> Int? {
+  seasons = model_seasons(world, item)
+  stocked = seasons.filter(season => weeks.any(row => season.has(row.week)))
+  finished = stocked.filter(season => end_of(season) <= last_week)
+  running = stocked.filter(season => season.has(last_week))
+  end = end_of(try (finished.last() else running.last()))
+
+  left_out = seasons.filter(season => end - end_of(season) >= 49).flat_map(season => copy season)
+  year = List.filled_by(52, ago => end - ago).filter(week => not left_out.has(week))
+  season_weeks = year.filter(week => seasons.any(season => season.has(week)))
+  in_season = weeks.filter(row => season_weeks.has(row.week))
+  others = weeks.filter(row => year.has(row.week) and not season_weeks.has(row.week))
+
+  // Units are counted in parts of one, so that a half centavo is seen exactly.
+  parts = in_season.sum(row => row.days)
+  units =
+    7 * season_weeks.size * in_season.sum(row => row.units) + parts * others.sum(row => row.units)
+  (F64(units * world.centavos[item.product]) / F64(52 * parts)).round().to_int()
+    else panic("it's small")
 }
 
 // Spreads each week's sales over its days, and takes the variation of the days.
@@ -157,6 +233,7 @@ fn is_seasonal(score: Percent?, previous: Class, policy: Policy) -> Bool {
 // Returns the class of an item that isn't ranked.
 fn unranked_class(
   weeks: [StockedWeek],
+  has_counted_season: Bool,
   season_wait_days: Int,
   peak_wait_days: Int,
   previous: Class,
@@ -164,7 +241,7 @@ fn unranked_class(
 ) -> Class? {
   last_sale = weeks.last_where(row => row.units > 0)?.week else -1
   quiet_days = weeks.filter(row => row.week > last_sale).sum(row => row.days)
-  if last_year(weeks).is_empty() {
+  if last_year(weeks).is_empty() and not has_counted_season {
     is_peak_due = quiet_days + 7 * Int(policy.margin_weeks) < peak_wait_days
     return if previous == :dead and is_peak_due { :unrated } else { previous }
   }
@@ -229,7 +306,13 @@ fn compare_with_model(world: World, report: List<EarlierClass>, policy: Policy) 
   var contenders = Map<Item, Contender>()
   for item, assessment in found {
     weeks = shelf_weeks(world, item)
-    centavos = weekly_centavos(world, item, weeks)
+    by_season = season_centavos(world, item, weeks)
+    centavos = if is_delisted(world, item) {
+      0
+    } else {
+      by_season else weekly_centavos(world, item, weeks)
+    }
+
     expect assessment.evidence.contribution.units == centavos
     expect assessment.evidence.previous == model_previous(report, item)
 
@@ -242,9 +325,13 @@ fn compare_with_model(world: World, report: List<EarlierClass>, policy: Policy) 
     (any_peak, yearly_peak) = model_waits(weeks, last_week)
     expect assessment.evidence.demand.waits == Waits { any_peak, yearly_peak }
 
-    seasonal = is_seasonal(score, previous, policy)
+    seasonal = not model_seasons(world, item).is_empty() or is_seasonal(score, previous, policy)
     season_wait = if seasonal { max(7 * 55, any_peak) } else { 0 }
-    if unranked_class(weeks, season_wait, yearly_peak, previous, policy) is some(class) {
+    unranked =
+      unranked_class(weeks, by_season is not none, season_wait, yearly_peak, previous, policy)
+    if is_delisted(world, item) {
+      expect assessment.class == :delisted and assessment.place is none
+    } else if unranked is some(class) {
       expect assessment.class == class and assessment.place is none
     } else {
       pattern = if seasonal {
@@ -396,4 +483,106 @@ test "the made-up histories reach every kind of class" {
   }
 
   expect seen.size == 15
+}
+
+// Seasons come back a little early or late, and those of linked codes often touch. They stay within
+// 45 weeks of the same date each year, so that they never join into one that's refused.
+fn with_calendar(world: World, edit rng: random.Rng) -> World {
+  var seasons = List<Entry>(), delistings = List<Entry>()
+  offset = 52 - rng.below(40)
+  places: List<Code?> = [none, "GDL", "MTY"]
+  for code in codes {
+    for warehouse in places {
+      for _ in 0..max(0, rng.below(5) - 2) {
+        start = offset + rng.below(27)
+        first_year = rng.below(4) - 1
+        for year in first_year..min(4, first_year + 1 + rng.below(5)) {
+          first = 52 * year + start + rng.below(7)
+          last = first + rng.below(13)
+          if rng.below(5) > 0 { seasons.push(Entry { code, warehouse, first, last }) }
+        }
+      }
+
+      if rng.below(8) == 0 {
+        week = last_week + 2 - rng.below(8)
+        delistings.push(Entry { code, warehouse, first: week, last: week })
+      }
+    }
+  }
+
+  rng.shuffle(edit seasons)
+  World { ..world, seasons, delistings }
+}
+
+fn make_calendar_world(edit rng: random.Rng) -> World {
+  world = if rng.below(3) == 0 {
+    make_sparse_world(edit rng)
+  } else {
+    make_world(u32(rng.below(1 << 32)))
+  }
+
+  with_calendar(world, edit rng)
+}
+
+test "a run with a calendar matches the model, and a second run changes no class" (seed: u32) {
+  set_time_limit(120s)
+  var rng = random.new(seed)
+  policy = if rng.below(2) == 0 { Policy {} } else { make_policy(edit rng) }
+  world = make_calendar_world(edit rng)
+  report = make_report(edit rng)
+  compare_with_model(world, report, policy)
+  first = classes_of(classified(world, report, policy))
+  expect classes_of(classified(world, first, policy)) == first
+}
+
+test "the made-up calendars reach every kind of season" {
+  var seen = Set<Text>(), rng = random.new(1)
+  for _ in 0..40 {
+    for _, found in classified(make_calendar_world(edit rng)) {
+      demand = found.evidence.demand
+      year = demand.selling_year()
+      if found.class == :delisted { seen.add("delisted") }
+      if demand.seasons is not none and year is none { seen.add("none counted") }
+      counted = year else continue
+      if counted.season.last > week_of(day(last_week)) { seen.add("running") }
+      if counted.season_weeks > counted.season.last + 1 - counted.season.first {
+        seen.add("several")
+      }
+
+      if demand.year.days == 0 and found.place is not none { seen.add("ranked off the shelf") }
+      if found.class == :dead { seen.add("dead") }
+    }
+  }
+
+  expect seen.keys().sorted().join(", ")
+    == "dead, delisted, none counted, ranked off the shelf, running, several"
+}
+
+test "a delisted product's sales change nothing for the others" (seed: u32) {
+  var rng = random.new(seed)
+  world = make_calendar_world(edit rng)
+  report = make_report(edit rng)
+  rows = world.rows.map(row => {
+    item = Item { warehouse: row.warehouse, product: successor_of(row.code) }
+    if is_delisted(world, item) { Row { ..row, units: rng.below(100_000) } } else { row }
+  })
+
+  changed = classified(World { ..world, rows }, report)
+  for item, found in classified(world, report) {
+    expect changed[item].class == found.class
+    if found.class != :delisted { expect changed[item] == found }
+  }
+}
+
+test "a product with no calendar rows is measured as it is with no calendar" (seed: u32) {
+  var rng = random.new(seed)
+  world = make_calendar_world(edit rng)
+  plain = classified(World { ..world, seasons: [], delistings: [] })
+  for item, found in classified(world) {
+    has_rows = (world.seasons + world.delistings).any(
+      row => successor_of(row.code) == item.product
+        and (row.warehouse else item.warehouse) == item.warehouse
+    )
+    if not has_rows { expect found.evidence == plain[item].evidence }
+  }
 }
