@@ -2,6 +2,7 @@
 // holds.
 import random
 import time
+import ./calendar
 import ./classes { Class }
 import ./facts { EarlierClass, Facts, Margin, Promotion }
 import ./history { History, Item, Sales }
@@ -25,6 +26,7 @@ data Product {
   empty: List<Int> = [],
   missing: List<Int> = [],
   part_days: Map<Int, Int> = Map(),
+  seasons: List<calendar.Season> = [],
 }
 
 fn Product.assessed(self, through: Int, previous: Class = :unrated) -> Assessment {
@@ -45,6 +47,7 @@ fn Product.assessed(self, through: Int, previous: Class = :unrated) -> Assessmen
     margins: [Margin { product: "PALMA", margin: 10 }],
     promotions: @promoted.map(at => Promotion { product: "PALMA", week: day(at) }),
     previous: [EarlierClass { warehouse: "GDL", product: "PALMA", class: previous }],
+    seasons: @seasons,
   }
 
   classify(history, facts)[Item { warehouse: "GDL", product: "PALMA" }]
@@ -721,4 +724,65 @@ test "lumps that have stopped pass for a yearly peak no more often than they do 
   )
 
   expect lingering_count(noise, quiet_weeks, is_rough) <= limit
+}
+
+// Goods that are in the calendar for the last `length` weeks before each of five real Easters.
+fn lent_goods(easters: [Int], length: Int, units: fn(Bool) -> Int) -> Product {
+  Product {
+    units: List.filled_by(
+      easters[4] + 1,
+      at => units(easters.any(easter => 0 <= easter - at < length)),
+    ),
+    seasons: easters.map(easter => calendar.Season {
+      product: "PALMA",
+      from: day(easter + 1 - length),
+      to: day(easter),
+    }),
+  }
+}
+
+fn five_easters(edit rng: random.Rng) -> List<Int> {
+  first = 2024 + rng.below(72)
+  List.filled_by(5, at => easter_week(first + at) - week("{first}-01-08"))
+}
+
+test "with a calendar, contribution only moves as a stocked season ends" (seed: u32) {
+  var rng = random.new(seed)
+  easters = five_easters(edit rng)
+  length = 1 + rng.below(7)
+  var product =
+    lent_goods(easters, length, is_in_season => rng.below(if is_in_season { 900 } else { 9 }))
+
+  // One Easter may be missed altogether, and other weeks may be empty in season or out of it.
+  missed = easters[rng.below(5)]
+  for at in 0..easters[4] {
+    if 0 <= missed - at < length or (not easters.has(at) and rng.below(3) == 0) {
+      product.empty.push(at)
+    }
+  }
+
+  ends = easters.filter(easter => not product.empty.has(easter))
+  for at, end in ends[..ends.size - 1] {
+    settled = product.assessed(end).evidence.contribution
+    next = ends[at + 1]
+    for through in [end + 1, end + 1 + rng.below(next - end - 1), end + 49, next - 1] {
+      expect product.assessed(through).evidence.contribution == settled
+    }
+  }
+}
+
+test "with a calendar, the same season earns the same, whenever it is and however empty" (
+  seed: u32,
+) {
+  var rng = random.new(seed)
+  easters = five_easters(edit rng)
+  length = 1 + rng.below(7)
+  var product = lent_goods(easters, length, is_in_season => if is_in_season { 364 } else { 0 })
+  for at in 0..=easters[4] {
+    product.part_days[at] = if easters.has(at) { 1 + rng.below(7) } else { rng.below(8) }
+  }
+
+  for through in easters[0]..=easters[4] by 5 {
+    expect product.assessed(through).evidence.contribution.units == 7000 * length
+  }
 }
