@@ -4,8 +4,12 @@ fn date(text: Str) -> time.Date { time.Date.read(text) else panic("that's a date
 fn week(text: Str) -> Week { week_of(date(text)) }
 
 // VIEJA was replaced by ROSCA.
+fn successors() -> Successors {
+  Successors([Replacement { old_code: "VIEJA", new_code: "ROSCA" }])
+}
+
 fn calendar_of(seasons: List<Season> = [], delistings: List<Delisting> = []) -> Calendar {
-  Calendar(seasons, delistings, Successors([Replacement { old_code: "VIEJA", new_code: "ROSCA" }]))
+  Calendar(seasons, delistings, successors())
 }
 
 const tele = Item { warehouse: "GDL", product: "TELE" }
@@ -43,7 +47,8 @@ fn season(from: Str, to: Str, product: Code = "ROSCA", warehouse: Code? = none) 
 fn span(first: Str, last: Str) -> Span { Span { first: week(first), last: week(last) } }
 
 fn rosca_seasons(rows: List<Season>, warehouse: Code = "GDL") -> List<Span> {
-  calendar_of(rows).seasons_of(Item { warehouse, product: "ROSCA" })
+  item = Item { warehouse, product: "ROSCA" }
+  calendar_of(rows).seasons_of(item, proof_only(rows), proof_only(successors()))
 }
 
 test "seasons that overlap or touch in whole weeks are joined, in any order" {

@@ -205,6 +205,8 @@ fn evidence_for(
   facts: ProofOnly<Facts>,
 ) -> Evidence fails CalendarError | MarginError {
   proved require history.records.has(item), index.answers_for(item, facts, history.successors)
+  proved require calendar.has_seasons(facts.seasons, history.successors)
+  proved require calendar.has_delistings(facts.delistings)
 
   claim if succeeds {
     shows_sales(result.demand, history.records[item].shelves, history.last_week)
@@ -221,9 +223,10 @@ fn evidence_for(
   claim if fails { fails MarginError.too_large(_) or fails CalendarError(_) }
 
   record = history.records[item]
+  seasons = calendar.seasons_of(item, proof_only(facts.seasons), proof_only(history.successors))
   demand = Demand {
     ..measure(record.shelves, index.promoted_weeks(item), history.last_week),
-    seasons: applying_seasons(calendar.seasons_of(item), record.shelves, history.last_week),
+    seasons: applying_seasons(seasons, record.shelves, history.last_week),
     delisted_from: calendar.delisted_from(item, history.last_week),
   }
 
