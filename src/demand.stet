@@ -56,7 +56,12 @@ pub data Demand {
 pub fn Demand.selling_year(self) -> SellingYear? { (try @seasons).counted }
 
 // A year off the shelf gives nothing to class a product on, unless it has a counted season.
-pub fn Demand.is_absent(self) -> Bool { @year.days == 0 and @selling_year() is none }
+pub fn Demand.is_absent(self) -> Bool {
+  claim result
+    == (@year.days == 0 and not (@seasons is some(seasons) and seasons.counted is not none))
+
+  @year.days == 0 and @selling_year() is none
+}
 
 // `shelves` has no week after `last_week`.
 pub fn measure(shelves: Map<Week, Shelf>, promoted: Set<Week>, last_week: Week) -> Demand {

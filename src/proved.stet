@@ -103,7 +103,7 @@ spec fn importance_clears(
   (now == :a) == (share < policy.a_share + if was == :a { policy.margin } else { -policy.margin })
       and (now == :c)
         == (share >= policy.b_share + if was == :c { -policy.margin } else { policy.margin })
-    or demand.year.days == 0 and now == was
+    or demand.is_absent() and now == was
 }
 
 spec fn pattern_clears(previous: Class, class: Class, demand: Demand, policy: Policy) -> Bool {
@@ -112,9 +112,12 @@ spec fn pattern_clears(previous: Class, class: Class, demand: Demand, policy: Po
   if now == was {
     true
   } else if now == :seasonal {
-    demand.season_score is some(score) and score >= policy.season_score + policy.margin
+    demand.seasons is not none
+      or (demand.season_score is some(score) and score >= policy.season_score + policy.margin)
   } else if was == :seasonal {
-    demand.season_score is some(score) and score < policy.season_score - policy.margin
+    demand.seasons is none
+      and demand.season_score is some(score)
+      and score < policy.season_score - policy.margin
   } else {
     demand.variation is some(variation)
       and (was != :steady or variation >= policy.x_variation + policy.margin)
@@ -125,12 +128,15 @@ spec fn pattern_clears(previous: Class, class: Class, demand: Demand, policy: Po
 }
 
 spec fn new_and_dead_clear(previous: Class, class: Class, demand: Demand, policy: Policy) -> Bool {
-  if previous == class or previous == :unrated { return true }
+  // Only the calendar delists a product, and there's no boundary to clear on the way in or out.
+  if class == :delisted { return demand.delisted_from is not none }
+  if previous == class or previous is :unrated | :delisted { return true }
 
   margin_days = 7 * policy.margin_weeks
   is_old = demand.age_days >= 7 * policy.new_weeks + margin_days
-  stays_seasonal = previous.pattern() == :seasonal
-    and (demand.season_score else 100) >= policy.season_score - policy.margin
+  stays_seasonal = demand.seasons is not none
+    or (previous.pattern() == :seasonal
+      and (demand.season_score else 100) >= policy.season_score - policy.margin)
   season_wait = if stays_seasonal { max(7 * 55, demand.waits.any_peak) } else { 0 }
   wait = max(7 * policy.dead_weeks, max(season_wait, demand.waits.yearly_peak))
   is_quiet = demand.quiet_days >= wait + margin_days
@@ -138,12 +144,13 @@ spec fn new_and_dead_clear(previous: Class, class: Class, demand: Demand, policy
   is_revived = demand.has_sold
     and (demand.quiet_days < 7 * policy.dead_weeks - margin_days
       or is_peak_due
+      or (demand.seasons is not none and demand.quiet_days < season_wait - margin_days)
       or (demand.season_score is some(score) and score >= policy.season_score + policy.margin))
 
   // A product that has a class is never new again. It's only unrated again if a yearly peak revives
   // it after a year off the shelf.
   class != :new
-    and (class != :unrated or (previous == :dead and is_peak_due and demand.year.days == 0))
+    and (class != :unrated or (previous == :dead and is_peak_due and demand.is_absent()))
     and (previous != :new or is_old)
     and (class != :dead or is_quiet)
     and (previous != :dead or is_revived)
@@ -195,7 +202,8 @@ pub proof fn a_launch_is_new_until_it_has_its_age_and_its_days(
   previous: Class,
   policy: Policy,
 ) {
-  require demand.year.days > 0, previous is :new | :unrated
+  require not demand.is_absent(), demand.delisted_from is none
+  require previous is :new | :unrated | :delisted
 
   spec margin_weeks = if previous == :new { policy.margin_weeks } else { 0 }
 
@@ -215,10 +223,10 @@ pub proof fn a_first_rating_takes_a_week_on_the_shelf(
 
   claim if classify(history, facts, policy) returns found
       and found.get(item) is some(now)
-      and (now.evidence.previous else :unrated) is :new | :unrated
+      and (now.evidence.previous else :unrated) is :new | :unrated | :delisted
       and history.records.get(item) is some(record)
       and record.shelves.values().sum(shelf => shelf.days) < 7 {
-    now.class is :new | :unrated and now.place is none
+    now.class is :new | :unrated | :delisted and now.place is none
   }
 }
 
@@ -244,11 +252,11 @@ pub proof fn a_seasonal_product_is_not_dead_while_its_season_is_due(
   previous: Class,
   policy: Policy,
 ) {
-  require demand.year.days > 0, demand.has_sold
+  require not demand.is_absent(), demand.has_sold
   require demand.quiet_days
     < max(7 * 55, demand.waits.any_peak)
       - if previous == :dead { 7 * policy.margin_weeks } else { 0 }
-  require match demand.season_score {
+  require demand.seasons is not none or match demand.season_score {
     some(score) => score >= policy.season_score + policy.margin
     none => previous.pattern() == :seasonal
   }
@@ -377,7 +385,7 @@ pub proof fn the_distances_in_days_are_exact(
   policy: Policy,
   later: Size,
 ) {
-  require demand.year.days > 0
+  require not demand.is_absent()
 
   spec class = decide(demand, share, previous, policy)
   spec found = distances_of(demand, share, class, policy)

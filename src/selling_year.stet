@@ -1,8 +1,8 @@
 // Works out what a product's supplied seasons mean for one run. Its year ends with a season, and
 // not with the run, so it holds each season just once, wherever Easter falls.
-import ./calendar { Span }
+import ./calendar { Span, are_joined, covers }
 import ./demand { Total, longest_year, shortest_year, weeks_in_year }
-import ./history { Shelf, Week }
+import ./history { Shelf, Week, days_in, units_in }
 
 // The seasons of a product, while they apply.
 pub data Seasons {
@@ -20,6 +20,10 @@ pub data SellingYear {
 
 // `seasons` are joined, and earliest first. Returns none if they don't apply.
 pub fn applying_seasons(seasons: [Span], shelves: Map<Week, Shelf>, last_week: Week) -> Seasons? {
+  proved require are_joined(seasons)
+
+  claim are_applying(result, seasons, shelves, last_week)
+
   latest = try seasons.last()
   if last_week - latest.last > longest_year { return none }
 
@@ -30,14 +34,102 @@ pub fn applying_seasons(seasons: [Span], shelves: Map<Week, Shelf>, last_week: W
   }
 }
 
-// `shelves` has no week after `last_week`, so a stocked season that hasn't finished is running.
+// Seasons apply until more than 55 weeks have passed since the last of them.
+pub spec fn are_applying(
+  found: Seasons?,
+  seasons: [Span],
+  shelves: Map<Week, Shelf>,
+  last_week: Week,
+) -> Bool {
+  opaque
+  if not are_joined(seasons) { return false }
+
+  applying = found else return every season in seasons { last_week - season.last > 55 }
+  (any season in seasons { last_week - season.last <= 55 })
+    and applying.have_run_out == (every season in seasons { season.last <= last_week })
+    and is_counted(applying.counted?.season, seasons, shelves, last_week)
+    and if applying.counted is some(year) { has_its_totals(year, seasons, shelves) } else { true }
+}
+
+// The counted season is the latest finished one that was stocked, or else a running one that is.
+spec fn is_counted(
+  found: Span?,
+  seasons: [Span],
+  shelves: Map<Week, Shelf>,
+  last_week: Week,
+) -> Bool {
+  counted = found else return every season in seasons {
+    season.first > last_week or not is_stocked(season, shelves)
+  }
+
+  seasons.has(counted)
+    and is_stocked(counted, shelves)
+    and counted.first <= last_week
+    and every season in seasons {
+      if season.last <= last_week and is_stocked(season, shelves) {
+        season.last <= counted.last <= last_week
+      }
+    }
+}
+
+spec fn is_stocked(season: Span, shelves: Map<Week, Shelf>) -> Bool {
+  any week, _ in shelves { season.first <= week <= season.last }
+}
+
+spec fn has_its_totals(year: SellingYear, seasons: [Span], shelves: Map<Week, Shelf>) -> Bool {
+  has_totals_before(year.season.last + 1, year, seasons, shelves)
+}
+
+// Every season week counts, but only its days on the shelf go into the rate.
+spec fn has_totals_before(
+  stop: Int,
+  year: SellingYear,
+  seasons: [Span],
+  shelves: Map<Week, Shelf>,
+) -> Bool {
+  end = year.season.last
+  weeks = range_list(end - 51, stop)
+  year.season_weeks == weeks.sum(week => if is_season_week(week, end, seasons) { 1 } else { 0 })
+    and year.in_season.units == weeks.sum(week => if is_season_week(week, end, seasons) {
+      units_in(shelves, week)
+    } else {
+      0
+    })
+    and year.in_season.days == weeks.sum(week => if is_season_week(week, end, seasons) {
+      days_in(shelves, week)
+    } else {
+      0
+    })
+    and year.other_units
+      == weeks.sum(week => if covers(seasons, week) { 0 } else { units_in(shelves, week) })
+}
+
+spec fn is_season_week(week: Int, end: Int, seasons: [Span]) -> Bool {
+  any season in seasons {
+    season.first <= week <= season.last and end - season.last < 49
+  }
+}
+
 fn counted_season(seasons: [Span], shelves: Map<Week, Shelf>, last_week: Week) -> Span? {
-  stocked = seasons.filter(season => was_stocked(season, shelves))
-  stocked.last_where(season => season.last <= last_week) else stocked.first()
+  proved require are_joined(seasons)
+
+  claim is_counted(result, seasons, shelves, last_week)
+
+  var counted: Span? = none
+  for at, season in seasons {
+    invariant is_counted(counted, seasons[..at], shelves, last_week)
+
+    can_count = season.last <= last_week or (counted is none and season.holds(last_week))
+    if can_count and was_stocked(season, shelves) { counted = season }
+  }
+
+  counted
 }
 
 fn was_stocked(season: Span, shelves: Map<Week, Shelf>) -> Bool {
-  for week in season.first..=season.last {
+  claim result == is_stocked(season, shelves)
+
+  for week in season.first..season.last + 1 {
     if shelves.has(week) { return true }
   }
 
@@ -45,8 +137,12 @@ fn was_stocked(season: Span, shelves: Map<Week, Shelf>) -> Bool {
 }
 
 fn year_ending(counted: Span, seasons: [Span], shelves: Map<Week, Shelf>) -> SellingYear {
+  claim result.season == counted and has_its_totals(result, seasons, shelves)
+
   var year = SellingYear { season: counted }
   for week in counted.last + 1 - weeks_in_year..counted.last + 1 {
+    invariant year.season == counted and has_totals_before(week, year, seasons, shelves)
+
     sold = if shelves.get(week) is some(shelf) {
       Total { units: shelf.units, days: shelf.days }
     } else {

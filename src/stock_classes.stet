@@ -1,5 +1,7 @@
 // The library's main call. Add the weekly sales to a History, and pass it to `classify`.
-import ./calendar { Calendar, CalendarError }
+import ./calendar {
+  Calendar, CalendarError, Span, are_seasons_of, has_bad_rows, has_long_season, is_delisted_from,
+}
 import ./classes { Class, Policy, Share }
 import ./decision { decide, status }
 import ./demand { Demand, Total, counts_only_the_shelf, measure, shows_sales, weeks_in_year }
@@ -8,7 +10,7 @@ import ./facts { Conflict, FactIndex, Facts, has_conflict, is_margin, is_previou
 import ./history { History, Item, Record, Week, units_sold }
 import ./ranking { Pesos, Place, Ranking, is_place_among, order_is_ignored }
 import ./reasons { Reason, reasons_for }
-import ./selling_year { applying_seasons }
+import ./selling_year { applying_seasons, are_applying }
 import ./successors { Code }
 
 // What's known of a product before it's compared with the others.
@@ -72,7 +74,8 @@ pub fn classify(
     }
   }
 
-  // A conflict or a missing margin is only reported if there is one.
+  // A bad calendar, a conflict or a missing margin is only reported if there is one.
+  claim if fails CalendarError(_) { has_bad_calendar(history, facts) }
   claim if fails Conflict(_) { has_conflict(facts) }
   claim if fails MarginError.missing(_) {
     any item, _ in history.records { lacks_a_margin(item, history, facts) }
@@ -82,7 +85,7 @@ pub fn classify(
 }
 
 // The class and the distances come from the measures that are reported with them. The share makes
-// no difference to a product that isn't ranked, and just the rated ones on the shelf are ranked.
+// no difference to a product that isn't ranked, and just the rated ones that aren't absent are.
 spec fn follows_the_rules(assessment: Assessment, policy: Policy) -> Bool {
   evidence = assessment.evidence
   share = assessment.place?.share_ahead else 100
@@ -120,43 +123,78 @@ pub spec fn is_evidence_for(
   facts: Facts,
 ) -> Bool {
   opaque
+  has_its_margin = any margin: Pesos? {
+    is_margin(margin, item, facts.margins)
+      and is_contribution(evidence.contribution, evidence.demand, margin)
+  }
+
+  is_demand_for(evidence.demand, item, history, facts)
+    and has_its_margin
+    and is_previous(evidence.previous, item, facts.previous, history.successors)
+}
+
+spec fn is_demand_for(demand: Demand, item: Item, history: History, facts: Facts) -> Bool {
   record = history.records.get(item) else return false
-  demand = evidence.demand
 
   // Each row of the last year counts once, whichever of the product's codes it was under.
   has_its_units =
     demand.year.units == units_sold(history.rows, history.successors, item, history.last_week)
-  has_its_margin = any margin: Pesos? {
-    is_margin(margin, item, facts.margins)
-      and is_contribution(evidence.contribution, demand, margin)
-  }
-
   has_its_weeks = any promoted: Set<Week> {
     (every week: Week {
       promoted.has(week) == is_promoted(week, item, facts.promotions, history.successors)
     }) and counts_only_the_shelf(demand, record.shelves, promoted, history.last_week)
   }
 
+  has_its_seasons = any seasons: List<Span> {
+    are_seasons_of(seasons, item, facts.seasons, history.successors)
+      and are_applying(demand.seasons, seasons, record.shelves, history.last_week)
+  }
+
   has_its_units
-    and has_its_margin
     and has_its_weeks
-    and is_previous(evidence.previous, item, facts.previous, history.successors)
+    and has_its_seasons
+    and is_delisted_from(demand.delisted_from, item, facts.delistings, history.last_week)
 }
 
-// The contribution is seven days' sales at this margin, to the nearest centavo.
+// The contribution is seven days' sales at this margin, or a 52nd of a selling year's, with its
+// season weeks filled in. It's to the nearest centavo.
 spec fn is_contribution(contribution: Pesos, demand: Demand, margin: Pesos?) -> Bool {
   opaque
-  year = demand.year
-  if demand.delisted_from is not none or year.units == 0 { return contribution == 0 }
+  if not has_sales_that_count(demand) { return contribution == 0 }
   per_unit = margin else return false
-  error = contribution.units * year.days - 7 * year.units * per_unit.units
-  year.days > 0 and -year.days <= 2 * error <= year.days
+  year = demand.selling_year() else return is_nearest(
+    contribution.units,
+    7 * demand.year.units * per_unit.units,
+    demand.year.days,
+  )
+
+  days = year.in_season.days
+  units_by_days = year.in_season.units * 7 * year.season_weeks + year.other_units * days
+  is_nearest(contribution.units, units_by_days * per_unit.units, 52 * days)
+}
+
+spec fn is_nearest(found: Int, numerator: Int, denominator: Int) -> Bool {
+  denominator > 0 and -denominator <= 2 * (found * denominator - numerator) <= denominator
+}
+
+spec fn has_sales_that_count(demand: Demand) -> Bool {
+  demand.delisted_from is none and match demand.selling_year() {
+    some(year) => year.in_season.units + year.other_units > 0
+    none => demand.year.units > 0
+  }
 }
 
 pub spec fn lacks_a_margin(item: Item, history: History, facts: Facts) -> Bool {
   opaque
-  units_sold(history.rows, history.successors, item, history.last_week) > 0
-    and is_margin(none, item, facts.margins)
+  is_margin(none, item, facts.margins) and any demand: Demand {
+    is_demand_for(demand, item, history, facts) and has_sales_that_count(demand)
+  }
+}
+
+// A row is wrong in itself, or a stocked product's seasons join into one that's too long.
+pub spec fn has_bad_calendar(history: History, facts: Facts) -> Bool {
+  has_bad_rows(facts.seasons, facts.delistings)
+    or any item, _ in history.records { has_long_season(item, facts.seasons, history.successors) }
 }
 
 fn gather(history: History, facts: Facts) -> Map<Item, Evidence>
@@ -172,6 +210,7 @@ fn gather(history: History, facts: Facts) -> Map<Item, Evidence>
     }
   }
 
+  claim if fails CalendarError(_) { has_bad_calendar(history, facts) }
   claim if fails Conflict(_) { has_conflict(facts) }
   claim if fails MarginError.missing(_) {
     any item, _ in history.records { lacks_a_margin(item, history, facts) }
@@ -221,6 +260,7 @@ fn evidence_for(
   }
 
   claim if fails { fails MarginError.too_large(_) or fails CalendarError(_) }
+  claim if fails CalendarError(_) { has_long_season(item, facts.seasons, history.successors) }
 
   record = history.records[item]
   seasons = calendar.seasons_of(item, proof_only(facts.seasons), proof_only(history.successors))
