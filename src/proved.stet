@@ -1,10 +1,11 @@
 // What's proved about the choice of a class, in terms of the policy's own numbers.
+import ./calendar { Span, are_joined, are_seasons_of, covers }
 import ./classes { Class, Percent, Policy, Share }
 import ./demand { Demand, is_unsold_since }
-import ./distances { Gap, distances_of }
+import ./distances { Distances, Gap, distances_of }
 import ./decision { decide, status }
 import ./facts { EarlierClass, Facts, is_previous }
-import ./history { History, Item, days_between }
+import ./history { History, Item, days_between, week_of }
 import ./stock_classes { classify }
 
 // A product that the report gives a class keeps that class until a measure has cleared the margin.
@@ -278,6 +279,69 @@ pub proof fn a_product_is_not_dead_while_its_yearly_peak_is_due(
   }
 
   claim decide(demand, share, previous, policy) != :dead
+}
+
+// A product is DELISTED just when its own delisting has begun. It then has no place, so it's in no
+// other product's rank or share.
+pub proof fn a_delisted_product_is_set_aside(
+  history: History,
+  facts: Facts,
+  policy: Policy,
+  item: Item,
+) {
+  claim if classify(history, facts, policy) returns found and found.get(item) is some(now) {
+    (now.class == :delisted) == any row in facts.delistings {
+      row.is_for(item, facts.delistings) and week_of(row.week) <= history.last_week
+    }
+  }
+
+  claim if classify(history, facts, policy) returns found
+      and found.get(item) is some(now)
+      and now.class == :delisted {
+    now.place is none and now.evidence.contribution == 0 and now.distances == Distances {}
+  }
+}
+
+pub proof fn a_previous_delisting_counts_as_unrated(demand: Demand, share: Share, policy: Policy) {
+  claim decide(demand, share, :delisted, policy) == decide(demand, share, :unrated, policy)
+}
+
+// While its seasons apply, a ranked product is S, and no score could change that.
+pub proof fn the_calendar_makes_a_product_seasonal(
+  history: History,
+  facts: Facts,
+  policy: Policy,
+  item: Item,
+) {
+  claim if classify(history, facts, policy) returns found
+      and found.get(item) is some(now)
+      and now.evidence.demand.seasons is not none
+      and now.place is not none {
+    now.class.pattern() == :seasonal and now.distances.season is none
+  }
+}
+
+// Other products' calendars never give a product seasons or a delisting.
+pub proof fn a_product_with_no_rows_has_no_calendar(
+  history: History,
+  facts: Facts,
+  policy: Policy,
+  item: Item,
+) {
+  require every row in facts.seasons { history.successors.current(row.product) != item.product }
+  require every row in facts.delistings { row.product != item.product }
+
+  claim if classify(history, facts, policy) returns found and found.get(item) is some(now) {
+    now.evidence.demand.seasons is none and now.evidence.demand.delisted_from is none
+  }
+
+  prove every spans: List<Span> {
+    if are_joined(spans) and are_seasons_of(spans, item, facts.seasons, history.successors) {
+      spans.is_empty()
+    }
+  } by {
+    prove if not spans.is_empty() { covers(spans, spans[0].first) }
+  }
 }
 
 // The same measures never change a class twice.

@@ -160,3 +160,64 @@ fn year_ending(counted: Span, seasons: [Span], shelves: Map<Week, Shelf>) -> Sel
 
   year
 }
+
+// Once a stocked season has ended, later runs find the same year until another stocked one ends,
+// whatever is sold in between and however far apart the two are.
+pub proof fn the_year_stands_still(
+  seasons: [Span],
+  shelves: Map<Week, Shelf>,
+  last_week: Week,
+  later_shelves: Map<Week, Shelf>,
+  later_week: Week,
+) {
+  require are_joined(seasons), last_week <= later_week
+  require every week: Week {
+    week > last_week or later_shelves.get(week) == shelves.get(week)
+  }
+
+  require every season in seasons {
+    not (last_week < season.last <= later_week and is_stocked(season, later_shelves))
+  }
+
+  claim if applying_seasons(seasons, shelves, last_week) is some(before)
+      and before.counted is some(year)
+      and year.season.last <= last_week
+      and applying_seasons(seasons, later_shelves, later_week) is some(after) {
+    after.counted == year
+  }
+
+  prove every counted: Span, later: Span? {
+    if is_counted(counted, seasons, shelves, last_week)
+        and counted.last <= last_week
+        and is_counted(later, seasons, later_shelves, later_week) {
+      later == counted
+    }
+  }
+
+  prove every one: SellingYear, other: SellingYear {
+    if one.season == other.season
+        and one.season.last <= last_week
+        and has_its_totals(one, seasons, shelves)
+        and has_its_totals(other, seasons, later_shelves) {
+      one == other
+    }
+  } by {
+    spec end = one.season.last
+    spec weeks = range_list(end - 51, end + 1)
+    sum_same(
+      weeks,
+      week => if is_season_week(week, end, seasons) { units_in(shelves, week) } else { 0 },
+      week => if is_season_week(week, end, seasons) { units_in(later_shelves, week) } else { 0 },
+    )
+    sum_same(
+      weeks,
+      week => if is_season_week(week, end, seasons) { days_in(shelves, week) } else { 0 },
+      week => if is_season_week(week, end, seasons) { days_in(later_shelves, week) } else { 0 },
+    )
+    sum_same(
+      weeks,
+      week => if covers(seasons, week) { 0 } else { units_in(shelves, week) },
+      week => if covers(seasons, week) { 0 } else { units_in(later_shelves, week) },
+    )
+  }
+}

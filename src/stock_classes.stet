@@ -74,6 +74,8 @@ pub fn classify(
     }
   }
 
+  claim if succeeds { not has_bad_rows(facts.seasons, facts.delistings) }
+
   // A bad calendar, a conflict or a missing margin is only reported if there is one.
   claim if fails CalendarError(_) { has_bad_calendar(history, facts) }
   claim if fails Conflict(_) { has_conflict(facts) }
@@ -147,6 +149,7 @@ spec fn is_demand_for(demand: Demand, item: Item, history: History, facts: Facts
 
   has_its_seasons = any seasons: List<Span> {
     are_seasons_of(seasons, item, facts.seasons, history.successors)
+      and (every season in seasons { season.last - season.first < 52 })
       and are_applying(demand.seasons, seasons, record.shelves, history.last_week)
   }
 
@@ -210,6 +213,7 @@ fn gather(history: History, facts: Facts) -> Map<Item, Evidence>
     }
   }
 
+  claim if succeeds { not has_bad_rows(facts.seasons, facts.delistings) }
   claim if fails CalendarError(_) { has_bad_calendar(history, facts) }
   claim if fails Conflict(_) { has_conflict(facts) }
   claim if fails MarginError.missing(_) {
@@ -302,6 +306,14 @@ fn contribution_of(demand: Demand, margin: Pesos?) -> Pesos? {
   filled_in = try year.in_season.units.checked_mul(7 * year.season_weeks)
   units_by_days = try filled_in.checked_add(try year.other_units.checked_mul(days))
   per_unit.mul_div(units_by_days, weeks_in_year * days, :half_up)
+}
+
+// With a counted season, nothing outside its year can move a contribution.
+pub proof fn the_same_year_earns_the_same(one: Demand, other: Demand, margin: Pesos?) {
+  require one.delisted_from is none, other.delisted_from is none
+  require one.selling_year() is not none, one.selling_year() == other.selling_year()
+
+  claim contribution_of(one, margin) == contribution_of(other, margin)
 }
 
 fn assess_all(
