@@ -38,3 +38,28 @@ awk 'BEGIN {
   }
 }' > expected
 tail -n +2 report.csv | cut -d, -f1-6 | cmp expected -
+
+# The better half are delisted. The rest have a season that fills their first year, under the code
+# that they had then, so their part weeks are filled in and they earn just as much.
+awk 'BEGIN {
+  print "product,from,to"
+  for (p = 1; p <= 2000; p++) print (p % 2 == 0 ? "old" : "") p ",2025-01-06,2026-01-04"
+}' > seasons.csv
+awk 'BEGIN { print "product,week"; for (p = 1001; p <= 2000; p++) print p ",2026-12-28" }' > delistings.csv
+
+"$PROGRAM" sales.csv margins.csv --through 2027-01-03 --replacements links.csv \
+  --seasons seasons.csv --delistings delistings.csv > report.csv
+
+awk 'BEGIN {
+  total = 1000 * 1001 / 2
+  for (warehouse = 1; warehouse <= 8; warehouse++) {
+    ahead = 0
+    for (p = 1000; p >= 1; p--) {
+      class = 100 * ahead < 80 * total ? "AS" : 100 * ahead < 95 * total ? "BS" : "CS"
+      printf "W%d,%d,%s,,%d,%d.00\n", warehouse, p, class, 1001 - p, 70 * p
+      ahead += p
+    }
+    for (p = 1001; p <= 2000; p++) printf "W%d,%d,DELISTED,,,0.00\n", warehouse, p
+  }
+}' > expected
+tail -n +2 report.csv | cut -d, -f1-6 | cmp expected -
