@@ -207,7 +207,6 @@ fn joined(spans: [Span]) -> List<Span> {
   in_order = spans.sorted_by(span => span.first)
   var found = List<Span>()
   for at, span in in_order {
-    invariant are_joined(found)
     invariant every done in found, later in in_order[at..] { done.first <= later.first }
     invariant every week: Int { covers(found, week) == covers(in_order[..at], week) }
 

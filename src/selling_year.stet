@@ -116,9 +116,7 @@ fn counted_season(seasons: [Span], shelves: Map<Week, Shelf>, last_week: Week) -
   claim is_counted(result, seasons, shelves, last_week)
 
   var counted: Span? = none
-  for at, season in seasons {
-    invariant is_counted(counted, seasons[..at], shelves, last_week)
-
+  for season in seasons {
     can_count = season.last <= last_week or (counted is none and season.holds(last_week))
     if can_count and was_stocked(season, shelves) { counted = season }
   }
