@@ -14,22 +14,38 @@ Pass that report to the next run as `--previous classes.csv`, and send the new o
 | margins | `product`, `margin` (pesos per unit), and optionally `warehouse` |
 | promotions | `product`, `week`, and optionally `warehouse` |
 | replacements | `old_code`, `new_code` |
+| seasons | `product`, `from`, `to`, and optionally `warehouse`. See [The calendar](#the-calendar). |
+| delistings | `product`, `week`, and optionally `warehouse` |
 
-To use the library in another project, run `stet add DIR scope/stock_classes` there, and `import scope/stock_classes`. Add `Sales` rows to a `History`, and pass it to `classify`, as [example/library.stet](example/library.stet) does.
+To use the library in another project, run `stet add DIR scope/stock_classes` there, and `import scope/stock_classes`. Add `Sales` rows to a `History`, and pass it to `classify`, as [example/library.stet](example/library.stet) does. The other files' rows go in its `Facts`.
 
 ## The classes
-Measures cover the 52 weeks that end with `--through`, and only the days with stock.
+Measures cover the 52 weeks that end with `--through`, and only the days with stock. A product with seasons in [the calendar](#the-calendar) has its own year for contribution.
 
 | Class | Meaning, with the default boundaries |
 |-|-|
 | A, B, C | Products are ranked by **contribution**, the margin earned in a full week on the shelf. A product is A while those ahead of it earn under 80% of the warehouse's total, B under 95%, and otherwise C. |
 | X, Y, Z | The second letter is the **variation** of weekly demand (standard deviation over mean), without promotion weeks: X under 50%, Y under 100%, and otherwise Z. |
-| S | In place of X, Y or Z, for a **season score** of 70 or more. See [Seasons](#seasons). |
+| S | In place of X, Y or Z, for a **season score** of 70 or more, or while the calendar's seasons apply. See [Seasons](#seasons). |
 | NEW | It has been fewer than 13 weeks since it first reached the shelf, or it has had fewer than seven days on the shelf in its whole history. So goods that are stocked only a few days a year can stay NEW for several seasons. `--new-weeks 0` turns the seven days off too. |
 | DEAD | It has had 26 weeks on the shelf with no sale, or 55 if it's S, and no [yearly peak](#yearly-peaks) is still due. |
-| UNRATED | It wasn't on the shelf all year, and has no earlier class to keep, or was DEAD and has a yearly peak due. |
+| UNRATED | It wasn't on the shelf all year and has no counted season, and it has no earlier class to keep, or was DEAD and has a yearly peak due. |
+| DELISTED | The calendar says so, whatever it was and even if it still sells. |
 
 In the report, `share_next` is the class beyond the nearest boundary of `share_ahead`, and `share_distance` is how many points away that is, margin included. `variation` and `season_score` have the same pair. `days_until_rated` is the larger of the days of age and the days on the shelf that a NEW product still needs. `days_until_dead` counts days on the shelf with no sale. A blank means that a measure is unknown or doesn't apply.
+
+## The calendar
+`--seasons` and `--delistings` give dates that planners already know. In each file, a code's rows for a warehouse replace its general rows there. A successor takes its old codes' seasons too, but never their delistings. The calendar isn't measured, so becoming S by it, and entering or leaving DELISTED, have no margin to clear. The first letter keeps its margin.
+
+**A season** is one row, past or future, in whole weeks from the one that holds `from` to the one that holds `to`. Give a row for each year. Seasons that overlap or touch are joined. A product's seasons apply until more than 55 weeks have passed since the last one ended, and its reasons say when no further one is given. While they apply, it's S whenever it's rated, whatever its score, and has no season distance. It has S's wait before DEAD, which revives a DEAD product if its quiet days are fewer than that wait, less `--margin-weeks`. NEW is as usual.
+
+**Its contribution** comes from its **counted season**: the latest finished one that had a day on the shelf, or else the running one, if that has. A season is finished once `--through` reaches its last week. The product's year is the 52 weeks that end with that season, leaving out any season that ended 49 weeks or more earlier. The season weeks of that year all count as full weeks, at their joint units per day on the shelf. Other weeks count only what they sold. Contribution is the margin on those units, divided by 52, so rosca that earns 18,000 pesos in two weeks has 346.15. With a counted season, a product is classed and ranked even after a year off the shelf. With none, its contribution and a year off the shelf work as for any other product.
+
+**Seasons aren't for goods that sell all year with a peak,** since stock-outs outside a season aren't filled in. Such a product would lose contribution for every empty week outside its season. Leave it out of the calendar, and the season score will judge it.
+
+**A delisting** makes a product DELISTED from its week on. It keeps its row, with a contribution of 0.00 and no rank or distances, and needs no margin. Its reasons give the week, and say if it was still on the shelf in the run's last week. A previous class of DELISTED counts as UNRATED.
+
+**Refused as bad data** are a `to` before its `from`, a stocked product's joined season of over 52 weeks, and two different delisting weeks for one code and warehouse, or both general.
 
 ## Seasons
 **The rule.** The season score says how much of the rise and fall in sales also came a year before, give or take three weeks, as Easter does. Sales are added up over every run of four weeks. Each quarter of the last 56 weeks is set beside the one from 49 to 55 weeks earlier that fits it best, and the score is how closely the two years agree. It's 0 if they agree better ten weeks out of step. Single peaks, trends, mild swings and stray sales score low. Empty weeks are left out, and so are promotions, unless they had nine tenths of a year's sales.
@@ -51,22 +67,27 @@ One large order, or one poor year, can spoil a season score. So whatever its sco
 These are about the library, for calls that return.
 - **One class each.** Every product with a row up to `--through` gets exactly one class in that warehouse, under its current code, and nothing else gets one.
 - **Replaced codes.** A code's current one is at the end of its own links, so linked codes share one and unlinked codes stay apart. Every circle is refused, and so is a code with two successors. No other links are.
-- **Sales count once.** A product's units for the year are those of its rows under all of its codes, each taken once. Its contribution is those units per seven days on the shelf, at the margin that was supplied for it, to the nearest centavo. A second row for the same code and week is refused, up to `--through`.
-- **Empty weeks.** A week's days on the shelf are the most that any of its rows shows, or one if it has only a sale. Contribution and the quiet time count only those days. Variation is given only the year's weeks on the shelf that weren't promoted, and the season test pairs only weeks that both had stock. No product becomes DEAD without `--dead-weeks` of days on the shelf since its last sale. The formulas for variation and the season score are only tested.
-- **The margin.** A product's previous class is the one in the supplied report, or the best that it inherits, and it's a rating if any of its codes had one. That class changes only after a measure has cleared the margin. Revival by a yearly peak counts as that. There's one exception: UNRATED has no boundaries to clear.
+- **Sales count once.** A product's units for the year are those of its rows under all of its codes, each taken once. Unless it's delisted or has a counted season, its contribution is those units per seven days on the shelf, at the margin that was supplied for it, to the nearest centavo. A second row for the same code and week is refused, up to `--through`.
+- **Empty weeks.** A week's days on the shelf are the most that any of its rows shows, or one if it has only a sale. Contribution and the quiet time count only those days, apart from the weeks outside a season for a product that has a counted one. Variation is given only the year's weeks on the shelf that weren't promoted, and the season test pairs only weeks that both had stock. No product becomes DEAD without `--dead-weeks` of days on the shelf since its last sale. The formulas for variation and the season score are only tested.
+- **The margin.** A product's previous class is the one in the supplied report, or the best that it inherits, and it's a rating if any of its codes had one. That class changes only after a measure has cleared the margin. Revival by a yearly peak or by the calendar's wait counts as that. There are two exceptions: UNRATED has no boundaries to clear, and nor does becoming S by the calendar, or entering or leaving DELISTED.
 - **A second run.** The same measures never change a class twice, or move a product into or out of the ranking. That a second run on the same sales finds the same measures is only tested.
-- **Launches.** Unless `--new-weeks` is 0, a product that was NEW or UNRATED, or has no previous class, isn't rated or ranked with fewer than seven days on the shelf in its whole history. If it was on the shelf in the last year, it's NEW for just as long as it lacks those days or the age. Working out its age is only tested.
+- **Launches.** Unless `--new-weeks` is 0, a product that was NEW, UNRATED or DELISTED, or has no previous class, isn't rated or ranked with fewer than seven days on the shelf in its whole history. If it isn't delisted, and was on the shelf in the last year or has a counted season, it's NEW for just as long as it lacks those days or the age. Working out its age is only tested.
 - **Recent sellers.** With the default boundaries, a product that sold in the last 25 weeks isn't DEAD. The same holds for any others, with `--dead-weeks` less `--margin-weeks`, up to a year.
-- **Seasonal products.** A product that has ever sold, and was on the shelf in the last year, isn't DEAD in under 55 quiet weeks if its season score clears the margin. For one that was already DEAD, take `--margin-weeks` off that. With a blank score, it has the 55 weeks if it was S. Either way, it also has any longer wait that was found for a missed season. Whatever the score, no product becomes DEAD before the wait that was found for its yearly peak is over, or stays DEAD with more than `--margin-weeks` of it left. Finding the score and those waits is only tested.
-- **Ranks.** Just the products that are rated, and were on the shelf in the last year, are ranked. A rank is one more than the number of those in the same warehouse that earn more, and the share ahead is their part of its total, rounded down. So none ranks behind one that earns less, and ties share a place.
-- **Distances.** For a rated or new product, a move of one measure that's shorter than its distance keeps the class, and one that just crosses that boundary changes it. For a NEW product that's short of its seven days, that's so if it's on the shelf from now on.
-- **Refusals.** A run is refused for a missing margin, or for two different margins or previous classes, only if that's so. The refusal of a contribution that's too large is only tested.
+- **Seasonal products.** A product that has ever sold, and was on the shelf in the last year or has a counted season, isn't DEAD in under 55 quiet weeks if its seasons apply or its season score clears the margin. For one that was already DEAD, take `--margin-weeks` off that. With a blank score, it has the 55 weeks if it was S. Either way, it also has any longer wait that was found for a missed season. Whatever the score, no product becomes DEAD before the wait that was found for its yearly peak is over, or stays DEAD with more than `--margin-weeks` of it left. Finding the score and those waits is only tested.
+- **The calendar's seasons.** A product's seasons are just the weeks of its codes' rows for that warehouse, joined, and they apply for the 55 weeks. While they do, it's S if it's ranked, and has no season distance. Its counted season, its year and its contribution are as described above, to the nearest centavo. Once a stocked season has ended, later runs find the same year, and so the same contribution, until another stocked one ends. That's while the seasons apply, the product isn't delisted, and its calendar, margin and earlier sales stay as they were.
+- **Delistings.** A product is DELISTED just when its current code's delisting for that warehouse has begun. It then has 0.00, no distances and no rank, so it's in no other product's rank or share.
+- **No calendar rows.** A product with none under any code has no seasons and no delisting.
+- **Ranks.** Just the products that are rated, and were on the shelf in the last year or have a counted season, are ranked. A rank is one more than the number of those in the same warehouse that earn more, and the share ahead is their part of its total, rounded down. So none ranks behind one that earns less, and ties share a place.
+- **Distances.** For a rated or new product, a move of one measure that's shorter than its distance keeps the class, and one that just crosses that boundary changes it. For a NEW product that's short of its seven days, that's so if it's on the shelf from now on. `days_until_dead` supposes that seasons which apply now still do.
+- **Refusals.** A run is refused for a missing margin on sales that count, or for two different margins or previous classes, only if that's so. The calendar's three kinds of bad data are always refused, and nothing else in it is. The refusal of a contribution that's too large is only tested.
 
 ## What's only tested
 Variation, the season score and the classes are compared with a slow model on made-up histories, for first runs and for later ones under any policy. That's what checks a product's age, and the boundaries of a first run. The model's season score uses the same formula as the library, so it catches a slip, and not a bad rule.
 
 Made-up seasons of any date, up to 13 weeks long, are run in every week, to see that they stay S and die on the day that was given. With two years of history, those that NOTES.md calls clear are also S in every first run through noise and scattered empty weeks, and the others aren't DEAD while a peak is due. Holy Week goods are run on real Easters up to 2099, with long empty stretches, peaks of any height, other orders and missed Easters too, to see that they're never DEAD after their second. For 53 weeks after an Easter, that's also tested with any previous class, on the shelf or off it. A season that was out of stock has one more year, and products that sold all year are DEAD on time. Peaks that are out of step, and mild noise, are never S, and lumpy demand may not become S, or outlive its 26 weeks, much more often than it does today.
 
+Runs with made-up calendars are compared with the model too. They also check that changing a delisted product's sales changes nothing for the others, and that a product with no rows is measured as it is with no calendar. Seasons of up to seven weeks are run on real Easters up to 2099, with empty weeks and missed years, to see that contribution stands still between them.
+
 The reasons, the CSV files and the command have example tests, and a report is read back with made-up codes. Nothing has been tried on real sales.
 
-All the data is held in memory. 20,000 products in 8 warehouses over two years (17 million rows) took 19 seconds and 2.1 GB.
+All the data is held in memory. 20,000 products in 8 warehouses over two years (17 million rows) took 12 seconds and 2.2 GB, or 13 seconds with 300,000 seasons.
