@@ -1,7 +1,7 @@
 # Notes
 
 ## Open questions about the spec
-- **Should the calendar make a product S if it has no counted season and was off the shelf all year?** The ticket says both that a rated product is S while its seasons apply, and that with no counted season a year off the shelf works as before. The second is followed, so an AZ stays AZ and a DEAD one isn't revived by the calendar, until it's back on the shelf. It isn't ranked either way.
+- **With a counted season, is "the year comes to zero or less" judged before or after its empty season days are filled in?** The ticket doesn't say. It's judged after, on the units that contribution is worked out from, since judging it before would count an empty week in a season as one without demand (rule 2). So a two-week season that sold 100 in its one stocked week, with 150 returned outside it, comes to 50 units and needs a margin.
 
 ## Rules that must always hold
 1. Every stocked product has exactly one class in each warehouse.
@@ -22,6 +22,8 @@
 12. While a product's seasons apply, its contribution doesn't move between the end of one stocked season and the end of the next, wherever Easter falls.
 13. A delisted product's sales never change another product's class, apart from counting toward its successor.
 14. A product with no calendar rows, under any code, is measured just as it is with no calendar.
+15. A return never counts as a sale.
+16. With no negative row, returns play no part in a report.
 
 ## Other rules
 - "The supplied margin" is a buffer around the class boundaries, and not the profit margin.
@@ -30,16 +32,19 @@
 - A product is stocked in a warehouse if it has any row there up to `--through`. One that's only in the previous report is dropped.
 - Weeks run from Monday to Sunday, and the week that holds `--through` counts in full. Later rows are ignored.
 - A week with no row counts as an empty shelf, so a week with stock and no sales needs a row.
-- A week with sales but no days in stock counts as one day.
+- A week's sales are its units over all of the product's codes. A week that returns bring to zero or less sold nothing, so it's 0 in variation, the season score and peaks, and its days on the shelf are quiet time.
+- A week with sales but no days in stock counts as one day. One that sold nothing and has no days in stock is empty, even if one of its codes had a positive row.
 - When an old and a new code share a week, their units are added, and the larger of their days in stock is used.
-- Units are whole numbers from 0 to 4,294,967,295, so a week of net returns is refused. Margins have at most two decimals, and may be negative.
+- Units are whole numbers from -4,294,967,295 to 4,294,967,295. Margins have at most two decimals, and may be negative.
+- Returns come off the year's units, even those of an empty week. With a counted season, they come off the season weeks or the other weeks of the product's own year, before any days are filled in. A year of zero units or less has a contribution of 0.00, whatever the margin, and needs none.
+- Reasons give the total of the negative rows in the year that contribution comes from, whatever the class, and even if their weeks still sold. A delisted product has no such year.
 - Codes are compared exactly, apart from spaces around them, and are printed as given. Import them into a spreadsheet as text.
 - Replacements hold in every warehouse, one unit for one. A circle is refused, even if it has a way out, and so is a code whose links end at two different successors.
-- Old sales are valued at the successor's margin. If a product has sales that count toward its contribution and no margin, the run is refused.
+- Old sales are valued at the successor's margin. If the units that count toward a product's contribution come to more than zero and it has no margin, the run is refused.
 - A warehouse's own margin comes before the general one. Two different margins or previous classes for one product are refused.
 - A successor inherits its old codes' promotions. If it has no previous class, or was UNRATED, it inherits the best of theirs. So does one that was NEW or DEAD, if one of them was rated.
 - Products that are new, dead, delisted, or off the shelf all year with no counted season aren't ranked, and add nothing to the warehouse's total. A product that earns nothing or loses money has 100% ahead of it.
-- A product that wasn't on the shelf all year, and has no counted season, keeps its previous class. It's UNRATED if it was DELISTED and no longer is, or was DEAD and a yearly peak revives it.
+- A product that wasn't on the shelf all year, and has no counted season, keeps its previous class, so the calendar doesn't make it S or revive it. It's UNRATED if it was DELISTED and no longer is, or was DEAD and a yearly peak revives it.
 - Variation needs four ordinary weeks on the shelf, and a sale in one of them. Without that, a product keeps its X, Y or Z, or else is Z.
 - The season test needs 25 of the last 52 four-week periods to have had seven days of stock in both years, counting only weeks that had stock in both.
 - A season score under 70 is left blank if weeks that couldn't be compared sold over a fifth more than the busiest period that could, or if a peak was missed after quiet days on the shelf since the last sale.
@@ -57,6 +62,6 @@
 - Two delisting dates in one week are the same delisting. Two different weeks, or a season whose `to` is before its `from`, are refused even for a code that isn't stocked.
 - A joined season of over 52 weeks is refused even if it's long past or its product is delisted. The message names the current code.
 - A warehouse's calendar rows replace the general ones of that code only, so a successor's don't hide its old codes' general seasons.
-- If a season began before the counted year, only its weeks in that year count. One that's left out takes its sales with it.
+- If a season began before the counted year, only its weeks in that year count. One that's left out takes its sales and returns with it.
 - Reasons say that no further season is given once the last one has finished. They name each week by its Monday.
 - `days_until_dead` supposes that a product's seasons go on applying. Once they stop, its S and its wait depend on its score again.
