@@ -26,10 +26,12 @@ pub fn classify(sales: History, given: Facts, policy: Policy = Policy {}) -> Map
 // What goes in.
 pub type History = history.History
 pub type Sales = history.Sales
+pub type Units = history.Units
 pub type Days = history.Days
 pub type Item = history.Item
 pub type Record = history.Record
 pub type Shelf = history.Shelf
+pub type Tally = history.Tally
 pub type Week = history.Week
 pub type Code = successors.Code
 pub type Replacement = successors.Replacement

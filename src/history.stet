@@ -17,14 +17,50 @@ pub fn start_of(week: Week) -> time.Date {
 
 pub type Days = Int where 0 <= it <= 7, "must be from 0 to 7"
 
+// Sales are net of returns, so a row's units may be negative.
+pub type Units = Int
+  where -4_294_967_295 <= it <= 4_294_967_295, "must be from -4294967295 to 4294967295"
+
 // One row of the planners' weekly sales. `week` is any day of that week.
-pub data Sales { warehouse: Code, product: Code, week: time.Date, units: u32, days_in_stock: Days }
+pub data Sales {
+  warehouse: Code,
+  product: Code,
+  week: time.Date,
+  units: Units,
+  days_in_stock: Days,
+}
+
 pub Sales is csv.Csv
 
 // A product in one warehouse, by its current code.
 pub data Item { warehouse: Code, product: Code }
 
+// A week on the shelf, and what it sold.
 pub data Shelf { units: Size, days: Days } where days >= 1
+
+// A week's rows, under all of a product's codes.
+pub data Tally {
+  units: Int = 0,      // net of returns
+  returned: Size = 0,  // the total of the negative rows
+  days: Days = 0,      // as they were reported
+}
+
+// When an old and a new code were both in stock, their days may overlap, so only the larger number
+// is sure to have had no empty day.
+fn Tally.plus(self, sales: Sales) -> Tally {
+  Tally {
+    units: @units + sales.units,
+    returned: @returned + max(-sales.units, 0),
+    days: max(@days, sales.days_in_stock),
+  }
+}
+
+// A sale shows that there was stock for a day at least. A week that returns bring to zero or less
+// sold nothing, and so doesn't show that.
+fn Tally.shelf(self) -> Shelf? {
+  if @units <= 0 and @days == 0 { return none }
+  Shelf { units: max(@units, 0), days: max(@days, 1) }
+}
 
 pub spec fn units_between(shelves: Map<Week, Shelf>, first: Int, last: Int) -> Int {
   range_list(first, last + 1).sum(week => units_in(shelves, week))
@@ -50,6 +86,14 @@ pub type Record {
   pub readonly shelves: Map<Week, Shelf> = Map(),
   // The weeks that have been reported under each of the product's codes, even the empty ones.
   pub readonly reported: Map<Code, Set<Week>> = Map(),
+  // To save memory, a week's tally is only kept if it can't be read from its shelf.
+  tallies: Map<Week, Tally> = Map(),
+}
+
+pub fn Record.tally(self, week: Week) -> Tally {
+  if @tallies.get(week) is some(kept) { return kept }
+  shelf = @shelves.get(week) else return Tally {}
+  Tally { units: shelf.units, days: shelf.days }
 }
 
 pub data RepeatedWeek { sales: Sales }
@@ -199,10 +243,9 @@ fn Record.add(edit self, sales: Sales, week: Week, last_week: ProofOnly<Week>) f
 
   if sales.units == 0 and sales.days_in_stock == 0 { return }
 
-  // A sale shows that there was stock for a day at least. When an old and a new code were both in
-  // stock, their days may overlap, so only the larger number is sure to have had no empty day.
-  edit shelf = @shelves.get_or_insert(week, Shelf { units: 0, days: 1 })
-  shelf = Shelf { units: shelf.units + sales.units, days: max(shelf.days, sales.days_in_stock) }
+  tally = @tally(week).plus(sales)
+  if tally.returned > 0 or tally.days == 0 or @tallies.has(week) { @tallies[week] = tally }
+  if tally.shelf() is some(shelf) { @shelves[week] = shelf } else { @shelves.swap_remove(week) }
 }
 
 spec fn History.has_row(self, item: Item, code: Code, week: Week) -> Bool {

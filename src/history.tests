@@ -2,7 +2,7 @@ import ./successors { Replacement }
 
 fn date(text: Str) -> time.Date { time.Date.read(text) else panic("that's a date") }
 
-fn row(product: Code, day: Str, units: u32, days_in_stock: Days) -> Sales {
+fn row(product: Code, day: Str, units: Units, days_in_stock: Days) -> Sales {
   Sales { warehouse: "GDL", product, week: date(day), units, days_in_stock }
 }
 
@@ -36,6 +36,26 @@ test "an empty week is dropped, but its product is known" {
 
 test "a sale with no days in stock counts as one day" {
   expect shelves_of([row("new", "2026-12-07", 4, 0)]) == [Shelf { units: 4, days: 1 }]
+}
+
+test "a week that returns bring to zero or less sold nothing" {
+  expect shelves_of([row("new", "2026-12-07", -4, 7)]) == [Shelf { units: 0, days: 7 }]
+
+  (returned, left) = each((-3, 5), (-8, 0), (-9, 0))
+  rows = [row("old", "2026-12-07", returned, 3), row("new", "2026-12-07", 8, 5)]
+  expect shelves_of(if each(true, false) { rows } else { rows.reversed() })
+    == [Shelf { units: left, days: 5 }]
+}
+
+test "a return doesn't put a product on the shelf, and nor does a sale that it cancels" {
+  expect shelves_of([row("new", "2026-12-07", -4, 0)]) == []
+
+  sale = row("new", "2026-12-07", 4, 0)
+  refund = row("old", "2026-12-07", each(-4, -5), 0)
+  expect shelves_of([sale, refund]) == [] and shelves_of([refund, sale]) == []
+  expect shelves_of([Sales { ..sale, days_in_stock: 1 }, refund]) == [Shelf { units: 0, days: 1 }]
+  expect shelves_of([refund, Sales { ..sale, units: 1 - refund.units }])
+    == [Shelf { units: 1, days: 1 }]
 }
 
 test "a second row for a week is refused, even if the first was empty" {

@@ -30,9 +30,10 @@ fn problem_with(rows: Str) -> Text {
 }
 
 test "a bad row of sales is refused with its line" {
-  expect problem_with("GDL,a,2026-01-05,4294967295,7") == "none"
+  expect problem_with("GDL,a,2026-01-05,4294967295,7\nGDL,b,2026-01-05,-4294967295,7") == "none"
   expect problem_with("GDL,a,2026-01-05,1,8") == "days_in_stock: must be from 0 to 7, on line 2"
-  expect problem_with("GDL,a,2026-01-05,-1,7") == "units: must be from 0 to 4294967295, on line 2"
+  expect problem_with("GDL,a,2026-01-05,{each(-4294967296, 4294967296)},7")
+    == "units: must be from -4294967295 to 4294967295, on line 2"
   expect problem_with("GDL,a,2026-02-30,1,7")
     == "week: must be a date, such as 2026-01-02, on line 2"
   expect problem_with("GDL, ,2026-01-05,1,7") == "product: can't be blank, on line 2"
