@@ -5,14 +5,14 @@ import ./calendar { CalendarError, Delisting, Season }
 import ./classes { Class }
 import ./distances { Distances }
 import ./facts { EarlierClass, Facts, Margin }
-import ./history { Days, History, Item, Sales }
+import ./history { Days, History, Item, Sales, Units }
 import ./stock_classes { Assessment, MarginError, classify }
 import ./successors { Code, Replacement, Successors }
 
-fn date(text: Str) -> time.Date { time.Date.read(text) else panic("that's a date") }
+pub fn date(text: Str) -> time.Date { time.Date.read(text) else panic("that's a date") }
 
 // The same sales in each week from `first` to `last`.
-fn sells(product: Code, units: u32, first: Str, last: Str, days: Days = 7) -> List<Sales> {
+pub fn sells(product: Code, units: Units, first: Str, last: Str, days: Days = 7) -> List<Sales> {
   date(first)
     .through(date(last))
     .filter(week => week == week.monday())

@@ -1,6 +1,6 @@
 // Measures one product's demand in one warehouse, from the weeks when it was on the shelf.
 import ./classes { Percent }
-import ./history { Shelf, Week, days_between, days_in, units_between, units_in }
+import ./history { Record, Shelf, Week, days_between, days_in, units_between, units_in }
 import ./peaks { Waits, waits_for_peaks }
 import ./selling_year { Seasons, SellingYear }
 
@@ -33,11 +33,11 @@ const clear_score = 70
 // Swings of this size, as a part of the mean, are too small to call a season.
 const mild_swing = 0.2
 
-// Sales and days on the shelf, over some weeks.
-pub data Total { units: Size = 0, days: Size = 0 }
+// Sales and days on the shelf, over some weeks. Only those for a contribution can be negative.
+pub data Total { units: Int = 0, days: Size = 0 }
 
 pub data Demand {
-  year: Total,             // over the last 52 weeks, promotions included
+  year: Total,             // over the last 52 weeks, with promotions, and net of returns
   age_days: Size,          // since the start of its first week on the shelf
   shelf_days: Size,        // in the whole history
   absent_weeks: Size,      // since its last week on the shelf
@@ -63,11 +63,12 @@ pub fn Demand.is_absent(self) -> Bool {
   @year.days == 0 and @selling_year() is none
 }
 
-// `shelves` has no week after `last_week`.
-pub fn measure(shelves: Map<Week, Shelf>, promoted: Set<Week>, last_week: Week) -> Demand {
-  claim shows_sales(result, shelves, last_week)
-  claim counts_only_the_shelf(result, shelves, promoted, last_week)
+// `record` has no week after `last_week`.
+pub fn measure(record: Record, promoted: Set<Week>, last_week: Week) -> Demand {
+  claim shows_sales(result, record.shelves, last_week)
+  claim counts_only_the_shelf(result, record.shelves, promoted, last_week)
 
+  shelves = record.shelves
   weeks = shelves.keys()
   last_sale = shelves.filter_map((week, shelf) => if shelf.units > 0 { week } else { none }).max()
   year_start = last_week + 1 - weeks_in_year
@@ -75,7 +76,7 @@ pub fn measure(shelves: Map<Week, Shelf>, promoted: Set<Week>, last_week: Week) 
   ordinary = shelves_between(shelves, year_start, last_week, promoted)
   waits = waits_for_peaks(shelves, last_sale else last_week, last_week)
   Demand {
-    year: total(year),
+    year: Total { units: net_units(record, year_start, last_week), days: total(year).days },
     age_days: if weeks.min() is some(first) { 7 * (last_week + 1 - first) } else { 0 },
     shelf_days: shelves.values().sum(shelf => shelf.days),
     absent_weeks: if weeks.max() is some(latest) { last_week - latest } else { 0 },
@@ -179,6 +180,13 @@ fn shelves_between(
   }
 
   found
+}
+
+// Returns come off in full, even if their week sold less than that, or was empty.
+fn net_units(record: Record, first: Week, last: Week) -> Int {
+  var units = 0
+  for week in first..last + 1 { units += record.tally(week).units }
+  units
 }
 
 fn total(shelves: [Shelf]) -> Total {

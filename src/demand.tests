@@ -1,11 +1,16 @@
+import ./history { History, Sales, start_of }
+import ./successors { Successors }
+
 // Measures weeks of (units, days), oldest first and numbered from 0. No days means an empty shelf.
 fn measured(weeks: [(Int, Int)], promoted: [Week] = []) -> Demand {
-  var shelves = Map<Week, Shelf>()
-  for week, (units, days) in weeks {
-    if days > 0 { shelves[Week(week)] = Shelf { units, days } }
+  last_week = Week(weeks.size - 1)
+  var history = History(start_of(last_week), Successors([]))
+  for at, (units, days_in_stock) in weeks {
+    week = start_of(Week(at))
+    history.add(Sales { warehouse: "GDL", product: "a", week, units, days_in_stock })
   }
 
-  measure(shelves, Set.of(promoted), Week(weeks.size - 1))
+  measure(history.records[history.item("GDL", "a")], Set.of(promoted), last_week)
 }
 
 fn full_weeks(units: [Int]) -> List<(Int, Int)> { units.map(sold => (sold, 7)) }
@@ -56,6 +61,14 @@ test "quiet days are days on the shelf since the last sale, even a promotion's" 
 
   never_sold = measured(full_weeks(List.filled(60, 0)))
   expect never_sold.quiet_days == 420 and not never_sold.has_sold
+}
+
+test "returns come off the year, and in every other measure their week sold nothing" {
+  weeks = year_with_peak(10, 100) + year_with_peak(10, 100)
+  days = each(7, 2, 0)
+  unsold = measured(weeks + [(0, days)])
+  expect measured(weeks + [(-2000, days)])
+    == Demand { ..unsold, year: Total { ..unsold.year, units: -770 } }
 }
 
 expect measured([(0, 0)]).year == Total {}

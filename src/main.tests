@@ -137,3 +137,21 @@ test "a backward season is refused, and so is a long one if its product is stock
     expect run_command("{command} --seasons seasons") == run_command(command)
   })
 }
+
+test "returns are read down to their limit, but not as a week's second row" with scenarios {
+  with_tool(() => {
+    write_file("sales", "{sales}\nGDL,beans,2026-12-21,-3,4")
+    expect run_command(command).stdout.contains("\nGDL,beans,AZ,,1,3.00,")
+
+    write_file("sales", "{sales}\nGDL,beans,2026-12-21,-4294967295,4")
+    expect run_command(command).stdout.contains("\nGDL,beans,CZ,,1,0.00,")
+
+    write_file("sales", "{sales}\nGDL,beans,2026-12-21,-4294967296,4")
+    expect run_command(command)
+      == refusal(1, "sales: units: must be from -4294967295 to 4294967295, on line 6")
+
+    write_file("sales", "{sales}\nMTY,beans,2026-12-28,-1,7")
+    expect run_command(command)
+      == refusal(1, "sales: beans in MTY already has a row for the week of 2026-12-28, on line 6")
+  })
+}

@@ -269,7 +269,7 @@ fn evidence_for(
   record = history.records[item]
   seasons = calendar.seasons_of(item, proof_only(facts.seasons), proof_only(history.successors))
   demand = Demand {
-    ..measure(record.shelves, index.promoted_weeks(item), history.last_week),
+    ..measure(record, index.promoted_weeks(item), history.last_week),
     seasons: applying_seasons(seasons, record.shelves, history.last_week),
     delisted_from: calendar.delisted_from(item, history.last_week),
   }
@@ -283,7 +283,7 @@ fn evidence_for(
   }
 }
 
-// Only the sales that count toward a contribution need a margin.
+// Only the sales that count toward a contribution need a margin, and only if returns leave some.
 fn needs_a_margin(demand: Demand) -> Bool {
   if demand.delisted_from is not none { return false }
   year = demand.selling_year() else return demand.year.units > 0

@@ -1,0 +1,106 @@
+// Runs the library on sales that are net of returns. Each case is in GDL beside CAFE, which sells
+// 100 in every week of 2026 and earns 10 pesos a unit.
+import ./calendar_cases { date, sells }
+import ./classes { Class }
+import ./facts { EarlierClass, Facts, Margin }
+import ./history { Days, History, Item, RepeatedWeek, Sales, Units }
+import ./ranking { Pesos }
+import ./stock_classes { Assessment, MarginError, classify }
+import ./successors { Code, Replacement, Successors }
+
+fn row(product: Code, units: Units, week: Str, days: Days = 7) -> List<Sales> {
+  sells(product, units, week, week, days)
+}
+
+// VIEJA was replaced by TELE.
+data Case { product: Code, sales: List<Sales>, margin: Pesos? = 10, was: Class = :unrated }
+
+fn Case.plus(self, rows: List<Sales>) -> Case { Case { ..self, sales: @sales + rows } }
+
+fn Case.assessed(self) -> Assessment {
+  links = [Replacement { old_code: "VIEJA", new_code: "TELE" }]
+  var history = History(date("2027-01-03"), Successors(links))
+  for sales in sells("CAFE", 100, "2026-01-05", "2026-12-28") + @sales { history.add(sales) }
+
+  var margins: List<Margin> = [Margin { product: "CAFE", margin: 10 }]
+  if @margin is some(margin) { margins.push(Margin { product: @product, margin }) }
+  previous = [EarlierClass { warehouse: "GDL", product: @product, class: @was }]
+  facts = Facts { margins, previous }
+  classify(history, facts)[Item { warehouse: "GDL", product: @product }]
+}
+
+// The class and the contribution.
+fn Case.summary(self) -> Text {
+  found = @assessed()
+  "{found.class} {found.evidence.contribution}"
+}
+
+// It sells 100 in each week of the year but the last.
+fn tele(last_units: Units, last_days: Days = 7) -> Case {
+  Case { product: "TELE", sales: sells("TELE", 100, "2026-01-05", "2026-12-21") }.plus(
+    row("TELE", last_units, "2026-12-28", last_days)
+  )
+}
+
+test "returns come off the year, and their week counts as one that sold nothing" {
+  found = tele(-420).assessed()
+  expect tele(-420).summary() == "AX 900.00"
+  expect found.evidence.demand.variation == 14.00 and found.distances.days_until_dead == 182
+}
+
+test "a year of zero units or less earns nothing, whatever the margin, and needs none" {
+  margin: Pesos? = each(10, -10, none)
+  expect Case { ..tele(each(-5100, -6000, -4_294_967_295)), margin }.summary() == "CX 0.00"
+}
+
+test "a year of one unit needs a margin" {
+  expect tele(-5099).summary() == "CX 0.19"
+  expect Case { ..tele(-5099), margin: none }.summary() fails MarginError.missing(["TELE"])
+}
+
+test "returns before the year or after it don't count" {
+  outside = tele(100).plus(row("TELE", -420, "2025-12-29") + row("TELE", -420, "2027-01-04"))
+  expect outside.summary() == "AX 1000.00" and outside.assessed().evidence.demand.variation == 0.00
+}
+
+const dvd = Case {
+  product: "DVD",
+  sales: sells("DVD", 5, "2026-01-05", "2026-06-29")
+    + sells("DVD", 0, "2026-07-06", "2026-12-14")
+    + row("DVD", -2, "2026-12-21")
+    + row("DVD", 0, "2026-12-28"),
+}
+
+test "a return is no sign of life" {
+  expect Case { ..dvd, was: each(:unrated, :dead) }.summary() == "DEAD 24.62"
+
+  held = Case { ..dvd, was: :rated(:c, :erratic) }
+  expect held.summary() == "CZ 24.62" and held.assessed().distances.days_until_dead == 7
+}
+
+const heir = Case {
+  product: "TELE",
+  sales: sells("VIEJA", 100, "2026-01-05", "2026-06-29")
+    + row("VIEJA", -52, "2026-07-06")
+    + sells("TELE", 100, "2026-07-06", "2026-12-28"),
+}
+
+test "an old code's returns come off its successor's week" {
+  expect heir.summary() == "AX 990.00" and heir.assessed().evidence.demand.variation == 7.21
+}
+
+test "returns to an empty shelf come off the year, but aren't a week without demand" {
+  found = tele(-510, last_days: 0).assessed()
+  expect tele(-510, last_days: 0).summary() == "AX 900.00"
+  expect found.evidence.demand.variation == 0.00 and found.distances.days_until_dead == 189
+
+  expect Case {
+    product: "TELE",
+    sales: row("TELE", -9, "2026-12-28", days: 0),
+    margin: none,
+  }.summary() == "UNRATED 0.00"
+}
+
+test "a week's returns can't have a row of their own" {
+  expect tele(100).plus(row("TELE", -1, "2026-12-28")).summary() fails RepeatedWeek { .. }
+}
