@@ -126,7 +126,7 @@ test "a delisting may be on the first day of the calendar" {
     .starts_with("delisted from the week of 0000-01-01")
 }
 
-fn season(product: Code, from: Str, to: Str, warehouse: Code? = none) -> Season {
+pub fn season(product: Code, from: Str, to: Str, warehouse: Code? = none) -> Season {
   Season { product, from: date(from), to: date(to), warehouse }
 }
 

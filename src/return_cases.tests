@@ -1,6 +1,7 @@
 // Runs the library on sales that are net of returns. Each case is in GDL beside CAFE, which sells
 // 100 in every week of 2026 and earns 10 pesos a unit.
-import ./calendar_cases { date, sells }
+import ./calendar { Season }
+import ./calendar_cases { date, season, sells }
 import ./classes { Class }
 import ./facts { EarlierClass, Facts, Margin }
 import ./history { Days, History, Item, RepeatedWeek, Sales, Units }
@@ -13,7 +14,13 @@ fn row(product: Code, units: Units, week: Str, days: Days = 7) -> List<Sales> {
 }
 
 // VIEJA was replaced by TELE.
-data Case { product: Code, sales: List<Sales>, margin: Pesos? = 10, was: Class = :unrated }
+data Case {
+  product: Code,
+  sales: List<Sales>,
+  margin: Pesos? = 10,
+  was: Class = :unrated,
+  seasons: List<Season> = [],
+}
 
 fn Case.plus(self, rows: List<Sales>) -> Case { Case { ..self, sales: @sales + rows } }
 
@@ -25,7 +32,7 @@ fn Case.assessed(self) -> Assessment {
   var margins: List<Margin> = [Margin { product: "CAFE", margin: 10 }]
   if @margin is some(margin) { margins.push(Margin { product: @product, margin }) }
   previous = [EarlierClass { warehouse: "GDL", product: @product, class: @was }]
-  facts = Facts { margins, previous }
+  facts = Facts { margins, previous, seasons: @seasons }
   classify(history, facts)[Item { warehouse: "GDL", product: @product }]
 }
 
@@ -103,4 +110,44 @@ test "returns to an empty shelf come off the year, but aren't a week without dem
 
 test "a week's returns can't have a row of their own" {
   expect tele(100).plus(row("TELE", -1, "2026-12-28")).summary() fails RepeatedWeek { .. }
+}
+
+// Its season has two weeks, and it sells 900 in the first.
+const rosca = Case {
+  product: "ROSCA",
+  sales: row("ROSCA", 900, "2025-12-29"),
+  seasons: [season("ROSCA", "2026-01-01", "2026-01-06")],
+}
+
+const full_rosca = rosca.plus(row("ROSCA", 900, "2026-01-05"))
+
+test "returns come off the season weeks or the other weeks, whichever they fall in" {
+  expect rosca.plus(row("ROSCA", -120, "2026-01-05")).summary() == "BS 150.00"
+  expect full_rosca.plus(row("ROSCA", -260, "2025-12-22", each(7, 0))).summary() == "AS 296.15"
+}
+
+test "returns in a season come off before its empty days are filled in" {
+  expect rosca.plus(row("ROSCA", -120, "2026-01-05", days: 0)).summary() == "AS 300.00"
+}
+
+test "returns after the counted season wait for the year that holds them" {
+  late = full_rosca.plus(row("ROSCA", -260, "2026-01-12"))
+  expect late.summary() == "AS 346.15"
+
+  next = Case { ..late, seasons: late.seasons + [season("ROSCA", "2026-12-21", "2027-01-03")] }
+  expect next.plus(sells("ROSCA", 900, "2026-12-21", "2026-12-28")).summary() == "AS 296.15"
+}
+
+test "a selling year of zero units or less earns nothing, and needs no margin" {
+  unpriced = Case { ..full_rosca, margin: each(10, -10, none) }
+  expect unpriced.plus(row("ROSCA", each(-1800, -1801), "2025-12-22")).summary() == "CS 0.00"
+}
+
+test "a selling year is judged once its empty days are filled in" {
+  half_stocked = rosca.plus(row("ROSCA", -1280, "2025-12-22"))
+  expect half_stocked.summary() == "BS 100.00"
+  expect Case { ..half_stocked, margin: none }.summary() fails MarginError.missing(["ROSCA"])
+
+  sales = row("ROSCA", 150, "2025-12-22") + row("ROSCA", -100, "2025-12-29")
+  expect Case { ..rosca, sales, margin: each(10, -10, none) }.summary() == "CS 0.00"
 }

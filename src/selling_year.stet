@@ -2,7 +2,7 @@
 // not with the run, so it holds each season just once, wherever Easter falls.
 import ./calendar { Span, are_joined, covers }
 import ./demand { Total, longest_year, shortest_year, weeks_in_year }
-import ./history { Shelf, Week, days_in, units_in }
+import ./history { Record, Shelf, Week, days_in, units_in }
 
 // The seasons of a product, while they apply.
 pub data Seasons {
@@ -10,26 +10,32 @@ pub data Seasons {
   have_run_out: Bool,     // the last one given has finished
 }
 
-// The 52 weeks that end with the counted season.
+// The 52 weeks that end with the counted season. Its units are net of returns.
 pub data SellingYear {
   season: Span,
   season_weeks: Size = 0,  // of all the seasons in it, even those that are empty or still to come
   in_season: Total = Total {},
-  other_units: Size = 0,
+  other_units: Int = 0,
+}
+
+// The year's units, with its season weeks filled in. They're multiplied by its days in season, so
+// that nothing is rounded.
+pub fn SellingYear.units_by_days(self) -> i128 {
+  i128(@in_season.units) * 7 * @season_weeks + i128(@other_units) * @in_season.days
 }
 
 // `seasons` are joined, and earliest first. Returns none if they don't apply.
-pub fn applying_seasons(seasons: [Span], shelves: Map<Week, Shelf>, last_week: Week) -> Seasons? {
+pub fn applying_seasons(seasons: [Span], record: Record, last_week: Week) -> Seasons? {
   proved require are_joined(seasons)
 
-  claim are_applying(result, seasons, shelves, last_week)
+  claim are_applying(result, seasons, record.shelves, last_week)
 
   latest = try seasons.last()
   if last_week - latest.last > longest_year { return none }
 
   Seasons {
-    counted: counted_season(seasons, shelves, last_week)
-      .map(season => year_ending(season, seasons, shelves)),
+    counted: counted_season(seasons, record.shelves, last_week)
+      .map(season => year_ending(season, seasons, record)),
     have_run_out: latest.last <= last_week,
   }
 }
@@ -134,18 +140,14 @@ fn was_stocked(season: Span, shelves: Map<Week, Shelf>) -> Bool {
   false
 }
 
-fn year_ending(counted: Span, seasons: [Span], shelves: Map<Week, Shelf>) -> SellingYear {
-  claim result.season == counted and has_its_totals(result, seasons, shelves)
+fn year_ending(counted: Span, seasons: [Span], record: Record) -> SellingYear {
+  claim result.season == counted and has_its_totals(result, seasons, record.shelves)
 
   var year = SellingYear { season: counted }
   for week in counted.last + 1 - weeks_in_year..counted.last + 1 {
-    invariant year.season == counted and has_totals_before(week, year, seasons, shelves)
+    invariant year.season == counted and has_totals_before(week, year, seasons, record.shelves)
 
-    sold = if shelves.get(week) is some(shelf) {
-      Total { units: shelf.units, days: shelf.days }
-    } else {
-      Total {}
-    }
+    sold = Total { units: record.tally(week).units, days: record.shelves.get(week)?.days else 0 }
 
     // A season that ended a short year earlier is the same one, a year before. It counts nowhere.
     if seasons.any(season => season.holds(week) and counted.last - season.last < shortest_year) {
@@ -163,11 +165,14 @@ fn year_ending(counted: Span, seasons: [Span], shelves: Map<Week, Shelf>) -> Sel
 // whatever is sold in between and however far apart the two are.
 pub proof fn the_year_stands_still(
   seasons: [Span],
-  shelves: Map<Week, Shelf>,
+  record: Record,
   last_week: Week,
-  later_shelves: Map<Week, Shelf>,
+  later_record: Record,
   later_week: Week,
 ) {
+  spec shelves = record.shelves
+  spec later_shelves = later_record.shelves
+
   require are_joined(seasons), last_week <= later_week
   require every week: Week {
     week > last_week or later_shelves.get(week) == shelves.get(week)
@@ -177,10 +182,10 @@ pub proof fn the_year_stands_still(
     not (last_week < season.last <= later_week and is_stocked(season, later_shelves))
   }
 
-  claim if applying_seasons(seasons, shelves, last_week) is some(before)
+  claim if applying_seasons(seasons, record, last_week) is some(before)
       and before.counted is some(year)
       and year.season.last <= last_week
-      and applying_seasons(seasons, later_shelves, later_week) is some(after) {
+      and applying_seasons(seasons, later_record, later_week) is some(after) {
     after.counted == year
   }
 

@@ -270,7 +270,7 @@ fn evidence_for(
   seasons = calendar.seasons_of(item, proof_only(facts.seasons), proof_only(history.successors))
   demand = Demand {
     ..measure(record, index.promoted_weeks(item), history.last_week),
-    seasons: applying_seasons(seasons, record.shelves, history.last_week),
+    seasons: applying_seasons(seasons, record, history.last_week),
     delisted_from: calendar.delisted_from(item, history.last_week),
   }
 
@@ -287,7 +287,7 @@ fn evidence_for(
 fn needs_a_margin(demand: Demand) -> Bool {
   if demand.delisted_from is not none { return false }
   year = demand.selling_year() else return demand.year.units > 0
-  year.in_season.units > 0 or year.other_units > 0
+  year.units_by_days() > 0
 }
 
 // Returns none if it's too large to count. A product with no margin is refused by the caller.
@@ -301,11 +301,7 @@ fn contribution_of(demand: Demand, margin: Pesos?) -> Pesos? {
   year = demand.selling_year()
     else return per_unit.mul_div(7 * demand.year.units, demand.year.days, :half_up)
 
-  // The year's units are multiplied by its days in season, so that only the result is rounded.
-  days = year.in_season.days
-  filled_in = try year.in_season.units.checked_mul(7 * year.season_weeks)
-  units_by_days = try filled_in.checked_add(try year.other_units.checked_mul(days))
-  per_unit.mul_div(units_by_days, weeks_in_year * days, :half_up)
+  per_unit.mul_div(try Int.of(year.units_by_days()), weeks_in_year * year.in_season.days, :half_up)
 }
 
 // With a counted season, nothing outside its year can move a contribution.
