@@ -38,6 +38,7 @@ pub data Total { units: Int = 0, days: Size = 0 }
 
 pub data Demand {
   year: Total,             // over the last 52 weeks, with promotions, and net of returns
+  returned: Size = 0,      // the total of that year's negative rows
   age_days: Size,          // since the start of its first week on the shelf
   shelf_days: Size,        // in the whole history
   absent_weeks: Size,      // since its last week on the shelf
@@ -74,9 +75,11 @@ pub fn measure(record: Record, promoted: Set<Week>, last_week: Week) -> Demand {
   year_start = last_week + 1 - weeks_in_year
   year = shelves_between(shelves, year_start, last_week, Set())
   ordinary = shelves_between(shelves, year_start, last_week, promoted)
+  (units, returned) = net_sales(record, year_start, last_week)
   waits = waits_for_peaks(shelves, last_sale else last_week, last_week)
   Demand {
-    year: Total { units: net_units(record, year_start, last_week), days: total(year).days },
+    year: Total { units, days: total(year).days },
+    returned,
     age_days: if weeks.min() is some(first) { 7 * (last_week + 1 - first) } else { 0 },
     shelf_days: shelves.values().sum(shelf => shelf.days),
     absent_weeks: if weeks.max() is some(latest) { last_week - latest } else { 0 },
@@ -182,11 +185,17 @@ fn shelves_between(
   found
 }
 
-// Returns come off in full, even if their week sold less than that, or was empty.
-fn net_units(record: Record, first: Week, last: Week) -> Int {
-  var units = 0
-  for week in first..last + 1 { units += record.tally(week).units }
-  units
+// The units from `first` to `last`, and the returns that came off them. Those come off in full,
+// even if their week sold less than that, or was empty.
+fn net_sales(record: Record, first: Week, last: Week) -> (Int, Size) {
+  var units = 0, returned = 0
+  for week in first..last + 1 {
+    tally = record.tally(week)
+    units += tally.units
+    returned += tally.returned
+  }
+
+  (units, returned)
 }
 
 fn total(shelves: [Shelf]) -> Total {

@@ -68,7 +68,7 @@ test "returns come off the year, and in every other measure their week sold noth
   days = each(7, 2, 0)
   unsold = measured(weeks + [(0, days)])
   expect measured(weeks + [(-2000, days)])
-    == Demand { ..unsold, year: Total { ..unsold.year, units: -770 } }
+    == Demand { ..unsold, year: Total { ..unsold.year, units: -770 }, returned: 2000 }
 }
 
 expect measured([(0, 0)]).year == Total {}

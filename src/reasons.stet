@@ -30,6 +30,7 @@ pub type Reason =
   | part_year(days: Int)
   | absent_lately(weeks: Int)
   | promoted(weeks: Int)
+  | returned(units: Int)
   | includes(List<Code>)
 
 pub Reason is Shown {
@@ -56,6 +57,8 @@ pub Reason is Shown {
       :absent_lately(weeks) => "off the shelf for the last {weeks.with_noun("week", "weeks")}"
       :promoted(weeks) =>
         "{weeks.with_noun("promotion week", "promotion weeks")} left out of variation"
+      :returned(1) => "1 unit was returned"
+      :returned(units) => "{units} units were returned"
       :includes(codes) => "includes the history of {codes.join(", ")}"
     }
   }
@@ -86,6 +89,10 @@ pub fn reasons_for(class: Class, place: Place, evidence: Evidence, policy: Polic
   if demand.absent_weeks > 0 and not demand.is_absent() {
     reasons.push(:absent_lately(demand.absent_weeks))
   }
+
+  // Only the returns that count toward the contribution are given.
+  returned = demand.selling_year()?.returned else demand.returned
+  if returned > 0 and class != :delisted { reasons.push(:returned(returned)) }
 
   if not evidence.replaced_codes.is_empty() { reasons.push(:includes(evidence.replaced_codes)) }
   reasons

@@ -1,6 +1,6 @@
 // Runs the library on sales that are net of returns. Each case is in GDL beside CAFE, which sells
 // 100 in every week of 2026 and earns 10 pesos a unit.
-import ./calendar { Season }
+import ./calendar { Delisting, Season }
 import ./calendar_cases { date, season, sells }
 import ./classes { Class }
 import ./facts { EarlierClass, Facts, Margin }
@@ -20,6 +20,7 @@ data Case {
   margin: Pesos? = 10,
   was: Class = :unrated,
   seasons: List<Season> = [],
+  delistings: List<Delisting> = [],
 }
 
 fn Case.plus(self, rows: List<Sales>) -> Case { Case { ..self, sales: @sales + rows } }
@@ -32,7 +33,7 @@ fn Case.assessed(self) -> Assessment {
   var margins: List<Margin> = [Margin { product: "CAFE", margin: 10 }]
   if @margin is some(margin) { margins.push(Margin { product: @product, margin }) }
   previous = [EarlierClass { warehouse: "GDL", product: @product, class: @was }]
-  facts = Facts { margins, previous, seasons: @seasons }
+  facts = Facts { margins, previous, seasons: @seasons, delistings: @delistings }
   classify(history, facts)[Item { warehouse: "GDL", product: @product }]
 }
 
@@ -150,4 +151,39 @@ test "a selling year is judged once its empty days are filled in" {
 
   sales = row("ROSCA", 150, "2025-12-22") + row("ROSCA", -100, "2025-12-29")
   expect Case { ..rosca, sales, margin: each(10, -10, none) }.summary() == "CS 0.00"
+}
+
+// The reasons that speak of returns.
+fn Case.returns(self) -> Text {
+  @assessed().reasons.map(reason => "{reason}").filter(text => text.contains("return")).join("; ")
+}
+
+test "a reason gives the total of the year's negative rows, even where their week still sold" {
+  expect tele(-420).returns() == "420 units were returned"
+  expect tele(-1).returns() == "1 unit was returned"
+  expect heir.returns() == "52 units were returned"
+  expect heir.plus(row("VIEJA", -7, "2026-07-13")).returns() == "59 units were returned"
+  expect tele(100).plus(row("TELE", -420, "2025-12-29") + row("TELE", -420, "2027-01-04")).returns()
+    == ""
+}
+
+test "returns are given whatever the class, unless the product is delisted" {
+  expect tele(-6000).returns() == "6000 units were returned"
+  expect dvd.returns() == "2 units were returned"
+  expect Case { product: "TELE", sales: row("TELE", -9, "2026-12-28", each(7, 0)) }.returns()
+    == "9 units were returned"
+
+  delistings = [Delisting { product: "TELE", week: date("2026-12-28") }]
+  expect Case { ..tele(-420), delistings }.returns() == ""
+}
+
+test "with a counted season, the reason gives the returns of the product's own year" {
+  rows = row("ROSCA", -260, "2025-12-22") + row("ROSCA", -120, "2026-01-05")
+  expect rosca.plus(rows).returns() == "380 units were returned"
+  expect full_rosca.plus(row("ROSCA", -260, "2026-01-12")).returns() == ""
+
+  // A season that's left out of the year takes its returns with it.
+  seasons = rosca.seasons + [season("ROSCA", "2025-01-13", "2025-01-13")]
+  twice = Case { ..full_rosca.plus(row("ROSCA", -260, "2025-01-13")), seasons }
+  expect twice.summary() == "AS 346.15" and twice.returns() == ""
 }

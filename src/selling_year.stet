@@ -16,6 +16,7 @@ pub data SellingYear {
   season_weeks: Size = 0,  // of all the seasons in it, even those that are empty or still to come
   in_season: Total = Total {},
   other_units: Int = 0,
+  returned: Size = 0,  // the total of the negative rows that came off either
 }
 
 // The year's units, with its season weeks filled in. They're multiplied by its days in season, so
@@ -147,14 +148,16 @@ fn year_ending(counted: Span, seasons: [Span], record: Record) -> SellingYear {
   for week in counted.last + 1 - weeks_in_year..counted.last + 1 {
     invariant year.season == counted and has_totals_before(week, year, seasons, record.shelves)
 
-    sold = Total { units: record.tally(week).units, days: record.shelves.get(week)?.days else 0 }
+    tally = record.tally(week)
 
     // A season that ended a short year earlier is the same one, a year before. It counts nowhere.
     if seasons.any(season => season.holds(week) and counted.last - season.last < shortest_year) {
       year.season_weeks += 1
-      year.in_season.add(sold)
+      year.in_season.add(Total { units: tally.units, days: record.shelves.get(week)?.days else 0 })
+      year.returned += tally.returned
     } else if not seasons.any(season => season.holds(week)) {
-      year.other_units += sold.units
+      year.other_units += tally.units
+      year.returned += tally.returned
     }
   }
 
