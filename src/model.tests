@@ -84,7 +84,7 @@ fn classified(
       warehouse: row.warehouse,
       product: row.code,
       week: day(row.week),
-      units: u32(row.units),
+      units: row.units,
       days_in_stock: row.days,
     })
   }
@@ -107,16 +107,21 @@ fn classified(
   classify(history, Facts { margins, promotions, previous, seasons, delistings }, policy)
 }
 
-// The model. These are the weeks when an item was on the shelf, under any of its codes.
-fn shelf_weeks(world: World, item: Item) -> List<StockedWeek> {
-  own = world.rows.filter(
+// The model. These are an item's rows, under any of its codes.
+fn rows_of(world: World, item: Item) -> List<Row> {
+  world.rows.filter(
     row => row.warehouse == item.warehouse and successor_of(row.code) == item.product
   )
+}
+
+// The weeks when it was on the shelf. One that returns bring to zero or less sold nothing.
+fn shelf_weeks(world: World, item: Item) -> List<StockedWeek> {
+  own = rows_of(world, item)
   var weeks = List<StockedWeek>()
   for week in 0..=last_week {
     rows = own.filter(row => row.week == week)
-    units = rows.sum(row => row.units)
-    days = rows.map(row => if row.units > 0 { max(row.days, 1) } else { row.days }).max() else 0
+    units = max(0, rows.sum(row => row.units))
+    days = rows.map(row => if units > 0 { max(row.days, 1) } else { row.days }).max() else 0
     if days > 0 { weeks.push(StockedWeek { week, units, days }) }
   }
 
@@ -127,11 +132,21 @@ fn last_year(weeks: [StockedWeek]) -> List<StockedWeek> {
   weeks.filter(row => row.week > last_week - 52)
 }
 
-fn weekly_centavos(world: World, item: Item, weeks: [StockedWeek]) -> Int {
-  year = last_year(weeks)
-  if year.is_empty() { return 0 }
-  earned = F64(7 * world.centavos[item.product] * year.sum(row => row.units))
-  (earned / F64(year.sum(row => row.days))).round().to_int() else panic("it's small")
+// A contribution, and the total of the negative rows that count toward it.
+data Earnings { centavos: Int = 0, returned: Int = 0 }
+
+// The rows come to `units` over `divisor` a week.
+fn earnings(rows: [Row], units: Int, divisor: Int, margin: Int) -> Earnings {
+  returned = -rows.filter(row => row.units < 0).sum(row => row.units)
+  if units <= 0 { return Earnings { returned } }
+  centavos = (F64(units * margin) / F64(divisor)).round().to_int() else panic("it's small")
+  Earnings { centavos, returned }
+}
+
+fn weekly_earnings(world: World, item: Item, weeks: [StockedWeek]) -> Earnings {
+  rows = rows_of(world, item).filter(row => last_week - 52 < row.week <= last_week)
+  days = last_year(weeks).sum(row => row.days)
+  earnings(rows, 7 * rows.sum(row => row.units), days, world.centavos[item.product])
 }
 
 fn entries_for(entries: [Entry], code: Code, warehouse: Code) -> List<Entry> {
@@ -165,7 +180,7 @@ fn model_seasons(world: World, item: Item) -> List<List<Int>> {
 fn end_of(season: [Int]) -> Int { season[season.size - 1] }
 
 // Returns the contribution by the calendar, if there's a counted season.
-fn season_centavos(world: World, item: Item, weeks: [StockedWeek]) -> Int? {
+fn season_earnings(world: World, item: Item, weeks: [StockedWeek]) -> Earnings? {
   seasons = model_seasons(world, item)
   stocked = seasons.filter(season => weeks.any(row => season.has(row.week)))
   finished = stocked.filter(season => end_of(season) <= last_week)
@@ -175,15 +190,15 @@ fn season_centavos(world: World, item: Item, weeks: [StockedWeek]) -> Int? {
   left_out = seasons.filter(season => end - end_of(season) >= 49).flat_map(season => copy season)
   year = List.filled_by(52, ago => end - ago).filter(week => not left_out.has(week))
   season_weeks = year.filter(week => seasons.any(season => season.has(week)))
-  in_season = weeks.filter(row => season_weeks.has(row.week))
-  others = weeks.filter(row => year.has(row.week) and not season_weeks.has(row.week))
+  rows = rows_of(world, item).filter(row => year.has(row.week) and row.week <= last_week)
+  in_season = rows.filter(row => season_weeks.has(row.week))
+  others = rows.filter(row => not season_weeks.has(row.week))
 
   // Units are counted in parts of one, so that a half centavo is seen exactly.
-  parts = in_season.sum(row => row.days)
+  parts = weeks.filter(row => season_weeks.has(row.week)).sum(row => row.days)
   units =
     7 * season_weeks.size * in_season.sum(row => row.units) + parts * others.sum(row => row.units)
-  (F64(units * world.centavos[item.product]) / F64(52 * parts)).round().to_int()
-    else panic("it's small")
+  earnings(rows, units, 52 * parts, world.centavos[item.product])
 }
 
 // Spreads each week's sales over its days, and takes the variation of the days.
@@ -306,14 +321,16 @@ fn compare_with_model(world: World, report: List<EarlierClass>, policy: Policy) 
   var contenders = Map<Item, Contender>()
   for item, assessment in found {
     weeks = shelf_weeks(world, item)
-    by_season = season_centavos(world, item, weeks)
-    centavos = if is_delisted(world, item) {
-      0
+    by_season = season_earnings(world, item, weeks)
+    Earnings { centavos, returned } = if is_delisted(world, item) {
+      Earnings {}
     } else {
-      by_season else weekly_centavos(world, item, weeks)
+      by_season else weekly_earnings(world, item, weeks)
     }
 
     expect assessment.evidence.contribution.units == centavos
+    expect assessment.reasons.filter(reason => reason is :returned(_))
+      == if returned > 0 { [:returned(returned)] } else { [] }
     expect assessment.evidence.previous == model_previous(report, item)
 
     supplied = model_previous(report, item) else :unrated
@@ -584,5 +601,83 @@ test "a product with no calendar rows is measured as it is with no calendar" (se
         and (row.warehouse else item.warehouse) == item.warehouse
     )
     if not has_rows { expect found.evidence == plain[item].evidence }
+  }
+}
+
+// Each code has its own number and size of returns, which fall in empty weeks too. Some just cancel
+// what another code sold that week.
+fn with_returns(world: World, edit rng: random.Rng) -> World {
+  habits = Map.of(codes, code => (code, (2 + rng.below(40), 1 << rng.below(10))))
+  var rows = List<Row>(), sold = Map<(Item, Int), Int>()
+  for row in world.rows {
+    (one_in, most) = habits[row.code]
+    item = Item { warehouse: row.warehouse, product: successor_of(row.code) }
+    edit so_far = sold.get_or_insert((item, row.week), 0)
+    units = if rng.below(one_in) > 0 {
+      row.units
+    } else if so_far > 0 and rng.below(2) == 0 {
+      -so_far
+    } else {
+      -1 - rng.below(most)
+    }
+
+    so_far += units
+    rows.push(Row { ..row, units })
+  }
+
+  World { ..world, rows }
+}
+
+test "a run with returns matches the model, and a second run changes no class" (seed: u32) {
+  set_time_limit(120s)
+  var rng = random.new(seed)
+  policy = if rng.below(2) == 0 { Policy {} } else { make_policy(edit rng) }
+  world = with_returns(make_calendar_world(edit rng), edit rng)
+  report = make_report(edit rng)
+  compare_with_model(world, report, policy)
+  first = classes_of(classified(world, report, policy))
+  expect classes_of(classified(world, first, policy)) == first
+}
+
+test "the made-up returns reach every kind of year" {
+  var seen = Set<Text>(), rng = random.new(1)
+  for _ in 0..40 {
+    for _, found in classified(with_returns(make_calendar_world(edit rng), edit rng)) {
+      demand = found.evidence.demand
+      if demand.returned > 0 and demand.year.units > 0 { seen.add("some left") }
+      if demand.has_sold and demand.year.units < 0 { seen.add("none left") }
+      if demand.returned > 0 and demand.year.days == 0 { seen.add("off the shelf") }
+      year = demand.selling_year() else continue
+      if year.in_season.units < 0 < year.other_units { seen.add("season below zero") }
+      if year.other_units < 0 < year.in_season.units { seen.add("others below zero") }
+    }
+  }
+
+  expect seen.keys().sorted().join(", ")
+    == "none left, off the shelf, others below zero, season below zero, some left"
+}
+
+test "the order of the rows makes no difference to returns" (seed: u32) {
+  var rng = random.new(seed)
+  world = with_returns(make_calendar_world(edit rng), edit rng)
+  var rows = copy world.rows
+  rng.shuffle(edit rows)
+  expect classified(World { ..world, rows }) == classified(world)
+}
+
+test "a return never makes a product look more alive, or earn or lose more" (seed: u32) {
+  var rng = random.new(seed)
+  world = with_returns(make_calendar_world(edit rng), edit rng)
+  rows = world.rows.map(row => Row { ..row, units: max(row.units, 0) })
+  zeroed = classified(World { ..world, rows })
+  for item, found in classified(world) {
+    (demand, before) = (found.evidence.demand, zeroed[item].evidence.demand)
+    expect demand.shelf_days <= before.shelf_days and (before.has_sold or not demand.has_sold)
+
+    // A cancelled sale may have been all that put a week on the shelf.
+    if demand.shelf_days < before.shelf_days { continue }
+    expect demand.quiet_days >= before.quiet_days
+    (now, was) = (found.evidence.contribution, zeroed[item].evidence.contribution)
+    expect 0 <= now <= was or was <= now <= 0
   }
 }
