@@ -1,6 +1,8 @@
 // Measures one product's demand in one warehouse, from the weeks when it was on the shelf.
 import ./classes { Percent }
-import ./history { Record, Shelf, Week, days_between, days_in, units_between, units_in }
+import ./history {
+  Record, Shelf, Week, days_between, days_in, returned_between, units_between, units_in,
+}
 import ./peaks { Waits, waits_for_peaks }
 import ./selling_year { Seasons, SellingYear }
 
@@ -67,7 +69,7 @@ pub fn Demand.is_absent(self) -> Bool {
 // `record` has no week after `last_week`.
 pub fn measure(record: Record, promoted: Set<Week>, last_week: Week) -> Demand {
   claim shows_sales(result, record.shelves, last_week)
-  claim counts_only_the_shelf(result, record.shelves, promoted, last_week)
+  claim counts_only_the_shelf(result, record, promoted, last_week)
 
   shelves = record.shelves
   weeks = shelves.keys()
@@ -107,12 +109,15 @@ pub spec fn shows_sales(demand: Demand, shelves: Map<Week, Shelf>, last_week: We
 // An empty week adds to none of the counts of days on the shelf, and variation never sees it.
 pub spec fn counts_only_the_shelf(
   demand: Demand,
-  shelves: Map<Week, Shelf>,
+  record: Record,
   promoted: Set<Week>,
   last_week: Week,
 ) -> Bool {
   opaque
-  demand.year.units == units_between(shelves, last_week - 51, last_week)
+  shelves = record.shelves
+  demand.year.units == units_between(record, last_week - 51, last_week)
+    and demand.returned == returned_between(record, last_week - 51, last_week)
+    and demand.has_sold == (any _, shelf in shelves { shelf.units > 0 })
     and demand.year.days == days_between(shelves, last_week - 51, last_week)
     and demand.shelf_days == shelves.values().sum(shelf => shelf.days)
     and is_quiet_time(demand.quiet_days, shelves, last_week)
@@ -167,16 +172,14 @@ fn shelves_between(
     == every week, _ in shelves { week < first or week > last or left_out.has(week) }
   claim result == stocked_weeks(shelves, first, last, left_out)
   claim if left_out.is_empty() {
-    result.sum(shelf => shelf.units) == units_between(shelves, first, last)
-      and result.sum(shelf => shelf.days) == days_between(shelves, first, last)
+    result.sum(shelf => shelf.days) == days_between(shelves, first, last)
   }
 
   var found = List<Shelf>()
   for week in first..last + 1 {
     invariant found == stocked_weeks(shelves, first, week - 1, left_out)
     invariant if left_out.is_empty() {
-      found.sum(shelf => shelf.units) == units_between(shelves, first, week - 1)
-        and found.sum(shelf => shelf.days) == days_between(shelves, first, week - 1)
+      found.sum(shelf => shelf.days) == days_between(shelves, first, week - 1)
     }
 
     if shelves.get(week) is some(shelf) and not left_out.has(week) { found.push(shelf) }
@@ -188,8 +191,14 @@ fn shelves_between(
 // The units from `first` to `last`, and the returns that came off them. Those come off in full,
 // even if their week sold less than that, or was empty.
 fn net_sales(record: Record, first: Week, last: Week) -> (Int, Size) {
+  claim result.0 == units_between(record, first, last)
+  claim result.1 == returned_between(record, first, last)
+
   var units = 0, returned = 0
   for week in first..last + 1 {
+    invariant units == units_between(record, first, week - 1)
+    invariant returned == returned_between(record, first, week - 1)
+
     tally = record.tally(week)
     units += tally.units
     returned += tally.returned

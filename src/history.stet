@@ -62,10 +62,6 @@ fn Tally.shelf(self) -> Shelf? {
   Shelf { units: max(@units, 0), days: max(@days, 1) }
 }
 
-pub spec fn units_between(shelves: Map<Week, Shelf>, first: Int, last: Int) -> Int {
-  range_list(first, last + 1).sum(week => units_in(shelves, week))
-}
-
 pub spec fn days_between(shelves: Map<Week, Shelf>, first: Int, last: Int) -> Int {
   range_list(first, last + 1).sum(week => days_in(shelves, week))
 }
@@ -89,11 +85,24 @@ pub type Record {
   // To save memory, a week's tally is only kept if it can't be read from its shelf.
   tallies: Map<Week, Tally> = Map(),
 }
+  claim every week, tally in @tallies { @shelves.get(week) == tally.shelf() }
 
 pub fn Record.tally(self, week: Week) -> Tally {
   if @tallies.get(week) is some(kept) { return kept }
   shelf = @shelves.get(week) else return Tally {}
   Tally { units: shelf.units, days: shelf.days }
+}
+
+pub spec fn tally_in(record: Record, week: Int) -> Tally {
+  if -(1 << 31) <= week < 1 << 31 { record.tally(Week(week)) } else { Tally {} }
+}
+
+pub spec fn units_between(record: Record, first: Int, last: Int) -> Int {
+  range_list(first, last + 1).sum(week => tally_in(record, week).units)
+}
+
+pub spec fn returned_between(record: Record, first: Int, last: Int) -> Int {
+  range_list(first, last + 1).sum(week => tally_in(record, week).returned)
 }
 
 pub data RepeatedWeek { sales: Sales }
@@ -116,19 +125,33 @@ pub type History {
     year_units(@records, item, @last_week) == units_sold(@rows, @successors, item, @last_week)
   }
 
-  // A product is on the shelf for as many days as the best stocked of its rows for that week shows.
+  // So are its units for each week, and its returns are those of the negative rows.
+  claim every item: Item, week: Week {
+    tally_at(@records, item, week).units == units_in_rows(@rows, @successors, item, week)
+      and tally_at(@records, item, week).returned
+        == returned_in_rows(@rows, @successors, item, week)
+  }
+
+  // A week has as many days in stock as the best stocked of its rows shows.
   claim every row in @rows {
-    row.shelf_days() <= days_at(@records, row.item(@successors), week_of(row.week))
+    row.days_in_stock <= tally_at(@records, row.item(@successors), week_of(row.week)).days
   }
   claim every item: Item, week: Week {
-    days_at(@records, item, week) == 0 or any row in @rows {
-      row.item(@successors) == item
-        and week_of(row.week) == week
-        and row.shelf_days() == days_at(@records, item, week)
+    tally_at(@records, item, week).days == 0 or any row in @rows {
+      row.is_of(item, week, @successors)
+        and row.days_in_stock == tally_at(@records, item, week).days
     }
   }
 
-// What a product's rows sold in the 52 weeks that end with `last_week`.
+pub spec fn units_in_rows(rows: [Sales], successors: Successors, item: Item, week: Week) -> Int {
+  rows.sum(row => if row.is_of(item, week, successors) { row.units } else { 0 })
+}
+
+spec fn returned_in_rows(rows: [Sales], successors: Successors, item: Item, week: Week) -> Int {
+  rows.sum(row => if row.is_of(item, week, successors) and row.units < 0 { -row.units } else { 0 })
+}
+
+// What a product's rows sold in the 52 weeks that end with `last_week`, net of returns.
 pub spec fn units_sold(rows: [Sales], successors: Successors, item: Item, last_week: Week) -> Int {
   rows.sum(row => if row.item(successors) == item and 0 <= last_week - week_of(row.week) < 52 {
     Int(row.units)
@@ -141,36 +164,40 @@ spec fn Sales.item(self, successors: Successors) -> Item {
   Item { warehouse: @warehouse, product: successors.current(@product) }
 }
 
-spec fn Sales.shelf_days(self) -> Int {
-  if @units > 0 { max(@days_in_stock, 1) } else { @days_in_stock }
+pub spec fn Sales.is_of(self, item: Item, week: Week, successors: Successors) -> Bool {
+  @item(successors) == item and week_of(@week) == week
 }
 
 spec fn year_units(records: Map<Item, Record>, item: Item, last_week: Week) -> Int {
   if records.get(item) is some(record) {
-    units_between(record.shelves, last_week - 51, last_week)
+    units_between(record, last_week - 51, last_week)
   } else {
     0
   }
 }
 
-spec fn days_at(records: Map<Item, Record>, item: Item, week: Week) -> Int {
-  if records.get(item) is some(record) { days_in(record.shelves, week) } else { 0 }
+spec fn tally_at(records: Map<Item, Record>, item: Item, week: Week) -> Tally {
+  if records.get(item) is some(record) { record.tally(week) } else { Tally {} }
+}
+
+// A week sold what its rows come to, or nothing if that's zero or less. It has their days on the
+// shelf, or one if it has only a sale.
+pub proof fn a_shelf_shows_its_tally(record: Record, week: Week) {
+  spec tally = record.tally(week)
+
+  claim units_in(record.shelves, week) == max(tally.units, 0)
+  claim days_in(record.shelves, week)
+    == if tally.units > 0 { max(tally.days, 1) } else { tally.days }
 }
 
 // A change to one week's units changes a total by just as much, if that week is in it.
-proof fn one_week_changes(
-  before: Map<Week, Shelf>,
-  after: Map<Week, Shelf>,
-  week: Week,
-  first: Int,
-  last: Int,
-) {
-  require every other: Week { other == week or after.get(other) == before.get(other) }
+proof fn one_week_changes(before: Record, after: Record, week: Week, first: Int, last: Int) {
+  require every other: Week { other == week or after.tally(other) == before.tally(other) }
   decreases last + 1 - first
 
   claim units_between(after, first, last)
     == units_between(before, first, last)
-      + if first <= week <= last { units_in(after, week) - units_in(before, week) } else { 0 }
+      + if first <= week <= last { after.tally(week).units - before.tally(week).units } else { 0 }
 
   if first <= last { one_week_changes(before, after, week, first, last - 1) }
 }
@@ -231,10 +258,19 @@ pub fn History.add(edit self, sales: Sales) fails RepeatedWeek {
 }
 
 fn Record.add(edit self, sales: Sales, week: Week, last_week: ProofOnly<Week>) fails RepeatedWeek {
-  claim units_between(@shelves, last_week - 51, last_week)
-      == units_between(old @shelves, last_week - 51, last_week)
+  claim every other: Week {
+    @tally(other)
+      == if succeeds and other == week {
+        (old self).tally(week).plus(sales)
+      } else {
+        (old self).tally(other)
+      }
+  }
+
+  claim units_between(self, last_week - 51, last_week)
+      == units_between(old self, last_week - 51, last_week)
         + if succeeds and 0 <= last_week - week < 52 { Int(sales.units) } else { 0 } by {
-    one_week_changes(old @shelves, @shelves, week, last_week - 51, last_week)
+    one_week_changes(old self, self, week, last_week - 51, last_week)
   }
 
   edit weeks = @reported.get_or_insert(sales.product, Set())
@@ -258,4 +294,4 @@ spec fn History.shelf(self, item: Item, week: Week) -> Shelf? {
   if @records.get(item) is some(record) { record.shelves.get(week) } else { none }
 }
 
-spec fn History.units(self, item: Item, week: Week) -> Int { @shelf(item, week)?.units else 0 }
+spec fn History.units(self, item: Item, week: Week) -> Int { tally_at(@records, item, week).units }

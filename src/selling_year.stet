@@ -2,7 +2,7 @@
 // not with the run, so it holds each season just once, wherever Easter falls.
 import ./calendar { Span, are_joined, covers }
 import ./demand { Total, longest_year, shortest_year, weeks_in_year }
-import ./history { Record, Shelf, Week, days_in, units_in }
+import ./history { Record, Shelf, Week, days_in, tally_in }
 
 // The seasons of a product, while they apply.
 pub data Seasons {
@@ -29,7 +29,7 @@ pub fn SellingYear.units_by_days(self) -> i128 {
 pub fn applying_seasons(seasons: [Span], record: Record, last_week: Week) -> Seasons? {
   proved require are_joined(seasons)
 
-  claim are_applying(result, seasons, record.shelves, last_week)
+  claim are_applying(result, seasons, record, last_week)
 
   latest = try seasons.last()
   if last_week - latest.last > longest_year { return none }
@@ -45,7 +45,7 @@ pub fn applying_seasons(seasons: [Span], record: Record, last_week: Week) -> Sea
 pub spec fn are_applying(
   found: Seasons?,
   seasons: [Span],
-  shelves: Map<Week, Shelf>,
+  record: Record,
   last_week: Week,
 ) -> Bool {
   opaque
@@ -54,8 +54,8 @@ pub spec fn are_applying(
   applying = found else return every season in seasons { last_week - season.last > 55 }
   (any season in seasons { last_week - season.last <= 55 })
     and applying.have_run_out == (every season in seasons { season.last <= last_week })
-    and is_counted(applying.counted?.season, seasons, shelves, last_week)
-    and if applying.counted is some(year) { has_its_totals(year, seasons, shelves) } else { true }
+    and is_counted(applying.counted?.season, seasons, record.shelves, last_week)
+    and if applying.counted is some(year) { has_its_totals(year, seasons, record) } else { true }
 }
 
 // The counted season is the latest finished one that was stocked, or else a running one that is.
@@ -83,32 +83,33 @@ spec fn is_stocked(season: Span, shelves: Map<Week, Shelf>) -> Bool {
   any week, _ in shelves { season.first <= week <= season.last }
 }
 
-spec fn has_its_totals(year: SellingYear, seasons: [Span], shelves: Map<Week, Shelf>) -> Bool {
-  has_totals_before(year.season.last + 1, year, seasons, shelves)
+spec fn has_its_totals(year: SellingYear, seasons: [Span], record: Record) -> Bool {
+  has_totals_before(year.season.last + 1, year, seasons, record)
 }
 
 // Every season week counts, but only its days on the shelf go into the rate.
-spec fn has_totals_before(
-  stop: Int,
-  year: SellingYear,
-  seasons: [Span],
-  shelves: Map<Week, Shelf>,
-) -> Bool {
+spec fn has_totals_before(stop: Int, year: SellingYear, seasons: [Span], record: Record) -> Bool {
   end = year.season.last
   weeks = range_list(end - 51, stop)
   year.season_weeks == weeks.sum(week => if is_season_week(week, end, seasons) { 1 } else { 0 })
     and year.in_season.units == weeks.sum(week => if is_season_week(week, end, seasons) {
-      units_in(shelves, week)
+      tally_in(record, week).units
     } else {
       0
     })
     and year.in_season.days == weeks.sum(week => if is_season_week(week, end, seasons) {
-      days_in(shelves, week)
+      days_in(record.shelves, week)
     } else {
       0
     })
     and year.other_units
-      == weeks.sum(week => if covers(seasons, week) { 0 } else { units_in(shelves, week) })
+      == weeks.sum(week => if covers(seasons, week) { 0 } else { tally_in(record, week).units })
+    and year.returned == weeks.sum(week => returns_that_count(week, end, seasons, record))
+}
+
+spec fn returns_that_count(week: Int, end: Int, seasons: [Span], record: Record) -> Int {
+  is_left_out = covers(seasons, week) and not is_season_week(week, end, seasons)
+  if is_left_out { 0 } else { tally_in(record, week).returned }
 }
 
 spec fn is_season_week(week: Int, end: Int, seasons: [Span]) -> Bool {
@@ -142,11 +143,11 @@ fn was_stocked(season: Span, shelves: Map<Week, Shelf>) -> Bool {
 }
 
 fn year_ending(counted: Span, seasons: [Span], record: Record) -> SellingYear {
-  claim result.season == counted and has_its_totals(result, seasons, record.shelves)
+  claim result.season == counted and has_its_totals(result, seasons, record)
 
   var year = SellingYear { season: counted }
   for week in counted.last + 1 - weeks_in_year..counted.last + 1 {
-    invariant year.season == counted and has_totals_before(week, year, seasons, record.shelves)
+    invariant year.season == counted and has_totals_before(week, year, seasons, record)
 
     tally = record.tally(week)
 
@@ -178,7 +179,7 @@ pub proof fn the_year_stands_still(
 
   require are_joined(seasons), last_week <= later_week
   require every week: Week {
-    week > last_week or later_shelves.get(week) == shelves.get(week)
+    week > last_week or later_record.tally(week) == record.tally(week)
   }
 
   require every season in seasons {
@@ -192,6 +193,10 @@ pub proof fn the_year_stands_still(
     after.counted == year
   }
 
+  prove every week: Week {
+    week > last_week or later_shelves.get(week) == shelves.get(week)
+  }
+
   prove every counted: Span, later: Span? {
     if is_counted(counted, seasons, shelves, last_week)
         and counted.last <= last_week
@@ -203,8 +208,8 @@ pub proof fn the_year_stands_still(
   prove every one: SellingYear, other: SellingYear {
     if one.season == other.season
         and one.season.last <= last_week
-        and has_its_totals(one, seasons, shelves)
-        and has_its_totals(other, seasons, later_shelves) {
+        and has_its_totals(one, seasons, record)
+        and has_its_totals(other, seasons, later_record) {
       one == other
     }
   } by {
@@ -212,8 +217,12 @@ pub proof fn the_year_stands_still(
     spec weeks = range_list(end - 51, end + 1)
     sum_same(
       weeks,
-      week => if is_season_week(week, end, seasons) { units_in(shelves, week) } else { 0 },
-      week => if is_season_week(week, end, seasons) { units_in(later_shelves, week) } else { 0 },
+      week => if is_season_week(week, end, seasons) { tally_in(record, week).units } else { 0 },
+      week => if is_season_week(week, end, seasons) {
+        tally_in(later_record, week).units
+      } else {
+        0
+      },
     )
     sum_same(
       weeks,
@@ -222,8 +231,13 @@ pub proof fn the_year_stands_still(
     )
     sum_same(
       weeks,
-      week => if covers(seasons, week) { 0 } else { units_in(shelves, week) },
-      week => if covers(seasons, week) { 0 } else { units_in(later_shelves, week) },
+      week => if covers(seasons, week) { 0 } else { tally_in(record, week).units },
+      week => if covers(seasons, week) { 0 } else { tally_in(later_record, week).units },
+    )
+    sum_same(
+      weeks,
+      week => returns_that_count(week, end, seasons, record),
+      week => returns_that_count(week, end, seasons, later_record),
     )
   }
 }

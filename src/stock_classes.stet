@@ -10,7 +10,7 @@ import ./facts { Conflict, FactIndex, Facts, has_conflict, is_margin, is_previou
 import ./history { History, Item, Record, Week, units_sold }
 import ./ranking { Pesos, Place, Ranking, is_place_among, order_is_ignored }
 import ./reasons { Reason, reasons_for }
-import ./selling_year { applying_seasons, are_applying }
+import ./selling_year { SellingYear, applying_seasons, are_applying }
 import ./successors { Code }
 
 // What's known of a product before it's compared with the others.
@@ -144,13 +144,13 @@ spec fn is_demand_for(demand: Demand, item: Item, history: History, facts: Facts
   has_its_weeks = any promoted: Set<Week> {
     (every week: Week {
       promoted.has(week) == is_promoted(week, item, facts.promotions, history.successors)
-    }) and counts_only_the_shelf(demand, record.shelves, promoted, history.last_week)
+    }) and counts_only_the_shelf(demand, record, promoted, history.last_week)
   }
 
   has_its_seasons = any seasons: List<Span> {
     are_seasons_of(seasons, item, facts.seasons, history.successors)
       and (every season in seasons { season.last - season.first < 52 })
-      and are_applying(demand.seasons, seasons, record.shelves, history.last_week)
+      and are_applying(demand.seasons, seasons, record, history.last_week)
   }
 
   has_its_units
@@ -160,7 +160,7 @@ spec fn is_demand_for(demand: Demand, item: Item, history: History, facts: Facts
 }
 
 // The contribution is seven days' sales at this margin, or a 52nd of a selling year's, with its
-// season weeks filled in. It's to the nearest centavo.
+// season weeks filled in. It's to the nearest centavo, and 0 if returns have left no units.
 spec fn is_contribution(contribution: Pesos, demand: Demand, margin: Pesos?) -> Bool {
   opaque
   if not has_sales_that_count(demand) { return contribution == 0 }
@@ -171,9 +171,12 @@ spec fn is_contribution(contribution: Pesos, demand: Demand, margin: Pesos?) -> 
     demand.year.days,
   )
 
-  days = year.in_season.days
-  units_by_days = year.in_season.units * 7 * year.season_weeks + year.other_units * days
-  is_nearest(contribution.units, units_by_days * per_unit.units, 52 * days)
+  is_nearest(contribution.units, filled_in_units(year) * per_unit.units, 52 * year.in_season.days)
+}
+
+// The year's units, times its days in season.
+spec fn filled_in_units(year: SellingYear) -> Int {
+  year.in_season.units * 7 * year.season_weeks + year.other_units * year.in_season.days
 }
 
 spec fn is_nearest(found: Int, numerator: Int, denominator: Int) -> Bool {
@@ -182,7 +185,7 @@ spec fn is_nearest(found: Int, numerator: Int, denominator: Int) -> Bool {
 
 spec fn has_sales_that_count(demand: Demand) -> Bool {
   demand.delisted_from is none and match demand.selling_year() {
-    some(year) => year.in_season.units + year.other_units > 0
+    some(year) => filled_in_units(year) > 0
     none => demand.year.units > 0
   }
 }
