@@ -1,7 +1,8 @@
 // Measures one product's demand in one warehouse, from the weeks when it was on the shelf.
 import ./classes { Percent }
 import ./history {
-  Record, Shelf, Week, days_between, days_in, returned_between, units_between, units_in,
+  Record, Shelf, Week, days_between, days_in, has_no_sale, returned_between, units_between,
+  units_in,
 }
 import ./peaks { Waits, waits_for_peaks }
 import ./selling_year { Seasons, SellingYear }
@@ -122,6 +123,20 @@ pub spec fn counts_only_the_shelf(
     and demand.shelf_days == shelves.values().sum(shelf => shelf.days)
     and is_quiet_time(demand.quiet_days, shelves, last_week)
     and demand.variation == variation(stocked_weeks(shelves, last_week - 51, last_week, promoted))
+}
+
+// Returns alone never show as a sale in the measures.
+pub proof fn no_sale_is_measured(
+  demand: Demand,
+  record: Record,
+  promoted: Set<Week>,
+  last_week: Week,
+) {
+  require has_no_sale(record), counts_only_the_shelf(demand, record, promoted, last_week)
+
+  claim demand.year.units <= 0 and not demand.has_sold
+
+  prove every week, shelf in record.shelves { shelf.units == max(record.tally(week).units, 0) }
 }
 
 // The quiet time is the days on the shelf since the last sale, or all of them if there was none.

@@ -160,7 +160,7 @@ pub spec fn units_sold(rows: [Sales], successors: Successors, item: Item, last_w
   })
 }
 
-spec fn Sales.item(self, successors: Successors) -> Item {
+pub spec fn Sales.item(self, successors: Successors) -> Item {
   Item { warehouse: @warehouse, product: successors.current(@product) }
 }
 
@@ -188,6 +188,17 @@ pub proof fn a_shelf_shows_its_tally(record: Record, week: Week) {
   claim units_in(record.shelves, week) == max(tally.units, 0)
   claim days_in(record.shelves, week)
     == if tally.units > 0 { max(tally.days, 1) } else { tally.days }
+}
+
+// Without a positive row, none of a product's weeks comes to more than zero.
+pub proof fn only_a_positive_row_sells(history: History, item: Item) {
+  require every row in history.rows { row.item(history.successors) != item or row.units <= 0 }
+
+  claim if history.records.get(item) is some(record) { has_no_sale(record) }
+}
+
+pub spec fn has_no_sale(record: Record) -> Bool {
+  every week: Week { record.tally(week).units <= 0 }
 }
 
 // A change to one week's units changes a total by just as much, if that week is in it.
@@ -247,6 +258,13 @@ pub fn History.add(edit self, sales: Sales) fails RepeatedWeek {
   // An empty week leaves no trace on any shelf.
   claim if sales.units == 0 and sales.days_in_stock == 0 {
     every item: Item, week: Week { @shelf(item, week) == (old self).shelf(item, week) }
+  }
+
+  // A return never adds to what a week sold.
+  claim if sales.units < 0 {
+    every item: Item, week: Week {
+      (@shelf(item, week)?.units else 0) <= ((old self).shelf(item, week)?.units else 0)
+    }
   }
 
   week = week_of(sales.week)

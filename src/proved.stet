@@ -5,8 +5,10 @@ import ./demand { Demand, is_unsold_since }
 import ./distances { Distances, Gap, distances_of }
 import ./decision { decide, status }
 import ./facts { EarlierClass, Facts, is_previous }
-import ./history { History, Item, days_between, week_of }
-import ./stock_classes { classify }
+import ./history {
+  History, Item, Week, days_between, only_a_positive_row_sells, units_in, units_in_rows, week_of,
+}
+import ./stock_classes { Evidence, classify, is_evidence_for, no_sale_earns_nothing }
 
 // A product that the report gives a class keeps that class until a measure has cleared the margin.
 // The next claim covers a NEW or DEAD one whose old code was rated.
@@ -228,6 +230,39 @@ pub proof fn a_first_rating_takes_a_week_on_the_shelf(
       and history.records.get(item) is some(record)
       and record.shelves.values().sum(shelf => shelf.days) < 7 {
     now.class is :new | :unrated | :delisted and now.place is none
+  }
+}
+
+// Variation, the season score, peaks and the quiet time only see what returns have left of a week.
+pub proof fn a_week_sells_what_returns_leave(history: History, item: Item, week: Week) {
+  claim if history.records.get(item) is some(record) {
+    units_in(record.shelves, week)
+      == max(0, units_in_rows(history.rows, history.successors, item, week))
+  }
+}
+
+// Whatever its margin and its calendar, returns alone never earn a product anything, or revive it.
+pub proof fn a_return_never_counts_as_a_sale(
+  history: History,
+  facts: Facts,
+  policy: Policy,
+  item: Item,
+) {
+  require every row in history.rows { row.item(history.successors) != item or row.units <= 0 }
+
+  claim if classify(history, facts, policy) returns found and found.get(item) is some(now) {
+    now.evidence.contribution == 0
+      and not now.evidence.demand.has_sold
+      and (now.evidence.previous != :dead or now.class is :dead | :delisted)
+  }
+
+  only_a_positive_row_sells(history, item)
+  prove every evidence: Evidence {
+    if history.records.has(item) and is_evidence_for(evidence, item, history, facts) {
+      evidence.contribution == 0 and not evidence.demand.has_sold
+    }
+  } by {
+    no_sale_earns_nothing(evidence, item, history, facts)
   }
 }
 

@@ -2,7 +2,7 @@
 // not with the run, so it holds each season just once, wherever Easter falls.
 import ./calendar { Span, are_joined, covers }
 import ./demand { Total, longest_year, shortest_year, weeks_in_year }
-import ./history { Record, Shelf, Week, days_in, tally_in }
+import ./history { Record, Shelf, Week, days_in, has_no_sale, tally_in }
 
 // The seasons of a product, while they apply.
 pub data Seasons {
@@ -163,6 +163,15 @@ fn year_ending(counted: Span, seasons: [Span], record: Record) -> SellingYear {
   }
 
   year
+}
+
+// Returns alone never give a selling year any units.
+pub proof fn no_sale_is_counted(found: Seasons?, seasons: [Span], record: Record, last_week: Week) {
+  require has_no_sale(record), are_applying(found, seasons, record, last_week)
+
+  claim if found is some(applying) and applying.counted is some(year) {
+    year.in_season.units <= 0 and year.other_units <= 0
+  }
 }
 
 // Once a stocked season has ended, later runs find the same year until another stocked one ends,

@@ -4,13 +4,15 @@ import ./calendar {
 }
 import ./classes { Class, Policy, Share }
 import ./decision { decide, status }
-import ./demand { Demand, Total, counts_only_the_shelf, measure, shows_sales, weeks_in_year }
+import ./demand {
+  Demand, Total, counts_only_the_shelf, measure, no_sale_is_measured, shows_sales, weeks_in_year,
+}
 import ./distances { Distances, distances_of }
 import ./facts { Conflict, FactIndex, Facts, has_conflict, is_margin, is_previous, is_promoted }
-import ./history { History, Item, Record, Week, units_sold }
+import ./history { History, Item, Record, Week, has_no_sale, units_sold }
 import ./ranking { Pesos, Place, Ranking, is_place_among, order_is_ignored }
 import ./reasons { Reason, reasons_for }
-import ./selling_year { SellingYear, applying_seasons, are_applying }
+import ./selling_year { SellingYear, applying_seasons, are_applying, no_sale_is_counted }
 import ./successors { Code }
 
 // What's known of a product before it's compared with the others.
@@ -313,6 +315,32 @@ pub proof fn the_same_year_earns_the_same(one: Demand, other: Demand, margin: Pe
   require one.selling_year() is not none, one.selling_year() == other.selling_year()
 
   claim contribution_of(one, margin) == contribution_of(other, margin)
+}
+
+// Returns alone never give a contribution, even at a negative margin.
+pub proof fn no_sale_earns_nothing(evidence: Evidence, item: Item, history: History, facts: Facts) {
+  require history.records.has(item), has_no_sale(history.records[item])
+  require is_evidence_for(evidence, item, history, facts)
+
+  claim evidence.contribution == 0 and not evidence.demand.has_sold
+
+  spec demand = evidence.demand
+  spec record = history.records[item]
+  prove every promoted: Set<Week> {
+    if counts_only_the_shelf(demand, record, promoted, history.last_week) {
+      demand.year.units <= 0 and not demand.has_sold
+    }
+  } by {
+    no_sale_is_measured(demand, record, promoted, history.last_week)
+  }
+
+  prove every seasons: List<Span> {
+    if are_applying(demand.seasons, seasons, record, history.last_week) {
+      not has_sales_that_count(demand)
+    }
+  } by {
+    no_sale_is_counted(demand.seasons, seasons, record, history.last_week)
+  }
 }
 
 fn assess_all(
