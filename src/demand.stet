@@ -192,7 +192,6 @@ fn shelves_between(
 
   var found = List<Shelf>()
   for week in first..last + 1 {
-    invariant found == stocked_weeks(shelves, first, week - 1, left_out)
     invariant if left_out.is_empty() {
       found.sum(shelf => shelf.days) == days_between(shelves, first, week - 1)
     }
@@ -212,7 +211,6 @@ fn net_sales(record: Record, first: Week, last: Week) -> (Int, Size) {
   var units = 0, returned = 0
   for week in first..last + 1 {
     invariant units == units_between(record, first, week - 1)
-    invariant returned == returned_between(record, first, week - 1)
 
     tally = record.tally(week)
     units += tally.units

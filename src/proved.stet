@@ -35,6 +35,7 @@ pub proof fn a_supplied_class_changes_only_past_the_margin(
   prove every demand: Demand, share: Share {
     clears_the_margin(row.class, decide(demand, share, row.class, policy), demand, share, policy)
   } by {
+    // The row is the previous class that the decision is given.
     a_class_changes_only_past_the_margin(demand, share, row.class, policy)
   }
 }
@@ -256,6 +257,7 @@ pub proof fn a_return_never_counts_as_a_sale(
       and (now.evidence.previous != :dead or now.class is :dead | :delisted)
   }
 
+  // None of its weeks comes to more than zero, and so neither does any year.
   only_a_positive_row_sells(history, item)
   prove every evidence: Evidence {
     if history.records.has(item) and is_evidence_for(evidence, item, history, facts) {
