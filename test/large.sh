@@ -63,3 +63,28 @@ awk 'BEGIN {
   }
 }' > expected
 tail -n +2 report.csv | cut -d, -f1-6 | cmp expected -
+
+# Every old code has the largest return there can be in the last week. That leaves its successor
+# with nothing earned, but one unsold week doesn't make it any less than steady.
+awk 'BEGIN {
+  for (warehouse = 1; warehouse <= 8; warehouse++) {
+    for (p = 2; p <= 2000; p += 2) printf "W%d,old%d,2026-12-28,-4294967295,0\n", warehouse, p
+  }
+}' >> sales.csv
+
+"$PROGRAM" sales.csv margins.csv --through 2027-01-03 --replacements links.csv > report.csv
+
+awk 'BEGIN {
+  total = 1000 * 1000
+  for (warehouse = 1; warehouse <= 8; warehouse++) {
+    ahead = 0
+    for (p = 1999; p >= 1; p -= 2) {
+      class = 100 * ahead < 80 * total ? "AX" : 100 * ahead < 95 * total ? "BX" : "CX"
+      printf "W%d,%d,%s,,%d,%d.00\n", warehouse, p, class, (2001 - p) / 2, 70 * p
+      printf "W%d,%d,CX,,1001,0.00\n", warehouse, p + 1
+      ahead += p
+    }
+  }
+}' | sort > expected
+tail -n +2 report.csv | cut -d, -f1-6 | sort | cmp expected -
+test "$(grep -c '| 4294967295 units were returned |' report.csv)" -eq 8000
