@@ -10,7 +10,7 @@ Pass that report to the next run as `--previous classes.csv`, and send the new o
 
 | CSV file, in UTF-8 | Columns |
 |-|-|
-| sales | `warehouse`, `product`, `week` (a date in it, as 2026-12-28), `units`, `days_in_stock` (0 to 7) |
+| sales | `warehouse`, `product`, `week` (a date in it, as 2026-12-28), `units` (net of [returns](#returns)), `days_in_stock` (0 to 7) |
 | margins | `product`, `margin` (pesos per unit), and optionally `warehouse` |
 | promotions | `product`, `week`, and optionally `warehouse` |
 | replacements | `old_code`, `new_code` |
@@ -33,6 +33,13 @@ Measures cover the 52 weeks that end with `--through`, and only the days with st
 | DELISTED | The calendar says so, whatever it was and even if it still sells. |
 
 In the report, `share_next` is the class beyond the nearest boundary of `share_ahead`, and `share_distance` is how many points away that is, margin included. `variation` and `season_score` have the same pair. `days_until_rated` is the larger of the days of age and the days on the shelf that a NEW product still needs. `days_until_dead` counts days on the shelf with no sale. A blank means that a measure is unknown or doesn't apply.
+
+## Returns
+A row's `units` may be negative, down to -4,294,967,295. A code still has only one row a week.
+
+**Contribution** is worked out after returns have come off the year's units, even those of a week with an empty shelf. With a counted season, that's the product's own year, and they come off its season weeks or its other weeks, whichever they fall in. Empty season days are filled in after that. If the year then comes to zero or less, contribution is 0.00 and no margin is needed. The reasons give the total of the negative rows that count, as in "420 units were returned".
+
+**A week's units** are added over the product's codes. If that comes to zero or less, the week sold nothing. It's 0 in variation, the season score and peaks, and its days in stock are part of the quiet time before DEAD. With no days in stock, it's an empty week.
 
 ## The calendar
 `--seasons` and `--delistings` give dates that planners already know. In each file, a code's rows for a warehouse replace its general rows there. A successor takes its old codes' seasons too, but never their delistings. The calendar isn't measured, so becoming S by it, and entering or leaving DELISTED, have no margin to clear. The first letter keeps its margin.
@@ -67,19 +74,20 @@ One large order, or one poor year, can spoil a season score. So whatever its sco
 These are about the library, for calls that return.
 - **One class each.** Every product with a row up to `--through` gets exactly one class in that warehouse, under its current code, and nothing else gets one.
 - **Replaced codes.** A code's current one is at the end of its own links, so linked codes share one and unlinked codes stay apart. Every circle is refused, and so is a code with two successors. No other links are.
-- **Sales count once.** A product's units for the year are those of its rows under all of its codes, each taken once. Unless it's delisted or has a counted season, its contribution is those units per seven days on the shelf, at the margin that was supplied for it, to the nearest centavo. A second row for the same code and week is refused, up to `--through`.
-- **Empty weeks.** A week's days on the shelf are the most that any of its rows shows, or one if it has only a sale. Contribution and the quiet time count only those days, apart from the weeks outside a season for a product that has a counted one. Variation is given only the year's weeks on the shelf that weren't promoted, and the season test pairs only weeks that both had stock. No product becomes DEAD without `--dead-weeks` of days on the shelf since its last sale. The formulas for variation and the season score are only tested.
+- **Sales count once.** A product's units for the year are those of its rows under all of its codes, each taken once, with the negative ones taken off. Unless it's delisted or has a counted season, its contribution is those units per seven days on the shelf, at the margin that was supplied for it, to the nearest centavo, or 0.00 if they come to zero or less. A second row for the same code and week is refused, up to `--through`.
+- **Returns.** A week sold what its rows come to, or nothing if that's zero or less, so a negative row never adds to it. A product with no positive row earns 0.00, whatever its margin, and if it was DEAD, it stays so unless it's delisted. The returns that are found for a year, or for a counted season's year, are the total of its negative rows. That the reasons give them, and that peaks see those weeks as 0, is only tested.
+- **Empty weeks.** A week's days on the shelf are the most that any of its rows shows, or one if they show none and come to more than zero units. Contribution and the quiet time count only those days, apart from the weeks outside a season for a product that has a counted one. Variation is given only the year's weeks on the shelf that weren't promoted, and the season test pairs only weeks that both had stock. No product becomes DEAD without `--dead-weeks` of days on the shelf since its last sale. The formulas for variation and the season score are only tested.
 - **The margin.** A product's previous class is the one in the supplied report, or the best that it inherits, and it's a rating if any of its codes had one. That class changes only after a measure has cleared the margin. Revival by a yearly peak or by the calendar's wait counts as that. There are two exceptions: UNRATED has no boundaries to clear, and nor does becoming S by the calendar, or entering or leaving DELISTED.
 - **A second run.** The same measures never change a class twice, or move a product into or out of the ranking. That a second run on the same sales finds the same measures is only tested.
 - **Launches.** Unless `--new-weeks` is 0, a product that was NEW, UNRATED or DELISTED, or has no previous class, isn't rated or ranked with fewer than seven days on the shelf in its whole history. If it isn't delisted, and was on the shelf in the last year or has a counted season, it's NEW for just as long as it lacks those days or the age. Working out its age is only tested.
 - **Recent sellers.** With the default boundaries, a product that sold in the last 25 weeks isn't DEAD. The same holds for any others, with `--dead-weeks` less `--margin-weeks`, up to a year.
 - **Seasonal products.** A product that has ever sold, and was on the shelf in the last year or has a counted season, isn't DEAD in under 55 quiet weeks if its seasons apply or its season score clears the margin. For one that was already DEAD, take `--margin-weeks` off that. With a blank score, it has the 55 weeks if it was S. Either way, it also has any longer wait that was found for a missed season. Whatever the score, no product becomes DEAD before the wait that was found for its yearly peak is over, or stays DEAD with more than `--margin-weeks` of it left. Finding the score and those waits is only tested.
-- **The calendar's seasons.** A product's seasons are just the weeks of its codes' rows for that warehouse, joined, and they apply for the 55 weeks. While they do, it's S if it's ranked, and has no season distance. Its counted season, its year and its contribution are as described above, to the nearest centavo. Once a stocked season has ended, later runs find the same year, and so the same contribution, until another stocked one ends. That's while the seasons apply, the product isn't delisted, and its calendar, margin and earlier sales stay as they were.
+- **The calendar's seasons.** A product's seasons are just the weeks of its codes' rows for that warehouse, joined, and they apply for the 55 weeks. While they do, it's S if it's ranked, and has no season distance. Its counted season, its year and its contribution are as described above, to the nearest centavo. Once a stocked season has ended, later runs find the same year, and so the same contribution, until another stocked one ends. That's while the seasons apply, the product isn't delisted, and its calendar, margin and earlier sales and returns stay as they were.
 - **Delistings.** A product is DELISTED just when its current code's delisting for that warehouse has begun. It then has 0.00, no distances and no rank, so it's in no other product's rank or share.
 - **No calendar rows.** A product with none under any code has no seasons and no delisting.
 - **Ranks.** Just the products that are rated, and were on the shelf in the last year or have a counted season, are ranked. A rank is one more than the number of those in the same warehouse that earn more, and the share ahead is their part of its total, rounded down. So none ranks behind one that earns less, and ties share a place.
 - **Distances.** For a rated or new product, a move of one measure that's shorter than its distance keeps the class, and one that just crosses that boundary changes it. For a NEW product that's short of its seven days, that's so if it's on the shelf from now on. `days_until_dead` supposes that seasons which apply now still do.
-- **Refusals.** A run is refused for a missing margin on sales that count, or for two different margins or previous classes, only if that's so. The calendar's three kinds of bad data are always refused, and nothing else in it is. The refusal of a contribution that's too large is only tested.
+- **Refusals.** A run is refused for a missing margin on a year that comes to more than zero units, or for two different margins or previous classes, only if that's so. The calendar's three kinds of bad data are always refused, and nothing else in it is. The refusal of a contribution that's too large is only tested.
 
 ## What's only tested
 Variation, the season score and the classes are compared with a slow model on made-up histories, for first runs and for later ones under any policy. That's what checks a product's age, and the boundaries of a first run. The model's season score uses the same formula as the library, so it catches a slip, and not a bad rule.
@@ -88,6 +96,8 @@ Made-up seasons of any date, up to 13 weeks long, are run in every week, to see 
 
 Runs with made-up calendars are compared with the model too. They also check that changing a delisted product's sales changes nothing for the others, and that a product with no rows is measured as it is with no calendar. Seasons of up to seven weeks are run on real Easters up to 2099, with empty weeks and missed years, to see that contribution stands still between them.
 
+Runs with made-up returns are compared with the model as well, and in any order of rows. Beside the same sales with their negative rows changed to 0, they never have more days on the shelf, and with the same days, they never have less quiet time, or earn or lose more. That a report with no negative row is just what it was before returns were accepted was checked once, by hand, on 17 million made-up rows.
+
 The reasons, the CSV files and the command have example tests, and a report is read back with made-up codes. Nothing has been tried on real sales.
 
-All the data is held in memory. 20,000 products in 8 warehouses over two years (17 million rows) took 12 seconds and 2.2 GB, or 13 seconds with 300,000 seasons.
+All the data is held in memory. 20,000 products in 8 warehouses over two years (17 million rows) took 12 seconds and 2.2 GB, or 13 seconds with 300,000 seasons. Returns in one row in twenty add about a second and 0.1 GB, and in every row, about two seconds and 1.2 GB.
