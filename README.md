@@ -80,7 +80,7 @@ These are about the library, for calls that return.
 - **The margin.** A product's previous class is the one in the supplied report, or the best that it inherits, and it's a rating if any of its codes had one. That class changes only after a measure has cleared the margin. Revival by a yearly peak or by the calendar's wait counts as that. There are two exceptions: UNRATED has no boundaries to clear, and nor does becoming S by the calendar, or entering or leaving DELISTED.
 - **A second run.** The same measures never change a class twice, or move a product into or out of the ranking. That a second run on the same sales finds the same measures is only tested.
 - **Launches.** Unless `--new-weeks` is 0, a product that was NEW, UNRATED or DELISTED, or has no previous class, isn't rated or ranked with fewer than seven days on the shelf in its whole history. If it isn't delisted, and was on the shelf in the last year or has a counted season, it's NEW for just as long as it lacks those days or the age. Working out its age is only tested.
-- **Recent sellers.** With the default boundaries, a product that sold in the last 25 weeks isn't DEAD. The same holds for any others, with `--dead-weeks` less `--margin-weeks`, up to a year.
+- **Recent sellers.** With the default boundaries, a product isn't DEAD if any of its last 25 weeks came to more than zero units. The same holds for any others, with `--dead-weeks` less `--margin-weeks`, up to a year.
 - **Seasonal products.** A product that has ever sold, and was on the shelf in the last year or has a counted season, isn't DEAD in under 55 quiet weeks if its seasons apply or its season score clears the margin. For one that was already DEAD, take `--margin-weeks` off that. With a blank score, it has the 55 weeks if it was S. Either way, it also has any longer wait that was found for a missed season. Whatever the score, no product becomes DEAD before the wait that was found for its yearly peak is over, or stays DEAD with more than `--margin-weeks` of it left. Finding the score and those waits is only tested.
 - **The calendar's seasons.** A product's seasons are just the weeks of its codes' rows for that warehouse, joined, and they apply for the 55 weeks. While they do, it's S if it's ranked, and has no season distance. Its counted season, its year and its contribution are as described above, to the nearest centavo. Once a stocked season has ended, later runs find the same year, and so the same contribution, until another stocked one ends. That's while the seasons apply, the product isn't delisted, and its calendar, margin and earlier sales and returns stay as they were.
 - **Delistings.** A product is DELISTED just when its current code's delisting for that warehouse has begun. It then has 0.00, no distances and no rank, so it's in no other product's rank or share.
