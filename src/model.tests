@@ -665,18 +665,16 @@ test "the order of the rows makes no difference to returns" (seed: u32) {
   expect classified(World { ..world, rows }) == classified(world)
 }
 
-test "a return never makes a product look more alive, or earn or lose more" (seed: u32) {
+test "a return never makes a product look more or less alive, or earn or lose more" (seed: u32) {
   var rng = random.new(seed)
   world = with_returns(make_calendar_world(edit rng), edit rng)
   rows = world.rows.map(row => Row { ..row, units: max(row.units, 0) })
   zeroed = classified(World { ..world, rows })
   for item, found in classified(world) {
     (demand, before) = (found.evidence.demand, zeroed[item].evidence.demand)
-    expect demand.shelf_days <= before.shelf_days and (before.has_sold or not demand.has_sold)
+    expect demand.shelf_days == before.shelf_days and demand.has_sold == before.has_sold
+    expect demand.quiet_days == before.quiet_days
 
-    // A cancelled sale may have been all that put a week on the shelf.
-    if demand.shelf_days < before.shelf_days { continue }
-    expect demand.quiet_days >= before.quiet_days
     (now, was) = (found.evidence.contribution, zeroed[item].evidence.contribution)
     expect 0 <= now <= was or was <= now <= 0
   }

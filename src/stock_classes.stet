@@ -9,7 +9,7 @@ import ./demand {
 }
 import ./distances { Distances, distances_of }
 import ./facts { Conflict, FactIndex, Facts, has_conflict, is_margin, is_previous, is_promoted }
-import ./history { History, Item, Record, Week, has_no_sale, units_sold }
+import ./history { History, Item, Record, Week, has_no_sale, units_sold, week_of }
 import ./ranking { Pesos, Place, Ranking, is_place_among, order_is_ignored }
 import ./reasons { Reason, reasons_for }
 import ./selling_year { SellingYear, applying_seasons, are_applying, no_sale_is_counted }
@@ -64,14 +64,12 @@ pub fn classify(
 
   claim if succeeds { are_placed_by_warehouse(result, history.records.keys()) }
 
-  // No product is dead if the history has a recent sale of it.
+  // No product is dead if any of its codes has a recent positive row, whatever came back.
   claim if succeeds {
-    every item, record in history.records {
-      every week, shelf in record.shelves {
-        if shelf.units > 0
-            and 0 <= history.last_week - week < min(52, policy.dead_weeks - policy.margin_weeks) {
-          result[item].class != :dead
-        }
+    every row in history.rows {
+      weeks_ago = history.last_week - week_of(row.week)
+      if row.units > 0 and 0 <= weeks_ago < min(52, policy.dead_weeks - policy.margin_weeks) {
+        result.get(row.item(history.successors)) is some(found) and found.class != :dead
       }
     }
   }
