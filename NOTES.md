@@ -8,7 +8,7 @@
 2. A week with nothing on the shelf never counts as a week without demand. The one exception is in the contribution of a product with a counted season, where weeks outside its seasons count only what they sold. An empty week in a season has no exception.
 3. A sale under a replaced code counts once, toward its successor.
 4. A class changes only after clearing the supplied margin. Becoming S by the calendar, and entering or leaving DELISTED, have no boundary to clear.
-5. A product that has sold lately is never called dead.
+5. A product that has sold lately, under any of its codes, is never called dead.
 6. A product never ranks behind one that earns less, and products that earn the same rank the same.
 7. The distance to the next boundary is how far the measure really has to move.
 8. A product that sold well at two Easters running isn't DEAD while its next is due, however seldom the report is run, apart from the margin at the end of that wait.
@@ -32,8 +32,8 @@
 - A product is stocked in a warehouse if it has any row there up to `--through`. One that's only in the previous report is dropped.
 - Weeks run from Monday to Sunday, and the week that holds `--through` counts in full. Later rows are ignored.
 - A week with no row counts as an empty shelf, so a week with stock and no sales needs a row.
-- A week's sales are its units over all of the product's codes. A week that returns bring to zero or less sold nothing, so it's 0 in variation, the season score and peaks, and its days on the shelf are quiet time.
-- A week with sales but no days in stock counts as one day. One that sold nothing and has no days in stock is empty, even if one of its codes had a positive row.
+- A sale is a positive row under any of a product's codes, whatever came back that week. It ends the quiet time, and its week has at least one day on the shelf.
+- A week's units are added over all of the product's codes. If returns bring them to zero or less, the week is 0 in variation, the season score and peaks.
 - When an old and a new code share a week, their units are added, and the larger of their days in stock is used.
 - Units are whole numbers from -4,294,967,295 to 4,294,967,295. Margins have at most two decimals, and may be negative.
 - Returns come off the year's units, even those of an empty week. With a counted season, they come off the season weeks or the other weeks of the product's own year, before any days are filled in. A year of zero units or less has a contribution of 0.00, whatever the margin, and needs none.
@@ -45,7 +45,7 @@
 - A successor inherits its old codes' promotions. If it has no previous class, or was UNRATED, it inherits the best of theirs. So does one that was NEW or DEAD, if one of them was rated.
 - Products that are new, dead, delisted, or off the shelf all year with no counted season aren't ranked, and add nothing to the warehouse's total. A product that earns nothing or loses money has 100% ahead of it.
 - A product that wasn't on the shelf all year, and has no counted season, keeps its previous class, so the calendar doesn't make it S or revive it. It's UNRATED if it was DELISTED and no longer is, or was DEAD and a yearly peak revives it.
-- Variation needs four ordinary weeks on the shelf, and a sale in one of them. Without that, a product keeps its X, Y or Z, or else is Z.
+- Variation needs four ordinary weeks on the shelf, and more than zero units in one of them. Without that, a product keeps its X, Y or Z, or else is Z.
 - The season test needs 25 of the last 52 four-week periods to have had seven days of stock in both years, counting only weeks that had stock in both.
 - A season score under 70 is left blank if weeks that couldn't be compared sold over a fifth more than the busiest period that could, or if a peak was missed after quiet days on the shelf since the last sale.
 - A peak is a week in the last 260 that sold two units or more, and at least 26 times the weekly rate of the days on the shelf from 7 to 42 weeks before it, with any 13 weeks in a row set aside. It's a yearly peak if there was another 49 to 55 weeks earlier. An empty week stands in for a peak that was due in it.

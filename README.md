@@ -39,7 +39,9 @@ A row's `units` may be negative, down to -4,294,967,295. A code still has only o
 
 **Contribution** is worked out after returns have come off the year's units, even those of a week with an empty shelf. With a counted season, that's the product's own year, and they come off its season weeks or its other weeks, whichever they fall in. Empty season days are filled in after that. If the year then comes to zero or less, contribution is 0.00 and no margin is needed. The reasons give the total of the negative rows that count, as in "420 units were returned".
 
-**A week's units** are added over the product's codes. If that comes to zero or less, the week sold nothing. It's 0 in variation, the season score and peaks, and its days in stock are part of the quiet time before DEAD. With no days in stock, it's an empty week.
+**A week's units** are added over the product's codes. If that comes to zero or less, the week is 0 in variation, the season score and peaks.
+
+**A sale** is a positive row under any code, whatever came back that week. It ends the quiet time before DEAD, and its week has at least one day on the shelf. A week with no sale and no days in stock is empty.
 
 ## The calendar
 `--seasons` and `--delistings` give dates that planners already know. In each file, a code's rows for a warehouse replace its general rows there. A successor takes its old codes' seasons too, but never their delistings. The calendar isn't measured, so becoming S by it, and entering or leaving DELISTED, have no margin to clear. The first letter keeps its margin.

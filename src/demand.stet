@@ -74,7 +74,7 @@ pub fn measure(record: Record, promoted: Set<Week>, last_week: Week) -> Demand {
 
   shelves = record.shelves
   weeks = shelves.keys()
-  last_sale = shelves.filter_map((week, shelf) => if shelf.units > 0 { week } else { none }).max()
+  last_sale = shelves.filter_map((week, shelf) => if shelf.has_sale { week } else { none }).max()
   year_start = last_week + 1 - weeks_in_year
   year = shelves_between(shelves, year_start, last_week, Set())
   ordinary = shelves_between(shelves, year_start, last_week, promoted)
@@ -88,7 +88,7 @@ pub fn measure(record: Record, promoted: Set<Week>, last_week: Week) -> Demand {
     absent_weeks: if weeks.max() is some(latest) { last_week - latest } else { 0 },
     quiet_days: quiet_days(shelves, weeks.min() else last_week, last_week),
     promoted_weeks: year.size - ordinary.size,
-    has_sold: shelves.any((_, shelf) => shelf.units > 0),
+    has_sold: shelves.any((_, shelf) => shelf.has_sale),
     variation: variation(ordinary),
     season_score: season_score(
       season_weeks(shelves, promoted, last_sale else last_week, last_week),
@@ -242,7 +242,7 @@ fn quiet_days(shelves: Map<Week, Shelf>, first_week: Week, last_week: Week) -> S
     }
 
     shelf = shelves.get(week) else continue
-    if shelf.units > 0 { return days }
+    if shelf.has_sale { return days }
     days += shelf.days
   }
 

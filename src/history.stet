@@ -35,14 +35,15 @@ pub Sales is csv.Csv
 // A product in one warehouse, by its current code.
 pub data Item { warehouse: Code, product: Code }
 
-// A week on the shelf, and what it sold.
-pub data Shelf { units: Size, days: Days } where days >= 1
+// A week on the shelf, and what returns left of its sales. It has a sale even if they left nothing.
+pub data Shelf { units: Size, days: Days, has_sale: Bool } where days >= 1
 
 // A week's rows, under all of a product's codes.
 pub data Tally {
-  units: Int = 0,      // net of returns
-  returned: Size = 0,  // the total of the negative rows
-  days: Days = 0,      // as they were reported
+  units: Int = 0,          // net of returns
+  returned: Size = 0,      // the total of the negative rows
+  days: Days = 0,          // as they were reported
+  has_sale: Bool = false,  // one of them is positive
 }
 
 // When an old and a new code were both in stock, their days may overlap, so only the larger number
@@ -52,14 +53,14 @@ fn Tally.plus(self, sales: Sales) -> Tally {
     units: @units + sales.units,
     returned: @returned + max(-sales.units, 0),
     days: max(@days, sales.days_in_stock),
+    has_sale: @has_sale or sales.units > 0,
   }
 }
 
-// A sale shows that there was stock for a day at least. A week that returns bring to zero or less
-// sold nothing, and so doesn't show that.
+// A sale shows that there was stock for a day at least.
 fn Tally.shelf(self) -> Shelf? {
-  if @units <= 0 and @days == 0 { return none }
-  Shelf { units: max(@units, 0), days: max(@days, 1) }
+  if not @has_sale and @days == 0 { return none }
+  Shelf { units: max(@units, 0), days: max(@days, 1), has_sale: @has_sale }
 }
 
 pub spec fn days_between(shelves: Map<Week, Shelf>, first: Int, last: Int) -> Int {
@@ -90,7 +91,7 @@ pub type Record {
 pub fn Record.tally(self, week: Week) -> Tally {
   if @tallies.get(week) is some(kept) { return kept }
   shelf = @shelves.get(week) else return Tally {}
-  Tally { units: shelf.units, days: shelf.days }
+  Tally { units: shelf.units, days: shelf.days, has_sale: shelf.has_sale }
 }
 
 pub spec fn tally_in(record: Record, week: Int) -> Tally {

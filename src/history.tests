@@ -27,7 +27,7 @@ test "a week runs from Monday to Sunday" {
 test "a week that two codes share has the units of both, and the days of the longer" {
   rows = [row("old", "2026-12-07", 5, 3), row("new", "2026-12-09", 8, 5)]
   expect history_of(rows).records.size == 1
-  expect shelves_of(rows) == [Shelf { units: 13, days: 5 }]
+  expect shelves_of(rows) == [Shelf { units: 13, days: 5, has_sale: true }]
 }
 
 test "an empty week is dropped, but its product is known" {
@@ -35,27 +35,30 @@ test "an empty week is dropped, but its product is known" {
 }
 
 test "a sale with no days in stock counts as one day" {
-  expect shelves_of([row("new", "2026-12-07", 4, 0)]) == [Shelf { units: 4, days: 1 }]
+  expect shelves_of([row("new", "2026-12-07", 4, 0)])
+    == [Shelf { units: 4, days: 1, has_sale: true }]
 }
 
-test "a week that returns bring to zero or less sold nothing" {
-  expect shelves_of([row("new", "2026-12-07", -4, 7)]) == [Shelf { units: 0, days: 7 }]
+test "a week that returns bring to zero or less has no units" {
+  expect shelves_of([row("new", "2026-12-07", -4, 7)])
+    == [Shelf { units: 0, days: 7, has_sale: false }]
 
   (returned, left) = each((-3, 5), (-8, 0), (-9, 0))
   rows = [row("old", "2026-12-07", returned, 3), row("new", "2026-12-07", 8, 5)]
   expect shelves_of(if each(true, false) { rows } else { rows.reversed() })
-    == [Shelf { units: left, days: 5 }]
+    == [Shelf { units: left, days: 5, has_sale: true }]
 }
 
-test "a return doesn't put a product on the shelf, and nor does a sale that it cancels" {
+test "a return doesn't put a product on the shelf, or take it off" {
   expect shelves_of([row("new", "2026-12-07", -4, 0)]) == []
 
   sale = row("new", "2026-12-07", 4, 0)
   refund = row("old", "2026-12-07", each(-4, -5), 0)
-  expect shelves_of([sale, refund]) == [] and shelves_of([refund, sale]) == []
-  expect shelves_of([Sales { ..sale, days_in_stock: 1 }, refund]) == [Shelf { units: 0, days: 1 }]
+  one_day = Shelf { units: 0, days: 1, has_sale: true }
+  expect shelves_of([sale, refund]) == [one_day] and shelves_of([refund, sale]) == [one_day]
+  expect shelves_of([Sales { ..sale, days_in_stock: 1 }, refund]) == [one_day]
   expect shelves_of([refund, Sales { ..sale, units: 1 - refund.units }])
-    == [Shelf { units: 1, days: 1 }]
+    == [Shelf { units: 1, days: 1, has_sale: true }]
 }
 
 test "a second row for a week is refused, even if the first was empty" {
@@ -70,5 +73,5 @@ test "the last week is whole, and later rows are left out" {
     row("x", "9999-12-31", 3, 7),
   ]
   expect history_of(rows).records.size == 1
-  expect shelves_of(rows) == [Shelf { units: 1, days: 7 }]
+  expect shelves_of(rows) == [Shelf { units: 1, days: 7, has_sale: true }]
 }

@@ -114,15 +114,16 @@ fn rows_of(world: World, item: Item) -> List<Row> {
   )
 }
 
-// The weeks when it was on the shelf. One that returns bring to zero or less sold nothing.
+// The weeks when it was on the shelf. Any positive row is a sale, whatever came back.
 fn shelf_weeks(world: World, item: Item) -> List<StockedWeek> {
   own = rows_of(world, item)
   var weeks = List<StockedWeek>()
   for week in 0..=last_week {
     rows = own.filter(row => row.week == week)
     units = max(0, rows.sum(row => row.units))
-    days = rows.map(row => if units > 0 { max(row.days, 1) } else { row.days }).max() else 0
-    if days > 0 { weeks.push(StockedWeek { week, units, days }) }
+    has_sale = rows.any(row => row.units > 0)
+    days = rows.map(row => if row.units > 0 { max(row.days, 1) } else { row.days }).max() else 0
+    if days > 0 { weeks.push(StockedWeek { week, units, days, has_sale }) }
   }
 
   weeks
@@ -254,7 +255,7 @@ fn unranked_class(
   previous: Class,
   policy: Policy,
 ) -> Class? {
-  last_sale = weeks.last_where(row => row.units > 0)?.week else -1
+  last_sale = weeks.last_where(row => row.has_sale)?.week else -1
   quiet_days = weeks.filter(row => row.week > last_sale).sum(row => row.days)
   if last_year(weeks).is_empty() and not has_counted_season {
     is_peak_due = quiet_days + 7 * Int(policy.margin_weeks) < peak_wait_days

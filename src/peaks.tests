@@ -1,9 +1,11 @@
+fn full_week(units: Size) -> Shelf { Shelf { units, days: 7, has_sale: units > 0 } }
+
 // A product that sold 100 units in each of the `peaks`, and nothing in the other weeks from 0.
 fn waits_in_weeks(peaks: [Week], empty: [Week], last_week: Week) -> (Int, Int) {
   var shelves = Map<Week, Shelf>()
   for week in 0..=last_week {
     if not empty.has(week) {
-      shelves[week] = Shelf { units: if peaks.has(week) { 100 } else { 0 }, days: 7 }
+      shelves[week] = full_week(if peaks.has(week) { 100 } else { 0 })
     }
   }
 
@@ -36,6 +38,6 @@ test "a peak is forgotten after five years, even if its shelf is empty every tim
 test "the stretch that's set aside may begin before the history does" {
   sold = [100, 0, 0, 0, 0, 0, 0, 0, 0, 0, 0, 0, 0, 1, 0, 0, 0, 0, 0, 0, 2]
   var shelves = Map<Week, Shelf>()
-  for week, units in sold { shelves[Week(week)] = Shelf { units, days: 7 } }
+  for week, units in sold { shelves[Week(week)] = full_week(units) }
   expect waits_for_peaks(shelves, 20, 20).any_peak == 7 * 55
 }

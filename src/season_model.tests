@@ -2,7 +2,7 @@
 // constant with the library.
 import ./classes { Percent }
 
-pub data StockedWeek { week: Int, units: Int, days: Int }
+pub data StockedWeek { week: Int, units: Int, days: Int, has_sale: Bool }
 
 data Sold { units: Int, days: Int }
 
@@ -11,7 +11,7 @@ data Period { earlier: Sold, later: Sold, unpaired: Int }
 
 pub fn model_score(stocked: [StockedWeek], promoted: [Int], last_week: Int) -> Percent? {
   first_week = try stocked.first()?.week
-  last_sale = stocked.last_where(row => row.units > 0)?.week else last_week
+  last_sale = stocked.last_where(row => row.has_sale)?.week else last_week
 
   // The score stands still from 26 weeks after the last sale, once there are two years of history.
   end = min(last_week, max(last_sale + 26, first_week + 103))
@@ -75,7 +75,7 @@ fn with_missed(peaks: [Int], stocked: [StockedWeek], last_week: Int) -> List<Int
 
 fn wait_after(seasons: [Int], stocked: [StockedWeek]) -> Int {
   latest = seasons.max() else return 0
-  last_sale = stocked.last_where(row => row.units > 0)?.week else panic("a peak is a sale")
+  last_sale = stocked.last_where(row => row.has_sale)?.week else panic("a peak is a sale")
   excused = stocked.filter(row => last_sale < row.week <= latest).sum(row => row.days)
   max(0, 7 * 55 + excused - 7 * max(0, last_sale - latest))
 }
