@@ -33,3 +33,29 @@ test "a successor that sells every week isn't dead, however many of its old code
   expect found.summary() == expected
   expect found.evidence.demand.variation == 108.01 and found.distances.days_until_dead == 189
 }
+
+// VIEJA sells until February, and what's left of it stays on the shelf.
+const leftovers =
+  sells("VIEJA", 900, "2026-01-05", "2026-02-23") + sells("VIEJA", 0, "2026-03-02", "2026-12-28")
+
+const sold_out = leftovers + sells("TELE", 900, "2026-03-02", "2026-05-25")
+
+test "an old code's leftovers don't make a sold-out successor dead, in any order of rows" {
+  rows = each(sold_out, sold_out.reversed(), sold_out.sorted_by(row => row.week))
+  found = assessed(rows, each(earlier_classes))
+  expect found.summary() == "AX 9000.00"
+  expect found.evidence.demand.variation == 0.00 and found.distances.days_until_dead == 189
+}
+
+test "a successor is dead if its own stock doesn't sell, or if only its old code ever did" {
+  expect assessed(sold_out + sells("TELE", 0, "2026-06-01", "2026-12-28")).summary()
+    == "DEAD 3634.62"
+  expect assessed(leftovers + sells("TELE", 0, "2026-03-02", "2026-03-02", days: 1)).summary()
+    == "DEAD 1384.62"
+}
+
+test "returns of leftovers still come off the year" {
+  rows = sold_out.map(row => if row.units == 0 { Sales { ..row, units: -21 } } else { row })
+  found = assessed(rows)
+  expect found.summary() == "AX 8560.00" and found.reasons.has(:returned(924))
+}
