@@ -680,3 +680,31 @@ test "a return never makes a product look more or less alive, or earn or lose mo
     expect 0 <= now <= was or was <= now <= 0
   }
 }
+
+// The row is an old code's, has no sale, and comes no earlier than a sale of its successor there.
+fn is_left_behind(row: Row, world: World) -> Bool {
+  successor = successor_of(row.code)
+  row.code != successor
+    and row.units <= 0
+    and world.rows.any(
+      sale => sale.code == successor
+        and sale.warehouse == row.warehouse
+        and sale.units > 0
+        and sale.week <= row.week
+    )
+}
+
+test "once a successor has sold, its old codes' unsold stock makes no difference" (seed: u32) {
+  set_time_limit(120s)
+  var rng = random.new(seed)
+  world = with_returns(make_calendar_world(edit rng), edit rng)
+  report = make_report(edit rng)
+  var rows = world.rows.map(row => if is_left_behind(row, world) {
+    Row { ..row, days: rng.below(8) }
+  } else {
+    row
+  })
+
+  rng.shuffle(edit rows)
+  expect classified(World { ..world, rows }, report) == classified(world, report)
+}

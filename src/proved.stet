@@ -6,7 +6,7 @@ import ./distances { Distances, Gap, distances_of }
 import ./decision { decide, status }
 import ./facts { EarlierClass, Facts, is_previous }
 import ./history {
-  History, Item, Week, days_between, only_a_positive_row_sells, units_in, units_in_rows, week_of,
+  History, Item, Sales, Week, days_between, days_in, only_a_positive_row_sells, units_in, units_in_rows, week_of,
 }
 import ./stock_classes { Evidence, classify, is_evidence_for, no_sale_earns_nothing }
 
@@ -234,7 +234,36 @@ pub proof fn a_first_rating_takes_a_week_on_the_shelf(
   }
 }
 
-// Variation, the season score, peaks and the quiet time only see what returns have left of a week.
+// A week has as many days on the shelf as the best stocked of its rows shows, and no more.
+pub proof fn a_week_has_the_days_that_its_rows_show(history: History, item: Item, week: Week) {
+  require history.records.has(item)
+
+  spec days = days_in(history.records[item].shelves, week)
+
+  claim every row in history.rows {
+    if row.is_of(item, week, history.successors) { days_shown(row, item, history.rows) <= days }
+  }
+
+  claim days == 0 or any row in history.rows {
+    row.is_of(item, week, history.successors) and days_shown(row, item, history.rows) == days
+  }
+}
+
+// A sale shows a day at least. An old code's unsold stock shows none once its successor has sold.
+spec fn days_shown(row: Sales, item: Item, rows: [Sales]) -> Int {
+  if row.units > 0 { return max(row.days_in_stock, 1) }
+
+  is_left_behind = row.product != item.product and any sale in rows {
+    sale.product == item.product
+      and sale.warehouse == item.warehouse
+      and sale.units > 0
+      and week_of(sale.week) <= week_of(row.week)
+  }
+
+  if is_left_behind { 0 } else { row.days_in_stock }
+}
+
+// Variation, the season score and peaks only see what returns have left of a week.
 pub proof fn a_week_sells_what_returns_leave(history: History, item: Item, week: Week) {
   claim if history.records.get(item) is some(record) {
     units_in(record.shelves, week)
