@@ -24,6 +24,7 @@
 14. A product with no calendar rows, under any code, is measured just as it is with no calendar.
 15. A return never counts as a sale.
 16. With no negative row, returns play no part in a report.
+17. From a successor's first sale on, an old code's unsold stock never counts against it.
 
 ## Other rules
 - "The supplied margin" is a buffer around the class boundaries, and not the profit margin.
@@ -34,7 +35,7 @@
 - A week with no row counts as an empty shelf, so a week with stock and no sales needs a row.
 - A sale is a positive row under any of a product's codes, whatever came back that week. It ends the quiet time, and its week has at least one day on the shelf.
 - A week's units are added over all of the product's codes. If returns bring them to zero or less, the week is 0 in variation, the season score and peaks.
-- When an old and a new code share a week, their units are added, and the larger of their days in stock is used.
+- When an old and a new code share a week, their units are added, and the larger of their days in stock is used. But from the week of the current code's first sale in a warehouse, an old code's row there with no sale adds no days, for any purpose. Its returns still count.
 - Units are whole numbers from -4,294,967,295 to 4,294,967,295. Margins have at most two decimals, and may be negative.
 - Returns come off the year's units, even those of an empty week. With a counted season, they come off the season weeks or the other weeks of the product's own year, before any days are filled in. A year of zero units or less has a contribution of 0.00, whatever the margin, and needs none.
 - Reasons give the total of the negative rows in the year that contribution comes from, whatever the class, and even if their weeks still sold. A delisted product has no such year.

@@ -34,6 +34,9 @@ Measures cover the 52 weeks that end with `--through`, and only the days with st
 
 In the report, `share_next` is the class beyond the nearest boundary of `share_ahead`, and `share_distance` is how many points away that is, margin included. `variation` and `season_score` have the same pair. `days_until_rated` is the larger of the days of age and the days on the shelf that a NEW product still needs. `days_until_dead` counts days on the shelf with no sale. A blank means that a measure is unknown or doesn't apply.
 
+## Replaced codes
+An old code's rows count toward its successor, and a week that they share has the larger of their days in stock. But from the week of the current code's first sale in a warehouse, an old code's row there with no sale adds no days on the shelf. So unsold leftovers can't make a sold-out successor DEAD. Their returns still count.
+
 ## Returns
 A row's `units` may be negative, down to -4,294,967,295. A code still has only one row a week.
 

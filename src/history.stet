@@ -40,27 +40,36 @@ pub data Shelf { units: Size, days: Days, has_sale: Bool } where days >= 1
 
 // A week's rows, under all of a product's codes.
 pub data Tally {
-  units: Int = 0,          // net of returns
-  returned: Size = 0,      // the total of the negative rows
-  days: Days = 0,          // as they were reported
-  has_sale: Bool = false,  // one of them is positive
+  units: Int = 0,           // net of returns
+  returned: Size = 0,       // the total of the negative rows
+  days: Days = 0,           // as they were reported, apart from leftovers
+  leftover_days: Days = 0,  // those of old codes' rows with no sale
+  has_sale: Bool = false,   // one of the rows is positive
 }
 
 // When an old and a new code were both in stock, their days may overlap, so only the larger number
 // is sure to have had no empty day.
-fn Tally.plus(self, sales: Sales) -> Tally {
+fn Tally.plus(self, sales: Sales, is_old_code: Bool) -> Tally {
+  is_leftover = is_old_code and sales.units <= 0
   Tally {
     units: @units + sales.units,
     returned: @returned + max(-sales.units, 0),
-    days: max(@days, sales.days_in_stock),
+    days: if is_leftover { @days } else { max(@days, sales.days_in_stock) },
+    leftover_days: if is_leftover {
+      max(@leftover_days, sales.days_in_stock)
+    } else {
+      @leftover_days
+    },
     has_sale: @has_sale or sales.units > 0,
   }
 }
 
-// A sale shows that there was stock for a day at least.
-fn Tally.shelf(self) -> Shelf? {
-  if not @has_sale and @days == 0 { return none }
-  Shelf { units: max(@units, 0), days: max(@days, 1), has_sale: @has_sale }
+// A sale shows that there was stock for a day at least. Once buyers have moved to the current code,
+// leftovers say nothing about demand.
+fn Tally.shelf(self, is_after_changeover: Bool) -> Shelf? {
+  days = if is_after_changeover { @days } else { max(@days, @leftover_days) }
+  if not @has_sale and days == 0 { return none }
+  Shelf { units: max(@units, 0), days: max(days, 1), has_sale: @has_sale }
 }
 
 pub spec fn days_between(shelves: Map<Week, Shelf>, first: Int, last: Int) -> Int {
@@ -85,8 +94,13 @@ pub type Record {
   pub readonly reported: Map<Code, Set<Week>> = Map(),
   // To save memory, a week's tally is only kept if it can't be read from its shelf.
   tallies: Map<Week, Tally> = Map(),
+  changeover: Week? = none,  // the week of the current code's first sale
 }
-  claim every week, tally in @tallies { @shelves.get(week) == tally.shelf() }
+  claim every week, tally in @tallies {
+    @shelves.get(week) == tally.shelf(is_from(@changeover, week))
+  }
+
+fn is_from(first: Week?, week: Week) -> Bool { first is some(known) and known <= week }
 
 pub fn Record.tally(self, week: Week) -> Tally {
   if @tallies.get(week) is some(kept) { return kept }
@@ -272,15 +286,17 @@ pub fn History.add(edit self, sales: Sales) fails RepeatedWeek {
   if week > @last_week { return }
 
   item = @item(sales.warehouse, sales.product)
-  @records.get_or_insert(item, Record {}).add(sales, week, proof_only(@last_week))
+  is_old_code = sales.product != item.product
+  @records.get_or_insert(item, Record {}).add(sales, week, is_old_code, proof_only(@last_week))
   @rows = proof_only(@rows + [sales])
 }
 
-fn Record.add(edit self, sales: Sales, week: Week, last_week: ProofOnly<Week>) fails RepeatedWeek {
+fn Record.add(edit self, sales: Sales, week: Week, is_old_code: Bool, last_week: ProofOnly<Week>)
+    fails RepeatedWeek {
   claim every other: Week {
     @tally(other)
       == if succeeds and other == week {
-        (old self).tally(week).plus(sales)
+        (old self).tally(week).plus(sales, is_old_code)
       } else {
         (old self).tally(other)
       }
@@ -298,9 +314,31 @@ fn Record.add(edit self, sales: Sales, week: Week, last_week: ProofOnly<Week>) f
 
   if sales.units == 0 and sales.days_in_stock == 0 { return }
 
-  tally = @tally(week).plus(sales)
-  if tally.returned > 0 or tally.days == 0 or @tallies.has(week) { @tallies[week] = tally }
-  if tally.shelf() is some(shelf) { @shelves[week] = shelf } else { @shelves.swap_remove(week) }
+  if sales.units > 0 and not is_old_code and not is_from(@changeover, week) { @change_over(week) }
+
+  tally = @tally(week).plus(sales, is_old_code)
+  if tally.returned > 0 or tally.days == 0 or tally.leftover_days > 0 or @tallies.has(week) {
+    @tallies[week] = tally
+  }
+
+  put_shelf(edit @shelves, week, tally.shelf(is_from(@changeover, week)))
+}
+
+// Rows come in any order, so later weeks' leftovers may already be on the shelf.
+fn Record.change_over(edit self, first: Week) {
+  proved require not is_from(@changeover, first)
+
+  for week, tally in @tallies {
+    if first <= week and not is_from(@changeover, week) {
+      put_shelf(edit @shelves, week, tally.shelf(true))
+    }
+  }
+
+  @changeover = first
+}
+
+fn put_shelf(edit shelves: Map<Week, Shelf>, week: Week, shelf: Shelf?) {
+  if shelf is some(stocked) { shelves[week] = stocked } else { shelves.swap_remove(week) }
 }
 
 spec fn History.has_row(self, item: Item, code: Code, week: Week) -> Bool {

@@ -117,12 +117,14 @@ fn rows_of(world: World, item: Item) -> List<Row> {
 // The weeks when it was on the shelf. Any positive row is a sale, whatever came back.
 fn shelf_weeks(world: World, item: Item) -> List<StockedWeek> {
   own = rows_of(world, item)
-  var weeks = List<StockedWeek>()
+  var weeks = List<StockedWeek>(), has_taken_over = false
   for week in 0..=last_week {
     rows = own.filter(row => row.week == week)
+    if rows.any(row => row.code == item.product and row.units > 0) { has_taken_over = true }
     units = max(0, rows.sum(row => row.units))
     has_sale = rows.any(row => row.units > 0)
-    days = rows.map(row => if row.units > 0 { max(row.days, 1) } else { row.days }).max() else 0
+    in_stock = rows.filter(row => row.code == item.product or row.units > 0 or not has_taken_over)
+    days = in_stock.map(row => max(row.days, Int(row.units > 0))).max() else 0
     if days > 0 { weeks.push(StockedWeek { week, units, days, has_sale }) }
   }
 

@@ -6,7 +6,8 @@ import ./distances { Distances, Gap, distances_of }
 import ./decision { decide, status }
 import ./facts { EarlierClass, Facts, is_previous }
 import ./history {
-  History, Item, Sales, Week, days_between, days_in, only_a_positive_row_sells, units_in, units_in_rows, week_of,
+  History, Item, Sales, Week, days_between, days_in, only_a_positive_row_sells, units_in,
+  units_in_rows, week_of,
 }
 import ./stock_classes { Evidence, classify, is_evidence_for, no_sale_earns_nothing }
 
