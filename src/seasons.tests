@@ -6,6 +6,7 @@ import ./calendar
 import ./classes { Class }
 import ./facts { EarlierClass, Facts, Margin, Promotion }
 import ./history { History, Item, Sales }
+import ./ranking { Pesos }
 import ./stock_classes { Assessment, classify }
 import ./successors { Successors }
 
@@ -415,6 +416,51 @@ test "Holy Week goods aren't dead because they sold out on the first day" {
 test "goods for both Easter and Christmas aren't dead before they can be scored" {
   cod = palma(holy_weeks + [50, 51, 102, 103, 154, 155, 206, 207])
   expect Product { ..cod, empty: List.filled_by(28, at => 16 + at) }.dead_weeks() == []
+}
+
+fn weeks_between(first: Str, last: Str) -> List<Int> {
+  List.filled_by(week(last) + 1 - week(first), at => week(first) + at)
+}
+
+// Its rows go on into May 2027, with no sale at that Easter.
+fn palma_from(first: Str, other_units: Int) -> Product {
+  var units = palma().units + List.filled(20, 0)
+  for date in ["2025-07-07", "2025-11-17"] { units[week(date)] = other_units }
+  Product { units, missing: List.filled_by(week(first), at => at) }
+}
+
+fn Product.expect_rated_until_overdue(self, contribution: Pesos) {
+  found = @assessed(last_run, each(Class.unrated, :dead))
+  expect found.class is :rated(_, _) and found.evidence.contribution == contribution
+
+  classes = @weekly_classes(week("2026-04-05"), week("2027-03-28"))
+  expect classes.filter(class => Class.read(class)?.pattern() is none) == []
+  expect @class(week("2027-05-02")) == "DEAD"
+}
+
+test "Holy Week goods aren't dead because of two other orders" {
+  palma_from("2024-01-01", 1000).expect_rated_until_overdue(192.31)
+}
+
+// A day's sales are a seventh of 21.
+test "Holy Week goods aren't dead because of two stray sales on an empty shelf" {
+  stocked = palma_from("2025-04-07", 21)
+  between = weeks_between("2025-04-21", "2026-03-16")
+  Product {
+    ..stocked,
+    missing: stocked.missing + between.filter(at => stocked.units[at] == 0),
+    part_days: Map.of(between, at => (at, 1)),
+  }.expect_rated_until_overdue(243.90)
+}
+
+test "a flat seller whose first weeks come round again has no yearly peak" {
+  selling = weeks_between("2025-01-06", "2026-06-01")
+  arroz = Product {
+    units: List.filled_by(last_run + 1, at => if selling.has(at) { 100 } else { 0 }),
+    missing: List.filled_by(selling[0], at => at),
+  }
+
+  expect arroz.class(last_run) == "DEAD"
 }
 
 // A run of sales that has nothing to do with Easter, such as a large order or Christmas.
