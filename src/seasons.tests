@@ -539,6 +539,53 @@ test "goods that sold well at two Easters aren't dead, however seldom the report
   }
 }
 
+// It sells well at the middle two of four Easters, and in up to two other weeks of each year. Its
+// rows start at any time up to the first of those, and from none to all of its unsold weeks are
+// empty.
+fn seldom_ordered(easters: [Int], edit rng: random.Rng) -> Product {
+  var product = Product {
+    units: List.filled(easters[3], 0),
+    missing: List.filled_by(rng.below(easters[1]), at => at),
+  }
+
+  for year in 0..3 {
+    for _ in 0..min(2, rng.below(6)) {
+      at = easters[year] + 1 + rng.below(easters[year + 1] - easters[year] - 1)
+      product.units[at] = 7 << rng.below(20)
+    }
+  }
+
+  for easter in easters[1..3] {
+    for at in easter - rng.below(2)..=easter { product.units[at] = 100 + rng.below(10_000) }
+  }
+
+  empty_quarters = rng.below(5)
+  for at in 0..easters[3] {
+    is_empty = product.units[at] == 0 and rng.below(4) < empty_quarters
+    product.part_days[at] = if is_empty { 0 } else { min(7, 1 + rng.below(14)) }
+  }
+
+  product
+}
+
+// A product that was DEAD is the hardest to keep alive, as it has the margin to clear.
+test "two other selling weeks a year never spoil Easter, whatever their size, dates or days" (
+  first: Year,
+  seed: u32,
+) {
+  set_time_limit(120s)
+  var rng = random.new(seed)
+  easters = easter_weeks(first, 4)
+  for _ in 0..10 {
+    product = seldom_ordered(easters, edit rng)
+    for through in [easters[2] + rng.below(49), easters[3] - 2] {
+      found = product.assessed(through, :dead)
+      expect (through, found.class) != (through, :dead)
+      expect found.evidence.demand.waits.yearly_peak > found.evidence.demand.quiet_days
+    }
+  }
+}
+
 test "Holy Week goods aren't dead because their shelf was empty one Easter" {
   product = Product { ..palma(), empty: holy_weeks[4..6] }
   expect product.dead_weeks() == []
