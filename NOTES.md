@@ -11,7 +11,7 @@
 5. A product that has sold lately, under any of its codes, is never called dead.
 6. A product never ranks behind one that earns less, and products that earn the same rank the same.
 7. The distance to the next boundary is how far the measure really has to move.
-8. A product that sold well at two Easters running isn't DEAD while its next is due, however seldom the report is run, apart from the margin at the end of that wait.
+8. A product that sold well at two Easters running isn't DEAD while its next is due, however seldom the report is run, apart from the margin at the end of that wait. The limit is two other selling weeks in the year before each of those Easters, whatever their size, dates or days in stock. With three or more, that Easter has to be a peak by its size, as defined below, and may be taken for a lump.
 9. A clear season doesn't come and go with the week in which the report is run. S needn't outlast an odd year. A season is clear if all of these hold:
    - It has two years of history and two whole peaks, of 1 to 13 weeks, each 49 to 55 weeks after the last.
    - A peak week sells in the hundreds, and at least 10 times the usual, or 15 times if the peak is a single week.
@@ -49,7 +49,7 @@
 - Variation needs four ordinary weeks on the shelf, and more than zero units in one of them. Without that, a product keeps its X, Y or Z, or else is Z.
 - The season test needs 25 of the last 52 four-week periods to have had seven days of stock in both years, counting only weeks that had stock in both.
 - A season score under 70 is left blank if weeks that couldn't be compared sold over a fifth more than the busiest period that could, or if a peak was missed after quiet days on the shelf since the last sale.
-- A peak is a week in the last 260 that sold two units or more, and at least 26 times the weekly rate of the days on the shelf from 7 to 42 weeks before it, with any 13 weeks in a row set aside. It's a yearly peak if there was another 49 to 55 weeks earlier. An empty week stands in for a peak that was due in it.
+- A peak is a week in the last 260 that sold two units or more, and stands out from its off season, which is from 7 to 42 weeks before it. It does if no more than two of those weeks had more than zero units, or if it sold at least 26 times the weekly rate of their days on the shelf, with any 13 weeks in a row set aside. It's a yearly peak if there was another 49 to 55 weeks earlier. An empty week stands in for a peak that was due in it.
 - The season score stands still from 26 weeks after a product's last sale, once it has two years of history.
 - The season test leaves out promotion weeks, unless they hold nine tenths of the product's sales in either of the two years. That line has no margin.
 - A sale in a promotion week counts as a sign of life.

@@ -67,13 +67,15 @@ A row's `units` may be negative, down to -4,294,967,295. A code still has only o
 **The history that it needs.** A product needs two peaks and at least 77 weeks, or a little more if its season is broad. Supply three years if you can, which [yearly peaks](#yearly-peaks) and seasons of over a month need. It takes 114 weeks to hold the last two Easters when both are late. With too little history, or no stock at one of the peaks, the score may be blank, and a product is then S only if it was before. One that has had a single season can be DEAD before its second.
 
 ## Yearly peaks
-One large order, or one poor year, can spoil a season score. So whatever its score, a product that had a peak two years running doesn't become DEAD until 55 weeks after the latest. A peak is a week that sold as much as half a year of its off season would. The product isn't made S by that, and its reasons say "may be seasonal".
+One large order, or one poor year, can spoil a season score. So whatever its score, a product that had a peak two years running doesn't become DEAD until 55 weeks after the latest. The product isn't made S by that, and its reasons say "may be seasonal".
+
+**The rule, and its limit.** A week that sold two units or more is a peak if no more than two weeks sold in its off season, which is from 7 to 42 weeks before it. So two other orders from one Easter to the next never spoil a peak, whatever their size, dates or days in stock. With three or more, sales can't tell a peak from a lump, and the week has to sell as much as half a year of that off season would, with any 13 weeks in a row set aside. If Holy Week goods get more large orders than that, put their seasons in [the calendar](#the-calendar).
 
 **Coming back.** A yearly peak also revives a DEAD product, if its quiet days are fewer than that wait, less `--margin-weeks`. It's then rated, or UNRATED if it wasn't on the shelf all year. Dropping old weeks from the sales can make a lump pass for a yearly peak, and so revive a product with no new sale. Supply three years of history to make that less likely.
 
 **A missed season.** If the shelf was empty in a week when a peak was due back, the 55 weeks start again from that week, for an S product too. Peaks on either side of a missed season count as two years running, if the history holds them both. They're looked for in the last five years. One empty week is enough, so real seasonal goods that have stopped also wait another year to be DEAD, even for one missing row.
 
-**Its price.** Lumps pass for yearly peaks more often than for seasons. Of made-up products that sold in one week in ten and then stopped, 31% aren't yet DEAD after 32 weeks, 17% after 45 and none after 55. If one week in ten is also empty, even after they stop, 59% aren't DEAD after 66 weeks, since any empty week could have hidden a lump.
+**Its price.** Lumps pass for yearly peaks more often than for seasons. Of made-up products that sold in one week in ten and then stopped, 33% aren't yet DEAD after 32 weeks, 18% after 45 and none after 55. If one week in ten is also empty, even after they stop, 63% aren't DEAD after 66 weeks, since any empty week could have hidden a lump.
 
 ## What's proved
 These rules are proved of the library, for calls that return. They take some things as given, which are [only tested](#whats-only-tested): the week that a date falls in, a product's age, the formulas for variation and the season score, and finding peaks and their waits. So are the letters of a first rating, the reasons, and reading and printing the files.

@@ -19,6 +19,10 @@ const peak_reach = 6
 // One stretch of the off season is set aside, as it may hold a large order or a second season.
 const set_aside_weeks = 13
 
+// An off season may have this many selling weeks, whatever they sold. With more, a peak could as
+// well be one lump among others, and has to stand out by its size.
+const max_stray_weeks = 2
+
 // What a week shows of a season, from the least to the most.
 type Sign = nothing | peak | yearly_peak
 
@@ -64,7 +68,7 @@ fn signs_of(weeks: [Total]) -> List<Sign> {
     if week.days == 0 {
       // An empty shelf can't show that a peak has stopped, so it's due again in a year.
       signs.push(due)
-    } else if is_peak(week.units, at, running_totals) {
+    } else if is_peak(weeks, at, running_totals) {
       signs.push(if due == :nothing { :peak } else { :yearly_peak })
     } else {
       signs.push(:nothing)
@@ -76,11 +80,15 @@ fn signs_of(weeks: [Total]) -> List<Sign> {
 
 // `running_totals[n]` is the total of the first n weeks. Only days on the shelf can show that a
 // product sells out of season, so with none of those, any week with a few sales is a peak.
-fn is_peak(units: Size, at: Int, running_totals: [Total]) -> Bool {
+fn is_peak(weeks: [Total], at: Int, running_totals: [Total]) -> Bool {
+  units = weeks[at].units
   if units < min_peak_units { return false }
 
   start = at - shortest_year + peak_reach + 1
   end = at - peak_reach
+  selling_weeks = weeks[max(0, start)..max(0, end)].count(week => week.units > 0)
+  if selling_weeks <= max_stray_weeks { return true }
+
   off_season = total_between(start, end, running_totals)
   for aside in start..=end - set_aside_weeks {
     rest = off_season.minus(total_between(aside, aside + set_aside_weeks, running_totals))

@@ -41,3 +41,14 @@ test "the stretch that's set aside may begin before the history does" {
   for week, units in sold { shelves[Week(week)] = full_week(units) }
   expect waits_for_peaks(shelves, 20, 20).any_peak == 7 * 55
 }
+
+test "a peak may follow two larger orders that are far apart, but not three" {
+  (count, expected) = each((2, 55), (3, 0))
+  var shelves = Map<Week, Shelf>()
+  for week in 0..=52 {
+    shelves[Week(week)] = full_week(if week % 52 == 0 { 100 } else { 0 })
+  }
+
+  for week in [12, 44, 28][..count] { shelves[Week(week)] = full_week(1000) }
+  expect waits_for_peaks(shelves, 52, 52).yearly_peak == 7 * expected
+}

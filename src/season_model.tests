@@ -80,13 +80,16 @@ fn wait_after(seasons: [Int], stocked: [StockedWeek]) -> Int {
   max(0, 7 * 55 + excused - 7 * max(0, last_sale - latest))
 }
 
-// It sold half a year's worth, at the rate of the 7 to 42 weeks before it less any 13 in a row.
+// It sold half a year's worth, at the rate of the 7 to 42 weeks before it less any 13 in a row. Or
+// no more than two of those weeks sold.
 fn is_peak(stocked: [StockedWeek], candidate: StockedWeek) -> Bool {
   off_season = stocked.filter(row => 7 <= candidate.week - row.week <= 42)
-  candidate.units >= 2 and List.filled_by(24, at => candidate.week - 42 + at).any(aside => {
-    rest = off_season.filter(row => row.week < aside or row.week >= aside + 13)
-    candidate.units * rest.sum(row => row.days) >= 26 * 7 * rest.sum(row => row.units)
-  })
+  if candidate.units < 2 { return false }
+  off_season.count(row => row.units > 0) <= 2
+    or List.filled_by(24, at => candidate.week - 42 + at).any(aside => {
+      rest = off_season.filter(row => row.week < aside or row.week >= aside + 13)
+      candidate.units * rest.sum(row => row.days) >= 26 * 7 * rest.sum(row => row.units)
+    })
 }
 
 fn is_mostly_promoted(stocked: [StockedWeek], promoted: [Int], last: Int) -> Bool {

@@ -802,7 +802,7 @@ fn lingering_count(noise: Noise, quiet_weeks: Int, is_rough: Bool) -> Int {
   count
 }
 
-// As above, each limit is today's count and about a tenth more.
+// As above, each limit is at most about a tenth more than today's count.
 test "lumps that have stopped pass for a yearly peak no more often than they do today" {
   set_time_limit(120s)
   (noise, quiet_weeks, is_rough, limit) = each(
