@@ -321,3 +321,22 @@ test "a delisting comes before any season" {
   expect gone.summary() == "DELISTED 0.00"
   expect gone.assessed().reasons == [:delisted(date("2026-12-28")), :still_on_shelf]
 }
+
+// Its second order never came, so all that it had that season was a leftover in the first week.
+fn pino_left_over(units: Units, days: Days) -> Case {
+  Case {
+    product: "PINO",
+    sales: sells("PINO", 2000, "2025-11-10", "2025-12-15")
+      + sells("PINO", units, "2026-11-09", "2026-11-09", days),
+    seasons: pino.seasons,
+  }
+}
+
+test "a few unsold days don't replace a whole season" {
+  expect pino_left_over(each(0, -1), each(1, 6)).summary() == "AS #1 2307.69"
+}
+
+test "a season counts once it has had seven days on the shelf, or one sale" {
+  expect pino_left_over(0, 7).summary() == "CS #2 0.00"
+  expect pino_left_over(100, 1).summary() == "AS #2 807.69"
+}
