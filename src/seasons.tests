@@ -848,13 +848,21 @@ test "with a calendar, contribution only moves as a stocked season ends" (seed: 
 
   // One Easter may be missed altogether, and other weeks may be empty in season or out of it.
   missed = easters[rng.below(5)]
-  for at in 0..easters[4] {
+  for at in 0..=easters[4] {
     if 0 <= missed - at < length or (not easters.has(at) and rng.below(3) == 0) {
       product.empty.push(at)
     }
   }
 
-  ends = easters.filter(easter => not product.empty.has(easter))
+  // The missed one may still have had leftovers, unsold, for up to six days in all.
+  for _ in 0..rng.below(7) {
+    at = missed - rng.below(length)
+    product.empty.retain(other => other != at)
+    product.units[at] = 0
+    product.part_days.increment(at)
+  }
+
+  ends = easters.filter(easter => easter != missed)
   for at, end in ends[..ends.size - 1] {
     settled = product.assessed(end).evidence.contribution
     next = ends[at + 1]

@@ -2,7 +2,7 @@
 // not with the run, so it holds each season just once, wherever Easter falls.
 import ./calendar { Span, are_joined, covers }
 import ./demand { Total, longest_year, shortest_year, weeks_in_year }
-import ./history { Record, Shelf, Week, days_in, has_no_sale, tally_in }
+import ./history { Record, Shelf, Week, days_between, days_in, has_no_sale, tally_in }
 
 // The seasons of a product, while they apply.
 pub data Seasons {
@@ -79,8 +79,10 @@ spec fn is_counted(
     }
 }
 
+// A season was stocked if it had a sale, or seven days on the shelf.
 spec fn is_stocked(season: Span, shelves: Map<Week, Shelf>) -> Bool {
-  any week, _ in shelves { season.first <= week <= season.last }
+  days_between(shelves, season.first, season.last) >= 7
+    or any week, shelf in shelves { season.first <= week <= season.last and shelf.has_sale }
 }
 
 spec fn has_its_totals(year: SellingYear, seasons: [Span], record: Record) -> Bool {
