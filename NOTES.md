@@ -19,7 +19,7 @@
    - Noise then moves a week's sales by a quarter at most. The peaks are fully stocked, and of the other weeks, up to about one in ten is empty and one in ten runs out early.
 10. Unless `--new-weeks` is 0, no product gets its first rating on less than a week on the shelf.
 11. Running again on the same sales, with the new report as the previous one, changes no class.
-12. While a product's seasons apply, its contribution doesn't move between the end of one stocked season and the end of the next, wherever Easter falls.
+12. While a product's seasons apply, its contribution doesn't move between the end of one stocked season and the end of the next, wherever Easter falls. A season is stocked if it had a sale or seven days on the shelf, and only such a season can be the counted one.
 13. A delisted product's sales never change another product's class, apart from counting toward its successor.
 14. A product with no calendar rows, under any code, is measured just as it is with no calendar.
 15. A return never counts as a sale.

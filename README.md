@@ -51,7 +51,7 @@ A row's `units` may be negative, down to -4,294,967,295. A code still has only o
 
 **A season** is one row, past or future, in whole weeks from the one that holds `from` to the one that holds `to`. Give a row for each year. Seasons that overlap or touch are joined. A product's seasons apply until more than 55 weeks have passed since the last one ended, and its reasons say when no further one is given. While they apply, it's S whenever it's rated, whatever its score, and has no season distance. It has S's wait before DEAD, which revives a DEAD product if its quiet days are fewer than that wait, less `--margin-weeks`. NEW is as usual.
 
-**Its contribution** comes from its **counted season**: the latest finished one that had a day on the shelf, or else the running one, if that has. A season is finished once `--through` reaches its last week. The product's year is the 52 weeks that end with that season, leaving out any season that ended 49 weeks or more earlier. The season weeks of that year all count as full weeks, at their joint units per day on the shelf. Other weeks count only what they sold. Contribution is the margin on those units, divided by 52, so rosca that earns 18,000 pesos in two weeks has 346.15. With a counted season, a product is classed and ranked even after a year off the shelf. With none, its contribution and a year off the shelf work as for any other product.
+**Its contribution** comes from its **counted season**: the latest finished one that was stocked, or else the running one, if that has been. A season is stocked if it had a sale or seven days on the shelf. One sale is enough, so a leftover that sells makes its season the counted one, even if the order never came. A season is finished once `--through` reaches its last week. The product's year is the 52 weeks that end with that season, leaving out any season that ended 49 weeks or more earlier. The season weeks of that year all count as full weeks, at their joint units per day on the shelf. Other weeks count only what they sold. Contribution is the margin on those units, divided by 52, so rosca that earns 18,000 pesos in two weeks has 346.15. With a counted season, a product is classed and ranked even after a year off the shelf. With none, its contribution and a year off the shelf work as for any other product.
 
 **Seasons aren't for goods that sell all year with a peak,** since stock-outs outside a season aren't filled in. Such a product would lose contribution for every empty week outside its season. Leave it out of the calendar, and the season score will judge it.
 

@@ -185,7 +185,11 @@ fn end_of(season: [Int]) -> Int { season[season.size - 1] }
 // Returns the contribution by the calendar, if there's a counted season.
 fn season_earnings(world: World, item: Item, weeks: [StockedWeek]) -> Earnings? {
   seasons = model_seasons(world, item)
-  stocked = seasons.filter(season => weeks.any(row => season.has(row.week)))
+  stocked = seasons.filter(season => {
+    rows = weeks.filter(row => season.has(row.week))
+    rows.any(row => row.has_sale) or rows.sum(row => row.days) >= 7
+  })
+
   finished = stocked.filter(season => end_of(season) <= last_week)
   running = stocked.filter(season => season.has(last_week))
   end = end_of(try (finished.last() else running.last()))

@@ -4,9 +4,12 @@ import ./calendar { Span, are_joined, covers }
 import ./demand { Total, longest_year, shortest_year, weeks_in_year }
 import ./history { Record, Shelf, Week, days_between, days_in, has_no_sale, tally_in }
 
+// With fewer days than this, a season with no sale may only have had a leftover on the shelf.
+const min_unsold_days = 7
+
 // The seasons of a product, while they apply.
 pub data Seasons {
-  counted: SellingYear?,  // none until a season has had a day on the shelf
+  counted: SellingYear?,  // none until a season has had a sale, or a week on the shelf
   have_run_out: Bool,     // the last one given has finished
 }
 
@@ -137,11 +140,14 @@ fn counted_season(seasons: [Span], shelves: Map<Week, Shelf>, last_week: Week) -
 fn was_stocked(season: Span, shelves: Map<Week, Shelf>) -> Bool {
   claim result == is_stocked(season, shelves)
 
+  var days = 0
   for week in season.first..season.last + 1 {
-    if shelves.has(week) { return true }
+    shelf = shelves.get(week) else continue
+    if shelf.has_sale { return true }
+    days += shelf.days
   }
 
-  false
+  days >= min_unsold_days
 }
 
 fn year_ending(counted: Span, seasons: [Span], record: Record) -> SellingYear {
