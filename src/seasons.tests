@@ -111,6 +111,30 @@ test "a promotion or an empty shelf at every Easter is no season" {
   expect Product { ..palma(usual: 50), empty: holy_weeks }.class(last_run) == "AX"
 }
 
+// It sells 4,000 in one promotion week a year.
+fn promoted_yearly(usual: Int, empty: List<Int>) -> Product {
+  promoted = ["2024-11-11", "2025-11-10", "2026-11-09"].map(date => week(date))
+  Product {
+    units: List.filled_by(last_run + 1, at => if promoted.has(at) { 4000 } else { usual }),
+    promoted,
+    empty,
+    missing: List.filled_by(week("2024-01-01"), at => at),
+  }
+}
+
+test "a stock-out doesn't turn a yearly promotion into a season" {
+  (last_empty, contribution) = each(("2026-03-16", "986.67"), ("2026-06-15", "1346.88"))
+  tele = promoted_yearly(10, weeks_between("2026-02-02", last_empty))
+  found = tele.assessed(last_run, :rated(:a, :steady))
+  expect "{found.class} {found.evidence.contribution}" == "AX {contribution}"
+  expect tele.weekly_classes(week("2026-01-04"), last_run) == List.filled(53, "AX")
+}
+
+test "a yearly promotion with nine tenths of the demand is a season, with a stock-out or without" {
+  empty = weeks_between("2026-02-02", each("2026-01-26", "2026-03-16", "2026-06-15"))
+  expect promoted_yearly(5, empty).class(last_run, :rated(:a, :steady)) == "AS"
+}
+
 test "114 weeks of history find a late season, and 104 keep one that was found" {
   for through in week("2025-01-05")..=last_run {
     longer = Product { ..palma(), empty: List.filled_by(max(0, through + 1 - 114), at => at) }
