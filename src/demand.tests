@@ -1,3 +1,4 @@
+import random
 import ./history { History, Sales, start_of }
 import ./successors { Successors }
 
@@ -124,6 +125,23 @@ test "shelves that are empty at the same time each year are no season" {
 test "a yearly promotion is no season, unless it has nine tenths of the sales" {
   expect score(year_with_peak(10, 494) + year_with_peak(10, 494), peak_weeks) == 0
   expect score(year_with_peak(10, 495) + year_with_peak(10, 495), peak_weeks) > 90
+}
+
+// Its demand is steady but for a yearly promotion, which has from about 82% to 93% of it. A
+// promotion that's left out scores 0, or nothing.
+test "empty days never decide whether a yearly promotion is a season" (seed: u32) {
+  var rng = random.new(seed)
+  (usual, on_promotion) = (10, 250 + rng.below(500))
+  first_empty = rng.below(104)
+  last_empty = first_empty + rng.below(20)
+  weeks = List.filled_by(104, at => {
+    days = min(7, 1 + rng.below(14))
+    if peak_weeks.has(Week(at)) { return (on_promotion * days, days) }
+    if first_empty <= at <= last_empty { (0, 0) } else { (usual * days, days) }
+  })
+
+  is_season = 8 * on_promotion >= 9 * 44 * usual
+  expect ((measured(weeks, peak_weeks).season_score else 0) > 0) == is_season
 }
 
 test "the season test needs 25 periods with a week's stock in both years" {
