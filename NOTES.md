@@ -51,7 +51,7 @@
 - A season score under 70 is left blank if weeks that couldn't be compared sold over a fifth more than the busiest period that could, or if a peak was missed after quiet days on the shelf since the last sale.
 - A peak is a week in the last 260 that sold two units or more, and stands out from its off season, which is from 7 to 42 weeks before it. It does if no more than two of those weeks had more than zero units, or if it sold at least 26 times the weekly rate of their days on the shelf, with any 13 weeks in a row set aside. It's a yearly peak if there was another 49 to 55 weeks earlier. An empty week stands in for a peak that was due in it.
 - The season score stands still from 26 weeks after a product's last sale, once it has two years of history.
-- The season test leaves out promotion weeks, unless they hold nine tenths of the product's sales in either of the two years. That line has no margin.
+- The season test leaves out promotion weeks, unless they hold nine tenths of the product's demand in either of the two years. For that, the empty days of promotion weeks are filled in at those weeks' joint rate, and the other empty days at the other weeks'. A kind of week with no day on the shelf that year has no demand. That line has no margin.
 - A sale in a promotion week counts as a sign of life.
 - A product that was NEW or UNRATED, or has no previous class, is NEW until it has had seven days on the shelf, over its whole history in that warehouse and under all of its codes. Those days have no margin.
 - A product whose previous class is a rating or DEAD is never NEW, even if the supplied sales show under a week on the shelf. A DEAD one with no sale in the history stays DEAD.

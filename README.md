@@ -60,7 +60,7 @@ A row's `units` may be negative, down to -4,294,967,295. A code still has only o
 **Refused as bad data** are a `to` before its `from`, a stocked product's joined season of over 52 weeks, and two different delisting weeks for one code and warehouse, or both general.
 
 ## Seasons
-**The rule.** The season score says how much of the rise and fall in sales also came a year before, give or take three weeks, as Easter does. Sales are added up over every run of four weeks. Each quarter of the last 56 weeks is set beside the one from 49 to 55 weeks earlier that fits it best, and the score is how closely the two years agree. It's 0 if they agree better ten weeks out of step. Single peaks, trends, mild swings and stray sales score low. Empty weeks are left out, and so are promotions, unless they had nine tenths of a year's sales.
+**The rule.** The season score says how much of the rise and fall in sales also came a year before, give or take three weeks, as Easter does. Sales are added up over every run of four weeks. Each quarter of the last 56 weeks is set beside the one from 49 to 55 weeks earlier that fits it best, and the score is how closely the two years agree. It's 0 if they agree better ten weeks out of step. Single peaks, trends, mild swings and stray sales score low. Empty weeks are left out, and so are promotions, unless they had nine tenths of a year's demand. For that, empty days are filled in, at one rate for promotion weeks and another for the rest.
 
 **Its limit.** Sales can't always tell a season from luck. Two large orders that happen to be a year apart look like one, so a product that sells in a few lumps is sometimes S. Of made-up products that sell in one week in ten, that's 5% with three years of history and 11% with 90 weeks, or 16% and 18% if one week in ten is empty and one runs out early. A peak that moves by four to nine weeks may go either way, and so may one that's several times as high or as low as the last.
 

@@ -304,14 +304,20 @@ spec fn are_weeks_until(latest: Int, weeks: [Total], shelves: Map<Week, Shelf>) 
   }
 }
 
-// Says whether promotions had nine tenths of the sales in the year that ends with `last_week`.
+// Says whether promotions had nine tenths of the demand in the year that ends with `last_week`.
+// Promotion weeks and ordinary ones all count as full, each kind at its own units per day in stock.
 fn sells_on_promotion(shelves: Map<Week, Shelf>, promoted: Set<Week>, last_week: Week) -> Bool {
   if promoted.is_empty() { return false }
 
   start = last_week + 1 - weeks_in_year
-  all_units = total(shelves_between(shelves, start, last_week, Set())).units
-  ordinary_units = total(shelves_between(shelves, start, last_week, promoted)).units
-  all_units > 0 and 10 * ordinary_units <= all_units
+  ordinary = total(shelves_between(shelves, start, last_week, promoted))
+  on_promotion = total(shelves_between(shelves, start, last_week, Set())).minus(ordinary)
+  promotion_weeks = promoted.count(week => start <= week <= last_week)
+
+  // Each is multiplied by the days of both kinds, so that nothing is rounded.
+  promotion_demand = i128(on_promotion.units) * promotion_weeks * ordinary.days
+  ordinary_demand = i128(ordinary.units) * (weeks_in_year - promotion_weeks) * on_promotion.days
+  on_promotion.units > 0 and promotion_demand >= 9 * ordinary_demand
 }
 
 // A period and an earlier one, over the weeks that had stock both times.

@@ -93,9 +93,17 @@ fn is_peak(stocked: [StockedWeek], candidate: StockedWeek) -> Bool {
 }
 
 fn is_mostly_promoted(stocked: [StockedWeek], promoted: [Int], last: Int) -> Bool {
-  year = stocked.filter(row => last - 52 < row.week <= last)
-  on_promotion = year.filter(row => promoted.has(row.week)).sum(row => row.units)
-  on_promotion > 0 and 10 * on_promotion >= 9 * year.sum(row => row.units)
+  year = List.filled_by(52, ago => last - ago)
+  (on_promotion, parts) = demand_in(stocked, year.filter(week => promoted.has(week)))
+  (ordinary, other_parts) = demand_in(stocked, year.filter(week => not promoted.has(week)))
+  whole = on_promotion * other_parts + ordinary * parts
+  on_promotion > 0 and 10 * on_promotion * other_parts >= 9 * whole
+}
+
+// What these weeks would have sold with a full shelf, as a numerator and a denominator.
+fn demand_in(stocked: [StockedWeek], weeks: [Int]) -> (Int, Int) {
+  rows = stocked.filter(row => weeks.has(row.week))
+  (7 * weeks.size * rows.sum(row => row.units), max(1, rows.sum(row => row.days)))
 }
 
 // The `count` periods that end with `last` and the weeks before it, each beside one `gap` earlier.
