@@ -73,21 +73,17 @@ fn make_world(seed: u32) -> World {
   World { rows, centavos, promoted_weeks }
 }
 
-fn classified(
-  world: World,
-  previous: List<EarlierClass> = [],
-  policy: Policy = Policy {},
-) -> Map<Item, Assessment> {
-  var history = History(day(last_week), Successors(links))
-  for row in world.rows {
-    history.add(Sales {
-      warehouse: row.warehouse,
-      product: row.code,
-      week: day(row.week),
-      units: row.units,
-      days_in_stock: row.days,
-    })
-  }
+// All that a caller gives the library, apart from the policy.
+data Inputs { links: List<Replacement>, sales: List<Sales>, facts: Facts }
+
+fn inputs_of(world: World, previous: List<EarlierClass>) -> Inputs {
+  sales = world.rows.map(row => Sales {
+    warehouse: row.warehouse,
+    product: row.code,
+    week: day(row.week),
+    units: row.units,
+    days_in_stock: row.days,
+  })
 
   margins = world.centavos.map((product, amount) => Margin { product, margin: Pesos.units(amount) })
   promotions = world.promoted_weeks.map(week => Promotion { product: "old", week: day(week) })
@@ -104,7 +100,21 @@ fn classified(
     warehouse: row.warehouse,
   })
 
-  classify(history, Facts { margins, promotions, previous, seasons, delistings }, policy)
+  Inputs { links, sales, facts: Facts { margins, promotions, previous, seasons, delistings } }
+}
+
+fn Inputs.classified(self, policy: Policy = Policy {}) -> Map<Item, Assessment> {
+  var history = History(day(last_week), Successors(@links))
+  for sales in @sales { history.add(sales) }
+  classify(history, @facts, policy)
+}
+
+fn classified(
+  world: World,
+  previous: List<EarlierClass> = [],
+  policy: Policy = Policy {},
+) -> Map<Item, Assessment> {
+  inputs_of(world, previous).classified(policy)
 }
 
 // The model. These are an item's rows, under any of its codes.
@@ -713,4 +723,60 @@ test "once a successor has sold, its old codes' unsold stock makes no difference
 
   rng.shuffle(edit rows)
   expect classified(World { ..world, rows }, report) == classified(world, report)
+}
+
+fn padded(code: Code, edit rng: random.Rng) -> Code {
+  spaces = ["", "", " ", "  ", "\t"]
+  "{spaces[rng.below(5)]}{code}{spaces[rng.below(5)]}"
+}
+
+fn padded_if_given(code: Code?, edit rng: random.Rng) -> Code? { padded(try code, edit rng) }
+
+fn Inputs.padded(self, edit rng: random.Rng) -> Inputs {
+  Inputs {
+    links: @links.map(link => Replacement {
+      old_code: padded(link.old_code, edit rng),
+      new_code: padded(link.new_code, edit rng),
+    }),
+    sales: @sales.map(row => Sales {
+      ..row,
+      warehouse: padded(row.warehouse, edit rng),
+      product: padded(row.product, edit rng),
+    }),
+    facts: Facts {
+      margins: @facts.margins.map(row => Margin {
+        ..row,
+        product: padded(row.product, edit rng),
+        warehouse: padded_if_given(row.warehouse, edit rng),
+      }),
+      promotions: @facts.promotions.map(row => Promotion {
+        ..row,
+        product: padded(row.product, edit rng),
+        warehouse: padded_if_given(row.warehouse, edit rng),
+      }),
+      previous: @facts.previous.map(row => EarlierClass {
+        ..row,
+        warehouse: padded(row.warehouse, edit rng),
+        product: padded(row.product, edit rng),
+      }),
+      seasons: @facts.seasons.map(row => Season {
+        ..row,
+        product: padded(row.product, edit rng),
+        warehouse: padded_if_given(row.warehouse, edit rng),
+      }),
+      delistings: @facts.delistings.map(row => Delisting {
+        ..row,
+        product: padded(row.product, edit rng),
+        warehouse: padded_if_given(row.warehouse, edit rng),
+      }),
+    },
+  }
+}
+
+test "spaces around the codes make no difference, in any input" (seed: u32) {
+  var rng = random.new(seed)
+  var inputs = inputs_of(make_calendar_world(edit rng), make_report(edit rng))
+  inputs.facts.margins.push(Margin { product: "b", margin: 77, warehouse: "MTY" })
+  inputs.facts.promotions.push(Promotion { product: "b", week: day(last_week), warehouse: "GDL" })
+  expect inputs.padded(edit rng).classified() == inputs.classified()
 }
