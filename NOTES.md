@@ -39,7 +39,7 @@
 - Units are whole numbers from -4,294,967,295 to 4,294,967,295. Margins have at most two decimals, and may be negative.
 - Returns come off the year's units, even those of an empty week. With a counted season, they come off the season weeks or the other weeks of the product's own year, before any days are filled in. A year of zero units or less has a contribution of 0.00, whatever the margin, and needs none.
 - Reasons give the total of the negative rows in the year that contribution comes from, whatever the class, and even if their weeks still sold. A delisted product has no such year.
-- Codes are compared exactly, apart from spaces around them, and are printed as given. Import them into a spreadsheet as text.
+- Codes are compared exactly, apart from spaces and tabs around them, and are printed without those. That's so in the library too, where a code of nothing else is as blank as an empty one, and isn't a `Code`. Import them into a spreadsheet as text.
 - Replacements hold in every warehouse, one unit for one. A circle is refused, even if it has a way out, and so is a code whose links end at two different successors.
 - Old sales are valued at the successor's margin. If the units that count toward a product's contribution come to more than zero and it has no margin, the run is refused.
 - A warehouse's own margin comes before the general one. Two different margins or previous classes for one product are refused.

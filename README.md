@@ -17,7 +17,7 @@ Pass that report to the next run as `--previous classes.csv`, and send the new o
 | seasons | `product`, `from`, `to`, and optionally `warehouse`. See [The calendar](#the-calendar). |
 | delistings | `product`, `week`, and optionally `warehouse` |
 
-To use the library in another project, run `stet add DIR scope/stock_classes` there, and `import scope/stock_classes`. Add `Sales` rows to a `History`, and pass it to `classify`, as [example/library.stet](example/library.stet) does. The other files' rows go in its `Facts`.
+To use the library in another project, run `stet add DIR scope/stock_classes` there, and `import scope/stock_classes`. Add `Sales` rows to a `History`, and pass it to `classify`, as [example/library.stet](example/library.stet) does. The other files' rows go in its `Facts`. Like the command, it ignores spaces and tabs around every code, and its results have none.
 
 ## The classes
 Measures cover the 52 weeks that end with `--through`, and only the days with stock. A product with seasons in [the calendar](#the-calendar) has its own year for contribution.

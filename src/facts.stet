@@ -5,7 +5,7 @@ import ./calendar { Delisting, Season }
 import ./classes { Class, all_classes }
 import ./history { Item, Week, week_of }
 import ./ranking { Pesos }
-import ./successors { Code, Successors }
+import ./successors { Code, Successors, trimmed }
 
 // What one unit earns. With no warehouse, it holds in those that have no margin of their own.
 pub data Margin { product: Code, margin: Pesos, warehouse: Code? = none }
@@ -24,6 +24,37 @@ pub data Facts {
   previous: List<EarlierClass> = [],
   seasons: List<Season> = [],
   delistings: List<Delisting> = [],
+}
+
+// The same facts, with no spaces around their codes.
+internal fn Facts.trimmed(self) -> Facts {
+  Facts {
+    margins: @margins.map(row => Margin {
+      ..row,
+      product: trimmed(row.product),
+      warehouse: row.warehouse.map(trimmed),
+    }),
+    promotions: @promotions.map(row => Promotion {
+      ..row,
+      product: trimmed(row.product),
+      warehouse: row.warehouse.map(trimmed),
+    }),
+    previous: @previous.map(row => EarlierClass {
+      ..row,
+      product: trimmed(row.product),
+      warehouse: trimmed(row.warehouse),
+    }),
+    seasons: @seasons.map(row => Season {
+      ..row,
+      product: trimmed(row.product),
+      warehouse: row.warehouse.map(trimmed),
+    }),
+    delistings: @delistings.map(row => Delisting {
+      ..row,
+      product: trimmed(row.product),
+      warehouse: row.warehouse.map(trimmed),
+    }),
+  }
 }
 
 pub type Conflict = margins(Code) | classes(Item)

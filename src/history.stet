@@ -2,7 +2,7 @@
 // dropped here, so nothing that's worked out later can take them for weeks without demand.
 import csv
 import time
-import ./successors { Code, Successors }
+import ./successors { Code, Successors, is_padded, trimmed }
 
 // Weeks run from Monday to Sunday, and are numbered from the one that holds 1970-01-01.
 pub type Week = i32
@@ -31,6 +31,10 @@ pub data Sales {
 }
 
 pub Sales is csv.Csv
+
+fn Sales.trimmed(self) -> Sales {
+  Sales { ..self, warehouse: trimmed(@warehouse), product: trimmed(@product) }
+}
 
 // A product in one warehouse, by its current code.
 pub data Item { warehouse: Code, product: Code }
@@ -237,11 +241,20 @@ pub fn History.new(through: time.Date, take successors: Successors) -> History {
 }
 
 pub fn History.item(self, warehouse: Code, code: Code) -> Item {
-  Item { warehouse, product: @successors.current(code) }
+  Item { warehouse: trimmed(warehouse), product: @successors.current(code) }
 }
 
 // Adds a row, in any order. A row from after the history's last week is left out.
 pub fn History.add(edit self, sales: Sales) fails RepeatedWeek {
+  // Few rows are padded, and there may be millions, so the others aren't copied.
+  if is_padded(sales.warehouse) or is_padded(sales.product) {
+    @add_trimmed(sales.trimmed())
+  } else {
+    @add_trimmed(sales)
+  }
+}
+
+fn History.add_trimmed(edit self, sales: Sales) fails RepeatedWeek {
   spec successor = (old @successors).current(sales.product)
   spec target = Item { warehouse: sales.warehouse, product: successor }
   spec sales_week = week_of(sales.week)
@@ -285,7 +298,7 @@ pub fn History.add(edit self, sales: Sales) fails RepeatedWeek {
   week = week_of(sales.week)
   if week > @last_week { return }
 
-  item = @item(sales.warehouse, sales.product)
+  item = Item { warehouse: sales.warehouse, product: @successors.current(sales.product) }
   is_old_code = sales.product != item.product
   @records.get_or_insert(item, Record {}).add(sales, week, is_old_code, proof_only(@last_week))
   @rows = proof_only(@rows + [sales])

@@ -31,3 +31,18 @@ test "a link, a sale and a margin are matched through the spaces around their co
 test "spaces don't let a code have two rows for a week" {
   expect summaries(cafe + [Sales { ..cafe[0], product: "CAFE " }]) fails RepeatedWeek { .. }
 }
+
+test "a code of nothing but spaces is blank, and other spaces are part of a code" {
+  expect Code.of(each("", " ", " \t ")) is none
+
+  code: Code = each("CA FE", "CAFE\u{a0}")
+  expect summaries(cafe.map(row => Sales { ..row, product: code }), priced: code)
+    == ["GDL/{code} AX 1000.00"]
+}
+
+test "a padded code can be looked up" {
+  successors = Successors([Replacement { old_code: "VIEJA", new_code: " CAFE" }])
+  history = History(date("2027-01-03"), successors)
+  expect successors.current(each(" VIEJA", "CAFE ")) == "CAFE"
+  expect history.item(" GDL", "VIEJA ") == history.item("GDL", "CAFE")
+}

@@ -83,7 +83,7 @@ pub fn classify(
     any item, _ in history.records { lacks_a_margin(item, history, facts) }
   }
 
-  assess_all(history.records.keys(), gather(history, facts), policy)
+  assess_all(history.records.keys(), gather(history, facts.trimmed()), policy)
 }
 
 // The class and the distances come from the measures that are reported with them. The share makes

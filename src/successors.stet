@@ -1,10 +1,22 @@
 // Follows links from old product codes to their replacements.
 import csv
 
-pub type Code = Text where not it.is_empty(), "can't be blank"
+// These are ignored around a code, as they are around a cell of the command's files.
+const spaces = ascii_set(" \t")
+
+pub type Code = Text where it.bytes.any(byte => not spaces.has(byte)), "can't be blank"
+
+// Every code that a caller gives goes through this before it's compared with another.
+pub fn trimmed(code: Code) -> Code { code.trim_chars(spaces) }
+
+pub fn is_padded(code: Code) -> Bool { spaces.has(code[0]) or spaces.has(code[code.size - 1]) }
 
 pub data Replacement { old_code: Code, new_code: Code }
 pub Replacement is csv.Csv
+
+fn Replacement.trimmed(self) -> Replacement {
+  Replacement { old_code: trimmed(@old_code), new_code: trimmed(@new_code) }
+}
 
 pub type LinkError =
   | circular(Code)
@@ -23,28 +35,35 @@ pub LinkError is Shown {
 pub type Successors { current_codes: Map<Code, Code> = Map() }
 
 // Returns the code that a product is sold under now.
-pub fn Successors.current(self, code: Code) -> Code { @current_codes.get(code) else code }
+pub fn Successors.current(self, code: Code) -> Code {
+  if is_padded(code) { @end_of(trimmed(code)) } else { @end_of(code) }
+}
+
+// The same, for a code that has been trimmed.
+fn Successors.end_of(self, code: Code) -> Code { @current_codes.get(code) else code }
 
 // Chains may be in any order, and several old codes may share a successor.
 pub fn Successors.new(links: [Replacement]) -> Successors fails LinkError {
+  successors_by(links.map(link => link.trimmed()))
+}
+
+fn successors_by(links: [Replacement]) -> Successors fails LinkError {
   // An old code and its replacement are always the same product.
   claim if succeeds {
-    every link in links {
-      result.current(link.old_code) == result.current(link.new_code)
-    }
+    every link in links { result.end_of(link.old_code) == result.end_of(link.new_code) }
   }
 
   // No product is known by a code that was replaced, and only those codes change.
   claim if succeeds {
     every code: Code {
-      not is_replaced(links, result.current(code))
-        and (is_replaced(links, code) or result.current(code) == code)
+      not is_replaced(links, result.end_of(code))
+        and (is_replaced(links, code) or result.end_of(code) == code)
     }
   }
 
   // Each code's current one is at the end of its own links, so unlinked codes stay apart.
   claim if succeeds {
-    every code: Code { leads_to(links, code, result.current(code)) }
+    every code: Code { leads_to(links, code, result.end_of(code)) }
   }
 
   // Every circle is refused, and nothing is refused but a circle or a code with two successors.
@@ -78,7 +97,7 @@ pub fn Successors.new(links: [Replacement]) -> Successors fails LinkError {
     if ready.is_empty() { fail :circular(waiting[0].old_code) }
 
     prove every link in ready {
-      ends_at(links, link.old_code, successors.current(link.new_code))
+      ends_at(links, link.old_code, successors.end_of(link.new_code))
     }
 
     successors.settle(ready)
@@ -99,7 +118,7 @@ fn Successors.settle(edit self, ready: [Replacement]) fails LinkError {
   claim every code, product in old @current_codes { @current_codes.get(code) == product }
   claim every code, product in @current_codes {
     (old @current_codes).get(code) == product or any link in ready {
-      link.old_code == code and (old self).current(link.new_code) == product
+      link.old_code == code and (old self).end_of(link.new_code) == product
     }
   }
 
@@ -108,13 +127,13 @@ fn Successors.settle(edit self, ready: [Replacement]) fails LinkError {
     any link in ready {
       link.old_code == code
         and @current_codes.has(code)
-        and @current(code) != (old self).current(link.new_code)
+        and @end_of(code) != (old self).end_of(link.new_code)
     }
   }
 
   for link in ready {
     // A code may have two links, as long as both lead to the same product.
-    product = @current(link.new_code)
+    product = @end_of(link.new_code)
     if @current_codes.get_or_insert(link.old_code, product) != product {
       fail :split(link.old_code)
     }
@@ -122,7 +141,7 @@ fn Successors.settle(edit self, ready: [Replacement]) fails LinkError {
 }
 
 spec fn Successors.follows(self, link: Replacement) -> Bool {
-  @current_codes.get(link.old_code) == @current(link.new_code)
+  @current_codes.get(link.old_code) == @end_of(link.new_code)
 }
 
 spec fn is_replaced(links: [Replacement], code: Code) -> Bool {
