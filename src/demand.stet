@@ -1,8 +1,8 @@
 // Measures one product's demand in one warehouse, from the weeks when it was on the shelf.
 import ./classes { Percent }
 import ./history {
-  Record, Shelf, Week, days_between, days_in, has_no_sale, returned_between, units_between,
-  units_in,
+  Record, Shelf, Week, days_between, days_in, has_no_sale, has_sale_in, returned_between,
+  units_between, units_in,
 }
 import ./peaks { Waits, waits_for_peaks }
 import ./selling_year { Seasons, SellingYear }
@@ -101,7 +101,7 @@ pub fn measure(record: Record, promoted: Set<Week>, last_week: Week) -> Demand {
 // A sale in the last year shows in the measures, and keeps the quiet time short.
 pub spec fn shows_sales(demand: Demand, shelves: Map<Week, Shelf>, last_week: Week) -> Bool {
   every week, shelf in shelves {
-    if shelf.units > 0 and 0 <= last_week - week < 52 {
+    if shelf.has_sale and 0 <= last_week - week < 52 {
       demand.has_sold and demand.year.days > 0 and demand.quiet_days <= 7 * (last_week - week)
     }
   }
@@ -118,7 +118,7 @@ pub spec fn counts_only_the_shelf(
   shelves = record.shelves
   demand.year.units == units_between(record, last_week - 51, last_week)
     and demand.returned == returned_between(record, last_week - 51, last_week)
-    and demand.has_sold == (any _, shelf in shelves { shelf.units > 0 })
+    and demand.has_sold == (any _, shelf in shelves { shelf.has_sale })
     and demand.year.days == days_between(shelves, last_week - 51, last_week)
     and demand.shelf_days == shelves.values().sum(shelf => shelf.days)
     and is_quiet_time(demand.quiet_days, shelves, last_week)
@@ -136,7 +136,7 @@ pub proof fn no_sale_is_measured(
 
   claim demand.year.units <= 0 and not demand.has_sold
 
-  prove every week, shelf in record.shelves { shelf.units == max(record.tally(week).units, 0) }
+  prove every week, shelf in record.shelves { shelf.has_sale == record.tally(week).has_sale }
 }
 
 // The quiet time is the days on the shelf since the last sale, or all of them if there was none.
@@ -147,14 +147,14 @@ spec fn is_quiet_time(days: Int, shelves: Map<Week, Shelf>, last_week: Week) -> 
 }
 
 spec fn is_quiet_start(start: Int, shelves: Map<Week, Shelf>, last_week: Week) -> Bool {
-  follows_a_sale = start - 1 <= last_week and units_in(shelves, start - 1) > 0
+  follows_a_sale = start - 1 <= last_week and has_sale_in(shelves, start - 1)
   is_unsold_since(start, shelves, last_week)
     and (follows_a_sale or every week, _ in shelves { start <= week })
 }
 
 pub spec fn is_unsold_since(start: Int, shelves: Map<Week, Shelf>, last_week: Week) -> Bool {
   every week, shelf in shelves {
-    if start <= week <= last_week { shelf.units == 0 }
+    if start <= week <= last_week { not shelf.has_sale }
   }
 }
 
@@ -227,7 +227,7 @@ fn total(shelves: [Shelf]) -> Total {
 // Counts back from `last_week` to a sale, or else to `first_week`. A promotion's sale counts too.
 fn quiet_days(shelves: Map<Week, Shelf>, first_week: Week, last_week: Week) -> Size {
   claim every week, shelf in shelves {
-    if shelf.units > 0 and first_week <= week <= last_week { result <= 7 * (last_week - week) }
+    if shelf.has_sale and first_week <= week <= last_week { result <= 7 * (last_week - week) }
   }
 
   claim if every week, _ in shelves { first_week <= week } {
@@ -238,7 +238,7 @@ fn quiet_days(shelves: Map<Week, Shelf>, first_week: Week, last_week: Week) -> S
   for week in reverse first_week..last_week + 1 {
     invariant days == days_between(shelves, week, last_week)
     invariant every later, shelf in shelves {
-      if week <= later <= last_week { shelf.units == 0 }
+      if week <= later <= last_week { not shelf.has_sale }
     }
 
     shelf = shelves.get(week) else continue

@@ -40,7 +40,7 @@ fn Sales.trimmed(self) -> Sales {
 pub data Item { warehouse: Code, product: Code }
 
 // A week on the shelf, and what returns left of its sales. It has a sale even if they left nothing.
-pub data Shelf { units: Size, days: Days, has_sale: Bool } where days >= 1
+pub data Shelf { units: Size, days: Days, has_sale: Bool } where days >= 1, units == 0 or has_sale
 
 // A week's rows, under all of a product's codes.
 pub data Tally {
@@ -49,7 +49,7 @@ pub data Tally {
   days: Days = 0,           // as they were reported, apart from leftovers
   leftover_days: Days = 0,  // those of old codes' rows with no sale
   has_sale: Bool = false,   // one of the rows is positive
-}
+} where units <= 0 or has_sale
 
 // When an old and a new code were both in stock, their days may overlap, so only the larger number
 // is sure to have had no empty day.
@@ -88,6 +88,10 @@ pub spec fn days_in(shelves: Map<Week, Shelf>, week: Int) -> Int {
   shelf_in(shelves, week)?.days else 0
 }
 
+pub spec fn has_sale_in(shelves: Map<Week, Shelf>, week: Int) -> Bool {
+  shelf_in(shelves, week)?.has_sale else false
+}
+
 spec fn shelf_in(shelves: Map<Week, Shelf>, week: Int) -> Shelf? {
   if -(1 << 31) <= week < 1 << 31 { shelves.get(Week(week)) } else { none }
 }
@@ -101,8 +105,17 @@ pub type Record {
   changeover: Week? = none,  // the week of the current code's first sale
 }
   claim every week, tally in @tallies {
-    @shelves.get(week) == tally.shelf(is_from(@changeover, week))
+    is_shelf_for(@shelves.get(week), tally, is_from(@changeover, week))
   }
+
+// A week's units are what its rows come to, or 0 if that's less. It has their days on the shelf, or
+// one if it has only a sale. Leftovers' days only count before the changeover.
+spec fn is_shelf_for(shelf: Shelf?, tally: Tally, is_after_changeover: Bool) -> Bool {
+  leftover_days = if is_after_changeover { 0 } else { tally.leftover_days }
+  (shelf?.units else 0) == max(tally.units, 0)
+    and (shelf?.has_sale else false) == tally.has_sale
+    and (shelf?.days else 0) == max(max(tally.days, leftover_days), Int(tally.has_sale))
+}
 
 fn is_from(first: Week?, week: Week) -> Bool { first is some(known) and known <= week }
 
@@ -151,16 +164,58 @@ pub type History {
         == returned_in_rows(@rows, @successors, item, week)
   }
 
-  // A week has as many days in stock as the best stocked of its rows shows.
+  // Each row shows in its week's tally, and a sale of the current code in its product's changeover.
   claim every row in @rows {
-    row.days_in_stock <= tally_at(@records, row.item(@successors), week_of(row.week)).days
+    @records.get(row.item(@successors)) is some(record) and record.shows(row, @successors)
   }
+
+  // They show nothing else.
   claim every item: Item, week: Week {
-    tally_at(@records, item, week).days == 0 or any row in @rows {
-      row.is_of(item, week, @successors)
-        and row.days_in_stock == tally_at(@records, item, week).days
+    comes_from_rows(tally_at(@records, item, week), item, week, @rows, @successors)
+  }
+
+  claim every item, record in @records {
+    if record.changeover is some(week) {
+      any row in @rows {
+        row.is_of(item, week, @successors) and row.product == item.product and row.units > 0
+      }
     }
   }
+
+spec fn Record.shows(self, row: Sales, successors: Successors) -> Bool {
+  week = week_of(row.week)
+  tally = @tally(week)
+  row.days_in_stock <= (if row.is_leftover(successors) { tally.leftover_days } else { tally.days })
+    and (row.units <= 0 or tally.has_sale)
+    and (row.units <= 0
+      or row.product != successors.current(row.product)
+      or is_from(@changeover, week))
+}
+
+spec fn comes_from_rows(
+  tally: Tally,
+  item: Item,
+  week: Week,
+  rows: [Sales],
+  successors: Successors,
+) -> Bool {
+  (tally.days == 0 or any row in rows {
+    row.is_of(item, week, successors)
+      and not row.is_leftover(successors)
+      and row.days_in_stock == tally.days
+  })
+    and (tally.leftover_days == 0 or any row in rows {
+      row.is_of(item, week, successors)
+        and row.is_leftover(successors)
+        and row.days_in_stock == tally.leftover_days
+    })
+    and (not tally.has_sale
+      or any row in rows { row.is_of(item, week, successors) and row.units > 0 })
+}
+
+spec fn Sales.is_leftover(self, successors: Successors) -> Bool {
+  @product != successors.current(@product) and @units <= 0
+}
 
 pub spec fn units_in_rows(rows: [Sales], successors: Successors, item: Item, week: Week) -> Int {
   rows.sum(row => if row.is_of(item, week, successors) { row.units } else { 0 })
@@ -199,17 +254,39 @@ spec fn tally_at(records: Map<Item, Record>, item: Item, week: Week) -> Tally {
   if records.get(item) is some(record) { record.tally(week) } else { Tally {} }
 }
 
-// A week sold what its rows come to, or nothing if that's zero or less. It has their days on the
-// shelf, or one if it has only a sale.
+// Every week's shelf agrees with its tally, whether or not that's kept.
 pub proof fn a_shelf_shows_its_tally(record: Record, week: Week) {
-  spec tally = record.tally(week)
-
-  claim units_in(record.shelves, week) == max(tally.units, 0)
-  claim days_in(record.shelves, week)
-    == if tally.units > 0 { max(tally.days, 1) } else { tally.days }
+  claim is_shelf_for(record.shelves.get(week), record.tally(week), is_from(record.changeover, week))
 }
 
-// Without a positive row, none of a product's weeks comes to more than zero.
+pub proof fn the_changeover_is_the_first_sale(history: History, item: Item, week: Week) {
+  require history.records.has(item)
+
+  claim is_from(history.records[item].changeover, week) == has_sold_by(week, item, history)
+}
+
+// The current code itself has a positive row in that warehouse, in this week or an earlier one.
+pub spec fn has_sold_by(week: Week, item: Item, history: History) -> Bool {
+  any row in history.rows {
+    row.item(history.successors) == item
+      and row.product == item.product
+      and row.units > 0
+      and week_of(row.week) <= week
+  }
+}
+
+// Every positive row is a sale on its product's shelf.
+pub proof fn a_positive_row_is_a_sale(history: History, row: Sales) {
+  require history.rows.has(row)
+
+  claim history.records.get(row.item(history.successors)) is some(record)
+    and (row.units <= 0
+      or (record.shelves.get(week_of(row.week)) is some(shelf) and shelf.has_sale))
+
+  a_shelf_shows_its_tally(history.records[row.item(history.successors)], week_of(row.week))
+}
+
+// Without a positive row, none of a product's weeks has a sale, or comes to more than zero.
 pub proof fn only_a_positive_row_sells(history: History, item: Item) {
   require every row in history.rows { row.item(history.successors) != item or row.units <= 0 }
 
@@ -217,7 +294,9 @@ pub proof fn only_a_positive_row_sells(history: History, item: Item) {
 }
 
 pub spec fn has_no_sale(record: Record) -> Bool {
-  every week: Week { record.tally(week).units <= 0 }
+  every week: Week {
+    record.tally(week).units <= 0 and not record.tally(week).has_sale
+  }
 }
 
 // A change to one week's units changes a total by just as much, if that week is in it.
@@ -246,6 +325,13 @@ pub fn History.item(self, warehouse: Code, code: Code) -> Item {
 
 // Adds a row, in any order. A row from after the history's last week is left out.
 pub fn History.add(edit self, sales: Sales) fails RepeatedWeek {
+  claim @rows
+    == if succeeds and week_of(sales.week) <= @last_week {
+      old @rows + [sales.trimmed()]
+    } else {
+      old @rows
+    }
+
   // Few rows are padded, and there may be millions, so the others aren't copied.
   if is_padded(sales.warehouse) or is_padded(sales.product) {
     @add_trimmed(sales.trimmed())
@@ -315,6 +401,19 @@ fn Record.add(edit self, sales: Sales, week: Week, is_old_code: Bool, last_week:
       }
   }
 
+  claim if sales.units <= 0 {
+    every other: Week {
+      (@shelves.get(other)?.units else 0) <= ((old @shelves).get(other)?.units else 0)
+    }
+  }
+
+  claim @changeover
+    == if succeeds and sales.units > 0 and not is_old_code {
+      min(week, old @changeover else week)
+    } else {
+      old @changeover
+    }
+
   claim units_between(self, last_week - 51, last_week)
       == units_between(old self, last_week - 51, last_week)
         + if succeeds and 0 <= last_week - week < 52 { Int(sales.units) } else { 0 } by {
@@ -341,7 +440,22 @@ fn Record.add(edit self, sales: Sales, week: Week, is_old_code: Bool, last_week:
 fn Record.change_over(edit self, first: Week) {
   proved require not is_from(@changeover, first)
 
+  claim identical(self, Record { ..old self, shelves: @shelves, changeover: first })
+  claim every week: Week { @tally(week) == (old self).tally(week) }
+
   for week, tally in @tallies {
+    invariant every other: Week {
+      @tallies.has(other) or @shelves.get(other) == (old @shelves).get(other)
+    }
+
+    invariant every other, kept in @tallies {
+      is_shelf_for(
+        @shelves.get(other),
+        kept,
+        if _rest.has(other) { is_from(@changeover, other) } else { first <= other },
+      )
+    }
+
     if first <= week and not is_from(@changeover, week) {
       put_shelf(edit @shelves, week, tally.shelf(true))
     }

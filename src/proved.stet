@@ -6,8 +6,8 @@ import ./distances { Distances, Gap, distances_of }
 import ./decision { decide, status }
 import ./facts { EarlierClass, Facts, is_previous }
 import ./history {
-  History, Item, Sales, Week, days_between, days_in, only_a_positive_row_sells, units_in,
-  units_in_rows, week_of,
+  History, Item, Sales, Week, a_shelf_shows_its_tally, the_changeover_is_the_first_sale,
+  has_sold_by, days_between, days_in, only_a_positive_row_sells, units_in, units_in_rows, week_of,
 }
 import ./stock_classes { Evidence, classify, is_evidence_for, no_sale_earns_nothing }
 
@@ -19,7 +19,8 @@ pub proof fn a_supplied_class_changes_only_past_the_margin(
   policy: Policy,
   row: EarlierClass,
 ) {
-  require facts.previous.has(row), row.stands(facts.previous, history.successors)
+  require facts.trimmed().previous.has(row),
+    row.stands(facts.trimmed().previous, history.successors)
 
   spec item = Item { warehouse: row.warehouse, product: row.product }
 
@@ -48,7 +49,7 @@ pub proof fn a_rating_under_any_code_is_held_by_the_margin(
   policy: Policy,
   row: EarlierClass,
 ) {
-  require facts.previous.has(row), row.class is :rated(_, _)
+  require facts.trimmed().previous.has(row), row.class is :rated(_, _)
 
   spec item = Item { warehouse: row.warehouse, product: history.successors.current(row.product) }
 
@@ -65,7 +66,9 @@ pub proof fn a_rating_under_any_code_is_held_by_the_margin(
   }
 
   prove every found: Class? {
-    if is_previous(found, item, facts.previous, history.successors) { found is some(:rated(_, _)) }
+    if is_previous(found, item, facts.trimmed().previous, history.successors) {
+      found is some(:rated(_, _))
+    }
   }
 
   prove every demand: Demand, share: Share, was: Class {
@@ -242,25 +245,22 @@ pub proof fn a_week_has_the_days_that_its_rows_show(history: History, item: Item
   spec days = days_in(history.records[item].shelves, week)
 
   claim every row in history.rows {
-    if row.is_of(item, week, history.successors) { days_shown(row, item, history.rows) <= days }
+    if row.is_of(item, week, history.successors) { days_shown(row, item, history) <= days }
   }
 
   claim days == 0 or any row in history.rows {
-    row.is_of(item, week, history.successors) and days_shown(row, item, history.rows) == days
+    row.is_of(item, week, history.successors) and days_shown(row, item, history) == days
   }
+
+  a_shelf_shows_its_tally(history.records[item], week)
+  the_changeover_is_the_first_sale(history, item, week)
 }
 
 // A sale shows a day at least. An old code's unsold stock shows none once its successor has sold.
-spec fn days_shown(row: Sales, item: Item, rows: [Sales]) -> Int {
+spec fn days_shown(row: Sales, item: Item, history: History) -> Int {
   if row.units > 0 { return max(row.days_in_stock, 1) }
 
-  is_left_behind = row.product != item.product and any sale in rows {
-    sale.product == item.product
-      and sale.warehouse == item.warehouse
-      and sale.units > 0
-      and week_of(sale.week) <= week_of(row.week)
-  }
-
+  is_left_behind = row.product != item.product and has_sold_by(week_of(row.week), item, history)
   if is_left_behind { 0 } else { row.days_in_stock }
 }
 
@@ -290,11 +290,11 @@ pub proof fn a_return_never_counts_as_a_sale(
   // None of its weeks comes to more than zero, and so neither does any year.
   only_a_positive_row_sells(history, item)
   prove every evidence: Evidence {
-    if history.records.has(item) and is_evidence_for(evidence, item, history, facts) {
+    if history.records.has(item) and is_evidence_for(evidence, item, history, facts.trimmed()) {
       evidence.contribution == 0 and not evidence.demand.has_sold
     }
   } by {
-    no_sale_earns_nothing(evidence, item, history, facts)
+    no_sale_earns_nothing(evidence, item, history, facts.trimmed())
   }
 }
 
@@ -357,8 +357,8 @@ pub proof fn a_delisted_product_is_set_aside(
   item: Item,
 ) {
   claim if classify(history, facts, policy) returns found and found.get(item) is some(now) {
-    (now.class == :delisted) == any row in facts.delistings {
-      row.is_for(item, facts.delistings) and week_of(row.week) <= history.last_week
+    (now.class == :delisted) == any row in facts.trimmed().delistings {
+      row.is_for(item, facts.trimmed().delistings) and week_of(row.week) <= history.last_week
     }
   }
 
@@ -395,15 +395,19 @@ pub proof fn a_product_with_no_rows_has_no_calendar(
   policy: Policy,
   item: Item,
 ) {
-  require every row in facts.seasons { history.successors.current(row.product) != item.product }
-  require every row in facts.delistings { row.product != item.product }
+  require every row in facts.trimmed().seasons {
+    history.successors.current(row.product) != item.product
+  }
+
+  require every row in facts.trimmed().delistings { row.product != item.product }
 
   claim if classify(history, facts, policy) returns found and found.get(item) is some(now) {
     now.evidence.demand.seasons is none and now.evidence.demand.delisted_from is none
   }
 
   prove every spans: List<Span> {
-    if are_joined(spans) and are_seasons_of(spans, item, facts.seasons, history.successors) {
+    if are_joined(spans)
+        and are_seasons_of(spans, item, facts.trimmed().seasons, history.successors) {
       spans.is_empty()
     }
   } by {

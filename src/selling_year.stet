@@ -142,6 +142,8 @@ fn was_stocked(season: Span, shelves: Map<Week, Shelf>) -> Bool {
 
   var days = 0
   for week in season.first..season.last + 1 {
+    invariant days == days_between(shelves, season.first, week - 1)
+
     shelf = shelves.get(week) else continue
     if shelf.has_sale { return true }
     days += shelf.days
@@ -196,7 +198,9 @@ pub proof fn the_year_stands_still(
 
   require are_joined(seasons), last_week <= later_week
   require every week: Week {
-    week > last_week or later_record.tally(week) == record.tally(week)
+    week > last_week
+      or (later_record.tally(week) == record.tally(week)
+        and later_shelves.get(week) == shelves.get(week))
   }
 
   require every season in seasons {
@@ -210,8 +214,16 @@ pub proof fn the_year_stands_still(
     after.counted == year
   }
 
-  prove every week: Week {
-    week > last_week or later_shelves.get(week) == shelves.get(week)
+  prove every season: Span {
+    if season.last <= last_week {
+      is_stocked(season, shelves) == is_stocked(season, later_shelves)
+    }
+  } by {
+    sum_same(
+      range_list(season.first, season.last + 1),
+      week => days_in(shelves, week),
+      week => days_in(later_shelves, week),
+    )
   }
 
   prove every counted: Span, later: Span? {

@@ -9,7 +9,9 @@ import ./demand {
 }
 import ./distances { Distances, distances_of }
 import ./facts { Conflict, FactIndex, Facts, has_conflict, is_margin, is_previous, is_promoted }
-import ./history { History, Item, Record, Week, has_no_sale, units_sold, week_of }
+import ./history {
+  History, Item, Record, Week, a_positive_row_is_a_sale, has_no_sale, units_sold, week_of,
+}
 import ./ranking { Pesos, Place, Ranking, is_place_among, order_is_ignored }
 import ./reasons { Reason, reasons_for }
 import ./selling_year { SellingYear, applying_seasons, are_applying, no_sale_is_counted }
@@ -48,6 +50,8 @@ pub fn classify(
   facts: Facts,
   policy: Policy = Policy {},
 ) -> Map<Item, Assessment> {
+  spec given = facts.trimmed()
+
   // Every stocked product has a class, nothing else does, and a Map has no room for two.
   claim if succeeds {
     every item: Item { result.has(item) == history.records.has(item) }
@@ -59,7 +63,7 @@ pub fn classify(
 
   // All that a product is judged on comes from what was supplied about it.
   claim if succeeds {
-    every item, assessment in result { is_evidence_for(assessment.evidence, item, history, facts) }
+    every item, assessment in result { is_evidence_for(assessment.evidence, item, history, given) }
   }
 
   claim if succeeds { are_placed_by_warehouse(result, history.records.keys()) }
@@ -72,15 +76,17 @@ pub fn classify(
         result.get(row.item(history.successors)) is some(found) and found.class != :dead
       }
     }
+  } by {
+    a_positive_row_is_a_sale(history, row)
   }
 
-  claim if succeeds { not has_bad_rows(facts.seasons, facts.delistings) }
+  claim if succeeds { not has_bad_rows(given.seasons, given.delistings) }
 
   // A bad calendar, a conflict or a missing margin is only reported if there is one.
-  claim if fails CalendarError(_) { has_bad_calendar(history, facts) }
-  claim if fails Conflict(_) { has_conflict(facts) }
+  claim if fails CalendarError(_) { has_bad_calendar(history, given) }
+  claim if fails Conflict(_) { has_conflict(given) }
   claim if fails MarginError.missing(_) {
-    any item, _ in history.records { lacks_a_margin(item, history, facts) }
+    any item, _ in history.records { lacks_a_margin(item, history, given) }
   }
 
   assess_all(history.records.keys(), gather(history, facts.trimmed()), policy)

@@ -36,6 +36,8 @@ pub type Successors { current_codes: Map<Code, Code> = Map() }
 
 // Returns the code that a product is sold under now.
 pub fn Successors.current(self, code: Code) -> Code {
+  claim result == @end_of(trimmed(code))
+
   if is_padded(code) { @end_of(trimmed(code)) } else { @end_of(code) }
 }
 
@@ -44,6 +46,13 @@ fn Successors.end_of(self, code: Code) -> Code { @current_codes.get(code) else c
 
 // Chains may be in any order, and several old codes may share a successor.
 pub fn Successors.new(links: [Replacement]) -> Successors fails LinkError {
+  // An old code and its replacement are the same product, however they're spaced.
+  claim if succeeds {
+    every link in links {
+      result.current(link.old_code) == result.current(link.new_code)
+    }
+  }
+
   successors_by(links.map(link => link.trimmed()))
 }
 
