@@ -39,6 +39,13 @@ awk 'BEGIN {
 }' > expected
 tail -n +2 report.csv | cut -d, -f1-6 | cmp expected -
 
+# Every old code's leftovers stay on the shelf, unsold, which changes nothing. Their rows come first,
+# so they're already there when each successor's first sale is read.
+awk -F, -v OFS=, 'NR == 1 { print } $2 ~ /^[0-9]*[02468]$/ { print $1, "old" $2, $3, 0, 7 }' \
+  sales.csv > leftovers.csv
+tail -n +2 sales.csv >> leftovers.csv
+"$PROGRAM" leftovers.csv margins.csv --through 2027-01-03 --replacements links.csv | cmp report.csv -
+
 # The better half are delisted. The rest have a season that fills their first year, under the code
 # that they had then, so their part weeks are filled in and they earn just as much.
 awk 'BEGIN {
