@@ -1,7 +1,8 @@
 # Notes
 
 ## Open questions about the spec
-- **With a counted season, is "the year comes to zero or less" judged before or after its empty season days are filled in?** The ticket doesn't say. It's judged after, on the units that contribution is worked out from, since judging it before would count an empty week in a season as one without demand (rule 2). So a two-week season that sold 100 in its one stocked week, with 150 returned outside it, comes to 50 units and needs a margin.
+- **In a chain of replacements, should a middle code's first sale also set aside its own old code's leftovers?** The ticket names the current code's first sale, so only that does. If A was replaced by B and B by C, and C hasn't sold yet, A's unsold stock still counts as days on the shelf.
+- **At what rate is an empty promotion week filled in, for the nine tenths?** The ticket doesn't say. It's the joint rate of that year's promotion weeks. So a stock-out that hides a small promotion, beside one large one, overstates the promotions' part, and can make a product that's near the line S.
 
 ## Rules that must always hold
 1. Every stocked product has exactly one class in each warehouse.
@@ -12,7 +13,8 @@
 6. A product never ranks behind one that earns less, and products that earn the same rank the same.
 7. The distance to the next boundary is how far the measure really has to move.
 8. A product that sold well at two Easters running isn't DEAD while its next is due, however seldom the report is run, apart from the margin at the end of that wait. The limit is two other selling weeks in the year before each of those Easters, whatever their size, dates or days in stock. With three or more, that Easter has to be a peak by its size, as defined below, and may be taken for a lump.
-9. A clear season doesn't come and go with the week in which the report is run. S needn't outlast an odd year. A season is clear if all of these hold:
+9. A clear season doesn't come and go with the week in which the report is run. S needn't outlast an odd year. Other shapes may move in and out of S. A season is clear if all of these hold:
+   - It has one peak a year, of the same length each year, whose weeks aren't promoted.
    - It has two years of history and two whole peaks, of 1 to 13 weeks, each 49 to 55 weeks after the last.
    - A peak week sells in the hundreds, and at least 10 times the usual, or 15 times if the peak is a single week.
    - Of two peaks running, the higher is at most twice the lower. For peaks of 6 to 10 weeks that's 1.75 times, and for 11 to 13 it's 1.5.
@@ -32,12 +34,11 @@
 - Promotion sales earn the ordinary margin.
 - A product is stocked in a warehouse if it has any row there up to `--through`. One that's only in the previous report is dropped.
 - Weeks run from Monday to Sunday, and the week that holds `--through` counts in full. Later rows are ignored.
-- A week with no row counts as an empty shelf, so a week with stock and no sales needs a row.
 - A sale is a positive row under any of a product's codes, whatever came back that week. It ends the quiet time, and its week has at least one day on the shelf.
 - A week's units are added over all of the product's codes. If returns bring them to zero or less, the week is 0 in variation, the season score and peaks.
 - When an old and a new code share a week, their units are added, and the larger of their days in stock is used. But from the week of the current code's first sale in a warehouse, an old code's row there with no sale adds no days, for any purpose. Its returns still count.
 - Units are whole numbers from -4,294,967,295 to 4,294,967,295. Margins have at most two decimals, and may be negative.
-- Returns come off the year's units, even those of an empty week. With a counted season, they come off the season weeks or the other weeks of the product's own year, before any days are filled in. A year of zero units or less has a contribution of 0.00, whatever the margin, and needs none.
+- Returns come off the year's units, even those of an empty week. With a counted season, they come off the season weeks or the other weeks of the product's own year, before any days are filled in. A year of zero units or less has a contribution of 0.00, whatever the margin, and needs none. A counted season's year is judged so after its empty days are filled in.
 - Reasons give the total of the negative rows in the year that contribution comes from, whatever the class, and even if their weeks still sold. A delisted product has no such year.
 - Codes are compared exactly, apart from spaces and tabs around them, and are printed without those. That's so in the library too, where a code of nothing else is as blank as an empty one, and isn't a `Code`. Import them into a spreadsheet as text.
 - Replacements hold in every warehouse, one unit for one. A circle is refused, even if it has a way out, and so is a code whose links end at two different successors.
@@ -49,7 +50,7 @@
 - Variation needs four ordinary weeks on the shelf, and more than zero units in one of them. Without that, a product keeps its X, Y or Z, or else is Z.
 - The season test needs 25 of the last 52 four-week periods to have had seven days of stock in both years, counting only weeks that had stock in both.
 - A season score under 70 is left blank if weeks that couldn't be compared sold over a fifth more than the busiest period that could, or if a peak was missed after quiet days on the shelf since the last sale.
-- A peak is a week in the last 260 that sold two units or more, and stands out from its off season, which is from 7 to 42 weeks before it. It does if no more than two of those weeks had more than zero units, or if it sold at least 26 times the weekly rate of their days on the shelf, with any 13 weeks in a row set aside. It's a yearly peak if there was another 49 to 55 weeks earlier. An empty week stands in for a peak that was due in it.
+- A peak is a week in the last 260 that sold two units or more, and stands out from its off season, which is from 7 to 42 weeks before it. It does if no more than two of those weeks had more than zero units, or if it sold at least 26 times the weekly rate of their days on the shelf, with any 13 weeks in a row set aside. It's a yearly peak if there was another 49 to 55 weeks earlier. An empty week stands in for a peak that was due in it. A stock-out of about half a year looks like an off season, so it may give a flat seller a yearly peak.
 - The season score stands still from 26 weeks after a product's last sale, once it has two years of history.
 - The season test leaves out promotion weeks, unless they hold nine tenths of the product's demand in either of the two years. For that, the empty days of promotion weeks are filled in at those weeks' joint rate, and the other empty days at the other weeks'. A kind of week with no day on the shelf that year has no demand. That line has no margin.
 - A sale in a promotion week counts as a sign of life.

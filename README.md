@@ -77,20 +77,32 @@ One large order, or one poor year, can spoil a season score. So whatever its sco
 
 **Its price.** Lumps pass for yearly peaks more often than for seasons. Of made-up products that sold in one week in ten and then stopped, 33% aren't yet DEAD after 32 weeks, 18% after 45 and none after 55. If one week in ten is also empty, even after they stop, 63% aren't DEAD after 66 weeks, since any empty week could have hidden a lump.
 
+## Limits to plan for
+- **A week with stock and no sale needs a row.** A missing row counts as an empty shelf, so without those rows, dead stock looks like a sold-out good seller.
+- **Give days in stock for goods that pass straight through.** A sale with 0 days counts as one day, so their contribution is seven times too high.
+- **A row that matches nothing is ignored, with no warning.** Case matters in a code, and so does a no-break space. If an optional `warehouse` column has another name, its rows hold everywhere.
+- **Take an old code's seasons out of the calendar if its successor sells all year.** Otherwise the successor may be ranked on the old season.
+- **Give one row for two seasons that end within three weeks of each other,** or the later one drops out of the year when the earlier one ends.
+- **Put odd seasons in the calendar.** Goods with two peaks a year, peaks of changing length or promoted peaks may move in and out of S. An Easter order that's 56 weeks after the last isn't a yearly peak.
+- **Check by hand after a stock-out of months.** One of about half a year can give a flat seller a yearly peak. Returns, or one last unsold day, can take a good seller to C while it's off the shelf.
+- **Run the report at least once a year.** A DEAD product that sold again stays DEAD if it has since had a year off the shelf.
+
+[REVIEWS.md](REVIEWS.md) has examples of these, and some smaller ones.
+
 ## What's proved
-These rules are proved of the library, for calls that return. They take some things as given, which are [only tested](#whats-only-tested): the week that a date falls in, a product's age, the formulas for variation and the season score, and finding peaks and their waits. So are the letters of a first rating, the reasons, and reading and printing the files.
+These rules are proved of the library, for calls that return. They take some things as given, which are [only tested](#whats-only-tested): the week that a date falls in, a product's age, the formulas for variation and the season score, and finding peaks and their waits. So are the letters of a first rating, the reasons, taking the spaces off codes, and reading and printing the files.
 - **One class each.** Every product with a row up to `--through` gets exactly one class in that warehouse, under its current code, and nothing else gets one.
 - **Replaced codes.** A code counts as the one at the end of its chain of replacements, so linked codes are one product and unlinked codes stay apart. Every circle is refused, and so is a code with two successors. No other links are.
 - **Sales count once.** A product's units for the year are those of its rows under all of its codes, each taken once, with the negative ones taken off. Unless it's delisted or has a counted season, its contribution is those units per seven days on the shelf, at the margin that was supplied for it, to the nearest centavo, or 0.00 if they come to zero or less. A second row for the same code and week is refused, up to `--through`.
-- **Returns.** A week sold what its rows come to, or nothing if that's zero or less, so a negative row never adds to it. A product with no positive row earns 0.00, whatever its margin, and if it was DEAD, it stays so unless it's delisted. The returns that are found for a year, or for a counted season's year, are the total of its negative rows. That peaks see a week of net returns as 0 is only tested.
-- **Empty weeks.** A week's days on the shelf are the most that any of its rows shows, or one if it sold something and they show none. No product becomes DEAD without `--dead-weeks` of those days since its last sale. Contribution counts only those days too, except outside the seasons of a product with a counted season. Variation uses only the year's weeks on the shelf that weren't promoted. The season test pairs only weeks that both had stock, but that the rest of the score ignores empty weeks is only tested.
+- **Returns.** A week's units are what its rows come to, or 0 if that's less, so a negative row never adds to it. A product with no positive row earns 0.00, whatever its margin, and if it was DEAD, it stays so unless it's delisted. The returns that are found for a year, or for a counted season's year, are the total of its negative rows. That peaks see a week of net returns as 0 is only tested.
+- **Empty weeks.** A week's days on the shelf are the most that any of its rows shows. A positive row shows one at least, and an old code's row with no sale shows none from the week of the current code's first sale there. No product becomes DEAD without `--dead-weeks` of those days since its last sale. Contribution counts only those days too, except outside the seasons of a product with a counted season. Variation uses only the year's weeks on the shelf that weren't promoted. The season test pairs only weeks that both had stock, but that the rest of the score ignores empty weeks is only tested, as is filling them in for the promotions' nine tenths.
 - **The margin.** A product's previous class is the one in the supplied report, or the best that it inherits, and it's a rating if any of its codes had one. That class changes only after a measure has cleared the margin. Revival by a yearly peak or by the calendar's wait counts as that. There's no margin to clear when a product leaves UNRATED, becomes S by the calendar, or enters or leaves DELISTED.
 - **A second run.** The same measures never change a class twice, or move a product into or out of the ranking. That a second run on the same sales finds the same measures is only tested.
 - **Launches.** Unless `--new-weeks` is 0, a product that was NEW, UNRATED or DELISTED, or has no previous class, isn't rated or ranked with fewer than seven days on the shelf in its whole history. If it isn't delisted, and was on the shelf in the last year or has a counted season, it's NEW for just as long as it lacks those days or the age.
-- **Recent sellers.** With the default boundaries, a product isn't DEAD if any of its last 25 weeks came to more than zero units, over all of its codes. With other boundaries, that's `--dead-weeks` less `--margin-weeks`, up to a year.
+- **Recent sellers.** With the default boundaries, a product isn't DEAD if any of its codes has a positive row there in the last 25 weeks, whatever was returned. With other boundaries, that's `--dead-weeks` less `--margin-weeks`, up to a year.
 - **Seasonal products.** A seasonal product that has ever sold isn't DEAD in under 55 quiet weeks, or any longer wait that was found for a missed season. Seasonal means that its calendar seasons apply, its score clears the margin, or it was S and its score is blank. It must have been on the shelf in the last year, or have a counted season. If it was already DEAD, take `--margin-weeks` off the wait.
-- **Yearly peaks.** Whatever its score, no product becomes DEAD before the wait for its yearly peak is over, or stays DEAD with more than `--margin-weeks` of it left. That's only if the peak is found, and a real one can be missed: see [REVIEWS.md](REVIEWS.md).
-- **The calendar's seasons.** A product's seasons are just the weeks of its codes' rows for that warehouse, joined, and they apply until more than 55 weeks after the last one ends. While they do, it's S if it's ranked, and has no season distance. Its counted season, its year and its contribution are as described above, to the nearest centavo. Once a stocked season has ended, later runs find the same year, and so the same contribution, until another stocked one ends. That's while the seasons apply, the product isn't delisted, and its calendar, margin and earlier sales and returns stay as they were.
+- **Yearly peaks.** Whatever its score, no product becomes DEAD before the wait for its yearly peak is over, or stays DEAD with more than `--margin-weeks` of it left. That's only if the peak is found, which is only tested, and has [a limit](#yearly-peaks).
+- **The calendar's seasons.** A product's seasons are just the weeks of its codes' rows for that warehouse, joined, and they apply until more than 55 weeks after the last one ends. While they do, it's S if it's ranked, and has no season distance. Its counted season, its year and its contribution are as described above, to the nearest centavo. Once a stocked season has ended, later runs find the same year, and so the same contribution, until another stocked one ends. That's while the seasons apply, the product isn't delisted, and its calendar, its margin and its earlier weeks' sales, returns and days on the shelf stay as they were.
 - **Delistings.** A product is DELISTED just when its current code's delisting for that warehouse has begun. It then has 0.00, no distances and no rank, so it's in no other product's rank or share.
 - **No calendar rows.** A product with none under any code has no seasons and no delisting.
 - **Ranks.** A product is ranked just when it's rated, and was on the shelf in the last year or has a counted season. Its rank is one more than the number of ranked products in its warehouse that earn more. Its share ahead is their part of the warehouse's total, rounded down, with losses counted as 0. So none ranks behind one that earns less, and ties share a place.
@@ -100,12 +112,12 @@ These rules are proved of the library, for calls that return. They take some thi
 ## What's only tested
 Variation, the season score and the classes are compared with a slow model on made-up histories, for first runs and for later ones under any policy. That's what checks a product's age, and the boundaries of a first run. The model's season score uses the same formula as the library, so it catches a slip, and not a bad rule.
 
-Made-up seasons of any date, up to 13 weeks long, are run in every week, to see that they stay S and die on the day that was given. With two years of history, those that NOTES.md calls clear are also S in every first run through noise and scattered empty weeks, and the others aren't DEAD while a peak is due. Holy Week goods are run on real Easters up to 2099, with long empty stretches, peaks of any height, one other burst of orders a year and missed Easters too, to see that they're never DEAD after their second. For 53 weeks after an Easter, that's also tested with any previous class, on the shelf or off it. A season that was out of stock has one more year, and products that sold all year with no stock-out are DEAD on time. Peaks that are out of step, and mild noise, are never S, and lumpy demand may not become S, or outlive its 26 weeks, much more often than it does today.
+Made-up seasons of any date, up to 13 weeks long, are run in every week, to see that they stay S and die on the day that was given. With two years of history, those that NOTES.md calls clear are also S in every first run through noise and scattered empty weeks, and the others aren't DEAD while a peak is due. Holy Week goods are run on real Easters up to 2099, with long empty stretches, peaks of any height, one other burst of orders a year and missed Easters too, to see that they're never DEAD after their second. For 53 weeks after an Easter, that's also tested with any previous class, on the shelf or off it. Others have two more selling weeks a year, of any size, dates and days, on a shelf that's anything from full to empty. A season that was out of stock has one more year, and products that sold all year with no stock-out are DEAD on time. Peaks that are out of step, and mild noise, are never S, and lumpy demand may not become S, or outlive its 26 weeks, much more often than it does today.
 
-Runs with made-up calendars are compared with the model too. They also check that changing a delisted product's sales changes nothing for the others, and that a product with no rows is measured as it is with no calendar. Seasons of up to seven weeks are run on real Easters up to 2099, with empty weeks and missed years, to see that contribution stands still between them.
+Runs with made-up calendars are compared with the model too. They also check that changing a delisted product's sales changes nothing for the others, and that a product with no rows is measured as it is with no calendar. Seasons of up to seven weeks are run on real Easters up to 2099, with empty weeks, missed years and a few leftover days, to see that contribution stands still between them.
 
-Runs with made-up returns are compared with the model as well, and in any order of rows. Beside the same sales with their negative rows changed to 0, they never have more days on the shelf, and with the same days, they never have less quiet time, or earn or lose more. That a report with no negative row is just what it was before returns were accepted was checked once, by hand, on 17 million made-up rows.
+Runs with made-up returns are compared with the model as well, and in any order of rows. Beside the same sales with their negative rows changed to 0, they have the same days on the shelf and quiet time, and never earn or lose more. Other runs get the same report after changing the days of old codes' leftovers, or putting spaces around every input's codes.
 
 The reasons, the CSV files and the command have example tests, and a report is read back with made-up codes. Nothing has been tried on real sales.
 
-All the data is held in memory. 20,000 products in 8 warehouses over two years (17 million rows) took 12 seconds and 2.2 GB, or 13 seconds with 300,000 seasons. Returns in one row in twenty add about a second and 0.1 GB, and in every row, about two seconds and 1.2 GB.
+All the data is held in memory. 20,000 products in 8 warehouses over two years (17 million rows) took 13 seconds and 2.3 GB. 300,000 seasons add about a second, and so do returns in one row in twenty. Returns in every row add about five seconds and 1.6 GB.

@@ -1,4 +1,5 @@
 # Reviews
+Each is as it was written. Since then, these have been mended: the first review's bugs 1 and 3 and its questions 2 and 5, and the second's bugs 1 and 2 and its question 1. The owner has settled that the rest stay as they are.
 
 ## 2027-01-09, at 4cbd8df
 **Tried, with nothing found:** about 80 odd files and options (byte order marks, line ends, quotes, ragged rows, repeats, other encodings, extreme numbers and dates), a pipe and a full disk. 3,000 clear seasons with returns and empty weeks were S in each of 8 runs. Their report's classes and measures were the same on a second run, and with the rows shuffled and split between two codes. 3,000 other products were stopped and run weekly for 64 weeks: no trend or step was S, and no DEAD one came back. 46 million rows (2.2 GB) took 29 seconds and 8 GB.
