@@ -325,12 +325,14 @@ pub fn History.item(self, warehouse: Code, code: Code) -> Item {
 
 // Adds a row, in any order. A row from after the history's last week is left out.
 pub fn History.add(edit self, sales: Sales) fails RepeatedWeek {
-  claim @rows
-    == if succeeds and week_of(sales.week) <= @last_week {
-      old @rows + [sales.trimmed()]
-    } else {
-      old @rows
-    }
+  spec row = sales.trimmed()
+  spec week = week_of(row.week)
+  spec is_in_time = week <= old @last_week
+
+  // It's `add_trimmed` that says what else a row does.
+  claim identical(self, History { ..old self, records: @records, rows: @rows })
+  claim @rows == if succeeds and is_in_time { old @rows + [row] } else { old @rows }
+  claim fails == (is_in_time and (old self).has_row(row.item(@successors), row.product, week))
 
   // Few rows are padded, and there may be millions, so the others aren't copied.
   if is_padded(sales.warehouse) or is_padded(sales.product) {

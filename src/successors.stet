@@ -7,7 +7,11 @@ const spaces = ascii_set(" \t")
 pub type Code = Text where it.bytes.any(byte => not spaces.has(byte)), "can't be blank"
 
 // Every code that a caller gives goes through this before it's compared with another.
-pub fn trimmed(code: Code) -> Code { code.trim_chars(spaces) }
+pub fn trimmed(code: Code) -> Code {
+  claim not is_padded(result) and (is_padded(code) or result == code)
+
+  code.trim_chars(spaces)
+}
 
 pub fn is_padded(code: Code) -> Bool { spaces.has(code[0]) or spaces.has(code[code.size - 1]) }
 
@@ -46,55 +50,51 @@ fn Successors.end_of(self, code: Code) -> Code { @current_codes.get(code) else c
 
 // Chains may be in any order, and several old codes may share a successor.
 pub fn Successors.new(links: [Replacement]) -> Successors fails LinkError {
-  // An old code and its replacement are the same product, however they're spaced.
+  spec given = links.map(link => link.trimmed())
+
+  // An old code and its replacement are always the same product.
   claim if succeeds {
     every link in links {
       result.current(link.old_code) == result.current(link.new_code)
     }
   }
 
-  successors_by(links.map(link => link.trimmed()))
-}
-
-fn successors_by(links: [Replacement]) -> Successors fails LinkError {
-  // An old code and its replacement are always the same product.
-  claim if succeeds {
-    every link in links { result.end_of(link.old_code) == result.end_of(link.new_code) }
-  }
-
   // No product is known by a code that was replaced, and only those codes change.
   claim if succeeds {
     every code: Code {
-      not is_replaced(links, result.end_of(code))
-        and (is_replaced(links, code) or result.end_of(code) == code)
+      not is_replaced(given, result.current(code))
+        and (is_replaced(given, trimmed(code)) or result.current(code) == trimmed(code))
     }
   }
 
   // Each code's current one is at the end of its own links, so unlinked codes stay apart.
   claim if succeeds {
-    every code: Code { leads_to(links, code, result.end_of(code)) }
+    every code: Code { leads_to(given, trimmed(code), result.current(code)) }
   }
 
   // Every circle is refused, and nothing is refused but a circle or a code with two successors.
-  claim if has_circle(links) { fails }
-  claim if fails :circular(_) { has_circle(links) }
-  claim if fails :split(code) { has_two_successors(links, code) }
+  claim if has_circle(given) { fails }
+  claim if fails :circular(_) { has_circle(given) }
+  claim if fails :split(code) { has_two_successors(given, code) }
+
+  bare_links = links.map(link => link.trimmed())
+  prove identical(bare_links, given)
 
   // Chains are settled from their ends. A link waits until its new code has no links left, so those
   // in a circle wait forever, even if it has a way out.
-  var successors = Successors {}, waiting = copy links
+  var successors = Successors {}, waiting = copy bare_links
   while not waiting.is_empty() {
-    invariant every link in waiting { links.has(link) }
-    invariant every link in links {
+    invariant every link in waiting { bare_links.has(link) }
+    invariant every link in bare_links {
       waiting.has(link) or (successors.follows(link) and not is_replaced(waiting, link.new_code))
     }
 
     invariant every code, product in successors.current_codes {
-      is_replaced(links, code) and ends_at(links, code, product)
+      is_replaced(bare_links, code) and ends_at(bare_links, code, product)
     }
 
     invariant every circle: List<Replacement> {
-      if is_endless(circle, links) {
+      if is_endless(circle, bare_links) {
         every link in circle { waiting.has(link) }
       }
     }
@@ -102,11 +102,11 @@ fn successors_by(links: [Replacement]) -> Successors fails LinkError {
     unsettled = Set.of(waiting.map(link => link.old_code))
     prove every code: Code { unsettled.has(code) == is_replaced(waiting, code) }
     ready = waiting.filter(link => not unsettled.has(link.new_code))
-    prove if ready.is_empty() { is_endless(waiting, links) }
+    prove if ready.is_empty() { is_endless(waiting, bare_links) }
     if ready.is_empty() { fail :circular(waiting[0].old_code) }
 
     prove every link in ready {
-      ends_at(links, link.old_code, successors.end_of(link.new_code))
+      ends_at(bare_links, link.old_code, successors.end_of(link.new_code))
     }
 
     successors.settle(ready)
