@@ -1,9 +1,5 @@
 # Notes
 
-## Open questions about the spec
-- **In a chain of replacements, should a middle code's first sale also set aside its own old code's leftovers?** The ticket names the current code's first sale, so only that does. If A was replaced by B and B by C, and C hasn't sold yet, A's unsold stock still counts as days on the shelf.
-- **At what rate is an empty promotion week filled in, for the nine tenths?** The ticket doesn't say. It's the joint rate of that year's promotion weeks. So a stock-out that hides a small promotion, beside one large one, overstates the promotions' part, and can make a product that's near the line S.
-
 ## Rules that must always hold
 1. Every stocked product has exactly one class in each warehouse.
 2. A week with nothing on the shelf never counts as a week without demand. The one exception is in the contribution of a product with a counted season, where weeks outside its seasons count only what they sold. An empty week in a season has no exception.
@@ -26,7 +22,7 @@
 14. A product with no calendar rows, under any code, is measured just as it is with no calendar.
 15. A return never counts as a sale.
 16. With no negative row, returns play no part in a report.
-17. From a successor's first sale on, an old code's unsold stock never counts against it.
+17. From the current code's first sale in a warehouse, an old code's unsold stock there never counts against the product. In a chain, a middle code's sales set nothing aside.
 
 ## Other rules
 - "The supplied margin" is a buffer around the class boundaries, and not the profit margin.

@@ -81,13 +81,13 @@ One large order, or one poor year, can spoil a season score. So whatever its sco
 - **A week with stock and no sale needs a row.** A missing row counts as an empty shelf, so without those rows, dead stock looks like a sold-out good seller.
 - **Give days in stock for goods that pass straight through.** A sale with 0 days counts as one day, so their contribution is seven times too high.
 - **A row that matches nothing is ignored, with no warning.** Case matters in a code, and so does a no-break space. If an optional `warehouse` column has another name, its rows hold everywhere.
+- **Linking a sold-out code to one that hasn't sold yet can make it DEAD.** In a chain of replacements, only the current code's first sale sets leftovers aside, so until then the oldest code's unsold stock counts again. Leave out the oldest code's unsold rows, or hold the link back until the new code sells.
+- **A stock-out that hides a small promotion can make a product S.** An empty promotion week is filled in at the joint rate of that year's promotion weeks, which can lift the promotions to nine tenths of the demand.
 - **Take an old code's seasons out of the calendar if its successor sells all year.** Otherwise the successor may be ranked on the old season.
 - **Give one row for two seasons that end within three weeks of each other,** or the later one drops out of the year when the earlier one ends.
 - **Put odd seasons in the calendar.** Goods with two peaks a year, peaks of changing length or promoted peaks may move in and out of S. An Easter order that's 56 weeks after the last isn't a yearly peak.
 - **Check by hand after a stock-out of months.** One of about half a year can give a flat seller a yearly peak. Returns, or one last unsold day, can take a good seller to C while it's off the shelf.
 - **Run the report at least once a year.** A DEAD product that sold again stays DEAD if it has since had a year off the shelf.
-
-[REVIEWS.md](REVIEWS.md) has examples of these, and some smaller ones.
 
 ## What's proved
 These rules are proved of the library, for calls that return. They take some things as given, which are [only tested](#whats-only-tested): the week that a date falls in, a product's age, the formulas for variation and the season score, and finding peaks and their waits. So are the letters of a first rating, the reasons, taking the spaces off codes, and reading and printing the files.
