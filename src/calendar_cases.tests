@@ -1,87 +1,20 @@
 // Runs the library on a planner's calendar. Each case is in GDL beside CAFE, which sells 100 in
 // every week, and each product earns 10 pesos a unit.
-import time
-import ./calendar { CalendarError, Delisting, Season }
-import ./classes { Class }
+import ./calendar { CalendarError, Season }
 import ./distances { Distances }
-import ./facts { EarlierClass, Facts, Margin }
-import ./history { Days, History, Item, Sales, Units }
-import ./stock_classes { Assessment, MarginError, classify }
-import ./successors { Code, Replacement, Successors }
-
-pub fn date(text: Str) -> time.Date { time.Date.read(text) else panic("that's a date") }
-
-// The same sales in each week from `first` to `last`.
-pub fn sells(product: Code, units: Units, first: Str, last: Str, days: Days = 7) -> List<Sales> {
-  date(first)
-    .through(date(last))
-    .filter(week => week == week.monday())
-    .map(week => Sales { warehouse: "GDL", product, week, units, days_in_stock: days })
-}
-
-// VIEJA was replaced by ROSCA.
-data Case {
-  product: Code,
-  sales: List<Sales>,
-  seasons: List<Season> = [],
-  delistings: List<Delisting> = [],
-  previous: List<EarlierClass> = [],
-  has_margin: Bool = true,
-  through: time.Date = time.Date { year: 2027, month: 1, day: 3 },
-}
-
-fn Case.was(self, class: Str, code: Code? = none) -> Case {
-  row = EarlierClass {
-    warehouse: "GDL",
-    product: code else @product,
-    class: Class.read(class) else panic("that's a class"),
-  }
-
-  Case { ..self, previous: @previous + [row] }
-}
-
-fn Case.on(self, through: Str) -> Case { Case { ..self, through: date(through) } }
-
-fn Case.classified(self) -> Map<Item, Assessment> {
-  links = [Replacement { old_code: "VIEJA", new_code: "ROSCA" }]
-  var history = History(@through, Successors(links))
-  for row in sells("CAFE", 100, "2024-01-01", "{@through}") + @sales { history.add(row) }
-
-  var margins: List<Margin> = [Margin { product: "CAFE", margin: 10 }]
-  if @has_margin { margins.push(Margin { product: @product, margin: 10 }) }
-  classify(history, Facts {
-    margins,
-    previous: @previous,
-    seasons: @seasons,
-    delistings: @delistings,
-  })
-}
-
-fn Case.assessed(self, product: Code? = none) -> Assessment {
-  @classified()[Item { warehouse: "GDL", product: product else @product }]
-}
-
-// The class, any rank, and the contribution.
-fn Case.summary(self, product: Code? = none) -> Text {
-  found = @assessed(product)
-  rank = if found.place is some(place) { " #{place.rank}" } else { "" }
-  "{found.class}{rank} {found.evidence.contribution}"
-}
-
-fn Case.reasons(self) -> Text { @assessed().reasons.map(reason => "{reason}").join("; ") }
-
-fn delisting(product: Code, week: Str, warehouse: Code? = none) -> Delisting {
-  Delisting { product, week: date(week), warehouse }
-}
+import ./helpers { Case, date, delisting, link, season, sells }
+import ./history { Days, Units }
+import ./stock_classes { MarginError }
 
 const tele = Case {
   product: "TELE",
+  has_cafe: true,
   sales: sells("TELE", 900, "2025-01-06", "2026-02-23"),
   delistings: [delisting("TELE", "2026-03-02")],
 }
 
 test "a delisted product keeps its row, needs no margin, and pushes nothing down" {
-  gone = Case { ..tele.was(each("AX", "NEW", "DEAD", "UNRATED", "DELISTED")), has_margin: false }
+  gone = Case { ..tele.was(each("AX", "NEW", "DEAD", "UNRATED", "DELISTED")), margin: none }
   expect gone.summary() == "DELISTED 0.00" and gone.assessed().distances == Distances {}
   expect gone.summary("CAFE") == "AX #1 1000.00"
   expect gone.reasons()
@@ -114,7 +47,9 @@ test "a product that's listed again is classed as if it had been unrated" {
 test "a successor takes the sales of a delisted code, but not its delisting" {
   heir = Case {
     product: "ROSCA",
+    has_cafe: true,
     sales: sells("VIEJA", 900, "2025-01-06", "2026-02-23"),
+    links: [link("VIEJA", "ROSCA")],
     delistings: [delisting("VIEJA", "2026-03-02")],
   }.was("DELISTED", "VIEJA")
 
@@ -126,12 +61,9 @@ test "a delisting may be on the first day of the calendar" {
     .starts_with("delisted from the week of 0000-01-01")
 }
 
-pub fn season(product: Code, from: Str, to: Str, warehouse: Code? = none) -> Season {
-  Season { product, from: date(from), to: date(to), warehouse }
-}
-
 const pino = Case {
   product: "PINO",
+  has_cafe: true,
   sales: sells("PINO", 0, "2025-08-04", "2025-11-03")
     + sells("PINO", 200, "2025-11-10", "2025-12-15")
     + sells("PINO", 0, "2025-12-22", "2027-01-18"),
@@ -170,6 +102,7 @@ test "a season that has yet to come leaves the contribution as it is" {
 test "a low score doesn't matter until the seasons have stopped applying" {
   steady = Case {
     product: "PAN",
+    has_cafe: true,
     sales: sells("PAN", 100, "2024-01-01", "2026-12-28"),
     seasons: [season("PAN", "2025-12-01", "2025-12-07")],
   }
@@ -199,6 +132,7 @@ test "the rest of a first season is filled in while it's running" {
 
 const rosca = Case {
   product: "ROSCA",
+  has_cafe: true,
   sales: sells("ROSCA", 900, "2025-12-29", "2026-01-05")
     + sells("ROSCA", 1300, "2026-12-28", "2026-12-28"),
   seasons: [
@@ -224,6 +158,7 @@ test "a successor takes the season of a code that was delisted" {
     ..rosca,
     sales: sells("VIEJA", 900, "2025-12-29", "2026-01-05") + [rosca.sales[2]],
     seasons: [Season { ..rosca.seasons[0], product: "VIEJA" }, rosca.seasons[1]],
+    links: [link("VIEJA", "ROSCA")],
     delistings: [delisting("VIEJA", "2026-02-02")],
   }
 
@@ -249,6 +184,7 @@ test "a season may last all year, but no longer" {
 
 const palma = Case {
   product: "PALMA",
+  has_cafe: true,
   sales: sells("PALMA", 500, "2024-03-18", "2024-03-25")
     + sells("PALMA", 500, "2025-04-07", "2025-04-14")
     + sells("PALMA", 500, "2026-03-23", "2026-03-30"),
@@ -285,6 +221,7 @@ test "a season that ended 49 weeks before the counted one is left out, with its 
   (week, expected) = each(("2026-01-19", "CS #2 10.00"), ("2026-01-26", "BS #2 110.00"))
   twice = Case {
     product: "PAN",
+    has_cafe: true,
     sales: sells("PAN", 520, week, week) + sells("PAN", 52, "2026-12-28", "2026-12-28"),
     seasons: [season("PAN", week, week), season("PAN", "2026-12-28", "2026-12-28")],
   }
@@ -293,7 +230,7 @@ test "a season that ended 49 weeks before the counted one is left out, with its 
 }
 
 test "only the sales that count need a margin" {
-  unpriced = Case { ..palma_in_2024.on("2026-01-04"), has_margin: false }
+  unpriced = Case { ..palma_in_2024.on("2026-01-04"), margin: none }
   expect unpriced.summary() fails MarginError.missing(["PALMA"])
 
   sales =
@@ -317,7 +254,7 @@ test "a counted season of two days doesn't rate a launch" {
 }
 
 test "a delisting comes before any season" {
-  gone = Case { ..rosca, delistings: [delisting("ROSCA", "2026-12-28")], has_margin: false }
+  gone = Case { ..rosca, delistings: [delisting("ROSCA", "2026-12-28")], margin: none }
   expect gone.summary() == "DELISTED 0.00"
   expect gone.assessed().reasons == [:delisted(date("2026-12-28")), :still_on_shelf]
 }
@@ -326,6 +263,7 @@ test "a delisting comes before any season" {
 fn pino_left_over(units: Units, days: Days) -> Case {
   Case {
     product: "PINO",
+    has_cafe: true,
     sales: sells("PINO", 2000, "2025-11-10", "2025-12-15")
       + sells("PINO", units, "2026-11-09", "2026-11-09", days),
     seasons: pino.seasons,

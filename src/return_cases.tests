@@ -1,156 +1,126 @@
 // Runs the library on sales that are net of returns. Each case is in GDL beside CAFE, which sells
-// 100 in every week of 2026 and earns 10 pesos a unit.
-import ./calendar { Delisting, Season }
-import ./calendar_cases { date, season, sells }
-import ./classes { Class }
-import ./facts { EarlierClass, Facts, Margin }
-import ./history { Days, History, Item, RepeatedWeek, Sales, Units }
+// 100 in every week and earns 10 pesos a unit.
+import ./helpers { Case, delisting, link, row, season, sells }
+import ./history { Days, RepeatedWeek, Units }
 import ./ranking { Pesos }
-import ./stock_classes { Assessment, MarginError, classify }
-import ./successors { Code, Replacement, Successors }
-
-fn row(product: Code, units: Units, week: Str, days: Days = 7) -> List<Sales> {
-  sells(product, units, week, week, days)
-}
-
-// VIEJA was replaced by TELE.
-data Case {
-  product: Code,
-  sales: List<Sales>,
-  margin: Pesos? = 10,
-  was: Class = :unrated,
-  seasons: List<Season> = [],
-  delistings: List<Delisting> = [],
-}
-
-fn Case.plus(self, rows: List<Sales>) -> Case { Case { ..self, sales: @sales + rows } }
-
-fn Case.assessed(self) -> Assessment {
-  links = [Replacement { old_code: "VIEJA", new_code: "TELE" }]
-  var history = History(date("2027-01-03"), Successors(links))
-  for sales in sells("CAFE", 100, "2026-01-05", "2026-12-28") + @sales { history.add(sales) }
-
-  var margins: List<Margin> = [Margin { product: "CAFE", margin: 10 }]
-  if @margin is some(margin) { margins.push(Margin { product: @product, margin }) }
-  previous = [EarlierClass { warehouse: "GDL", product: @product, class: @was }]
-  facts = Facts { margins, previous, seasons: @seasons, delistings: @delistings }
-  classify(history, facts)[Item { warehouse: "GDL", product: @product }]
-}
-
-// The class and the contribution.
-fn Case.summary(self) -> Text {
-  found = @assessed()
-  "{found.class} {found.evidence.contribution}"
-}
+import ./stock_classes { MarginError }
 
 // It sells 100 in each week of the year but the last.
 fn tele(last_units: Units, last_days: Days = 7) -> Case {
-  Case { product: "TELE", sales: sells("TELE", 100, "2026-01-05", "2026-12-21") }.plus(
-    row("TELE", last_units, "2026-12-28", last_days)
-  )
+  Case {
+    product: "TELE",
+    has_cafe: true,
+    sales: sells("TELE", 100, "2026-01-05", "2026-12-21")
+      + [row("TELE", last_units, "2026-12-28", last_days)],
+  }
+}
+
+// Its only row is a return.
+fn only_returned(days: Days) -> Case {
+  Case { product: "TELE", has_cafe: true, sales: [row("TELE", -9, "2026-12-28", days)] }
 }
 
 test "returns come off the year, and their week counts as one that sold nothing" {
   found = tele(-420).assessed()
-  expect tele(-420).summary() == "AX 900.00"
+  expect tele(-420).summary() == "AX #2 900.00"
   expect found.evidence.demand.variation == 14.00 and found.distances.days_until_dead == 182
 }
 
 test "a year of zero units or less earns nothing, whatever the margin, and needs none" {
   margin: Pesos? = each(10, -10, none)
-  expect Case { ..tele(each(-5100, -6000, -4_294_967_295)), margin }.summary() == "CX 0.00"
+  expect Case { ..tele(each(-5100, -6000, -4_294_967_295)), margin }.summary() == "CX #2 0.00"
 }
 
 test "a year of one unit needs a margin" {
-  expect tele(-5099).summary() == "CX 0.19"
+  expect tele(-5099).summary() == "CX #2 0.19"
   expect Case { ..tele(-5099), margin: none }.summary() fails MarginError.missing(["TELE"])
 }
 
 test "returns before the year or after it don't count" {
-  outside = tele(100).plus(row("TELE", -420, "2025-12-29") + row("TELE", -420, "2027-01-04"))
-  expect outside.summary() == "AX 1000.00" and outside.assessed().evidence.demand.variation == 0.00
+  outside = tele(100).plus([row("TELE", -420, "2025-12-29"), row("TELE", -420, "2027-01-04")])
+  expect outside.summary() == "AX #1 1000.00"
+    and outside.assessed().evidence.demand.variation == 0.00
 }
 
 const dvd = Case {
   product: "DVD",
+  has_cafe: true,
   sales: sells("DVD", 5, "2026-01-05", "2026-06-29")
     + sells("DVD", 0, "2026-07-06", "2026-12-14")
-    + row("DVD", -2, "2026-12-21")
-    + row("DVD", 0, "2026-12-28"),
+    + [row("DVD", -2, "2026-12-21"), row("DVD", 0, "2026-12-28")],
 }
 
 test "a return is no sign of life" {
-  expect Case { ..dvd, was: each(:unrated, :dead) }.summary() == "DEAD 24.62"
+  expect dvd.was(each("UNRATED", "DEAD")).summary() == "DEAD 24.62"
 
-  held = Case { ..dvd, was: :rated(:c, :erratic) }
-  expect held.summary() == "CZ 24.62" and held.assessed().distances.days_until_dead == 7
+  held = dvd.was("CZ")
+  expect held.summary() == "CZ #2 24.62" and held.assessed().distances.days_until_dead == 7
 }
 
 const heir = Case {
   product: "TELE",
+  has_cafe: true,
   sales: sells("VIEJA", 100, "2026-01-05", "2026-06-29")
-    + row("VIEJA", -52, "2026-07-06")
+    + [row("VIEJA", -52, "2026-07-06")]
     + sells("TELE", 100, "2026-07-06", "2026-12-28"),
+  links: [link("VIEJA", "TELE")],
 }
 
 test "an old code's returns come off its successor's week" {
-  expect heir.summary() == "AX 990.00" and heir.assessed().evidence.demand.variation == 7.21
+  expect heir.summary() == "AX #2 990.00" and heir.assessed().evidence.demand.variation == 7.21
 }
 
 test "returns to an empty shelf come off the year, but aren't a week without demand" {
   found = tele(-510, last_days: 0).assessed()
-  expect tele(-510, last_days: 0).summary() == "AX 900.00"
+  expect tele(-510, last_days: 0).summary() == "AX #2 900.00"
   expect found.evidence.demand.variation == 0.00 and found.distances.days_until_dead == 189
 
-  expect Case {
-    product: "TELE",
-    sales: row("TELE", -9, "2026-12-28", days: 0),
-    margin: none,
-  }.summary() == "UNRATED 0.00"
+  expect Case { ..only_returned(days: 0), margin: none }.summary() == "UNRATED 0.00"
 }
 
 test "a week's returns can't have a row of their own" {
-  expect tele(100).plus(row("TELE", -1, "2026-12-28")).summary() fails RepeatedWeek { .. }
+  expect tele(100).plus([row("TELE", -1, "2026-12-28")]).summary() fails RepeatedWeek { .. }
 }
 
 // Its season has two weeks, and it sells 900 in the first.
 const rosca = Case {
   product: "ROSCA",
-  sales: row("ROSCA", 900, "2025-12-29"),
+  has_cafe: true,
+  sales: [row("ROSCA", 900, "2025-12-29")],
   seasons: [season("ROSCA", "2026-01-01", "2026-01-06")],
 }
 
-const full_rosca = rosca.plus(row("ROSCA", 900, "2026-01-05"))
+const full_rosca = rosca.plus([row("ROSCA", 900, "2026-01-05")])
 
 test "returns come off the season weeks or the other weeks, whichever they fall in" {
-  expect rosca.plus(row("ROSCA", -120, "2026-01-05")).summary() == "BS 150.00"
-  expect full_rosca.plus(row("ROSCA", -260, "2025-12-22", each(7, 0))).summary() == "AS 296.15"
+  expect rosca.plus([row("ROSCA", -120, "2026-01-05")]).summary() == "BS #2 150.00"
+  expect full_rosca.plus([row("ROSCA", -260, "2025-12-22", each(7, 0))]).summary() == "AS #2 296.15"
 }
 
 test "returns in a season come off before its empty days are filled in" {
-  expect rosca.plus(row("ROSCA", -120, "2026-01-05", days: 0)).summary() == "AS 300.00"
+  expect rosca.plus([row("ROSCA", -120, "2026-01-05", days: 0)]).summary() == "AS #2 300.00"
 }
 
 test "returns after the counted season wait for the year that holds them" {
-  late = full_rosca.plus(row("ROSCA", -260, "2026-01-12"))
-  expect late.summary() == "AS 346.15"
+  late = full_rosca.plus([row("ROSCA", -260, "2026-01-12")])
+  expect late.summary() == "AS #2 346.15"
 
   next = Case { ..late, seasons: late.seasons + [season("ROSCA", "2026-12-21", "2027-01-03")] }
-  expect next.plus(sells("ROSCA", 900, "2026-12-21", "2026-12-28")).summary() == "AS 296.15"
+  expect next.plus(sells("ROSCA", 900, "2026-12-21", "2026-12-28")).summary() == "AS #2 296.15"
 }
 
 test "a selling year of zero units or less earns nothing, and needs no margin" {
   unpriced = Case { ..full_rosca, margin: each(10, -10, none) }
-  expect unpriced.plus(row("ROSCA", each(-1800, -1801), "2025-12-22")).summary() == "CS 0.00"
+  expect unpriced.plus([row("ROSCA", each(-1800, -1801), "2025-12-22")]).summary() == "CS #2 0.00"
 }
 
 test "a selling year is judged once its empty days are filled in" {
-  half_stocked = rosca.plus(row("ROSCA", -1280, "2025-12-22"))
-  expect half_stocked.summary() == "BS 100.00"
+  half_stocked = rosca.plus([row("ROSCA", -1280, "2025-12-22")])
+  expect half_stocked.summary() == "BS #2 100.00"
   expect Case { ..half_stocked, margin: none }.summary() fails MarginError.missing(["ROSCA"])
 
-  sales = row("ROSCA", 150, "2025-12-22") + row("ROSCA", -100, "2025-12-29")
-  expect Case { ..rosca, sales, margin: each(10, -10, none) }.summary() == "CS 0.00"
+  sales = [row("ROSCA", 150, "2025-12-22"), row("ROSCA", -100, "2025-12-29")]
+  expect Case { ..rosca, sales, margin: each(10, -10, none) }.summary() == "CS #2 0.00"
 }
 
 // The reasons that speak of returns.
@@ -162,28 +132,29 @@ test "a reason gives the total of the year's negative rows, even where their wee
   expect tele(-420).returns() == "420 units were returned"
   expect tele(-1).returns() == "1 unit was returned"
   expect heir.returns() == "52 units were returned"
-  expect heir.plus(row("VIEJA", -7, "2026-07-13")).returns() == "59 units were returned"
-  expect tele(100).plus(row("TELE", -420, "2025-12-29") + row("TELE", -420, "2027-01-04")).returns()
+  expect heir.plus([row("VIEJA", -7, "2026-07-13")]).returns() == "59 units were returned"
+  expect tele(100)
+      .plus([row("TELE", -420, "2025-12-29"), row("TELE", -420, "2027-01-04")])
+      .returns()
     == ""
 }
 
 test "returns are given whatever the class, unless the product is delisted" {
   expect tele(-6000).returns() == "6000 units were returned"
   expect dvd.returns() == "2 units were returned"
-  expect Case { product: "TELE", sales: row("TELE", -9, "2026-12-28", each(7, 0)) }.returns()
-    == "9 units were returned"
+  expect only_returned(each(7, 0)).returns() == "9 units were returned"
 
-  delistings = [Delisting { product: "TELE", week: date("2026-12-28") }]
+  delistings = [delisting("TELE", "2026-12-28")]
   expect Case { ..tele(-420), delistings }.returns() == ""
 }
 
 test "with a counted season, the reason gives the returns of the product's own year" {
-  rows = row("ROSCA", -260, "2025-12-22") + row("ROSCA", -120, "2026-01-05")
+  rows = [row("ROSCA", -260, "2025-12-22"), row("ROSCA", -120, "2026-01-05")]
   expect rosca.plus(rows).returns() == "380 units were returned"
-  expect full_rosca.plus(row("ROSCA", -260, "2026-01-12")).returns() == ""
+  expect full_rosca.plus([row("ROSCA", -260, "2026-01-12")]).returns() == ""
 
   // A season that's left out of the year takes its returns with it.
   seasons = rosca.seasons + [season("ROSCA", "2025-01-13", "2025-01-13")]
-  twice = Case { ..full_rosca.plus(row("ROSCA", -260, "2025-01-13")), seasons }
-  expect twice.summary() == "AS 346.15" and twice.returns() == ""
+  twice = Case { ..full_rosca.plus([row("ROSCA", -260, "2025-01-13")]), seasons }
+  expect twice.summary() == "AS #2 346.15" and twice.returns() == ""
 }
