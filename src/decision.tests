@@ -1,22 +1,10 @@
 import ./demand { Total }
+import ./helpers { class_named, seller }
 import ./peaks { Waits }
-
-const seller = Demand {
-  year: Total { units: 520, days: 364 },
-  age_days: 728,
-  shelf_days: 728,
-  absent_weeks: 0,
-  quiet_days: 0,
-  promoted_weeks: 0,
-  has_sold: true,
-  variation: 10.00,
-  season_score: 0.00,
-  waits: Waits {},
-}
 
 // Decides by the default policy.
 fn class_of(demand: Demand, previous: Str = "UNRATED", share: Share = 0) -> Text {
-  "{decide(demand, share, Class.read(previous) else panic("that's a class"), Policy {})}"
+  "{decide(demand, share, class_named(previous), Policy {})}"
 }
 
 test "importance goes by the share that's ahead" {

@@ -1,16 +1,16 @@
 import random
-import ./history { History, Sales, start_of }
-import ./successors { Successors }
+import ./helpers { filled_history, row }
+import ./history { start_of }
 
 // Measures weeks of (units, days), oldest first and numbered from 0. No days means an empty shelf.
 fn measured(weeks: [(Int, Int)], promoted: [Week] = []) -> Demand {
   last_week = Week(weeks.size - 1)
-  var history = History(start_of(last_week), Successors([]))
-  for at, (units, days_in_stock) in weeks {
-    week = start_of(Week(at))
-    history.add(Sales { warehouse: "GDL", product: "a", week, units, days_in_stock })
-  }
+  rows = List.filled_by(weeks.size, at => {
+    (units, days) = weeks[at]
+    row("a", units, "{start_of(Week(at))}", days)
+  })
 
+  history = filled_history(rows, [], start_of(last_week))
   measure(history.records[history.item("GDL", "a")], Set.of(promoted), last_week)
 }
 

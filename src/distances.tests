@@ -1,21 +1,17 @@
 import ./demand { Total }
-import ./peaks { Waits }
+import ./helpers { seller }
 
-const seller = Demand {
-  year: Total { units: 520, days: 364 },
+const young = Demand {
+  ..seller,
   age_days: 35,
   shelf_days: 35,
-  absent_weeks: 0,
   quiet_days: 14,
-  promoted_weeks: 0,
-  has_sold: true,
   variation: 90.00,
   season_score: 20.00,
-  waits: Waits {},
 }
 
 test "each distance is to the nearer boundary, and includes the margin" {
-  expect distances_of(seller, 81, :rated(:b, :variable), Policy {}) == Distances {
+  expect distances_of(young, 81, :rated(:b, :variable), Policy {}) == Distances {
     share: Gap { next: :rated(:a, :variable), points: 3 },
     variation: Gap { next: :rated(:b, :erratic), points: 12 },
     season: Gap { next: :rated(:b, :seasonal), points: 52 },
@@ -24,7 +20,7 @@ test "each distance is to the nearer boundary, and includes the margin" {
 }
 
 test "a seasonal product is measured against its season, and against 55 weeks" {
-  demand = Demand { ..seller, season_score: 75.00 }
+  demand = Demand { ..young, season_score: 75.00 }
   expect distances_of(demand, 81, :rated(:a, :seasonal), Policy {}) == Distances {
     share: Gap { next: :rated(:b, :seasonal), points: 1 },
     season: Gap { next: :rated(:a, :variable), points: 7 },
@@ -33,12 +29,12 @@ test "a seasonal product is measured against its season, and against 55 weeks" {
 }
 
 test "a boundary that the margin puts out of reach is passed over" {
-  expect distances_of(seller, 99, :rated(:b, :variable), Policy { margin: 10 }).share
+  expect distances_of(young, 99, :rated(:b, :variable), Policy { margin: 10 }).share
     == Gap { next: :rated(:a, :variable), points: 29 }
 }
 
-expect distances_of(seller, 0, :new, Policy {}) == Distances { days_until_rated: 63 }
-expect distances_of(seller, 0, :dead, Policy {}) == Distances {}
+expect distances_of(young, 0, :new, Policy {}) == Distances { days_until_rated: 63 }
+expect distances_of(young, 0, :dead, Policy {}) == Distances {}
 
-expect distances_of(Demand { ..seller, year: Total {} }, 0, :rated(:a, :steady), Policy {})
+expect distances_of(Demand { ..young, year: Total {} }, 0, :rated(:a, :steady), Policy {})
   == Distances {}

@@ -1,7 +1,7 @@
-import ./demand { Demand, Total }
+import ./demand { Demand }
 import ./distances { Distances, Gap }
 import ./facts { EarlierClass }
-import ./peaks { Waits }
+import ./helpers { seller }
 import ./ranking { Place }
 import ./stock_classes { Evidence }
 import ./successors { Code }
@@ -21,16 +21,11 @@ const full = Assessment {
   },
   evidence: Evidence {
     demand: Demand {
-      year: Total { units: 520, days: 364 },
-      age_days: 728,
+      ..seller,
       shelf_days: 700,
-      absent_weeks: 0,
       quiet_days: 14,
-      promoted_weeks: 0,
-      has_sold: true,
       variation: 90.00,
       season_score: 20.00,
-      waits: Waits {},
     },
     contribution: 123.45,
     previous: :rated(:c, :steady),
