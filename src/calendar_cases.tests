@@ -2,7 +2,7 @@
 // every week, and each product earns 10 pesos a unit.
 import ./calendar { CalendarError, Season }
 import ./distances { Distances }
-import ./helpers { Case, date, delisting, link, season, sells }
+import ./helpers { Case, date, delisting, link, row, season, sells }
 import ./history { Days, Units }
 import ./stock_classes { MarginError }
 
@@ -277,4 +277,9 @@ test "a few unsold days don't replace a whole season" {
 test "a season counts once it has had seven days on the shelf, or one sale" {
   expect pino_left_over(0, 7).summary() == "CS #2 0.00"
   expect pino_left_over(100, 1).summary() == "AS #2 807.69"
+}
+
+test "a season's seven days may be spread over its weeks" {
+  (last_days, expected) = each((3, "AS #1 2307.69"), (4, "CS #2 0.00"))
+  expect pino_left_over(0, 3).plus([row("PINO", 0, "2026-12-14", last_days)]).summary() == expected
 }

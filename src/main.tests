@@ -1,6 +1,7 @@
 // These tests run the real main on a simulated machine.
 import csv
 import server/scenarios { CommandResult, run_command, write_file }
+import ./helpers { sells }
 
 const sales = """
   warehouse,product,week,units,days_in_stock
@@ -153,5 +154,15 @@ test "returns are read down to their limit, but not as a week's second row" with
     write_file("sales", "{sales}\nMTY,beans,2026-12-28,-1,7")
     expect run_command(command)
       == refusal(1, "sales: beans in MTY already has a row for the week of 2026-12-28, on line 6")
+  })
+}
+
+test "a contribution that's too large to count is refused with 1" with scenarios {
+  with_tool(() => {
+    rows = sells("CAFE", 100, "2024-01-01", "2026-12-28").map(row => "GDL,CAFE,{row.week},100,7\n")
+    write_file("sales", "warehouse,product,week,units,days_in_stock\n{rows.join("")}")
+    write_file("margins", "product,margin\nCAFE,90000000000000000\n")
+    expect run_command("sales margins --through 2027-01-03")
+      == refusal(1, "the contribution of CAFE is too large to count")
   })
 }

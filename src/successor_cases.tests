@@ -1,6 +1,6 @@
 // Runs the library on a product whose old code is still about. In each case, TELE replaced VIEJA,
 // is alone in GDL, and earns 10 pesos a unit.
-import ./helpers { Case, link, sells }
+import ./helpers { Case, date, link, row, sells }
 import ./history { Sales }
 
 fn tele(sales: List<Sales>) -> Case {
@@ -26,7 +26,7 @@ const leftovers =
 const sold_out = leftovers + sells("TELE", 900, "2026-03-02", "2026-05-25")
 
 test "an old code's leftovers don't make a sold-out successor dead, in any order of rows" {
-  rows = each(sold_out, sold_out.reversed(), sold_out.sorted_by(row => row.week))
+  rows = each(sold_out, sold_out.reversed(), sold_out.sorted_by(sales => sales.week))
   heir = tele(rows).was(each(earlier_classes))
   found = heir.assessed()
   expect heir.summary() == "AX #1 9000.00"
@@ -40,7 +40,19 @@ test "a successor is dead if its own stock doesn't sell, or if only its old code
 }
 
 test "returns of leftovers still come off the year" {
-  rows = sold_out.map(row => if row.units == 0 { Sales { ..row, units: -21 } } else { row })
+  rows = sold_out.map(sales => if sales.units == 0 { Sales { ..sales, units: -21 } } else { sales })
   expect tele(rows).summary() == "AX #1 8560.00"
     and tele(rows).assessed().reasons.has(:returned(924))
+}
+
+test "a successor's first sale only sets aside the leftovers in its own warehouse" {
+  both = tele(sold_out + leftovers.map(sales => Sales { ..sales, warehouse: "MTY" }))
+  expect both.summary() == "AX #1 9000.00" and both.summary(warehouse: "MTY") == "DEAD 1384.62"
+}
+
+test "an old code's days still count in a week when it sold" {
+  others = tele(sold_out.filter(sales => sales.week != date("2026-08-03")))
+  late_sale = others.plus([row("VIEJA", 10, "2026-08-03", days: 5)])
+  expect late_sale.summary() == "AX #1 8708.55"
+  expect late_sale.reasons().contains("judged on 152 days in stock")
 }

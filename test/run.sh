@@ -25,3 +25,9 @@ END
 
 classify --previous first.csv > second.csv
 cut -d, -f1-3 second.csv | diff classes -
+
+# A report that can't be written, as on a full disk, ends with 3.
+status=0
+classify > /dev/full 2> error || status=$?
+test "$status" -eq 3
+grep -q '^stock-classes: the output is incomplete' error
