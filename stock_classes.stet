@@ -16,6 +16,7 @@ import ./src/reasons
 import ./src/selling_year
 import ./src/stock_classes
 import ./src/successors
+import ./src/weeks
 
 // Classes every product that the history has a row for, under its current code.
 pub fn classify(sales: History, given: Facts, policy: Policy = Policy {}) -> Map<Item, Assessment>
@@ -27,12 +28,12 @@ pub fn classify(sales: History, given: Facts, policy: Policy = Policy {}) -> Map
 pub type History = history.History
 pub type Sales = history.Sales
 pub type Units = history.Units
-pub type Days = history.Days
+pub type Days = weeks.Days
 pub type Item = history.Item
 pub type Record = history.Record
 pub type Shelf = history.Shelf
 pub type Tally = history.Tally
-pub type Week = history.Week
+pub type Week = weeks.Week
 pub type Code = successors.Code
 pub type Replacement = successors.Replacement
 pub type Successors = successors.Successors
@@ -61,7 +62,7 @@ pub type Distances = distances.Distances
 pub type Gap = distances.Gap
 pub type Evidence = stock_classes.Evidence
 pub type Demand = demand.Demand
-pub type Total = demand.Total
+pub type Total = weeks.Total
 pub type Waits = peaks.Waits
 pub type Seasons = selling_year.Seasons
 pub type SellingYear = selling_year.SellingYear

@@ -1,10 +1,10 @@
 // The selling calendar that planners supply: each product's seasons, and when it's delisted.
 import csv
 import time
-import ./demand { weeks_in_year }
 import ./facts { Scope }
-import ./history { Item, Week, week_of }
+import ./history { Item }
 import ./successors { Code, Successors }
+import ./weeks { Week, week_of, weeks_in_year }
 
 // One season, in whole weeks from the one that holds `from` to the one that holds `to`. With no
 // warehouse, it holds in those where the code has no season of its own.

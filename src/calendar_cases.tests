@@ -3,8 +3,9 @@
 import ./calendar { CalendarError, Season }
 import ./distances { Distances }
 import ./helpers { Case, date, delisting, link, row, season, sells }
-import ./history { Days, Units }
+import ./history { Units }
 import ./stock_classes { MarginError }
+import ./weeks { Days }
 
 const tele = Case {
   product: "TELE",

@@ -1,8 +1,9 @@
 // Decides a product's class from its measures and the class that it had before. A product with no
 // earlier class is passed as :unrated, and a previous class of :delisted counts the same.
 import ./boundaries { Boundary, Side }
-import ./classes { Class, Importance, Pattern, Percent, Policy, Share }
-import ./demand { Demand, longest_year }
+import ./classes { Class, Importance, Pattern, Policy, Share }
+import ./demand { Demand }
+import ./weeks { longest_year }
 
 // Fewer days on the shelf than this say too little about how well a launch sells.
 const min_shelf_days = 7

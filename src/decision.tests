@@ -1,6 +1,7 @@
-import ./demand { Total }
+import ./classes { Percent }
 import ./helpers { class_named, seller }
 import ./peaks { Waits }
+import ./weeks { Total }
 
 // Decides by the default policy.
 fn class_of(demand: Demand, previous: Str = "UNRATED", share: Share = 0) -> Text {

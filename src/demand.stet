@@ -1,17 +1,12 @@
 // Measures one product's demand in one warehouse, from the weeks when it was on the shelf.
 import ./classes { Percent }
 import ./history {
-  Record, Shelf, Week, days_between, days_in, has_no_sale, has_sale_in, returned_between,
-  units_between, units_in,
+  Record, Shelf, days_between, days_in, has_no_sale, has_sale_in, returned_between, units_between,
+  units_in,
 }
 import ./peaks { Waits, waits_for_peaks }
 import ./selling_year { Seasons, SellingYear }
-
-pub const weeks_in_year = 52
-
-// A season may come back three weeks early or late, as Easter does.
-pub const shortest_year = weeks_in_year - 3
-pub const longest_year = weeks_in_year + 3
+import ./weeks { Total, Week, longest_year, shortest_year, weeks_in_year }
 
 // A peak that's this many weeks early or late is no season.
 const out_of_step = 10
@@ -35,9 +30,6 @@ const clear_score = 70
 
 // Swings of this size, as a part of the mean, are too small to call a season.
 const mild_swing = 0.2
-
-// Sales and days on the shelf, over some weeks. Only those for a contribution can be negative.
-pub data Total { units: Int = 0, days: Size = 0 }
 
 pub data Demand {
   year: Total,             // over the last 52 weeks, with promotions, and net of returns
@@ -377,7 +369,7 @@ fn season_score(weeks: [Total], is_peak_missed: Bool) -> Percent? {
   }
 
   sold = Total { units: weeks.sum(week => week.units), days: weeks.sum(week => week.days) }
-  pairs = best_by_quarter(by_gap, sold.per_day())
+  pairs = best_by_quarter(by_gap, per_day(sold))
 
   // The quarters can have a peak at each end, so they're scored without one end or the other.
   in_step =
@@ -426,7 +418,7 @@ fn correlation(pairs: [Pair]) -> F64 {
   }
 
   if sold.units == 0 { return 0.0 }
-  found = swings(pairs, sold.per_day())
+  found = swings(pairs, per_day(sold))
   found.repeated / (found.before * found.after).sqrt()
 }
 
@@ -436,9 +428,9 @@ data Swings { before: F64 = 0.0, after: F64 = 0.0, repeated: F64 = 0.0 }
 fn swings(pairs: [Pair], mean: F64) -> Swings {
   var found = Swings {}
   for pair in pairs {
-    found.before += pair.before.spread_from(mean)
-    found.after += pair.after.spread_from(mean)
-    found.repeated += pair.before.excess(mean) * pair.after.excess(mean)
+    found.before += spread(pair.before, mean)
+    found.after += spread(pair.after, mean)
+    found.repeated += excess(pair.before, mean) * excess(pair.after, mean)
   }
 
   found
@@ -450,25 +442,16 @@ fn Swings.fit(self) -> F64 {
   if @before == 0.0 { 0.0 } else { @repeated / @before.sqrt() }
 }
 
-internal fn Total.add(edit self, other: Total) {
-  @units += other.units
-  @days += other.days
-}
-
-internal fn Total.minus(self, part: Total) -> Total {
-  Total { units: @units - part.units, days: @days - part.days }
-}
-
-fn Total.per_day(self) -> F64 { F64(@units) / F64(@days) }
+fn per_day(sold: Total) -> F64 { F64(sold.units) / F64(sold.days) }
 
 // The units sold beyond a daily mean. A rate would give a period with few days too much weight.
-fn Total.excess(self, mean: F64) -> F64 { F64(@units) - mean * F64(@days) }
+fn excess(sold: Total, mean: F64) -> F64 { F64(sold.units) - mean * F64(sold.days) }
 
 // The squared excess, with two allowances that keep a score low: one for a mild swing, and one for
 // the variance that chance alone gives to a count of sales.
-fn Total.spread_from(self, mean: F64) -> F64 {
-  expected = mean * F64(@days)
-  @excess(mean).powi(2) + (mild_swing * expected).powi(2) + expected
+fn spread(sold: Total, mean: F64) -> F64 {
+  expected = mean * F64(sold.days)
+  excess(sold, mean).powi(2) + (mild_swing * expected).powi(2) + expected
 }
 
 fn percent(ratio: F64) -> Percent {

@@ -1,6 +1,6 @@
 import random
 import ./helpers { filled_history, row }
-import ./history { start_of }
+import ./weeks { start_of }
 
 // Measures weeks of (units, days), oldest first and numbered from 0. No days means an empty shelf.
 fn measured(weeks: [(Int, Int)], promoted: [Week] = []) -> Demand {

@@ -1,5 +1,5 @@
-import ./demand { Total }
 import ./helpers { seller }
+import ./weeks { Total }
 
 const young = Demand {
   ..seller,

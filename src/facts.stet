@@ -3,9 +3,10 @@ import csv
 import time
 import ./calendar { Delisting, Season }
 import ./classes { Class, all_classes }
-import ./history { Item, Week, week_of }
+import ./history { Item }
 import ./ranking { Pesos }
 import ./successors { Code, Successors, trimmed }
+import ./weeks { Week, week_of }
 
 // What one unit earns. With no warehouse, it holds in those that have no margin of their own.
 pub data Margin { product: Code, margin: Pesos, warehouse: Code? = none }

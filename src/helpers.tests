@@ -2,13 +2,14 @@
 import time
 import ./calendar { Delisting, Season }
 import ./classes { Class, Policy }
-import ./demand { Demand, Total }
+import ./demand { Demand }
 import ./facts { EarlierClass, Facts, Margin, Promotion }
-import ./history { Days, History, Item, Sales, Units }
+import ./history { History, Item, Sales, Units }
 import ./peaks { Waits }
 import ./ranking { Pesos }
 import ./stock_classes { Assessment, classify }
 import ./successors { Code, Replacement, Successors }
+import ./weeks { Days, Total }
 
 pub fn date(text: Str) -> time.Date { time.Date.read(text) else panic("that's a date") }
 

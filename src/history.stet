@@ -3,19 +3,7 @@
 import csv
 import time
 import ./successors { Code, Successors, is_padded, trimmed }
-
-// Weeks run from Monday to Sunday, and are numbered from the one that holds 1970-01-01.
-pub type Week = i32
-
-pub fn week_of(date: time.Date) -> Week { Week((date.day_number() + 3).floor_div(7)) }
-
-// The calendar's first week has no Monday, so it begins with its first day.
-pub fn start_of(week: Week) -> time.Date {
-  first_day = time.Date { year: 0, month: 1, day: 1 }
-  time.Date.from_day_number(max(7 * Int(week) - 3, first_day.day_number()))
-}
-
-pub type Days = Int where 0 <= it <= 7, "must be from 0 to 7"
+import ./weeks { Days, Week, week_of }
 
 // Sales are net of returns, so a row's units may be negative.
 pub type Units = Int

@@ -9,12 +9,6 @@ fn shelves_of(rows: [Sales]) -> List<Shelf> {
   history_of(rows).records[Item { warehouse: "GDL", product: "new" }].shelves.values()
 }
 
-test "a week runs from Monday to Sunday" {
-  expect week_of(date("2027-01-04")) == week_of(date("2027-01-10"))
-  expect week_of(date("2027-01-04")) == week_of(date("2027-01-03")) + 1
-  expect week_of(date("1969-12-28")) == -1
-}
-
 test "a week that two codes share has the units of both, and the days of the longer" {
   rows = [row("old", 5, "2026-12-07", 3), row("new", 8, "2026-12-09", 5)]
   expect history_of(rows).records.size == 1

@@ -4,12 +4,13 @@ import time
 import ./calendar { Delisting, Season }
 import ./classes { Class, Importance, Pattern, Percent, Policy, Share, Variation, all_classes }
 import ./facts { EarlierClass, Facts, Margin, Promotion }
-import ./history { History, Item, Sales, week_of }
+import ./history { History, Item, Sales }
 import ./peaks { Waits }
 import ./ranking { Pesos, Place }
-import ./season_model { StockedWeek, model_waits, model_score }
+import ./season_model { StockedWeek, model_score, model_waits }
 import ./stock_classes { Assessment, classify }
 import ./successors { Code, Replacement, Successors }
+import ./weeks { week_of }
 
 const last_week = 155
 const warehouses: List<Code> = ["GDL", "MTY"]

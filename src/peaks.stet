@@ -1,7 +1,7 @@
 // Finds the peaks that come back each year. The season score can miss those, since one large order
 // or one poor year spoils it, and that mustn't make a yearly seller look dead.
-import ./demand { Total, longest_year, shortest_year }
-import ./history { Shelf, Week }
+import ./history { Shelf }
+import ./weeks { Total, Week, longest_year, shortest_year }
 
 // This holds two peaks, two more that were missed, and the wait for the next. Without a limit, a
 // product that's off the shelf near its old peak every year could never be dead.

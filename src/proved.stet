@@ -1,15 +1,16 @@
 // What's proved about the choice of a class, in terms of the policy's own numbers.
 import ./calendar { Span, are_joined, are_seasons_of, covers }
 import ./classes { Class, Percent, Policy, Share }
+import ./decision { decide, status }
 import ./demand { Demand, is_unsold_since }
 import ./distances { Distances, Gap, distances_of }
-import ./decision { decide, status }
 import ./facts { EarlierClass, Facts, is_previous }
 import ./history {
-  History, Item, Sales, Week, a_shelf_shows_its_tally, the_changeover_is_the_first_sale,
-  has_sold_by, days_between, days_in, only_a_positive_row_sells, units_in, units_in_rows, week_of,
+  History, Item, Sales, a_shelf_shows_its_tally, days_between, days_in, has_sold_by,
+  only_a_positive_row_sells, the_changeover_is_the_first_sale, units_in, units_in_rows,
 }
 import ./stock_classes { Evidence, classify, is_evidence_for, no_sale_earns_nothing }
+import ./weeks { Week, week_of }
 
 // A product that the report gives a class keeps that class until a measure has cleared the margin.
 // The next claim covers a NEW or DEAD one whose old code was rated.

@@ -2,12 +2,12 @@
 import time
 import ./classes { Class, Percent, Policy }
 import ./decision { decide, shelf_days_needed, status }
-import ./demand { Demand, longest_year, weeks_in_year }
-import ./history { start_of }
+import ./demand { Demand }
 import ./ranking { Place }
 import ./selling_year { Seasons }
 import ./stock_classes { Evidence }
 import ./successors { Code }
+import ./weeks { longest_year, start_of, weeks_in_year }
 
 pub type Reason =
   | ranked(Place)

@@ -1,8 +1,8 @@
 // Works out what a product's supplied seasons mean for one run. Its year ends with a season, and
 // not with the run, so it holds each season just once, wherever Easter falls.
 import ./calendar { Span, are_joined, covers }
-import ./demand { Total, longest_year, shortest_year, weeks_in_year }
-import ./history { Record, Shelf, Week, days_between, days_in, has_no_sale, tally_in }
+import ./history { Record, Shelf, days_between, days_in, has_no_sale, tally_in }
+import ./weeks { Total, Week, longest_year, shortest_year, weeks_in_year }
 
 // With fewer days than this, a season with no sale may only have had a leftover on the shelf.
 const min_unsold_days = 7

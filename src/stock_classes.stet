@@ -2,20 +2,17 @@
 import ./calendar {
   Calendar, CalendarError, Span, are_seasons_of, has_bad_rows, has_long_season, is_delisted_from,
 }
-import ./classes { Class, Policy, Share }
+import ./classes { Class, Policy }
 import ./decision { decide, status }
-import ./demand {
-  Demand, Total, counts_only_the_shelf, measure, no_sale_is_measured, shows_sales, weeks_in_year,
-}
+import ./demand { Demand, counts_only_the_shelf, measure, no_sale_is_measured, shows_sales }
 import ./distances { Distances, distances_of }
 import ./facts { Conflict, FactIndex, Facts, has_conflict, is_margin, is_previous, is_promoted }
-import ./history {
-  History, Item, Record, Week, a_positive_row_is_a_sale, has_no_sale, units_sold, week_of,
-}
+import ./history { History, Item, a_positive_row_is_a_sale, has_no_sale, units_sold }
 import ./ranking { Pesos, Place, Ranking, is_place_among, order_is_ignored }
 import ./reasons { Reason, reasons_for }
 import ./selling_year { SellingYear, applying_seasons, are_applying, no_sale_is_counted }
 import ./successors { Code }
+import ./weeks { Week, week_of, weeks_in_year }
 
 // What's known of a product before it's compared with the others.
 pub data Evidence {

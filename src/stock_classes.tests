@@ -2,7 +2,8 @@
 import random
 import ./facts { Margin, Promotion }
 import ./helpers { Case, day, link }
-import ./history { Days, Sales }
+import ./history { Sales }
+import ./weeks { Days }
 
 // The same sales in each week from `first` to `last`.
 fn run(
