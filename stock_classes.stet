@@ -13,6 +13,7 @@ import ./src/history
 import ./src/peaks
 import ./src/ranking
 import ./src/reasons
+import ./src/record
 import ./src/selling_year
 import ./src/stock_classes
 import ./src/successors
@@ -27,12 +28,12 @@ pub fn classify(sales: History, given: Facts, policy: Policy = Policy {}) -> Map
 // What goes in.
 pub type History = history.History
 pub type Sales = history.Sales
-pub type Units = history.Units
+pub type Units = record.Units
 pub type Days = weeks.Days
 pub type Item = history.Item
-pub type Record = history.Record
-pub type Shelf = history.Shelf
-pub type Tally = history.Tally
+pub type Record = record.Record
+pub type Shelf = record.Shelf
+pub type Tally = record.Tally
 pub type Week = weeks.Week
 pub type Code = successors.Code
 pub type Replacement = successors.Replacement

@@ -3,7 +3,7 @@
 import ./calendar { CalendarError, Season }
 import ./distances { Distances }
 import ./helpers { Case, date, delisting, link, row, season, sells }
-import ./history { Units }
+import ./record { Units }
 import ./stock_classes { MarginError }
 import ./weeks { Days }
 

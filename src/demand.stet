@@ -1,10 +1,10 @@
 // Measures one product's demand in one warehouse, from the weeks when it was on the shelf.
 import ./classes { Percent }
-import ./history {
-  Record, Shelf, days_between, days_in, has_no_sale, has_sale_in, returned_between, units_between,
-  units_in,
-}
 import ./peaks { Waits, waits_for_peaks }
+import ./record {
+  Record, Shelf, all_days, days_between, days_in, has_no_sale, has_sale_in, returned_between,
+  units_between, units_in,
+}
 import ./selling_year { Seasons, SellingYear }
 import ./weeks { Total, Week, longest_year, shortest_year, weeks_in_year }
 
@@ -61,29 +61,29 @@ pub fn Demand.is_absent(self) -> Bool {
 
 // `record` has no week after `last_week`.
 pub fn measure(record: Record, promoted: Set<Week>, last_week: Week) -> Demand {
-  claim shows_sales(result, record.shelves, last_week)
+  claim shows_sales(result, record, last_week)
   claim counts_only_the_shelf(result, record, promoted, last_week)
 
-  shelves = record.shelves
-  weeks = shelves.keys()
-  last_sale = shelves.filter_map((week, shelf) => if shelf.has_sale { week } else { none }).max()
+  weeks = record.stocked_weeks()
+  first_week = weeks.min() else last_week
+  last_sale = record.last_sale()
   year_start = last_week + 1 - weeks_in_year
-  year = shelves_between(shelves, year_start, last_week, Set())
-  ordinary = shelves_between(shelves, year_start, last_week, promoted)
+  year = shelves_between(record, year_start, last_week, Set())
+  ordinary = shelves_between(record, year_start, last_week, promoted)
   (units, returned) = net_sales(record, year_start, last_week)
-  waits = waits_for_peaks(shelves, last_sale else last_week, last_week)
+  waits = waits_for_peaks(record, first_week, last_sale else last_week, last_week)
   Demand {
     year: Total { units, days: total(year).days },
     returned,
-    age_days: if weeks.min() is some(first) { 7 * (last_week + 1 - first) } else { 0 },
-    shelf_days: shelves.values().sum(shelf => shelf.days),
+    age_days: if weeks.is_empty() { 0 } else { 7 * (last_week + 1 - first_week) },
+    shelf_days: record.shelf_days(),
     absent_weeks: if weeks.max() is some(latest) { last_week - latest } else { 0 },
-    quiet_days: quiet_days(shelves, weeks.min() else last_week, last_week),
+    quiet_days: quiet_days(record, first_week, last_week),
     promoted_weeks: year.size - ordinary.size,
-    has_sold: shelves.any((_, shelf) => shelf.has_sale),
+    has_sold: last_sale is not none,
     variation: variation(ordinary),
     season_score: season_score(
-      season_weeks(shelves, promoted, last_sale else last_week, last_week),
+      season_weeks(record, promoted, first_week, last_sale else last_week, last_week),
       waits.is_peak_missed(),
     ),
     waits,
@@ -91,9 +91,9 @@ pub fn measure(record: Record, promoted: Set<Week>, last_week: Week) -> Demand {
 }
 
 // A sale in the last year shows in the measures, and keeps the quiet time short.
-pub spec fn shows_sales(demand: Demand, shelves: Map<Week, Shelf>, last_week: Week) -> Bool {
-  every week, shelf in shelves {
-    if shelf.has_sale and 0 <= last_week - week < 52 {
+pub spec fn shows_sales(demand: Demand, record: Record, last_week: Week) -> Bool {
+  every week: Week {
+    if has_sale_in(record, week) and 0 <= last_week - week < 52 {
       demand.has_sold and demand.year.days > 0 and demand.quiet_days <= 7 * (last_week - week)
     }
   }
@@ -107,14 +107,13 @@ pub spec fn counts_only_the_shelf(
   last_week: Week,
 ) -> Bool {
   opaque
-  shelves = record.shelves
   demand.year.units == units_between(record, last_week - 51, last_week)
     and demand.returned == returned_between(record, last_week - 51, last_week)
-    and demand.has_sold == (any _, shelf in shelves { shelf.has_sale })
-    and demand.year.days == days_between(shelves, last_week - 51, last_week)
-    and demand.shelf_days == shelves.values().sum(shelf => shelf.days)
-    and is_quiet_time(demand.quiet_days, shelves, last_week)
-    and demand.variation == variation(stocked_weeks(shelves, last_week - 51, last_week, promoted))
+    and demand.has_sold == (any week: Week { has_sale_in(record, week) })
+    and demand.year.days == days_between(record, last_week - 51, last_week)
+    and demand.shelf_days == all_days(record)
+    and is_quiet_time(demand.quiet_days, record, last_week)
+    and demand.variation == variation(stocked_between(record, last_week - 51, last_week, promoted))
 }
 
 // Returns alone never show as a sale in the measures.
@@ -127,41 +126,37 @@ pub proof fn no_sale_is_measured(
   require has_no_sale(record), counts_only_the_shelf(demand, record, promoted, last_week)
 
   claim demand.year.units <= 0 and not demand.has_sold
-
-  prove every week, shelf in record.shelves { shelf.has_sale == record.tally(week).has_sale }
 }
 
 // The quiet time is the days on the shelf since the last sale, or all of them if there was none.
-spec fn is_quiet_time(days: Int, shelves: Map<Week, Shelf>, last_week: Week) -> Bool {
+spec fn is_quiet_time(days: Int, record: Record, last_week: Week) -> Bool {
   any start: Int {
-    is_quiet_start(start, shelves, last_week) and days == days_between(shelves, start, last_week)
+    is_quiet_start(start, record, last_week) and days == days_between(record, start, last_week)
   }
 }
 
-spec fn is_quiet_start(start: Int, shelves: Map<Week, Shelf>, last_week: Week) -> Bool {
-  follows_a_sale = start - 1 <= last_week and has_sale_in(shelves, start - 1)
-  is_unsold_since(start, shelves, last_week)
-    and (follows_a_sale or every week, _ in shelves { start <= week })
+spec fn is_quiet_start(start: Int, record: Record, last_week: Week) -> Bool {
+  follows_a_sale = start - 1 <= last_week and has_sale_in(record, start - 1)
+  is_unsold_since(start, record, last_week) and (follows_a_sale or is_empty_before(start, record))
 }
 
-pub spec fn is_unsold_since(start: Int, shelves: Map<Week, Shelf>, last_week: Week) -> Bool {
-  every week, shelf in shelves {
-    if start <= week <= last_week { not shelf.has_sale }
+spec fn is_empty_before(start: Int, record: Record) -> Bool {
+  every week: Week { start <= week or record.shelf(week) is none }
+}
+
+pub spec fn is_unsold_since(start: Int, record: Record, last_week: Week) -> Bool {
+  every week: Week {
+    if start <= week <= last_week { not has_sale_in(record, week) }
   }
 }
 
-spec fn stocked_weeks(
-  shelves: Map<Week, Shelf>,
-  first: Int,
-  last: Int,
-  left_out: Set<Week>,
-) -> List<Shelf> {
+spec fn stocked_between(record: Record, first: Int, last: Int, left_out: Set<Week>) -> List<Shelf> {
   decreases last + 1 - first
   claim result.size <= max(0, last + 1 - first)
 
   if last < first { return [] }
-  earlier = stocked_weeks(shelves, first, last - 1, left_out)
-  if Week.of(last) is some(week) and shelves.get(week) is some(shelf) and not left_out.has(week) {
+  earlier = stocked_between(record, first, last - 1, left_out)
+  if Week.of(last) is some(week) and record.shelf(week) is some(shelf) and not left_out.has(week) {
     earlier + [shelf]
   } else {
     earlier
@@ -169,26 +164,23 @@ spec fn stocked_weeks(
 }
 
 // Lists the weeks on the shelf from `first` to `last`, in order, apart from those in `left_out`.
-fn shelves_between(
-  shelves: Map<Week, Shelf>,
-  first: Week,
-  last: Week,
-  left_out: Set<Week>,
-) -> List<Shelf> {
-  claim result.is_empty()
-    == every week, _ in shelves { week < first or week > last or left_out.has(week) }
-  claim result == stocked_weeks(shelves, first, last, left_out)
+fn shelves_between(record: Record, first: Week, last: Week, left_out: Set<Week>) -> List<Shelf> {
+  claim result.is_empty() == every week: Week {
+    record.shelf(week) is none or week < first or week > last or left_out.has(week)
+  }
+
+  claim result == stocked_between(record, first, last, left_out)
   claim if left_out.is_empty() {
-    result.sum(shelf => shelf.days) == days_between(shelves, first, last)
+    result.sum(shelf => shelf.days) == days_between(record, first, last)
   }
 
   var found = List<Shelf>()
   for week in first..last + 1 {
     invariant if left_out.is_empty() {
-      found.sum(shelf => shelf.days) == days_between(shelves, first, week - 1)
+      found.sum(shelf => shelf.days) == days_between(record, first, week - 1)
     }
 
-    if shelves.get(week) is some(shelf) and not left_out.has(week) { found.push(shelf) }
+    if record.shelf(week) is some(shelf) and not left_out.has(week) { found.push(shelf) }
   }
 
   found
@@ -217,23 +209,23 @@ fn total(shelves: [Shelf]) -> Total {
 }
 
 // Counts back from `last_week` to a sale, or else to `first_week`. A promotion's sale counts too.
-fn quiet_days(shelves: Map<Week, Shelf>, first_week: Week, last_week: Week) -> Size {
-  claim every week, shelf in shelves {
-    if shelf.has_sale and first_week <= week <= last_week { result <= 7 * (last_week - week) }
+fn quiet_days(record: Record, first_week: Week, last_week: Week) -> Size {
+  claim every week: Week {
+    if has_sale_in(record, week) and first_week <= week <= last_week {
+      result <= 7 * (last_week - week)
+    }
   }
 
-  claim if every week, _ in shelves { first_week <= week } {
-    is_quiet_time(result, shelves, last_week)
-  }
+  claim if is_empty_before(first_week, record) { is_quiet_time(result, record, last_week) }
 
   var days = 0
   for week in reverse first_week..last_week + 1 {
-    invariant days == days_between(shelves, week, last_week)
-    invariant every later, shelf in shelves {
-      if week <= later <= last_week { not shelf.has_sale }
+    invariant days == days_between(record, week, last_week)
+    invariant every later: Week {
+      if week <= later <= last_week { not has_sale_in(record, later) }
     }
 
-    shelf = shelves.get(week) else continue
+    shelf = record.shelf(week) else continue
     if shelf.has_sale { return days }
     days += shelf.days
   }
@@ -258,52 +250,52 @@ fn variation(shelves: [Shelf]) -> Percent? {
 
 // Lists the weeks that the season test may look at, latest first. One that's left out has no days.
 fn season_weeks(
-  shelves: Map<Week, Shelf>,
+  record: Record,
   promoted: Set<Week>,
+  first_week: Week,
   last_sale: Week,
   last_week: Week,
 ) -> List<Total> {
   // Each week has its own sales and days or none, so an empty one is never given any days.
-  claim any latest: Int { are_weeks_until(latest, result, shelves) }
+  claim any latest: Int { are_weeks_until(latest, result, record) }
 
   // The test stands still from half a year after the last sale, once it has two years to go on.
   // Otherwise a long season would look missed, and its product dead, before its 55 weeks were up.
-  first_week = shelves.keys().min() else last_week
   year_end = min(last_week, last_sale + weeks_in_year / 2)
   end = min(last_week, max(year_end, first_week + 2 * weeks_in_year - 1))
 
   // Promotions are left out, so that a yearly one doesn't pass for a season. But a product that's
   // promoted all through either year's season would then have none, and could look dead.
-  counts_promotions = sells_on_promotion(shelves, promoted, year_end)
-    or sells_on_promotion(shelves, promoted, year_end - weeks_in_year)
+  counts_promotions = sells_on_promotion(record, promoted, year_end)
+    or sells_on_promotion(record, promoted, year_end - weeks_in_year)
 
   weeks = List.filled_by(tested_weeks + period_weeks - 1 + weeks_in_year + out_of_step, ago => {
     week = Week(end - ago)
-    shelf = shelves.get(week) else return Total {}
+    shelf = record.shelf(week) else return Total {}
     if promoted.has(week) and not counts_promotions { return Total {} }
     Total { units: shelf.units, days: shelf.days }
   })
 
-  prove are_weeks_until(end, weeks, shelves)
+  prove are_weeks_until(end, weeks, record)
   weeks
 }
 
-spec fn are_weeks_until(latest: Int, weeks: [Total], shelves: Map<Week, Shelf>) -> Bool {
+spec fn are_weeks_until(latest: Int, weeks: [Total], record: Record) -> Bool {
   every ago, week in weeks {
     week == Total {}
-      or (week.units == units_in(shelves, latest - ago)
-        and week.days == days_in(shelves, latest - ago))
+      or (week.units == units_in(record, latest - ago)
+        and week.days == days_in(record, latest - ago))
   }
 }
 
 // Says whether promotions had nine tenths of the demand in the year that ends with `last_week`.
 // Promotion weeks and ordinary ones all count as full, each kind at its own units per day in stock.
-fn sells_on_promotion(shelves: Map<Week, Shelf>, promoted: Set<Week>, last_week: Week) -> Bool {
+fn sells_on_promotion(record: Record, promoted: Set<Week>, last_week: Week) -> Bool {
   if promoted.is_empty() { return false }
 
   start = last_week + 1 - weeks_in_year
-  ordinary = total(shelves_between(shelves, start, last_week, promoted))
-  on_promotion = total(shelves_between(shelves, start, last_week, Set())).minus(ordinary)
+  ordinary = total(shelves_between(record, start, last_week, promoted))
+  on_promotion = total(shelves_between(record, start, last_week, Set())).minus(ordinary)
   promotion_weeks = promoted.count(week => start <= week <= last_week)
 
   // Each is multiplied by the days of both kinds, so that nothing is rounded.

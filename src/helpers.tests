@@ -4,9 +4,10 @@ import ./calendar { Delisting, Season }
 import ./classes { Class, Policy }
 import ./demand { Demand }
 import ./facts { EarlierClass, Facts, Margin, Promotion }
-import ./history { History, Item, Sales, Units }
+import ./history { History, Item, Sales }
 import ./peaks { Waits }
 import ./ranking { Pesos }
+import ./record { Units }
 import ./stock_classes { Assessment, classify }
 import ./successors { Code, Replacement, Successors }
 import ./weeks { Days, Total }

@@ -6,7 +6,8 @@ fn history_of(rows: [Sales]) -> History {
 }
 
 fn shelves_of(rows: [Sales]) -> List<Shelf> {
-  history_of(rows).records[Item { warehouse: "GDL", product: "new" }].shelves.values()
+  record = history_of(rows).records[Item { warehouse: "GDL", product: "new" }]
+  record.stocked_weeks().map(week => record.shelf(week) else panic("it was stocked"))
 }
 
 test "a week that two codes share has the units of both, and the days of the longer" {
@@ -15,7 +16,7 @@ test "a week that two codes share has the units of both, and the days of the lon
   expect shelves_of(rows) == [Shelf { units: 13, days: 5, has_sale: true }]
 }
 
-test "an empty week is dropped, but its product is known" {
+test "an empty week has no shelf, but its product is known" {
   expect shelves_of([row("new", 0, "2026-12-07", 0)]) == []
 }
 

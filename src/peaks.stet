@@ -1,6 +1,6 @@
 // Finds the peaks that come back each year. The season score can miss those, since one large order
 // or one poor year spoils it, and that mustn't make a yearly seller look dead.
-import ./history { Shelf }
+import ./record { Record }
 import ./weeks { Total, Week, longest_year, shortest_year }
 
 // This holds two peaks, two more that were missed, and the wait for the next. Without a limit, a
@@ -35,17 +35,23 @@ pub data Waits {
 // Says whether an empty shelf since the last sale has made the wait longer.
 pub fn Waits.is_peak_missed(self) -> Bool { @any_peak > 7 * longest_year }
 
-pub fn waits_for_peaks(shelves: Map<Week, Shelf>, last_sale: Week, last_week: Week) -> Waits {
-  first_week = max(shelves.keys().min() else last_week, last_week + 1 - searched_weeks)
-  weeks = List.filled_by(last_week + 1 - first_week, at => {
-    shelf = shelves.get(Week(first_week + at)) else return Total {}
+// `first_week` is the product's first on the shelf.
+pub fn waits_for_peaks(
+  record: Record,
+  first_week: Week,
+  last_sale: Week,
+  last_week: Week,
+) -> Waits {
+  start = max(first_week, last_week + 1 - searched_weeks)
+  weeks = List.filled_by(last_week + 1 - start, at => {
+    shelf = record.shelf(Week(start + at)) else return Total {}
     Total { units: shelf.units, days: shelf.days }
   })
 
   signs = signs_of(weeks)
   Waits {
-    any_peak: wait_for(:peak, signs, weeks, last_sale - first_week),
-    yearly_peak: wait_for(:yearly_peak, signs, weeks, last_sale - first_week),
+    any_peak: wait_for(:peak, signs, weeks, last_sale - start),
+    yearly_peak: wait_for(:yearly_peak, signs, weeks, last_sale - start),
   }
 }
 

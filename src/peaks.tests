@@ -1,15 +1,15 @@
-fn full_week(units: Size) -> Shelf { Shelf { units, days: 7, has_sale: units > 0 } }
+fn Record.sell(edit self, week: Int, units: Int) { @add(Week(week), units, 7, is_old_code: false) }
 
 // A product that sold 100 units in each of the `peaks`, and nothing in the other weeks from 0.
 fn waits_in_weeks(peaks: [Week], empty: [Week], last_week: Week) -> (Int, Int) {
-  var shelves = Map<Week, Shelf>()
+  var record = Record()
   for week in 0..=last_week {
     if not empty.has(week) {
-      shelves[week] = full_week(if peaks.has(week) { 100 } else { 0 })
+      record.sell(week, if peaks.has(week) { 100 } else { 0 })
     }
   }
 
-  found = waits_for_peaks(shelves, peaks.last() else last_week, last_week)
+  found = waits_for_peaks(record, 0, peaks.last() else last_week, last_week)
   (found.any_peak / 7, found.yearly_peak / 7)
 }
 
@@ -37,18 +37,18 @@ test "a peak is forgotten after five years, even if its shelf is empty every tim
 // With its first week set aside, week 20 has 13 weeks that sold one unit in all.
 test "the stretch that's set aside may begin before the history does" {
   sold = [100, 0, 0, 0, 0, 0, 0, 0, 0, 0, 0, 0, 0, 1, 0, 0, 0, 0, 0, 0, 2]
-  var shelves = Map<Week, Shelf>()
-  for week, units in sold { shelves[Week(week)] = full_week(units) }
-  expect waits_for_peaks(shelves, 20, 20).any_peak == 7 * 55
+  var record = Record()
+  for week, units in sold { record.sell(week, units) }
+  expect waits_for_peaks(record, 0, 20, 20).any_peak == 7 * 55
 }
 
 test "a peak may follow two larger orders that are far apart, but not three" {
   (count, expected) = each((2, 55), (3, 0))
-  var shelves = Map<Week, Shelf>()
+  var record = Record()
   for week in 0..=52 {
-    shelves[Week(week)] = full_week(if week % 52 == 0 { 100 } else { 0 })
+    record.sell(week, if week % 52 == 0 { 100 } else { 0 })
   }
 
-  for week in [12, 44, 28][..count] { shelves[Week(week)] = full_week(1000) }
-  expect waits_for_peaks(shelves, 52, 52).yearly_peak == 7 * expected
+  for week in [12, 44, 28][..count] { record.sell(week, 1000) }
+  expect waits_for_peaks(record, 0, 52, 52).yearly_peak == 7 * expected
 }

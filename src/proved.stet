@@ -6,9 +6,10 @@ import ./demand { Demand, is_unsold_since }
 import ./distances { Distances, Gap, distances_of }
 import ./facts { EarlierClass, Facts, is_previous }
 import ./history {
-  History, Item, Sales, a_shelf_shows_its_tally, days_between, days_in, has_sold_by,
-  only_a_positive_row_sells, the_changeover_is_the_first_sale, units_in, units_in_rows,
+  History, Item, Sales, has_sold_by, only_a_positive_row_sells, the_changeover_is_the_first_sale,
+  units_in_rows,
 }
+import ./record { all_days, days_between, days_in, units_in }
 import ./stock_classes { Evidence, classify, is_evidence_for, no_sale_earns_nothing }
 import ./weeks { Week, week_of }
 
@@ -198,8 +199,8 @@ pub proof fn empty_weeks_never_make_a_product_dead(
       and now.evidence.previous != :dead
       and history.records.get(item) is some(record) {
     any start: Int {
-      is_unsold_since(start, record.shelves, history.last_week)
-        and days_between(record.shelves, start, history.last_week) >= 7 * policy.dead_weeks
+      is_unsold_since(start, record, history.last_week)
+        and days_between(record, start, history.last_week) >= 7 * policy.dead_weeks
     }
   }
 }
@@ -234,7 +235,7 @@ pub proof fn a_first_rating_takes_a_week_on_the_shelf(
       and found.get(item) is some(now)
       and (now.evidence.previous else :unrated) is :new | :unrated | :delisted
       and history.records.get(item) is some(record)
-      and record.shelves.values().sum(shelf => shelf.days) < 7 {
+      and all_days(record) < 7 {
     now.class is :new | :unrated | :delisted and now.place is none
   }
 }
@@ -243,7 +244,7 @@ pub proof fn a_first_rating_takes_a_week_on_the_shelf(
 pub proof fn a_week_has_the_days_that_its_rows_show(history: History, item: Item, week: Week) {
   require history.records.has(item)
 
-  spec days = days_in(history.records[item].shelves, week)
+  spec days = days_in(history.records[item], week)
 
   claim every row in history.rows {
     if row.is_of(item, week, history.successors) { days_shown(row, item, history) <= days }
@@ -253,7 +254,6 @@ pub proof fn a_week_has_the_days_that_its_rows_show(history: History, item: Item
     row.is_of(item, week, history.successors) and days_shown(row, item, history) == days
   }
 
-  a_shelf_shows_its_tally(history.records[item], week)
   the_changeover_is_the_first_sale(history, item, week)
 }
 
@@ -268,8 +268,7 @@ spec fn days_shown(row: Sales, item: Item, history: History) -> Int {
 // Variation, the season score and peaks only see what returns have left of a week.
 pub proof fn a_week_sells_what_returns_leave(history: History, item: Item, week: Week) {
   claim if history.records.get(item) is some(record) {
-    units_in(record.shelves, week)
-      == max(0, units_in_rows(history.rows, history.successors, item, week))
+    units_in(record, week) == max(0, units_in_rows(history.rows, history.successors, item, week))
   }
 }
 

@@ -1,8 +1,9 @@
 // Runs the library on sales that are net of returns. Each case is in GDL beside CAFE, which sells
 // 100 in every week and earns 10 pesos a unit.
 import ./helpers { Case, delisting, link, row, season, sells }
-import ./history { RepeatedWeek, Units }
+import ./history { RepeatedWeek }
 import ./ranking { Pesos }
+import ./record { Units }
 import ./stock_classes { MarginError }
 import ./weeks { Days }
 

@@ -1,7 +1,7 @@
 // Works out what a product's supplied seasons mean for one run. Its year ends with a season, and
 // not with the run, so it holds each season just once, wherever Easter falls.
 import ./calendar { Span, are_joined, covers }
-import ./history { Record, Shelf, days_between, days_in, has_no_sale, tally_in }
+import ./record { Record, days_between, days_in, has_no_sale, has_sale_in, tally_in }
 import ./weeks { Total, Week, longest_year, shortest_year, weeks_in_year }
 
 // With fewer days than this, a season with no sale may only have had a leftover on the shelf.
@@ -38,7 +38,7 @@ pub fn applying_seasons(seasons: [Span], record: Record, last_week: Week) -> Sea
   if last_week - latest.last > longest_year { return none }
 
   Seasons {
-    counted: counted_season(seasons, record.shelves, last_week)
+    counted: counted_season(seasons, record, last_week)
       .map(season => year_ending(season, seasons, record)),
     have_run_out: latest.last <= last_week,
   }
@@ -57,35 +57,31 @@ pub spec fn are_applying(
   applying = found else return every season in seasons { last_week - season.last > 55 }
   (any season in seasons { last_week - season.last <= 55 })
     and applying.have_run_out == (every season in seasons { season.last <= last_week })
-    and is_counted(applying.counted?.season, seasons, record.shelves, last_week)
+    and is_counted(applying.counted?.season, seasons, record, last_week)
     and if applying.counted is some(year) { has_its_totals(year, seasons, record) } else { true }
 }
 
 // The counted season is the latest finished one that was stocked, or else a running one that is.
-spec fn is_counted(
-  found: Span?,
-  seasons: [Span],
-  shelves: Map<Week, Shelf>,
-  last_week: Week,
-) -> Bool {
+spec fn is_counted(found: Span?, seasons: [Span], record: Record, last_week: Week) -> Bool {
   counted = found else return every season in seasons {
-    season.first > last_week or not is_stocked(season, shelves)
+    season.first > last_week or not is_stocked(season, record)
   }
 
   seasons.has(counted)
-    and is_stocked(counted, shelves)
+    and is_stocked(counted, record)
     and counted.first <= last_week
     and every season in seasons {
-      if season.last <= last_week and is_stocked(season, shelves) {
+      if season.last <= last_week and is_stocked(season, record) {
         season.last <= counted.last <= last_week
       }
     }
 }
 
 // A season was stocked if it had a sale, or seven days on the shelf.
-spec fn is_stocked(season: Span, shelves: Map<Week, Shelf>) -> Bool {
-  days_between(shelves, season.first, season.last) >= 7
-    or any week, shelf in shelves { season.first <= week <= season.last and shelf.has_sale }
+spec fn is_stocked(season: Span, record: Record) -> Bool {
+  days_between(record, season.first, season.last) >= 7 or any week: Week {
+    season.first <= week <= season.last and has_sale_in(record, week)
+  }
 }
 
 spec fn has_its_totals(year: SellingYear, seasons: [Span], record: Record) -> Bool {
@@ -103,7 +99,7 @@ spec fn has_totals_before(stop: Int, year: SellingYear, seasons: [Span], record:
       0
     })
     and year.in_season.days == weeks.sum(week => if is_season_week(week, end, seasons) {
-      days_in(record.shelves, week)
+      days_in(record, week)
     } else {
       0
     })
@@ -123,28 +119,28 @@ spec fn is_season_week(week: Int, end: Int, seasons: [Span]) -> Bool {
   }
 }
 
-fn counted_season(seasons: [Span], shelves: Map<Week, Shelf>, last_week: Week) -> Span? {
+fn counted_season(seasons: [Span], record: Record, last_week: Week) -> Span? {
   proved require are_joined(seasons)
 
-  claim is_counted(result, seasons, shelves, last_week)
+  claim is_counted(result, seasons, record, last_week)
 
   var counted: Span? = none
   for season in seasons {
     can_count = season.last <= last_week or (counted is none and season.holds(last_week))
-    if can_count and was_stocked(season, shelves) { counted = season }
+    if can_count and was_stocked(season, record) { counted = season }
   }
 
   counted
 }
 
-fn was_stocked(season: Span, shelves: Map<Week, Shelf>) -> Bool {
-  claim result == is_stocked(season, shelves)
+fn was_stocked(season: Span, record: Record) -> Bool {
+  claim result == is_stocked(season, record)
 
   var days = 0
   for week in season.first..season.last + 1 {
-    invariant days == days_between(shelves, season.first, week - 1)
+    invariant days == days_between(record, season.first, week - 1)
 
-    shelf = shelves.get(week) else continue
+    shelf = record.shelf(week) else continue
     if shelf.has_sale { return true }
     days += shelf.days
   }
@@ -164,7 +160,7 @@ fn year_ending(counted: Span, seasons: [Span], record: Record) -> SellingYear {
     // A season that ended a short year earlier is the same one, a year before. It counts nowhere.
     if seasons.any(season => season.holds(week) and counted.last - season.last < shortest_year) {
       year.season_weeks += 1
-      year.in_season.add(Total { units: tally.units, days: record.shelves.get(week)?.days else 0 })
+      year.in_season.add(Total { units: tally.units, days: record.shelf(week)?.days else 0 })
       year.returned += tally.returned
     } else if not seasons.any(season => season.holds(week)) {
       year.other_units += tally.units
@@ -193,18 +189,15 @@ pub proof fn the_year_stands_still(
   later_record: Record,
   later_week: Week,
 ) {
-  spec shelves = record.shelves
-  spec later_shelves = later_record.shelves
-
   require are_joined(seasons), last_week <= later_week
   require every week: Week {
     week > last_week
       or (later_record.tally(week) == record.tally(week)
-        and later_shelves.get(week) == shelves.get(week))
+        and later_record.shelf(week) == record.shelf(week))
   }
 
   require every season in seasons {
-    not (last_week < season.last <= later_week and is_stocked(season, later_shelves))
+    not (last_week < season.last <= later_week and is_stocked(season, later_record))
   }
 
   claim if applying_seasons(seasons, record, last_week) is some(before)
@@ -216,20 +209,20 @@ pub proof fn the_year_stands_still(
 
   prove every season: Span {
     if season.last <= last_week {
-      is_stocked(season, shelves) == is_stocked(season, later_shelves)
+      is_stocked(season, record) == is_stocked(season, later_record)
     }
   } by {
     sum_same(
       range_list(season.first, season.last + 1),
-      week => days_in(shelves, week),
-      week => days_in(later_shelves, week),
+      week => days_in(record, week),
+      week => days_in(later_record, week),
     )
   }
 
   prove every counted: Span, later: Span? {
-    if is_counted(counted, seasons, shelves, last_week)
+    if is_counted(counted, seasons, record, last_week)
         and counted.last <= last_week
-        and is_counted(later, seasons, later_shelves, later_week) {
+        and is_counted(later, seasons, later_record, later_week) {
       later == counted
     }
   }
@@ -255,8 +248,8 @@ pub proof fn the_year_stands_still(
     )
     sum_same(
       weeks,
-      week => if is_season_week(week, end, seasons) { days_in(shelves, week) } else { 0 },
-      week => if is_season_week(week, end, seasons) { days_in(later_shelves, week) } else { 0 },
+      week => if is_season_week(week, end, seasons) { days_in(record, week) } else { 0 },
+      week => if is_season_week(week, end, seasons) { days_in(later_record, week) } else { 0 },
     )
     sum_same(
       weeks,

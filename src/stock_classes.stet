@@ -7,9 +7,10 @@ import ./decision { decide, status }
 import ./demand { Demand, counts_only_the_shelf, measure, no_sale_is_measured, shows_sales }
 import ./distances { Distances, distances_of }
 import ./facts { Conflict, FactIndex, Facts, has_conflict, is_margin, is_previous, is_promoted }
-import ./history { History, Item, a_positive_row_is_a_sale, has_no_sale, units_sold }
+import ./history { History, Item, a_positive_row_is_a_sale, units_sold }
 import ./ranking { Pesos, Place, Ranking, is_place_among, order_is_ignored }
 import ./reasons { Reason, reasons_for }
+import ./record { has_no_sale }
 import ./selling_year { SellingYear, applying_seasons, are_applying, no_sale_is_counted }
 import ./successors { Code }
 import ./weeks { Week, week_of, weeks_in_year }
@@ -215,7 +216,7 @@ fn gather(history: History, facts: Facts) -> Map<Item, Evidence>
   claim if succeeds {
     every item, evidence in result {
       is_evidence_for(evidence, item, history, facts)
-        and shows_sales(evidence.demand, history.records[item].shelves, history.last_week)
+        and shows_sales(evidence.demand, history.records[item], history.last_week)
     }
   }
 
@@ -258,7 +259,7 @@ fn evidence_for(
   proved require calendar.has_delistings(facts.delistings)
 
   claim if succeeds {
-    shows_sales(result.demand, history.records[item].shelves, history.last_week)
+    shows_sales(result.demand, history.records[item], history.last_week)
   }
 
   claim if succeeds and (not needs_a_margin(result.demand) or index.margin(item) is not none) {
