@@ -188,38 +188,20 @@ pub fn History.item(self, warehouse: Code, code: Code) -> Item {
 // Adds a row, in any order. A row from after the history's last week is left out.
 pub fn History.add(edit self, sales: Sales) fails RepeatedWeek {
   spec row = sales.trimmed()
-  spec week = week_of(row.week)
-  spec is_in_time = week <= old @last_week
-
-  // It's `add_trimmed` that says what else a row does.
-  claim identical(self, History { ..old self, records: @records, rows: @rows })
-  claim @rows == if succeeds and is_in_time { old @rows + [row] } else { old @rows }
-  claim fails == (is_in_time and (old self).has_row(row.item(@successors), row.product, week))
-
-  // Few rows are padded, and there may be millions, so the others aren't copied.
-  if is_padded(sales.warehouse) or is_padded(sales.product) {
-    @add_trimmed(sales.trimmed())
-  } else {
-    @add_trimmed(sales)
-  }
-}
-
-fn History.add_trimmed(edit self, sales: Sales) fails RepeatedWeek {
-  spec successor = (old @successors).current(sales.product)
-  spec target = Item { warehouse: sales.warehouse, product: successor }
-  spec sales_week = week_of(sales.week)
-  spec is_in_time = sales_week <= old @last_week
+  spec target = row.item(old @successors)
+  spec row_week = week_of(row.week)
+  spec is_in_time = row_week <= old @last_week
   spec is_counted = succeeds and is_in_time
 
   claim identical(self, History { ..old self, records: @records, rows: @rows })
-  claim @rows == if is_counted { old @rows + [sales] } else { old @rows }
+  claim @rows == if is_counted { old @rows + [row] } else { old @rows }
 
   // A row is refused exactly when its code already has one for that week.
-  claim fails == (is_in_time and (old self).has_row(target, sales.product, sales_week))
+  claim fails == (is_in_time and (old self).has_row(target, row.product, row_week))
   claim every item: Item, code: Code, week: Week {
     @has_row(item, code, week)
       == ((old self).has_row(item, code, week)
-        or (is_counted and item == target and code == sales.product and week == sales_week))
+        or (is_counted and item == target and code == row.product and week == row_week))
   }
 
   // Its product is now stocked, and its units go to that product's week and nowhere else.
@@ -230,29 +212,59 @@ fn History.add_trimmed(edit self, sales: Sales) fails RepeatedWeek {
   claim every item: Item, week: Week {
     @units(item, week)
       == (old self).units(item, week)
-        + if is_counted and item == target and week == sales_week { sales.units } else { 0 }
+        + if is_counted and item == target and week == row_week { row.units } else { 0 }
   }
 
   // An empty week leaves no trace on any shelf.
-  claim if sales.units == 0 and sales.days_in_stock == 0 {
+  claim if row.units == 0 and row.days_in_stock == 0 {
     every item: Item, week: Week { @shelf(item, week) == (old self).shelf(item, week) }
   }
 
   // A return never adds to what a week sold.
-  claim if sales.units < 0 {
+  claim if row.units < 0 {
     every item: Item, week: Week {
       (@shelf(item, week)?.units else 0) <= ((old self).shelf(item, week)?.units else 0)
     }
   }
 
+  // Few rows are padded, and there may be millions, so the others aren't copied.
+  if is_padded(sales.warehouse) or is_padded(sales.product) {
+    @add_trimmed(sales.trimmed())
+  } else {
+    @add_trimmed(sales)
+  }
+}
+
+fn History.add_trimmed(edit self, sales: Sales) fails RepeatedWeek {
   week = week_of(sales.week)
   if week > @last_week { return }
 
   item = Item { warehouse: sales.warehouse, product: @successors.current(sales.product) }
   edit record = @records.get_or_insert(item, Record())
-  if not record.mark_reported(sales.product, week) { fail RepeatedWeek { sales } }
+  prove units_between(record, @last_week - 51, @last_week)
+    == year_units(old @records, item, @last_week)
 
-  record.add(week, sales.units, sales.days_in_stock, is_old_code: sales.product != item.product)
+  is_old_code = sales.product != item.product
+  if not record.add(sales.product, week, sales.units, sales.days_in_stock, is_old_code) {
+    fail RepeatedWeek { sales }
+  }
+
+  prove every other: Item, at: Week {
+    if other == item and at == week {
+      tally_at(@records, other, at).units == tally_at(old @records, other, at).units + sales.units
+        and tally_at(@records, other, at).returned
+          == tally_at(old @records, other, at).returned + max(-sales.units, 0)
+    } else {
+      tally_at(@records, other, at) == tally_at(old @records, other, at)
+    }
+  }
+
+  prove every other: Item {
+    year_units(@records, other, @last_week)
+      == year_units(old @records, other, @last_week)
+        + if other == item and @last_week - week < 52 { Int(sales.units) } else { 0 }
+  }
+
   @rows = proof_only(@rows + [sales])
 }
 

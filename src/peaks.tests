@@ -1,15 +1,19 @@
-fn Record.sell(edit self, week: Int, units: Int) { @add(Week(week), units, 7, is_old_code: false) }
-
-// A product that sold 100 units in each of the `peaks`, and nothing in the other weeks from 0.
-fn waits_in_weeks(peaks: [Week], empty: [Week], last_week: Week) -> (Int, Int) {
+// `sold` has the units of each week from 0. The shelf is full, apart from the `empty` weeks.
+fn record_of(sold: [Int], empty: [Week] = []) -> Record {
   var record = Record()
-  for week in 0..=last_week {
-    if not empty.has(week) {
-      record.sell(week, if peaks.has(week) { 100 } else { 0 })
+  for at, units in sold {
+    if not empty.has(Week(at)) {
+      expect record.add("a", Week(at), units, 7, is_old_code: false)
     }
   }
 
-  found = waits_for_peaks(record, 0, peaks.last() else last_week, last_week)
+  record
+}
+
+// A product that sold 100 units in each of the `peaks`, and nothing in the other weeks from 0.
+fn waits_in_weeks(peaks: [Week], empty: [Week], last_week: Week) -> (Int, Int) {
+  sold = List.filled_by(last_week + 1, at => if peaks.has(Week(at)) { 100 } else { 0 })
+  found = waits_for_peaks(record_of(sold, empty), 0, peaks.last() else last_week, last_week)
   (found.any_peak / 7, found.yearly_peak / 7)
 }
 
@@ -37,18 +41,12 @@ test "a peak is forgotten after five years, even if its shelf is empty every tim
 // With its first week set aside, week 20 has 13 weeks that sold one unit in all.
 test "the stretch that's set aside may begin before the history does" {
   sold = [100, 0, 0, 0, 0, 0, 0, 0, 0, 0, 0, 0, 0, 1, 0, 0, 0, 0, 0, 0, 2]
-  var record = Record()
-  for week, units in sold { record.sell(week, units) }
-  expect waits_for_peaks(record, 0, 20, 20).any_peak == 7 * 55
+  expect waits_for_peaks(record_of(sold), 0, 20, 20).any_peak == 7 * 55
 }
 
 test "a peak may follow two larger orders that are far apart, but not three" {
   (count, expected) = each((2, 55), (3, 0))
-  var record = Record()
-  for week in 0..=52 {
-    record.sell(week, if week % 52 == 0 { 100 } else { 0 })
-  }
-
-  for week in [12, 44, 28][..count] { record.sell(week, 1000) }
-  expect waits_for_peaks(record, 0, 52, 52).yearly_peak == 7 * expected
+  var sold = List.filled_by(53, week => if week % 52 == 0 { 100 } else { 0 })
+  for week in [12, 44, 28][..count] { sold[week] = 1000 }
+  expect waits_for_peaks(record_of(sold), 0, 52, 52).yearly_peak == 7 * expected
 }

@@ -61,20 +61,28 @@ pub type Record {
 
 internal fn Record.new() -> Record { Record {} }
 
-// Returns false if the code already has a row for that week.
-internal fn Record.mark_reported(edit self, code: Code, week: Week) -> Bool {
-  @reported.get_or_insert(code, Set()).add(week)
-}
-
 internal spec fn Record.is_reported(self, code: Code, week: Week) -> Bool {
   @reported.get(code) is some(weeks) and weeks.has(week)
 }
 
-// Adds a row to its week.
-internal fn Record.add(edit self, week: Week, units: Units, days: Days, is_old_code: Bool) {
+// Adds a code's row to its week. Returns false, and adds nothing, if it already has one there.
+internal fn Record.add(
+  edit self,
+  code: Code,
+  week: Week,
+  units: Units,
+  days: Days,
+  is_old_code: Bool,
+) -> Bool {
+  claim result == not (old self).is_reported(code, week)
+  claim every other_code: Code, other: Week {
+    @is_reported(other_code, other)
+      == ((old self).is_reported(other_code, other) or (other_code == code and other == week))
+  }
+
   claim every other: Week {
     @tally(other)
-      == if other == week {
+      == if result and other == week {
         (old self).tally(week).plus(units, days, is_old_code)
       } else {
         (old self).tally(other)
@@ -82,7 +90,7 @@ internal fn Record.add(edit self, week: Week, units: Units, days: Days, is_old_c
   }
 
   claim @changeover
-    == if units > 0 and not is_old_code {
+    == if result and units > 0 and not is_old_code {
       min(week, old @changeover else week)
     } else {
       old @changeover
@@ -90,16 +98,19 @@ internal fn Record.add(edit self, week: Week, units: Units, days: Days, is_old_c
 
   claim every first: Int, last: Int {
     units_between(self, first, last)
-      == units_between(old self, first, last) + if first <= week <= last { Int(units) } else { 0 }
+      == units_between(old self, first, last)
+        + if result and first <= week <= last { Int(units) } else { 0 }
   } by {
     one_week_changes(old self, self, week, first, last)
   }
 
-  if units == 0 and days == 0 { return }
+  if not @reported.get_or_insert(code, Set()).add(week) { return false }
+  if units == 0 and days == 0 { return true }
 
   if units > 0 and not is_old_code and not @has_changed_over(week) { @changeover = week }
   edit tally = @tallies.get_or_insert(week, Tally {})
   tally = tally.plus(units, days, is_old_code)
+  true
 }
 
 // Says whether the current code has sold, in this week or an earlier one.
