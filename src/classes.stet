@@ -79,6 +79,10 @@ pub Class is FromText {
 pub type Percent = Decimal(2)
 pub type Share = Percent where 0 <= it <= 100, "must be from 0 to 100"
 
+internal fn percent_of(ratio: F64) -> Percent {
+  Percent.from_float(100.0 * ratio, :half_up) else panic("the ratios here are small and finite")
+}
+
 // No year of sales can vary by as much as this limit.
 pub type Variation = Percent where 0 <= it <= 10_000, "must be from 0 to 10000"
 
