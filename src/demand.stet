@@ -1,11 +1,12 @@
 // Measures one product's demand in one warehouse, from the weeks when it was on the shelf.
+import ./calendar { Span, are_joined }
 import ./classes { Percent, percent_of }
 import ./peaks { Waits, waits_for_peaks }
 import ./record {
   Record, Shelf, all_days, days_between, has_no_sale, has_sale_in, returned_between, units_between,
 }
 import ./season_score { season_score }
-import ./selling_year { Seasons, SellingYear }
+import ./selling_year { Seasons, SellingYear, applying_seasons, are_applying }
 import ./shelves { shelves_between, stocked_between, total }
 import ./weeks { Total, Week, weeks_in_year }
 
@@ -40,10 +41,20 @@ pub fn Demand.is_absent(self) -> Bool {
   @year.days == 0 and @selling_year() is none
 }
 
-// `record` has no week after `last_week`.
-pub fn measure(record: Record, promoted: Set<Week>, last_week: Week) -> Demand {
+// `record` has no week after `last_week`. `seasons` and `delisted_from` are the calendar's.
+pub fn measure(
+  record: Record,
+  promoted: Set<Week>,
+  seasons: [Span],
+  delisted_from: Week?,
+  last_week: Week,
+) -> Demand {
+  proved require are_joined(seasons)
+
   claim shows_sales(result, record, last_week)
   claim counts_only_the_shelf(result, record, promoted, last_week)
+  claim are_applying(result.seasons, seasons, record, last_week)
+  claim result.delisted_from == delisted_from
 
   weeks = record.stocked_weeks()
   first_week = weeks.min() else last_week
@@ -72,6 +83,8 @@ pub fn measure(record: Record, promoted: Set<Week>, last_week: Week) -> Demand {
       waits,
     ),
     waits,
+    seasons: applying_seasons(seasons, record, last_week),
+    delisted_from,
   }
 }
 

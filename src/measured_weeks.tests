@@ -12,7 +12,7 @@ pub fn measured(weeks: [(Int, Int)], promoted: [Week] = []) -> Demand {
   })
 
   history = filled_history(rows, [], start_of(last_week))
-  measure(history.records[history.item("GDL", "a")], Set.of(promoted), last_week)
+  measure(history.records[history.item("GDL", "a")], Set.of(promoted), [], none, last_week)
 }
 
 pub fn full_weeks(units: [Int]) -> List<(Int, Int)> { units.map(sold => (sold, 7)) }

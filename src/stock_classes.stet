@@ -11,7 +11,7 @@ import ./history { History, Item, a_positive_row_is_a_sale, units_sold }
 import ./ranking { Pesos, Place, Ranking, is_place_among, order_is_ignored }
 import ./reasons { Reason, reasons_for }
 import ./record { has_no_sale }
-import ./selling_year { SellingYear, applying_seasons, are_applying, no_sale_is_counted }
+import ./selling_year { SellingYear, are_applying, no_sale_is_counted }
 import ./successors { Code }
 import ./weeks { Week, week_of, weeks_in_year }
 
@@ -275,12 +275,8 @@ fn evidence_for(
 
   record = history.records[item]
   seasons = calendar.seasons_of(item, proof_only(facts.seasons), proof_only(history.successors))
-  demand = Demand {
-    ..measure(record, index.promoted_weeks(item), history.last_week),
-    seasons: applying_seasons(seasons, record, history.last_week),
-    delisted_from: calendar.delisted_from(item, history.last_week),
-  }
-
+  delisted_from = calendar.delisted_from(item, history.last_week)
+  demand = measure(record, index.promoted_weeks(item), seasons, delisted_from, history.last_week)
   Evidence {
     demand,
     contribution: contribution_of(demand, index.margin(item))
