@@ -22,12 +22,6 @@ pub data SellingYear {
   returned: Size = 0,  // the total of the negative rows that came off either
 }
 
-// The year's units, with its season weeks filled in. They're multiplied by its days in season, so
-// that nothing is rounded.
-pub fn SellingYear.units_by_days(self) -> i128 {
-  i128(@in_season.units) * 7 * @season_weeks + i128(@other_units) * @in_season.days
-}
-
 // `seasons` are joined, and earliest first. Returns none if they don't apply.
 pub fn applying_seasons(seasons: [Span], record: Record, last_week: Week) -> Seasons? {
   proved require are_joined(seasons)

@@ -3,6 +3,7 @@ import ./calendar {
   Calendar, CalendarError, Span, are_seasons_of, has_bad_rows, has_long_season, is_delisted_from,
 }
 import ./classes { Class, Policy }
+import ./contribution { contribution_of, has_sales_that_count, is_contribution }
 import ./decision { decide, status }
 import ./demand { Demand, counts_only_the_shelf, measure, no_sale_is_measured, shows_sales }
 import ./distances { Distances, distances_of }
@@ -11,9 +12,9 @@ import ./history { History, Item, a_positive_row_is_a_sale, units_sold }
 import ./ranking { Pesos, Place, Ranking, is_place_among, order_is_ignored }
 import ./reasons { Reason, reasons_for }
 import ./record { has_no_sale }
-import ./selling_year { SellingYear, are_applying, no_sale_is_counted }
+import ./selling_year { are_applying, no_sale_is_counted }
 import ./successors { Code }
-import ./weeks { Week, week_of, weeks_in_year }
+import ./weeks { Week, week_of }
 
 // What's known of a product before it's compared with the others.
 pub data Evidence {
@@ -163,37 +164,6 @@ spec fn is_demand_for(demand: Demand, item: Item, history: History, facts: Facts
     and is_delisted_from(demand.delisted_from, item, facts.delistings, history.last_week)
 }
 
-// The contribution is seven days' sales at this margin, or a 52nd of a selling year's, with its
-// season weeks filled in. It's to the nearest centavo, and 0 if returns have left no units.
-spec fn is_contribution(contribution: Pesos, demand: Demand, margin: Pesos?) -> Bool {
-  opaque
-  if not has_sales_that_count(demand) { return contribution == 0 }
-  per_unit = margin else return false
-  year = demand.selling_year() else return is_nearest(
-    contribution.units,
-    7 * demand.year.units * per_unit.units,
-    demand.year.days,
-  )
-
-  is_nearest(contribution.units, filled_in_units(year) * per_unit.units, 52 * year.in_season.days)
-}
-
-// The year's units, times its days in season.
-spec fn filled_in_units(year: SellingYear) -> Int {
-  year.in_season.units * 7 * year.season_weeks + year.other_units * year.in_season.days
-}
-
-spec fn is_nearest(found: Int, numerator: Int, denominator: Int) -> Bool {
-  denominator > 0 and -denominator <= 2 * (found * denominator - numerator) <= denominator
-}
-
-spec fn has_sales_that_count(demand: Demand) -> Bool {
-  demand.delisted_from is none and match demand.selling_year() {
-    some(year) => filled_in_units(year) > 0
-    none => demand.year.units > 0
-  }
-}
-
 pub spec fn lacks_a_margin(item: Item, history: History, facts: Facts) -> Bool {
   opaque
   is_margin(none, item, facts.margins) and any demand: Demand {
@@ -230,89 +200,61 @@ fn gather(history: History, facts: Facts) -> Map<Item, Evidence>
   index = FactIndex(facts, history.successors)
   calendar = Calendar(facts.seasons, facts.delistings, history.successors)
   var all_evidence = Map<Item, Evidence>(), unpriced = Set<Code>()
-  for item, _ in history.records {
+  for item, record in history.records {
     invariant every done, evidence in all_evidence {
-      unpriced.has(done.product) or is_evidence_for(evidence, done, history, facts)
+      is_evidence_for(evidence, done, history, facts)
+        and history.records.get(done) is some(its_record)
+        and shows_sales(evidence.demand, its_record, history.last_week)
     }
 
     invariant unpriced.is_empty()
       or any done, _ in history.records { lacks_a_margin(done, history, facts) }
 
-    evidence = evidence_for(item, history, index, calendar, proof_only(facts))
-    if needs_a_margin(evidence.demand) and index.margin(item) is none { unpriced.add(item.product) }
-    all_evidence[item] = evidence
+    demand = demand_for(item, history, index, calendar, proof_only(facts))
+    match contribution_of(demand, index.margin(item)) {
+      :earns(contribution) => all_evidence[item] = Evidence {
+        demand,
+        contribution,
+        previous: index.previous(item),
+        replaced_codes: record.reported.keys().filter(code => code != item.product).sorted(),
+      }
+      :needs_a_margin => unpriced.add(item.product)
+      :too_large => fail MarginError.too_large(item.product)
+    }
   }
 
+  // Every product that lacks a margin is named, so that planners can supply them all at once.
   if not unpriced.is_empty() { fail :missing(unpriced.keys().sorted()) }
   all_evidence
 }
 
-fn evidence_for(
+fn demand_for(
   item: Item,
   history: History,
   index: FactIndex,
   calendar: Calendar,
   facts: ProofOnly<Facts>,
-) -> Evidence fails CalendarError | MarginError {
+) -> Demand fails CalendarError {
   proved require history.records.has(item), index.answers_for(item, facts, history.successors)
   proved require calendar.has_seasons(facts.seasons, history.successors)
   proved require calendar.has_delistings(facts.delistings)
 
+  claim if succeeds { is_demand_for(result, item, history, facts) }
   claim if succeeds {
-    shows_sales(result.demand, history.records[item], history.last_week)
+    shows_sales(result, history.records[item], history.last_week)
   }
 
-  claim if succeeds and (not needs_a_margin(result.demand) or index.margin(item) is not none) {
-    is_evidence_for(result, item, history, facts)
-  }
+  claim if fails { has_long_season(item, facts.seasons, history.successors) }
 
-  claim if succeeds and needs_a_margin(result.demand) and index.margin(item) is none {
-    lacks_a_margin(item, history, facts)
-  }
-
-  claim if fails { fails MarginError.too_large(_) or fails CalendarError(_) }
-  claim if fails CalendarError(_) { has_long_season(item, facts.seasons, history.successors) }
-
-  record = history.records[item]
   seasons = calendar.seasons_of(item, proof_only(facts.seasons), proof_only(history.successors))
   delisted_from = calendar.delisted_from(item, history.last_week)
-  demand = measure(record, index.promoted_weeks(item), seasons, delisted_from, history.last_week)
-  Evidence {
-    demand,
-    contribution: contribution_of(demand, index.margin(item))
-      else fail MarginError.too_large(item.product),
-    previous: index.previous(item),
-    replaced_codes: record.reported.keys().filter(code => code != item.product).sorted(),
-  }
-}
-
-// Only the sales that count toward a contribution need a margin, and only if returns leave some.
-fn needs_a_margin(demand: Demand) -> Bool {
-  if demand.delisted_from is not none { return false }
-  year = demand.selling_year() else return demand.year.units > 0
-  year.units_by_days() > 0
-}
-
-// Returns none if it's too large to count. A product with no margin is refused by the caller.
-fn contribution_of(demand: Demand, margin: Pesos?) -> Pesos? {
-  claim if result is some(found) and (not needs_a_margin(demand) or margin is not none) {
-    is_contribution(found, demand, margin)
-  }
-
-  if not needs_a_margin(demand) { return 0 }
-  per_unit = margin else 0
-  year = demand.selling_year()
-    else return per_unit.mul_div(7 * demand.year.units, demand.year.days, :half_up)
-
-  per_unit.mul_div(try Int.of(year.units_by_days()), weeks_in_year * year.in_season.days, :half_up)
-}
-
-// With a counted season, nothing outside its year can move a contribution.
-pub proof fn the_same_year_earns_the_same(one: Demand, other: Demand, margin: Pesos?) {
-  require one.delisted_from is none, other.delisted_from is none
-  require one.selling_year() is not none, one.selling_year() == other.selling_year()
-
-  claim contribution_of(one, margin) == contribution_of(other, margin)
+  measure(
+    history.records[item],
+    index.promoted_weeks(item),
+    seasons,
+    delisted_from,
+    history.last_week,
+  )
 }
 
 // Returns alone never give a contribution, even at a negative margin.
