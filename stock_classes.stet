@@ -8,6 +8,7 @@ import ./src/calendar
 import ./src/classes
 import ./src/demand
 import ./src/distances
+import ./src/evidence
 import ./src/facts
 import ./src/history
 import ./src/peaks
@@ -61,7 +62,7 @@ pub type Place = ranking.Place
 pub type Reason = reasons.Reason
 pub type Distances = distances.Distances
 pub type Gap = distances.Gap
-pub type Evidence = stock_classes.Evidence
+pub type Evidence = evidence.Evidence
 pub type Demand = demand.Demand
 pub type Total = weeks.Total
 pub type Waits = peaks.Waits
@@ -74,4 +75,4 @@ pub type LinkError = successors.LinkError
 pub type RepeatedWeek = history.RepeatedWeek
 pub type Conflict = facts.Conflict
 pub type CalendarError = calendar.CalendarError
-pub type MarginError = stock_classes.MarginError
+pub type MarginError = evidence.MarginError

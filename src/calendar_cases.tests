@@ -2,9 +2,9 @@
 // every week, and each product earns 10 pesos a unit.
 import ./calendar { CalendarError, Season }
 import ./distances { Distances }
+import ./evidence { MarginError }
 import ./helpers { Case, date, delisting, link, row, season, sells }
 import ./record { Units }
-import ./stock_classes { MarginError }
 import ./weeks { Days }
 
 const tele = Case {

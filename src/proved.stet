@@ -4,13 +4,14 @@ import ./classes { Class, Percent, Policy, Share }
 import ./decision { decide, status }
 import ./demand { Demand, is_unsold_since }
 import ./distances { Distances, Gap, distances_of }
+import ./evidence { Evidence, is_evidence_for, no_sale_earns_nothing }
 import ./facts { EarlierClass, Facts, is_previous }
 import ./history {
   History, Item, Sales, has_sold_by, only_a_positive_row_sells, the_changeover_is_the_first_sale,
   units_in_rows,
 }
 import ./record { all_days, days_between, days_in, units_in }
-import ./stock_classes { Evidence, classify, is_evidence_for, no_sale_earns_nothing }
+import ./stock_classes { classify }
 import ./weeks { Week, week_of }
 
 // A product that the report gives a class keeps that class until a measure has cleared the margin.

@@ -3,9 +3,9 @@ import time
 import ./classes { Class, Percent, Policy }
 import ./decision { decide, shelf_days_needed, status }
 import ./demand { Demand }
+import ./evidence { Evidence }
 import ./ranking { Place }
 import ./selling_year { Seasons }
-import ./stock_classes { Evidence }
 import ./successors { Code }
 import ./weeks { longest_year, start_of, weeks_in_year }
 

@@ -1,9 +1,9 @@
 import ./demand { Demand }
 import ./distances { Distances, Gap }
+import ./evidence { Evidence }
 import ./facts { EarlierClass }
 import ./helpers { seller }
 import ./ranking { Place }
-import ./stock_classes { Evidence }
 import ./successors { Code }
 import ./tables { read_previous }
 

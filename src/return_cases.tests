@@ -1,10 +1,10 @@
 // Runs the library on sales that are net of returns. Each case is in GDL beside CAFE, which sells
 // 100 in every week and earns 10 pesos a unit.
+import ./evidence { MarginError }
 import ./helpers { Case, delisting, link, row, season, sells }
 import ./history { RepeatedWeek }
 import ./ranking { Pesos }
 import ./record { Units }
-import ./stock_classes { MarginError }
 import ./weeks { Days }
 
 // It sells 100 in each week of the year but the last.
