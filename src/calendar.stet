@@ -1,8 +1,8 @@
 // The selling calendar that planners supply: each product's seasons, and when it's delisted.
 import csv
 import time
-import ./facts { Scope }
 import ./history { Item }
+import ./scope { Scope }
 import ./successors { Code, Successors }
 import ./weeks { Week, week_of, weeks_in_year }
 

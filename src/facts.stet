@@ -5,6 +5,7 @@ import ./calendar { Delisting, Season }
 import ./classes { Class, all_classes }
 import ./history { Item }
 import ./ranking { Pesos }
+import ./scope { Scope }
 import ./successors { Code, Successors, trimmed }
 import ./weeks { Week, week_of }
 
@@ -69,24 +70,15 @@ pub Conflict is Shown {
   }
 }
 
-// A product in one warehouse, or in all of them.
-internal data Scope { product: Code, warehouse: Code? }
-
-internal fn Scope.local(item: Item) -> Scope {
-  Scope { product: item.product, warehouse: item.warehouse }
-}
-
-internal fn Scope.everywhere(item: Item) -> Scope {
-  Scope { product: item.product, warehouse: none }
-}
-
 // The facts, ready to be looked up by a product's current code.
 pub type FactIndex {
-  margins: Map<Scope, Pesos> = Map(),
-  promotions: Map<Scope, Set<Week>> = Map(),
-  own_classes: Map<Item, Class> = Map(),
-  inherited_classes: Map<Item, Class> = Map(),
+  margins: Map<Scope, Pesos>,
+  promotions: Map<Scope, Set<Week>>,
+  classes: EarlierClasses,
 }
+
+// Each code's class in the last report, and the best that each successor could inherit.
+data EarlierClasses { own: Map<Item, Class> = Map(), inherited: Map<Item, Class> = Map() }
 
 pub fn FactIndex.new(facts: Facts, successors: Successors) -> FactIndex fails Conflict {
   claim if succeeds {
@@ -95,64 +87,98 @@ pub fn FactIndex.new(facts: Facts, successors: Successors) -> FactIndex fails Co
 
   claim if fails { has_conflict(facts) }
 
-  var index = FactIndex {}
-  for at, row in facts.margins {
-    invariant every done in facts.margins[..at] {
-      index.margins.get(Scope { product: done.product, warehouse: done.warehouse }) == done.margin
-    }
+  FactIndex {
+    margins: index_margins(facts.margins),
+    promotions: index_promotions(facts.promotions, successors),
+    classes: index_classes(facts.previous, successors),
+  }
+}
 
-    invariant every scope, _ in index.margins {
-      any done in facts.margins[..at] {
-        done.product == scope.product and done.warehouse == scope.warehouse
-      }
-    }
+fn index_margins(rows: [Margin]) -> Map<Scope, Pesos> fails Conflict {
+  claim if succeeds { holds_margins(result, rows) }
+  claim if fails { has_two_margins(rows) }
+
+  var margins = Map<Scope, Pesos>()
+  for at, row in rows {
+    invariant holds_margins(margins, rows[..at])
 
     scope = Scope { product: row.product, warehouse: row.warehouse }
-    if index.margins.get_or_insert(scope, row.margin) != row.margin { fail :margins(row.product) }
+    if margins.get_or_insert(scope, row.margin) != row.margin { fail :margins(row.product) }
   }
 
-  for at, row in facts.promotions {
-    invariant every scope: Scope, week: Week {
-      (index.promotions.get(scope) is some(weeks) and weeks.has(week))
-        == any done in facts.promotions[..at] {
-          successors.current(done.product) == scope.product
-            and done.warehouse == scope.warehouse
-            and week_of(done.week) == week
-        }
-    }
+  margins
+}
+
+spec fn holds_margins(margins: Map<Scope, Pesos>, rows: [Margin]) -> Bool {
+  (every row in rows {
+    margins.get(Scope { product: row.product, warehouse: row.warehouse }) == row.margin
+  }) and every scope, _ in margins { has_margin(rows, scope.product, scope.warehouse) }
+}
+
+// An old code's promotions are filed under its successor.
+fn index_promotions(rows: [Promotion], successors: Successors) -> Map<Scope, Set<Week>> {
+  claim holds_promotions(result, rows, successors)
+
+  var promotions = Map<Scope, Set<Week>>()
+  for at, row in rows {
+    invariant holds_promotions(promotions, rows[..at], successors)
 
     scope = Scope { product: successors.current(row.product), warehouse: row.warehouse }
-    index.promotions.get_or_insert(scope, Set()).add(week_of(row.week))
+    promotions.get_or_insert(scope, Set()).add(week_of(row.week))
   }
 
-  for at, row in facts.previous {
-    invariant every done in facts.previous[..at] {
-      index.own_classes.get(Item { warehouse: done.warehouse, product: done.product }) == done.class
-    }
+  promotions
+}
 
-    invariant every item, _ in index.own_classes {
-      any done in facts.previous[..at] { done.is_for(item) }
+spec fn holds_promotions(
+  promotions: Map<Scope, Set<Week>>,
+  rows: [Promotion],
+  successors: Successors,
+) -> Bool {
+  every scope: Scope, week: Week {
+    (promotions.get(scope) is some(weeks) and weeks.has(week)) == any row in rows {
+      successors.current(row.product) == scope.product
+        and row.warehouse == scope.warehouse
+        and week_of(row.week) == week
     }
+  }
+}
 
-    invariant every item: Item {
-      match index.inherited_classes.get(item) {
-        some(class) => is_best_inherited(class, item, facts.previous[..at], successors)
-        none => every done in facts.previous[..at] { not done.passes_to(item, successors) }
-      }
-    }
+fn index_classes(rows: [EarlierClass], successors: Successors) -> EarlierClasses fails Conflict {
+  claim if succeeds { result.holds(rows, successors) }
+  claim if fails { has_two_classes(rows) }
+
+  var classes = EarlierClasses {}
+  for at, row in rows {
+    invariant classes.holds(rows[..at], successors)
 
     item = Item { warehouse: row.warehouse, product: row.product }
-    if index.own_classes.get_or_insert(item, row.class) != row.class { fail :classes(item) }
+    if classes.own.get_or_insert(item, row.class) != row.class { fail :classes(item) }
 
     heir = Item { ..item, product: successors.current(row.product) }
     if heir != item {
       class = row.class.carried_on()
-      edit inherited = index.inherited_classes.get_or_insert(heir, class)
+      edit inherited = classes.inherited.get_or_insert(heir, class)
       inherited = more_closely_managed(inherited, class)
     }
   }
 
-  index
+  classes
+}
+
+spec fn EarlierClasses.holds(self, rows: [EarlierClass], successors: Successors) -> Bool {
+  (every row in rows {
+    @own.get(Item { warehouse: row.warehouse, product: row.product }) == row.class
+  })
+    and (every item, _ in @own {
+      any row in rows { row.is_for(item) }
+    })
+    and every item: Item {
+      match @inherited.get(item) {
+        some(class) => is_best_inherited(class, item, rows, successors)
+        none => every row in rows { not row.passes_to(item, successors) }
+      }
+    }
 }
 
 // Whatever is looked up for this product is what the rows say of it.
@@ -167,12 +193,19 @@ pub spec fn FactIndex.answers_for(self, item: Item, facts: Facts, successors: Su
 
 // One product has been given two margins for the same place, or two previous classes.
 pub spec fn has_conflict(facts: Facts) -> Bool {
-  (any one in facts.margins, other in facts.margins {
+  has_two_margins(facts.margins) or has_two_classes(facts.previous)
+}
+
+spec fn has_two_margins(rows: [Margin]) -> Bool {
+  any one in rows, other in rows {
     one.product == other.product and one.warehouse == other.warehouse and one.margin != other.margin
-  })
-    or any one in facts.previous, other in facts.previous {
-      one.product == other.product and one.warehouse == other.warehouse and one.class != other.class
-    }
+  }
+}
+
+spec fn has_two_classes(rows: [EarlierClass]) -> Bool {
+  any one in rows, other in rows {
+    one.product == other.product and one.warehouse == other.warehouse and one.class != other.class
+  }
 }
 
 // A product's margin is its current code's, for its own warehouse or else for all of them.
@@ -302,8 +335,8 @@ spec fn FactIndex.has_promotion(self, item: Item, week: Week) -> Bool {
 // A successor with no class of its own carries on from the codes that it replaced. So does one that
 // was NEW or DEAD beside a rated one, since it was judged before the link was known.
 pub fn FactIndex.previous(self, item: Item) -> Class? {
-  inherited = @inherited_classes.get(item)
-  own = @own_classes.get(item) else return inherited
+  inherited = @classes.inherited.get(item)
+  own = @classes.own.get(item) else return inherited
   match own {
     :rated(_, _) => own
     :new | :dead => if inherited is some(:rated(_, _)) { inherited } else { own }
