@@ -1,4 +1,8 @@
-// What's proved about the choice of a class, in terms of the policy's own numbers.
+// The promises in README.md's "What's proved", under the same headings and in the same order. Each
+// heading has its promise's claims below it, and names those that stand beside the code.
+//
+// Some claims here are about `decide` and `distances_of`, for any measures. They hold of a report
+// because `classify` claims `follows_the_rules`: its classes and distances are those functions'.
 import ./calendar { Span, are_joined, are_seasons_of, covers }
 import ./classes { Class, Percent, Policy, Share }
 import ./decision { decide, status }
@@ -13,6 +17,107 @@ import ./history {
 import ./record { all_days, days_between, days_in, units_in }
 import ./stock_classes { classify }
 import ./weeks { Week, week_of }
+
+// ---- One class each ----
+// `classify` in stock_classes.stet claims that it classes just the history's products, and
+// `History.add` in history.stet claims which those are.
+
+// ---- Replaced codes ----
+// The claims are on `Successors.new` in successors.stet.
+
+// ---- Sales count once ----
+// `History` in history.stet claims that its units are those of its rows, and `History.add` that a
+// second row is refused. `classify` claims `is_evidence_for` (evidence.stet), which ties each
+// product's units and margin to `is_contribution` (contribution.stet).
+
+// ---- Returns ----
+// The year's returns are in the claims of `History` in history.stet, `measure` in demand.stet and
+// `year_ending` in selling_year.stet.
+
+// Variation, the season score and peaks only see what returns have left of a week.
+pub proof fn a_week_sells_what_returns_leave(history: History, item: Item, week: Week) {
+  claim if history.records.get(item) is some(record) {
+    units_in(record, week) == max(0, units_in_rows(history.rows, history.successors, item, week))
+  }
+}
+
+// Whatever its margin and its calendar, returns alone never earn a product anything, or revive it.
+pub proof fn a_return_never_counts_as_a_sale(
+  history: History,
+  facts: Facts,
+  policy: Policy,
+  item: Item,
+) {
+  require every row in history.rows { row.item(history.successors) != item or row.units <= 0 }
+
+  claim if classify(history, facts, policy) returns found and found.get(item) is some(now) {
+    now.evidence.contribution == 0
+      and not now.evidence.demand.has_sold
+      and (now.evidence.previous != :dead or now.class is :dead | :delisted)
+  }
+
+  // None of its weeks comes to more than zero, and so neither does any year.
+  only_a_positive_row_sells(history, item)
+  prove every evidence: Evidence {
+    if history.records.has(item) and is_evidence_for(evidence, item, history, facts.trimmed()) {
+      evidence.contribution == 0 and not evidence.demand.has_sold
+    }
+  } by {
+    no_sale_earns_nothing(evidence, item, history, facts.trimmed())
+  }
+}
+
+// ---- Empty weeks ----
+// `measure` in demand.stet claims which weeks go into the year and variation. `season_weeks` and
+// `pair_at` in season_score.stet claim which are paired.
+
+// A week has as many days on the shelf as the best stocked of its rows shows, and no more.
+pub proof fn a_week_has_the_days_that_its_rows_show(history: History, item: Item, week: Week) {
+  require history.records.has(item)
+
+  spec days = days_in(history.records[item], week)
+
+  claim every row in history.rows {
+    if row.is_of(item, week, history.successors) { days_shown(row, item, history) <= days }
+  }
+
+  claim days == 0 or any row in history.rows {
+    row.is_of(item, week, history.successors) and days_shown(row, item, history) == days
+  }
+
+  the_changeover_is_the_first_sale(history, item, week)
+}
+
+// A sale shows a day at least. An old code's unsold stock shows none once its successor has sold.
+spec fn days_shown(row: Sales, item: Item, history: History) -> Int {
+  if row.units > 0 { return max(row.days_in_stock, 1) }
+
+  is_left_behind = row.product != item.product and has_sold_by(week_of(row.week), item, history)
+  if is_left_behind { 0 } else { row.days_in_stock }
+}
+
+// However long its shelf was empty, a product only dies after its full time on the shelf, unsold.
+pub proof fn empty_weeks_never_make_a_product_dead(
+  history: History,
+  facts: Facts,
+  policy: Policy,
+  item: Item,
+) {
+  claim if classify(history, facts, policy) returns found
+      and found.get(item) is some(now)
+      and now.class == :dead
+      and now.evidence.previous != :dead
+      and history.records.get(item) is some(record) {
+    any start: Int {
+      is_unsold_since(start, record, history.last_week)
+        and days_between(record, start, history.last_week) >= 7 * policy.dead_weeks
+    }
+  }
+}
+
+// ---- The margin ----
+// `is_previous` in facts.stet says which class is the previous one, and `classify` claims it
+// through `is_evidence_for`.
 
 // A product that the report gives a class keeps that class until a measure has cleared the margin.
 // The next claim covers a NEW or DEAD one whose old code was rated.
@@ -167,44 +272,24 @@ spec fn new_and_dead_clear(previous: Class, class: Class, demand: Demand, policy
     and (previous != :dead or is_revived)
 }
 
-// In a warehouse's report, earning more never puts a product behind, and so ties share a place.
-pub proof fn no_product_ranks_behind_one_that_earns_less(
-  history: History,
-  facts: Facts,
-  policy: Policy,
-  one: Item,
-  other: Item,
-) {
-  require one.warehouse == other.warehouse
+// ---- A second run ----
 
-  claim if classify(history, facts, policy) returns found
-      and found.get(one) is some(more)
-      and more.place is some(ahead)
-      and found.get(other) is some(less)
-      and less.place is some(behind)
-      and more.evidence.contribution >= less.evidence.contribution {
-    ahead.rank <= behind.rank and ahead.share_ahead <= behind.share_ahead
-  }
+// The same measures never change a class twice.
+pub proof fn a_class_settles_at_once(
+  demand: Demand,
+  share: Share,
+  previous: Class,
+  policy: Policy,
+) {
+  spec class = decide(demand, share, previous, policy)
+
+  claim decide(demand, share, class, policy) == class
+
+  // Nor does the product enter or leave the ranking, which would move the others' shares.
+  claim status(demand, class, policy) == status(demand, previous, policy)
 }
 
-// However long its shelf was empty, a product only dies after its full time on the shelf, unsold.
-pub proof fn empty_weeks_never_make_a_product_dead(
-  history: History,
-  facts: Facts,
-  policy: Policy,
-  item: Item,
-) {
-  claim if classify(history, facts, policy) returns found
-      and found.get(item) is some(now)
-      and now.class == :dead
-      and now.evidence.previous != :dead
-      and history.records.get(item) is some(record) {
-    any start: Int {
-      is_unsold_since(start, record, history.last_week)
-        and days_between(record, start, history.last_week) >= 7 * policy.dead_weeks
-    }
-  }
-}
+// ---- Launches ----
 
 // A launch is new for as long as it lacks the age or the seven days, and only its age has a margin.
 pub proof fn a_launch_is_new_until_it_has_its_age_and_its_days(
@@ -241,63 +326,8 @@ pub proof fn a_first_rating_takes_a_week_on_the_shelf(
   }
 }
 
-// A week has as many days on the shelf as the best stocked of its rows shows, and no more.
-pub proof fn a_week_has_the_days_that_its_rows_show(history: History, item: Item, week: Week) {
-  require history.records.has(item)
-
-  spec days = days_in(history.records[item], week)
-
-  claim every row in history.rows {
-    if row.is_of(item, week, history.successors) { days_shown(row, item, history) <= days }
-  }
-
-  claim days == 0 or any row in history.rows {
-    row.is_of(item, week, history.successors) and days_shown(row, item, history) == days
-  }
-
-  the_changeover_is_the_first_sale(history, item, week)
-}
-
-// A sale shows a day at least. An old code's unsold stock shows none once its successor has sold.
-spec fn days_shown(row: Sales, item: Item, history: History) -> Int {
-  if row.units > 0 { return max(row.days_in_stock, 1) }
-
-  is_left_behind = row.product != item.product and has_sold_by(week_of(row.week), item, history)
-  if is_left_behind { 0 } else { row.days_in_stock }
-}
-
-// Variation, the season score and peaks only see what returns have left of a week.
-pub proof fn a_week_sells_what_returns_leave(history: History, item: Item, week: Week) {
-  claim if history.records.get(item) is some(record) {
-    units_in(record, week) == max(0, units_in_rows(history.rows, history.successors, item, week))
-  }
-}
-
-// Whatever its margin and its calendar, returns alone never earn a product anything, or revive it.
-pub proof fn a_return_never_counts_as_a_sale(
-  history: History,
-  facts: Facts,
-  policy: Policy,
-  item: Item,
-) {
-  require every row in history.rows { row.item(history.successors) != item or row.units <= 0 }
-
-  claim if classify(history, facts, policy) returns found and found.get(item) is some(now) {
-    now.evidence.contribution == 0
-      and not now.evidence.demand.has_sold
-      and (now.evidence.previous != :dead or now.class is :dead | :delisted)
-  }
-
-  // None of its weeks comes to more than zero, and so neither does any year.
-  only_a_positive_row_sells(history, item)
-  prove every evidence: Evidence {
-    if history.records.has(item) and is_evidence_for(evidence, item, history, facts.trimmed()) {
-      evidence.contribution == 0 and not evidence.demand.has_sold
-    }
-  } by {
-    no_sale_earns_nothing(evidence, item, history, facts.trimmed())
-  }
-}
+// ---- Recent sellers ----
+// `classify` in stock_classes.stet claims this of the supplied rows.
 
 // Whatever its earlier class, a product on the shelf isn't dead soon after a sale.
 pub proof fn a_recent_seller_is_not_dead(
@@ -311,6 +341,8 @@ pub proof fn a_recent_seller_is_not_dead(
 
   claim decide(demand, share, previous, policy) != :dead
 }
+
+// ---- Seasonal products ----
 
 // A season may come three weeks late, so 54 quiet weeks don't show that it has stopped, and nor
 // does a season that met an empty shelf. A product that's already dead has to clear the margin to
@@ -333,6 +365,8 @@ pub proof fn a_seasonal_product_is_not_dead_while_its_season_is_due(
   claim decide(demand, share, previous, policy) != :dead
 }
 
+// ---- Yearly peaks ----
+
 // Whatever its season score, a product isn't dead before its yearly peak is overdue, even if it has
 // been off the shelf all year. One that's already dead has to clear the margin to come back.
 pub proof fn a_product_is_not_dead_while_its_yearly_peak_is_due(
@@ -348,6 +382,29 @@ pub proof fn a_product_is_not_dead_while_its_yearly_peak_is_due(
 
   claim decide(demand, share, previous, policy) != :dead
 }
+
+// ---- The calendar's seasons ----
+// `Calendar.seasons_of` in calendar.stet claims which weeks they are. In selling_year.stet,
+// `applying_seasons` claims the counted season and its year, and `the_year_stands_still` that later
+// runs find the same one. In contribution.stet, `contribution_of` and
+// `the_same_year_earns_the_same` claim what that year earns.
+
+// While its seasons apply, a ranked product is S, and no score could change that.
+pub proof fn the_calendar_makes_a_product_seasonal(
+  history: History,
+  facts: Facts,
+  policy: Policy,
+  item: Item,
+) {
+  claim if classify(history, facts, policy) returns found
+      and found.get(item) is some(now)
+      and now.evidence.demand.seasons is not none
+      and now.place is not none {
+    now.class.pattern() == :seasonal and now.distances.season is none
+  }
+}
+
+// ---- Delistings ----
 
 // A product is DELISTED just when its own delisting has begun. It then has no place, so it's in no
 // other product's rank or share.
@@ -374,20 +431,7 @@ pub proof fn a_previous_delisting_counts_as_unrated(demand: Demand, share: Share
   claim decide(demand, share, :delisted, policy) == decide(demand, share, :unrated, policy)
 }
 
-// While its seasons apply, a ranked product is S, and no score could change that.
-pub proof fn the_calendar_makes_a_product_seasonal(
-  history: History,
-  facts: Facts,
-  policy: Policy,
-  item: Item,
-) {
-  claim if classify(history, facts, policy) returns found
-      and found.get(item) is some(now)
-      and now.evidence.demand.seasons is not none
-      and now.place is not none {
-    now.class.pattern() == :seasonal and now.distances.season is none
-  }
-}
+// ---- No calendar rows ----
 
 // Other products' calendars never give a product seasons or a delisting.
 pub proof fn a_product_with_no_rows_has_no_calendar(
@@ -416,30 +460,31 @@ pub proof fn a_product_with_no_rows_has_no_calendar(
   }
 }
 
-// The same measures never change a class twice.
-pub proof fn a_class_settles_at_once(
-  demand: Demand,
-  share: Share,
-  previous: Class,
+// ---- Ranks ----
+// `classify` in stock_classes.stet claims who is ranked by `follows_the_rules`, and each rank and
+// share by `are_placed_by_warehouse`.
+
+// In a warehouse's report, earning more never puts a product behind, and so ties share a place.
+pub proof fn no_product_ranks_behind_one_that_earns_less(
+  history: History,
+  facts: Facts,
   policy: Policy,
+  one: Item,
+  other: Item,
 ) {
-  spec class = decide(demand, share, previous, policy)
+  require one.warehouse == other.warehouse
 
-  claim decide(demand, share, class, policy) == class
-
-  // Nor does the product enter or leave the ranking, which would move the others' shares.
-  claim status(demand, class, policy) == status(demand, previous, policy)
+  claim if classify(history, facts, policy) returns found
+      and found.get(one) is some(more)
+      and more.place is some(ahead)
+      and found.get(other) is some(less)
+      and less.place is some(behind)
+      and more.evidence.contribution >= less.evidence.contribution {
+    ahead.rank <= behind.rank and ahead.share_ahead <= behind.share_ahead
+  }
 }
 
-// A move that's shorter than the gap keeps the class, and so does any move if there's no gap.
-spec fn is_within(gap: Gap?, from: Percent, to: Percent) -> Bool {
-  if gap is some(found) { from - found.points < to < from + found.points } else { true }
-}
-
-// The gap's far side is no more than a hundredth of a point further away.
-spec fn is_just_across(gap: Gap, from: Percent, to: Percent) -> Bool {
-  to == from + gap.points or to == from - gap.points - 0.01
-}
+// ---- Distances ----
 
 pub proof fn the_share_distance_is_exact(
   demand: Demand,
@@ -549,3 +594,17 @@ pub proof fn the_distances_in_days_are_exact(
         == (later >= demand.quiet_days + days)
   }
 }
+
+// A move that's shorter than the gap keeps the class, and so does any move if there's no gap.
+spec fn is_within(gap: Gap?, from: Percent, to: Percent) -> Bool {
+  if gap is some(found) { from - found.points < to < from + found.points } else { true }
+}
+
+// The gap's far side is no more than a hundredth of a point further away.
+spec fn is_just_across(gap: Gap, from: Percent, to: Percent) -> Bool {
+  to == from + gap.points or to == from - gap.points - 0.01
+}
+
+// ---- Refusals ----
+// The claims are the last four on `classify` in stock_classes.stet, and those on `Calendar.new` and
+// `Calendar.seasons_of` in calendar.stet.

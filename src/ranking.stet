@@ -68,15 +68,8 @@ pub fn Ranking.place(self, contribution: Pesos) -> Place {
   Place { rank: ahead + 1, share_ahead: Share.units(Int(10_000 * @running_totals[ahead] / total)) }
 }
 
-// Earning more never puts a product further back.
-pub proof fn more_never_ranks_behind(ranking: Ranking, more: Pesos, less: Pesos) {
-  require more >= less
-
-  claim ranking.place(more).rank <= ranking.place(less).rank
-  claim ranking.place(more).share_ahead <= ranking.place(less).share_ahead
-}
-
-// The same goes for any two places that were worked out among the same amounts.
+// Earning more never puts a product further back. Every place from `Ranking.place` meets the
+// `require`.
 pub proof fn places_are_in_order(
   ahead: Place,
   more: Pesos,
