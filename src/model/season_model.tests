@@ -1,6 +1,6 @@
 // A slow model of the season score, for model.tests. It goes by the calendar, and shares no code or
 // constant with the library.
-import ./classes { Percent }
+import /src/classes { Percent }
 
 pub data StockedWeek { week: Int, units: Int, days: Int, has_sale: Bool }
 
