@@ -38,9 +38,11 @@ test "a peak is forgotten after five years, even if its shelf is empty every tim
   expect waits_in_weeks([0, 52], empty, 312) == (0, 0)
 }
 
-// With its first week set aside, week 20 has 13 weeks that sold one unit in all.
+// With its first week set aside, week 20 sells twice as much as the other 13 of its off season.
+// Only in the second case did three of them sell, so that it has to stand out by its size.
 test "the stretch that's set aside may begin before the history does" {
-  sold = [100, 0, 0, 0, 0, 0, 0, 0, 0, 0, 0, 0, 0, 1, 0, 0, 0, 0, 0, 0, 2]
+  (in_week_12, in_week_20) = each((0, 2), (1, 4))
+  sold = [100, 0, 0, 0, 0, 0, 0, 0, 0, 0, 0, 0, in_week_12, 1, 0, 0, 0, 0, 0, 0, in_week_20]
   expect waits_for_peaks(record_of(sold), 0, 20, 20).any_peak == 7 * 55
 }
 
