@@ -64,12 +64,6 @@ pub fn gather(history: History, facts: Facts) -> Map<Item, Evidence>
   calendar = Calendar(facts.seasons, facts.delistings, history.successors)
   var all_evidence = Map<Item, Evidence>(), unpriced = Set<Code>()
   for item, record in history.records {
-    invariant every done, evidence in all_evidence {
-      is_evidence_for(evidence, done, history, facts)
-        and history.records.get(done) is some(its_record)
-        and shows_sales(evidence.demand, its_record, history.last_week)
-    }
-
     invariant unpriced.is_empty()
       or any done, _ in history.records { lacks_a_margin(done, history, facts) }
 

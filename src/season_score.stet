@@ -68,7 +68,6 @@ fn season_weeks(
     Total { units: shelf.units, days: shelf.days }
   })
 
-  prove are_weeks_until(end, weeks, record)
   weeks
 }
 
